@@ -1,0 +1,28 @@
+import ./units { Coordinate }
+
+fn at(x: Coordinate, y: Coordinate, corner: Str = "") -> Drawn {
+  Drawn { corner, point: Point { x, y } }
+}
+
+fn wedge() -> List<Drawn> {
+  [at(5, 0), at(9, 0, "tip"), at(0, 9, "top"), at(0, 5), at(0, 0, "heel")]
+}
+
+test "edges run from corner to corner, and through the end of the drawing" {
+  edges = Outline.of(wedge()).edges()
+  expect edges.map(edge => "{edge.from}-{edge.to}") == ["heel-top", "top-tip", "tip-heel"]
+  expect edges[2].points == [at(9, 0, "tip"), at(5, 0), at(0, 0, "heel")]
+}
+
+test "neither the direction nor the starting point shows" {
+  var drawing = wedge()
+  drawing.rotate_left(each(0..5))
+  if each(false, true) { drawing.reverse() }
+  expect Outline.of(drawing) == Outline.of(wedge())
+}
+
+test "corners have to name each edge without doubt" {
+  expect Outline.of([]).edges() fails :too_few_corners
+  expect Outline.of([at(0, 0, "a"), at(5, 5), at(9, 0, "b")]).edges() fails :too_few_corners
+  expect Outline.of(wedge() + [at(1, 0, "tip")]).edges() fails :repeated_corner("tip")
+}
