@@ -1,0 +1,197 @@
+// Finds the sewing line inside a cut outline, and measures each of its edges.
+import vectors { vec2 }
+import ./offset { Offset, Track }
+import ./outline { CutEdge, Outline }
+import ./plane { Vector }
+import ./units { Length, Point }
+
+pub data SewnEdge {
+  from: Text,
+  to: Text,
+  length: Length,
+  // How much of the length counts as running with the grain. The rest counts as across it.
+  with_grain: Length,
+  // The distance of each notch from the corner `from`.
+  notches: List<Length>,
+}
+
+// The area is in square millimetres.
+pub data SewingLine { edges: List<SewnEdge>, area: Length }
+
+pub type Problem = crosses_itself(Point) | no_room_at(Vector) | no_room_on(Text, Text) | no_room
+
+Problem is Shown {
+  fn text(self) -> Text {
+    match self {
+      :crosses_itself(point) => "it crosses or touches itself near {place(plane.vector_of(point))}"
+      :no_room_at(at) => "its allowances leave no sewing line near {place(at)}"
+      :no_room_on(from, to) => "its allowances leave no sewing line from {from} to {to}"
+      :no_room => "its allowances leave nothing of it"
+    }
+  }
+}
+
+fn place(at: Vector) -> Text { "{at.x.to_fixed(0)},{at.y.to_fixed(0)}" }
+
+// Points that are closer than this, in millimetres, are one point. CAD exports repeat points with
+// slightly different rounding, and the direction from one to the other means nothing.
+const point_size = 0.2
+
+// An edge without its repeated points. `notches` are indexes into `points`.
+data CutLine { points: List<Vector>, notches: List<Int> }
+
+fn cut_line(edge: CutEdge) -> CutLine {
+  start = plane.vector_of(edge.points[0].point)
+  end = plane.vector_of(edge.points[edge.points.size - 1].point)
+  var points: List<Vector> = [start], notches = List<Int>()
+  for drawn in edge.points[1..edge.points.size - 1] {
+    point = plane.vector_of(drawn.point)
+    is_new = [points[points.size - 1], end].all(other => plane.distance(point, other) >= point_size)
+    if is_new { points.push(point) }
+    if drawn.is_notch {
+      notches.push(
+        if plane.distance(point, end) < point_size { points.size } else { points.size - 1 }
+      )
+    }
+  }
+
+  if plane.distance(points[points.size - 1], end) < point_size {
+    fail Problem.no_room_on(edge.from, edge.to)
+  }
+
+  points.push(end)
+  CutLine { points, notches }
+}
+
+// The same ring on whole thousandths and without repeated points, for an exact test of crossings.
+fn exact_ring(ring: [Vector]) -> List<Point> {
+  var kept = List<Vector>()
+  for point in ring {
+    if kept.last() is some(last) and plane.distance(last, point) < point_size { continue }
+    kept.push(point)
+  }
+
+  while kept.size > 1 and plane.distance(kept[0], kept[kept.size - 1]) < point_size {
+    _ = kept.pop()
+  }
+
+  kept.map(point => plane.point_of(point) else fail Problem.no_room_at(point))
+}
+
+// Where one edge's sewing line ends and the next one's starts, as distances along their tracks.
+data Meeting { end: F64, start: F64 }
+
+// The crossing of two tracks that's nearest to their corner, if each may run on by `overrun`.
+fn nearest_crossing(before: Track, after: Track, overrun: F64) -> Meeting? {
+  before_stops = before.stops(0.0, before.length() + overrun)
+  after_stops = after.stops(-overrun, after.length())
+  meetings = plane.crossings(before.segments(before_stops), after.segments(after_stops))
+    .map(found => {
+      Meeting {
+        end: before_stops[found.first] + found.first_along,
+        start: after_stops[found.second] + found.second_along,
+      }
+    })
+
+  try meetings.min_by(meeting => (before.length() - meeting.end).abs() + meeting.start.abs())
+}
+
+// Where the outline turns by less than 20 degrees, it counts as running straight on.
+const straight_on_cosine = 0.9397
+
+// At a real corner, two sewing lines meet where they cross. Where the outline runs straight on,
+// they may cross far away or never, so each stops opposite the corner, with a step if the
+// allowances differ. `depth` is the larger allowance.
+fn meeting(before: Track, after: Track, corner: Vector, depth: F64) -> Meeting {
+  if depth == 0.0 { return Meeting { end: before.length(), start: 0.0 } }
+
+  (heading_in, heading_out) = (before.heading_at(before.length()), after.heading_at(0.0))
+  (cosine, sine) = (heading_in.dot(heading_out), heading_in.cross(heading_out).abs())
+  if cosine < straight_on_cosine and sine > 1e-6 {
+    // Straight lines cross within half of this. The rest is for curves.
+    overrun = 4.0 * depth / sine
+    if nearest_crossing(before, after, overrun) is some(crossing) { return crossing }
+  }
+
+  if cosine <= 0.0 { fail Problem.no_room_at(corner) }
+
+  // Both stop at the line that bisects the corner.
+  onward = heading_in + heading_out
+  gap_in = (corner - before.point_at(before.length())).dot(onward) / heading_in.dot(onward)
+  gap_out = (corner - after.point_at(0.0)).dot(onward) / heading_out.dot(onward)
+  Meeting { end: before.length() + gap_in, start: gap_out }
+}
+
+fn rounded(amount: F64) -> Length {
+  Length.from_float(amount, :half_even) else panic("a line inside the coordinates' range fits")
+}
+
+fn sewn_edge(edge: CutEdge, cut: CutLine, moved: Offset, stops: [F64], grain: Vector) -> SewnEdge {
+  (start, end) = (stops[0], stops[stops.size - 1])
+  var with_grain = 0.0
+  for at in 1..stops.size {
+    cosine = moved.track.heading_at(stops[at - 1]).dot(grain)
+    with_grain += (stops[at] - stops[at - 1]) * cosine * cosine
+  }
+
+  // A notch in the next edge's allowance is past the last stitch, and marks this edge's end.
+  notches = cut.notches.map(index => rounded(moved.landings[index].clamp(start, end) - start))
+  SewnEdge {
+    from: edge.from,
+    to: edge.to,
+    length: rounded(end - start),
+    with_grain: rounded(with_grain),
+    notches,
+  }
+}
+
+// `allowance` is given an edge's two corners. The grain is in degrees from the x axis.
+pub fn measure(
+  outline: Outline,
+  allowance: fn(Str, Str) -> Length,
+  grain_angle: F64,
+) -> SewingLine {
+  edges = outline.edges()
+  cuts = edges.map(edge => cut_line(edge))
+  cut_ring = cuts.flat_map(cut => copy cut.points)
+  if plane.self_contact(exact_ring(cut_ring)) is some(point) { fail Problem.crosses_itself(point) }
+
+  inward = if plane.signed_area(cut_ring) > 0.0 { 1.0 } else { -1.0 }
+  depths = edges.map(edge => F64(allowance(edge.from, edge.to)))
+  offsets = List.filled_by(edges.size, at => {
+    offset.offset(cuts[at].points, inward * depths[at]) catch e { fail Problem.no_room_at(e.at) }
+  })
+
+  // Each edge starts at the meeting that has its index.
+  meetings = List.filled_by(edges.size, at => {
+    before = (at - 1).floor_mod(edges.size)
+    depth = max(depths[before], depths[at])
+    meeting(offsets[before].track, offsets[at].track, cuts[at].points[0], depth)
+  })
+
+  stops = List.filled_by(edges.size, at => {
+    (start, end) = (meetings[at].start, meetings[(at + 1) % edges.size].end)
+    if end - start < point_size { fail Problem.no_room_on(edges[at].from, edges[at].to) }
+    offsets[at].track.stops(start, end)
+  })
+
+  var ring = List<Vector>()
+  for at, moved in offsets {
+    ring.append(stops[at].map(stop => moved.track.point_at(stop)))
+  }
+
+  if plane.self_contact(exact_ring(ring)) is some(point) {
+    fail Problem.no_room_at(plane.vector_of(point))
+  }
+
+  area = inward * plane.signed_area(ring)
+  if area < point_size * point_size { fail Problem.no_room }
+
+  grain = vec2(grain_angle.to_radians().cos(), grain_angle.to_radians().sin())
+  SewingLine {
+    edges: List.filled_by(edges.size, at => {
+      sewn_edge(edges[at], cuts[at], offsets[at], stops[at], grain)
+    }),
+    area: rounded(area),
+  }
+}

@@ -1,0 +1,163 @@
+import math { pi }
+import ./outline { Drawn }
+
+fn at(x: F64, y: F64, name: Str = "") -> Drawn {
+  point = plane.point_of(vec2(x, y)) else panic("the tests stay in range")
+  if name == "notch" { Drawn { point, is_notch: true } } else { Drawn { corner: name, point } }
+}
+
+// Every allowance is 10 mm, apart from the one from a to b.
+fn sewn(drawing: [Drawn], first_allowance: Length = 10) -> SewingLine {
+  allowance_of = Map.of_pairs([("ab", first_allowance), ("ba", first_allowance)])
+  measure(Outline.of(drawing), (from, to) => allowance_of.get("{from}{to}") else 10, 90.0)
+}
+
+// The edges' lengths, in the order of their corners' names: ab, ad, bc, cd.
+fn lengths(drawing: [Drawn], first_allowance: Length = 10) -> List<Length> {
+  sewn(drawing, first_allowance).edges
+    .sorted_by(edge => (min(edge.from[0], edge.to[0]), max(edge.from[0], edge.to[0])))
+    .map(edge => edge.length)
+}
+
+fn box(width: F64, height: F64) -> List<Drawn> {
+  [at(0.0, 0.0, "a"), at(width, 0.0, "b"), at(width, height, "c"), at(0.0, height, "d")]
+}
+
+test "an edge loses its neighbours' allowances" {
+  expect lengths(box(200.0, 100.0)) == [180, 80, 80, 180]
+  expect lengths(box(-200.0, 100.0)) == [180, 80, 80, 180]
+  expect lengths(box(200.0, 100.0), 25) == [180, 65, 65, 180]
+  expect lengths(box(200.0, 100.0), 0) == [180, 90, 90, 180]
+  expect sewn(box(200.0, 100.0)).area == 14_400
+}
+
+test "a sharp corner loses more" {
+  // The circle inside this triangle has a radius of 100, so the sewing line is 90% of its size.
+  expect lengths([at(0.0, 0.0, "a"), at(400.0, 0.0, "b"), at(0.0, 300.0, "c")]) == [360, 270, 450]
+}
+
+test "an inside corner gains, as at a V neck" {
+  drawing = [
+    at(0.0, 100.0, "a"),
+    at(100.0, 100.0, "b"),
+    at(100.0, 0.0, "c"),
+    at(300.0, 0.0),
+    at(300.0, 300.0, "d"),
+    at(0.0, 300.0),
+  ]
+  expect lengths(drawing) == [100, 460, 100, 460]
+}
+
+test "where the outline runs straight on, a change of allowance is a step" {
+  drawing = [at(0.0, 0.0, "a"), at(80.0, 0.0, "b"), at(200.0, 0.0, "c"), at(200.0, 100.0, "d")]
+  expect lengths(drawing[..] + [at(0.0, 100.0)], 25) == [70, 245, 110, 80]
+  expect lengths(drawing[..] + [at(0.0, 100.0)], 10) == [70, 260, 110, 80]
+}
+
+test "a corner that's clipped or drawn twice is measured as a sharp one" {
+  expect lengths([at(0.0, 3.0), at(3.0, 0.0, "a")] + box(200.0, 100.0)[1..], 25)
+    == [180, 65, 65, 180]
+  expect lengths(box(200.0, 100.0) + [at(0.01, -0.01)]) == [180, 80, 80, 180]
+}
+
+test "an armhole's sewing line is longer than its cut edge" {
+  // A quarter circle of radius 100 is cut from a square's corner. It's sewn at a radius of 110.
+  steps = 300
+  arc = List.filled_by(steps + 1, step => {
+    angle = pi / 2.0 * F64(step) / F64(steps)
+    name = if step == 0 {
+      "a"
+    } else if step == steps {
+      "b"
+    } else if step == 100 {
+      "notch"
+    } else {
+      ""
+    }
+
+    at(100.0 * angle.cos(), 100.0 * angle.sin(), name)
+  })
+
+  line = sewn(arc + [at(0.0, 300.0), at(300.0, 300.0, "c"), at(300.0, 0.0)])
+  armhole = line.edges.first_where(edge => edge.notches.size == 1) else panic("it has a notch")
+
+  trimmed = (10.0 / 110.0).asin()
+  expect armhole.length == rounded(110.0 * (pi / 2.0 - 2.0 * trimmed))
+  from_a = if armhole.from == "a" {
+    armhole.notches[0]
+  } else {
+    armhole.length - armhole.notches[0]
+  }
+
+  expect (from_a - rounded(110.0 * (pi / 6.0 - trimmed))).abs() <= 0.02
+}
+
+test "a notch in the next allowance marks the end" {
+  notched = [at(0.0, 0.0, "notch"), at(4.0, 0.0, "notch"), at(50.0, 0.0, "notch")]
+  drawing = box(200.0, 100.0)[..1] + notched + [at(200.0, 0.0, "notch")] + box(200.0, 100.0)[1..]
+  expect sewn(drawing).edges[0].notches == [0, 0, 40, 180]
+}
+
+test "a slanted edge is partly with the grain" {
+  line = sewn([at(0.0, 0.0, "a"), at(400.0, 0.0, "b"), at(0.0, 300.0, "c")])
+  expect line.edges.map(edge => edge.with_grain) == [0, 162, 270]
+}
+
+test "an outline with no sewing line is refused" {
+  expect sewn(box(200.0, each(20.0, 15.0, 1.0))) fails Problem
+  expect sewn(box(15.0, 15.0)) fails Problem
+  expect sewn(box(200.0, 0.0)) fails Problem
+  expect sewn([at(0.0, 0.0, "a"), at(100.0, 0.0, "b"), at(200.0, 0.0, "c")]) fails Problem
+
+  bow = [at(0.0, 0.0, "a"), at(200.0, 100.0, "b"), at(200.0, 0.0, "c"), at(0.0, 100.0, "d")]
+  expect sewn(bow) fails Problem.crosses_itself(_)
+
+  waist = box(200.0, 100.0)[..1] + [at(100.0, 85.0)] + box(200.0, 100.0)[1..]
+  expect sewn(waist) fails Problem.no_room_at(_)
+}
+
+// A polygon whose sides all touch one circle keeps its shape, and shrinks as that circle does.
+test "any triangle shrinks about its inner circle" (x: u8, y: u8, base: u8, steps: u8) {
+  corners = [
+    vec2(0.0, 0.0),
+    vec2(200.0 + F64(base), 0.0),
+    vec2(F64(x) * 3.0 - 200.0, 120.0 + F64(y)),
+  ]
+  sides = List.filled_by(3, side => plane.distance(corners[side], corners[(side + 1) % 3]))
+  radius = 2.0 * plane.signed_area(corners) / sides.sum()
+
+  // Extra points along the sides change nothing, even those that the corners swallow.
+  var drawing = List<Drawn>()
+  for side, name in ["a", "b", "c"] {
+    for step in 0..=Int(steps % 64) {
+      point = corners[side].mix(corners[(side + 1) % 3], F64(step) / F64(steps % 64 + 1))
+      drawing.push(at(point.x, point.y, if step == 0 { name } else { "" }))
+    }
+  }
+
+  found = lengths(drawing)
+  for index, side in [0, 2, 1] {
+    expect (found[index] - rounded(sides[side] * (radius - 10.0) / radius)).abs() <= 0.01
+  }
+}
+
+test "no outline makes the measuring panic" (points: List<(u8, u8, Bool)>, allowance: u8) {
+  drawing = List.filled_by(points.size, index => {
+    (x, y, is_corner) = points[index]
+    at(F64(x), F64(y), if is_corner or index < 3 { "corner{index}" } else { "notch" })
+  })
+
+  // Each edge's allowance depends on the first digit in its name.
+  line = measure(
+    Outline.of(drawing),
+    (from, _) => Length(Int(allowance) * from[6] % 13),
+    0.0,
+  ) catch _ {
+    return
+  }
+
+  for edge in line.edges {
+    expect edge.length > 0 and 0 <= edge.with_grain <= edge.length
+    expect edge.notches.is_sorted() and edge.notches.all(notch => 0 <= notch <= edge.length)
+  }
+}
