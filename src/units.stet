@@ -10,3 +10,9 @@ pub type Coordinate = Thousandths where -100_000 <= it <= 100_000
 
 pub data Point { x: Coordinate, y: Coordinate }
 Point is Ordered
+
+// A tolerance, an allowance or another length that a pattern file gives.
+pub type Amount = Length where 0 <= it <= 100_000
+
+pub type Hundredths = Decimal(2)
+pub type Percent = Hundredths where 0 <= it <= 10_000
