@@ -1,0 +1,18 @@
+// Tables of what was measured, to compare with a tape or a size chart.
+import unicode { Align }
+import ./garment { Garment }
+import ./units { Length }
+
+fn row(garment: Garment, title: Str, length_in: fn(Int) -> Length) -> List<Text> {
+  [Text(title)] + List.filled_by(garment.sizes.size, size => "{length_in(size)}")
+}
+
+fn format(garment: Garment, heading: Str, rows: [List<Text>]) -> Text {
+  alignments = [Align.left] + List.filled(garment.sizes.size, Align.right)
+  unicode.format_table([[Text(heading)] + garment.sizes] + rows, alignments)
+}
+
+pub fn tables(garment: Garment) -> Text {
+  edges = garment.edges.map(edge => row(garment, edge.name, size => edge.by_size[size].length))
+  format(garment, "edge", edges)
+}

@@ -1,0 +1,244 @@
+// Reads a pattern file into a measured garment. README.md describes the format.
+import ./garment { Edge, Fabric, Garment, Measured, Piece, edge_name }
+import ./outline { Drawn, Outline }
+import ./sewing_line
+import ./statement { Mistake, Statement }
+import ./units { Amount, Length, Percent }
+
+// Statements are read in this order, whatever their order in the file, so each can refer to the
+// kinds before it.
+type Keyword = sizes | fabric | piece | outline | allowance
+
+data Drawing { outline: Outline, line: Int }
+
+// What's needed to measure a piece.
+data Plan { line: Int, allowance: Amount, grain_angle: F64, drawing_by_size: List<Drawing?> }
+
+type Reader {
+  garment: Garment = Garment {},
+  fabrics: Map<Text, Fabric> = Map(),
+  piece_indexes: Map<Text, Int> = Map(),
+  plans: List<Plan> = [],
+  edge_indexes: Map<Text, Int> = Map(),
+  allowances: Map<Text, Amount> = Map(),
+}
+
+fn Reader.read_sizes(edit self, edit words: Statement) {
+  if not @garment.sizes.is_empty() { fail words.mistake("the sizes are listed twice") }
+  loop {
+    size = words.word("a size")
+    if @garment.sizes.has(size) { fail words.mistake("size {size} is listed twice") }
+    @garment.sizes.push(size)
+    if not words.has_more() { return }
+  }
+}
+
+fn Reader.read_fabric(edit self, edit words: Statement) {
+  name = words.name("the fabric's name")
+  if @fabrics.has(name) { fail words.mistake("there are two fabrics named {name}") }
+  var along: Percent = 0, across: Percent = 0
+  while words.option(["along", "across"]) is some(option) {
+    if option == "along" { along = words.percent() } else { across = words.percent() }
+  }
+
+  @fabrics[name] = Fabric { along, across }
+}
+
+fn angle_of(word: Str) -> F64? {
+  degrees = try word.to_float()
+  if degrees.abs() <= 360.0 { degrees } else { none }
+}
+
+fn Reader.read_piece(edit self, edit words: Statement) {
+  name = words.name("the piece's name")
+  if @piece_indexes.has(name) { fail words.mistake("there are two pieces named {name}") }
+  fabric_name = words.word("a fabric")
+  fabric =
+    @fabrics.get(fabric_name) else fail words.mistake("there's no fabric named {fabric_name}")
+
+  var given_allowance: Amount? = none, grain_angle = 90.0
+  while words.option(["allowance", "grain"]) is some(option) {
+    if option == "allowance" {
+      given_allowance = words.amount()
+    } else {
+      grain_angle = words.take_as("-360 to 360 degrees", angle_of)
+    }
+  }
+
+  allowance = given_allowance else fail words.mistake("piece {name} needs an `allowance`")
+  drawing_by_size = List<Drawing?>.filled(@garment.sizes.size, none)
+  @piece_indexes[name] = @plans.size
+  @plans.push(Plan { line: words.line(), allowance, grain_angle, drawing_by_size })
+  @garment.pieces.push(Piece { name, fabric })
+}
+
+fn drawn_of(word: Str) -> Drawn? {
+  (label, some(place)) = word.cut('=') else return Drawn { point: try statement.point_of(word) }
+  point = try statement.point_of(place)
+  if label == "notch" { return Drawn { point, is_notch: true } }
+  if statement.is_name(label) { Drawn { corner: label, point } } else { none }
+}
+
+fn Reader.piece_named(self, name: Str, words: Statement) -> Int {
+  @piece_indexes.get(name) else fail words.mistake("there's no piece named {name}")
+}
+
+fn Reader.read_outline(edit self, edit words: Statement) {
+  name = words.word("a piece")
+  piece = @piece_named(name, words)
+  size_name = words.word("a size")
+  size = @garment.sizes.find(size_name) else fail words.mistake("there's no size {size_name}")
+  if @plans[piece].drawing_by_size[size] is not none {
+    fail words.mistake("{name} has two outlines in size {size_name}")
+  }
+
+  var points = List<Drawn>()
+  while words.has_more() {
+    points.push(words.take_as("X,Y or CORNER=X,Y or notch=X,Y, within 100000 of 0", drawn_of))
+  }
+
+  @plans[piece].drawing_by_size[size] = Drawing { outline: Outline.of(points), line: words.line() }
+}
+
+fn Reader.drawing(self, piece: Int, size: Int) -> read Drawing {
+  if @plans[piece].drawing_by_size[size] is some(drawing) { return drawing }
+  message = "{@garment.pieces[piece].name} has no outline in size {@garment.sizes[size]}"
+  fail Mistake { line: @plans[piece].line, message }
+}
+
+fn Reader.outline_mistake(self, piece: Int, size: Int, problem: Str) -> Mistake {
+  message = "{@garment.pieces[piece].name} in size {@garment.sizes[size]}: {problem}"
+  Mistake { line: @drawing(piece, size).line, message }
+}
+
+fn Reader.edge_names(self, piece: Int, size: Int) -> List<Text> {
+  edges = @drawing(piece, size).outline.edges() catch outline.Problem(problem) {
+    fail @outline_mistake(piece, size, "{problem}")
+  }
+
+  edges.map(edge => edge_name(@garment.pieces[piece].name, edge.from, edge.to)).sorted()
+}
+
+// Lists each piece's edges, which have to be the same in every size.
+fn Reader.find_edges(edit self) {
+  if @plans.is_empty() { fail Mistake { line: none, message: "there are no pieces" } }
+  for piece in 0..@plans.size {
+    names = @edge_names(piece, 0)
+    for size in 1..@garment.sizes.size {
+      if @edge_names(piece, size) != names {
+        problem = "it needs the same corners, in the same order, as size {@garment.sizes[0]}"
+        fail @outline_mistake(piece, size, problem)
+      }
+    }
+
+    for name in names {
+      @edge_indexes[name] = @garment.edges.size
+      @garment.edges.push(Edge { name, piece })
+    }
+  }
+}
+
+// The edges that a word such as `front:hem-armpit-shoulder` passes along.
+fn Reader.path(self, word: Str, words: Statement) -> List<Int> {
+  (piece, after_piece) = word.cut(':')
+  corners = (after_piece else "").split('-').list()
+  if corners.size < 2 {
+    fail words.mistake("expected PIECE:CORNER-CORNER, but found `{word}`")
+  }
+
+  _ = @piece_named(piece, words)
+
+  List.filled_by(corners.size - 1, at => {
+    (from, to) = (corners[at], corners[at + 1])
+    @edge_indexes.get(edge_name(piece, from, to))
+      else fail words.mistake("{piece} has no edge from `{from}` to `{to}`")
+  })
+}
+
+// Reads one or more paths, to the end of the statement.
+fn Reader.read_edges(self, edit words: Statement) -> List<Int> {
+  var edges = List<Int>()
+  while edges.is_empty() or words.has_more() {
+    word = words.word("an edge")
+    edges.append(@path(word, words))
+  }
+
+  edges
+}
+
+fn Reader.read_allowance(edit self, edit words: Statement) {
+  allowance = words.amount()
+  for edge in @read_edges(edit words) {
+    name = @garment.edges[edge].name
+    if @allowances.get_or_insert(name, allowance) != allowance {
+      fail words.mistake("{name} has two different allowances")
+    }
+  }
+}
+
+fn Reader.measure(edit self, piece: Int, size: Int) {
+  name = @garment.pieces[piece].name
+  line = sewing_line.measure(
+    @drawing(piece, size).outline,
+    (from, to) => @allowances.get(edge_name(name, from, to)) else @plans[piece].allowance,
+    @plans[piece].grain_angle,
+  ) catch e {
+    fail match e {
+      Mistake(mistake) => mistake
+      outline.Problem(problem) => @outline_mistake(piece, size, "{problem}")
+      sewing_line.Problem(problem) => @outline_mistake(piece, size, "{problem}")
+    }
+  }
+
+  @garment.pieces[piece].area_by_size.push(line.area)
+  for edge in line.edges {
+    notches: List<Length> = if edge.from < edge.to {
+      edge.notches
+    } else {
+      edge.notches.reversed().map(notch => edge.length - notch)
+    }
+
+    index = @edge_indexes.get(edge_name(name, edge.from, edge.to))
+      else panic("every size has the edges of the first")
+    @garment.edges[index].by_size.push(Measured {
+      length: edge.length,
+      with_grain: edge.with_grain,
+      notches,
+    })
+  }
+}
+
+pub fn read_garment(source: Str) -> Garment {
+  var statements = statement.split(source), reader = Reader {}
+  for words in statements {
+    if Keyword.from_name(words.keyword()) is none {
+      known = Keyword.all.map(keyword => keyword.name).join(", ")
+      fail words.mistake("expected one of {known}, but found `{words.keyword()}`")
+    }
+  }
+
+  for keyword in Keyword.all {
+    for edit words in statements {
+      if words.keyword() != keyword.name { continue }
+      match keyword {
+        :sizes => reader.read_sizes(edit words)
+        :fabric => reader.read_fabric(edit words)
+        :piece => reader.read_piece(edit words)
+        :outline => reader.read_outline(edit words)
+        :allowance => reader.read_allowance(edit words)
+      }
+    }
+
+    if reader.garment.sizes.is_empty() {
+      fail Mistake { line: none, message: "there are no sizes" }
+    }
+
+    if keyword is :outline { reader.find_edges() }
+  }
+
+  for piece in 0..reader.plans.size {
+    for size in 0..reader.garment.sizes.size { reader.measure(piece, size) }
+  }
+
+  reader.garment
+}
