@@ -1,6 +1,7 @@
 // A garment, measured in every size. Its parts refer to each other by index, and each list that's
 // named for sizes has an item for every size, from the smallest.
-import ./units { Length, Percent }
+import ./ease { Ease }
+import ./units { Amount, Length, Percent }
 
 // How much longer the fabric can be pulled, along its grain and across it.
 pub data Fabric { along: Percent, across: Percent }
@@ -13,7 +14,31 @@ pub data Measured { length: Length, with_grain: Length, notches: List<Length> }
 
 pub data Edge { name: Text, piece: Int, by_size: List<Measured> = [] }
 
-pub data Garment { sizes: List<Text> = [], pieces: List<Piece> = [], edges: List<Edge> = [] }
+// An edge, followed from one named corner to the other.
+pub data Step { edge: Int, from: Text, to: Text }
+
+// The two sides are sewn together from their first corners to their last.
+pub data Seam { name: Text, first: List<Step>, second: List<Step>, ease: Ease, tolerance: Amount }
+
+pub data Tolerances { length: Amount = 2 }
+
+pub data Garment {
+  sizes: List<Text> = [],
+  tolerances: Tolerances = Tolerances {},
+  pieces: List<Piece> = [],
+  edges: List<Edge> = [],
+  seams: List<Seam> = [],
+}
+
+pub fn Garment.measured(self, step: Step, size: Int) -> read Measured {
+  @edges[step.edge].by_size[size]
+}
+
+pub fn Garment.piece_of(self, step: Step) -> read Piece { @pieces[@edges[step.edge].piece] }
+
+pub fn Garment.length(self, steps: [Step], size: Int) -> Length {
+  steps.sum(step => @measured(step, size).length)
+}
 
 // An edge has the same name from either end.
 pub fn edge_name(piece: Str, corner: Str, other: Str) -> Text {

@@ -1,9 +1,10 @@
-// seams FILE
+// seams FILE [--measurements]
 //
-// Reads a pattern file, and prints the length of each edge's sewing line in each size.
+// Reads a pattern file, and prints what's wrong with the garment.
 import cli
 import io
 import system
+import ./check
 import ./measurements
 import ./reader
 import ./statement { Mistake }
@@ -11,10 +12,12 @@ import ./statement { Mistake }
 // Measures the edges that will be sewn together in every size of a garment.
 data Options {
   file: cli.FileOrDash,  // the pattern file, or - for standard input
+  measurements: Bool,    // also print every length that was measured
 }
 
 Options is cli.Cli { file as "FILE" }
 
+const exit_faults_found: u8 = 1
 const exit_unreadable: u8 = 2
 const exit_output_lost: u8 = 3
 
@@ -36,9 +39,11 @@ fn main() -> u8 {
     }
   }
 
-  io.with_stdout(print => print(measurements.tables(garment))) catch e {
+  findings = check.findings(garment)
+  tables = if options.measurements { measurements.tables(garment) } else { "" }
+  io.with_stdout(print => print(tables + check.report(garment, findings))) catch e {
     return report_error(exit_output_lost, "the output is incomplete: {e}")
   }
 
-  0
+  if findings.is_empty() { 0 } else { exit_faults_found }
 }

@@ -3,7 +3,10 @@ import server/scenarios { CommandResult, run_command, start_command }
 import ./samples { heading, panel }
 
 fn pocket() -> Text {
-  heading("S M", ["a"]) + panel("a", "S", 200.0, 90.0) + panel("a", "M", 210.5, 100.0)
+  heading("S M", ["a"])
+    + panel("a", "S", 200.0, 90.0)
+    + panel("a", "M", 210.5, 100.0)
+    + "seam tube a:sw-nw to a:se-ne\n"
 }
 
 fn with_tool(scene: fn()) {
@@ -18,10 +21,28 @@ test "every edge is measured in every size" with scenarios {
     a:nw-sw   90.00  100.00
     a:se-sw  200.00  210.50
 
+    seam                   S       M
+    tube, first side   90.00  100.00
+    tube, second side  90.00  100.00
+
+    No faults in 1 seam and 2 sizes.
+
     """
   with_tool(() => {
-    expect run_command("pocket") == CommandResult { stdout }
-    expect run_command("-", input: pocket()) == CommandResult { stdout }
+    expect run_command("pocket --measurements") == CommandResult { stdout }
+    expect run_command("--measurements -", input: pocket()) == CommandResult { stdout }
+  })
+}
+
+test "a fault ends with 1" with scenarios {
+  stdout = """
+    seam tube, size M: the first side (a) is 5.00 mm too short: it's 100.00 mm, and the second (a) is 100.00 mm, which calls for 105.00 mm
+    1 fault in 1 seam and 2 sizes.
+
+    """
+  with_tool(() => {
+    input = pocket().replace("a:se-ne", "a:se-ne gather 5% tolerance 4.5")
+    expect run_command("-", input) == CommandResult { exit_code: 1, stdout }
   })
 }
 

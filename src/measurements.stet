@@ -8,11 +8,18 @@ fn row(garment: Garment, title: Str, length_in: fn(Int) -> Length) -> List<Text>
 }
 
 fn format(garment: Garment, heading: Str, rows: [List<Text>]) -> Text {
+  if rows.is_empty() { return "" }
   alignments = [Align.left] + List.filled(garment.sizes.size, Align.right)
-  unicode.format_table([[Text(heading)] + garment.sizes] + rows, alignments)
+  unicode.format_table([[Text(heading)] + garment.sizes] + rows, alignments) + "\n"
 }
 
 pub fn tables(garment: Garment) -> Text {
   edges = garment.edges.map(edge => row(garment, edge.name, size => edge.by_size[size].length))
-  format(garment, "edge", edges)
+  var seams = List<List<Text>>()
+  for seam in garment.seams {
+    seams.push(row(garment, "{seam.name}, first side", size => garment.length(seam.first, size)))
+    seams.push(row(garment, "{seam.name}, second side", size => garment.length(seam.second, size)))
+  }
+
+  [format(garment, "edge", edges), format(garment, "seam", seams)].join("")
 }

@@ -1,5 +1,6 @@
 // Reads a pattern file into a measured garment. README.md describes the format.
-import ./garment { Edge, Fabric, Garment, Measured, Piece, edge_name }
+import ./ease { Difference, Ease }
+import ./garment { Edge, Fabric, Garment, Measured, Piece, Seam, Step, edge_name }
 import ./outline { Drawn, Outline }
 import ./sewing_line
 import ./statement { Mistake, Statement }
@@ -7,7 +8,7 @@ import ./units { Amount, Length, Percent }
 
 // Statements are read in this order, whatever their order in the file, so each can refer to the
 // kinds before it.
-type Keyword = sizes | fabric | piece | outline | allowance
+type Keyword = sizes | tolerance | fabric | piece | outline | allowance | seam
 
 data Drawing { outline: Outline, line: Int }
 
@@ -21,6 +22,8 @@ type Reader {
   plans: List<Plan> = [],
   edge_indexes: Map<Text, Int> = Map(),
   allowances: Map<Text, Amount> = Map(),
+  tolerances_given: Set<Text> = Set(),
+  seam_indexes: Map<Text, Int> = Map(),
 }
 
 fn Reader.read_sizes(edit self, edit words: Statement) {
@@ -30,6 +33,14 @@ fn Reader.read_sizes(edit self, edit words: Statement) {
     if @garment.sizes.has(size) { fail words.mistake("size {size} is listed twice") }
     @garment.sizes.push(size)
     if not words.has_more() { return }
+  }
+}
+
+fn Reader.read_tolerance(edit self, edit words: Statement) {
+  while words.option(["length"]) is some(option) {
+    if @tolerances_given.has(option) { fail words.mistake("`{option}` is given twice") }
+    @tolerances_given.add(option)
+    @garment.tolerances.length = words.amount()
   }
 }
 
@@ -139,7 +150,7 @@ fn Reader.find_edges(edit self) {
 }
 
 // The edges that a word such as `front:hem-armpit-shoulder` passes along.
-fn Reader.path(self, word: Str, words: Statement) -> List<Int> {
+fn Reader.path(self, word: Str, words: Statement) -> List<Step> {
   (piece, after_piece) = word.cut(':')
   corners = (after_piece else "").split('-').list()
   if corners.size < 2 {
@@ -150,20 +161,28 @@ fn Reader.path(self, word: Str, words: Statement) -> List<Int> {
 
   List.filled_by(corners.size - 1, at => {
     (from, to) = (corners[at], corners[at + 1])
-    @edge_indexes.get(edge_name(piece, from, to))
+    edge = @edge_indexes.get(edge_name(piece, from, to))
       else fail words.mistake("{piece} has no edge from `{from}` to `{to}`")
+    Step { edge, from, to }
   })
+}
+
+// Reads one or more paths, up to a word that isn't one.
+fn Reader.read_paths(self, edit words: Statement) -> List<Step> {
+  var steps = List<Step>()
+  while steps.is_empty() or (words.peek() is some(next) and next.has(':')) {
+    word = words.word("an edge")
+    steps.append(@path(word, words))
+  }
+
+  steps
 }
 
 // Reads one or more paths, to the end of the statement.
 fn Reader.read_edges(self, edit words: Statement) -> List<Int> {
-  var edges = List<Int>()
-  while edges.is_empty() or words.has_more() {
-    word = words.word("an edge")
-    edges.append(@path(word, words))
-  }
-
-  edges
+  var steps = @read_paths(edit words)
+  while words.has_more() { steps.append(@read_paths(edit words)) }
+  steps.map(step => step.edge)
 }
 
 fn Reader.read_allowance(edit self, edit words: Statement) {
@@ -208,6 +227,46 @@ fn Reader.measure(edit self, piece: Int, size: Int) {
   }
 }
 
+fn Reader.measure_all(edit self) {
+  for piece in 0..@plans.size {
+    for size in 0..@garment.sizes.size { @measure(piece, size) }
+  }
+}
+
+fn difference_of(word: Str) -> Difference? {
+  if statement.percent_of(word) is some(percent) { return :share(percent) }
+  :fixed(try statement.amount_of(word))
+}
+
+fn Reader.read_seam(edit self, edit words: Statement) {
+  name = words.name("the seam's name")
+  if @seam_indexes.has(name) { fail words.mistake("there are two seams named {name}") }
+  first = @read_paths(edit words)
+  words.skip("to")
+  second = @read_paths(edit words)
+
+  var ease = Ease.flat, tolerance = @garment.tolerances.length
+  while words.option(["gather", "stretch", "tolerance"]) is some(option) {
+    if option == "tolerance" {
+      tolerance = words.amount()
+      continue
+    }
+
+    if ease is not :flat { fail words.mistake("a seam can't both gather and stretch") }
+    difference = words.take_as("0 to 100000 millimetres, or 0% to 10000%", difference_of)
+    ease = if option == "gather" { :gather(difference) } else { :stretch(difference) }
+  }
+
+  for size, size_name in @garment.sizes {
+    if ease.target(@garment.length(second, size)) <= 0 {
+      fail words.mistake("the stretch is as long as the whole seam in size {size_name}")
+    }
+  }
+
+  @seam_indexes[name] = @garment.seams.size
+  @garment.seams.push(Seam { name, first, second, ease, tolerance })
+}
+
 pub fn read_garment(source: Str) -> Garment {
   var statements = statement.split(source), reader = Reader {}
   for words in statements {
@@ -222,10 +281,12 @@ pub fn read_garment(source: Str) -> Garment {
       if words.keyword() != keyword.name { continue }
       match keyword {
         :sizes => reader.read_sizes(edit words)
+        :tolerance => reader.read_tolerance(edit words)
         :fabric => reader.read_fabric(edit words)
         :piece => reader.read_piece(edit words)
         :outline => reader.read_outline(edit words)
         :allowance => reader.read_allowance(edit words)
+        :seam => reader.read_seam(edit words)
       }
     }
 
@@ -234,10 +295,7 @@ pub fn read_garment(source: Str) -> Garment {
     }
 
     if keyword is :outline { reader.find_edges() }
-  }
-
-  for piece in 0..reader.plans.size {
-    for size in 0..reader.garment.sizes.size { reader.measure(piece, size) }
+    if keyword is :allowance { reader.measure_all() }
   }
 
   reader.garment

@@ -36,6 +36,15 @@ test "a mistake in a statement is reported with its line" {
     ("allowance 5", "expected an edge after `5`"),
     ("allowance 5 a", "expected PIECE:CORNER-CORNER, but found `a`"),
     ("allowance 5 a:sw-ne", "a has no edge from `sw` to `ne`"),
+    ("tolerance length 1 length 2", "`length` is given twice"),
+    ("seam s a:sw-se and a:nw-ne", "expected `to`, but found `and`"),
+    ("seam s a:sw-se to", "expected an edge after `to`"),
+    ("seam s a:sw-se to a:nw-ne gather 1 stretch 1", "a seam can't both gather and stretch"),
+    (
+      "seam s a:sw-se to a:nw-ne stretch 100%",
+      "the stretch is as long as the whole seam in size M",
+    ),
+    ("seam s a:sw-se to a:nw-ne stretch 200", "the stretch is as long as the whole seam in size M"),
   )
   expect mistake_in(one_panel() + added) == "line 5: {message}"
   expect mistake_in(one_panel() + "stitch").starts_with("line 5: expected one of sizes, ")

@@ -59,6 +59,10 @@ pub fn Statement.take_as<T: Owned>(edit self, what: Str, convert: fn(Str) -> T?)
 
 pub fn Statement.word(edit self, what: Str) -> Text { @take_as(what, word => some(Text(word))) }
 
+pub fn Statement.skip(edit self, keyword: Str) {
+  _ = @take_as("`{keyword}`", word => if word == keyword { some(true) } else { none })
+}
+
 // These characters separate the names in an edge or a point.
 pub fn is_name(word: Str) -> Bool {
   not word.is_empty() and not word.bytes.any(byte => byte is ':' | '-' | '=' | ',')

@@ -24,7 +24,7 @@ fabric knit
 piece patch knit allowance 10
 outline patch M a=0,0 b=400,0 c=0,300
 END
-expect_exit 0 "$PROGRAM" in
+expect_exit 0 "$PROGRAM" in --measurements
 expect_text out 'patch:b-c  450.00'
 
 expect_exit 2 "$PROGRAM" missing

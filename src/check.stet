@@ -1,0 +1,42 @@
+// Applies each rule to a whole garment, and words what it finds.
+import ./ease
+import ./garment { Garment, Seam, Step }
+
+// The subject is a seam or another part of the garment, with a size if the fault has one.
+pub data Finding { subject: Text, fault: Text }
+
+fn piece_names(garment: Garment, steps: [Step]) -> Text {
+  var names = steps.map(step => garment.piece_of(step).name)
+  names.dedup()
+  names.join(", ")
+}
+
+fn length_fault(garment: Garment, seam: Seam, size: Int) -> Text? {
+  (first, second) = (garment.length(seam.first, size), garment.length(seam.second, size))
+  excess = try ease.misfit(first, second, seam.ease, seam.tolerance)
+  direction = if excess > 0 { "long" } else { "short" }
+  target = if seam.ease is :flat { "" } else { ", which calls for {seam.ease.target(second)} mm" }
+  "the first side ({piece_names(garment, seam.first)}) is {excess.abs()} mm too {direction}: "
+    + "it's {first} mm, and the second ({piece_names(garment, seam.second)}) is {second} mm{target}"
+}
+
+fn seam_findings(garment: Garment) -> List<Finding> {
+  var found = List<Finding>()
+  for seam in garment.seams {
+    for size, size_name in garment.sizes {
+      subject = "seam {seam.name}, size {size_name}"
+      if length_fault(garment, seam, size) is some(fault) { found.push(Finding { subject, fault }) }
+    }
+  }
+
+  found
+}
+
+pub fn findings(garment: Garment) -> List<Finding> { seam_findings(garment) }
+
+pub fn report(garment: Garment, found: [Finding]) -> Text {
+  lines = found.map(finding => "{finding.subject}: {finding.fault}\n").join("")
+  count = if found.is_empty() { "No faults" } else { found.size.with_noun("fault", "faults") }
+  seams = garment.seams.size.with_noun("seam", "seams")
+  "{lines}{count} in {seams} and {garment.sizes.size.with_noun("size", "sizes")}.\n"
+}
