@@ -1,9 +1,29 @@
 // Applies each rule to a whole garment, and words what it finds.
+import ./coverage { Role }
 import ./ease
 import ./garment { Garment, Seam, Step }
 
 // The subject is a seam or another part of the garment, with a size if the fault has one.
 pub data Finding { subject: Text, fault: Text }
+
+fn describe(role: Role) -> Text {
+  match role {
+    :seam(name) => "in seam {name}"
+    :finished => "as finished"
+  }
+}
+
+fn coverage_findings(garment: Garment) -> List<Finding> {
+  coverage.misused_edges(garment).map(misused => {
+    fault: Text = if misused.roles.is_empty() {
+      "it's neither joined nor finished"
+    } else {
+      "it's listed {misused.roles.size} times: {misused.roles.map(role => describe(role)).join(", ")}"
+    }
+
+    Finding { subject: "edge {garment.edges[misused.edge].name}", fault }
+  })
+}
 
 fn piece_names(garment: Garment, steps: [Step]) -> Text {
   var names = steps.map(step => garment.piece_of(step).name)
@@ -32,7 +52,9 @@ fn seam_findings(garment: Garment) -> List<Finding> {
   found
 }
 
-pub fn findings(garment: Garment) -> List<Finding> { seam_findings(garment) }
+pub fn findings(garment: Garment) -> List<Finding> {
+  coverage_findings(garment) + seam_findings(garment)
+}
 
 pub fn report(garment: Garment, found: [Finding]) -> Text {
   lines = found.map(finding => "{finding.subject}: {finding.fault}\n").join("")

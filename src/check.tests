@@ -36,3 +36,25 @@ test "a seam's own tolerance comes before the file's" {
   expect found("seam", yoke(205.0) + "tolerance length 5").is_empty()
   expect found("seam", yoke(205.0, "tolerance 4") + "tolerance length 5").size == 1
 }
+
+test "every edge is joined or finished exactly once" {
+  tube = heading("S M", ["a"])
+    + panel("a", "S", 90.0, 50.0)
+    + panel("a", "M", 90.0, 50.0)
+    + "seam tube a:sw-nw to a:se-ne\nfinished a:ne-nw\n"
+  expect found("", tube + each("finished a:sw-se", "finished a:se-sw")).is_empty()
+  expect found("", tube) == ["edge a:se-sw: it's neither joined nor finished"]
+  expect found("", tube + "finished a:sw-se-sw")
+    == ["edge a:se-sw: it's listed 2 times: as finished, as finished"]
+  expect found("", tube + "finished a:sw-se-ne")
+    == ["edge a:ne-se: it's listed 2 times: in seam tube, as finished"]
+  expect found("", tube + "seam itself a:sw-se to a:se-sw")
+    == ["edge a:se-sw: it's listed 2 times: in seam itself, in seam itself"]
+}
+
+test "a fold is finished, and has no allowance" {
+  source =
+    heading("M", ["a"]) + panel("a", "M", 90.0, 50.0) + "fold a:sw-nw\nfinished a:sw-se-ne-nw"
+  expect found("", source).is_empty()
+  expect reader.read_garment(source).edges[0].by_size[0].length == 100
+}

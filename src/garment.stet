@@ -28,6 +28,7 @@ pub data Garment {
   pieces: List<Piece> = [],
   edges: List<Edge> = [],
   seams: List<Seam> = [],
+  finished: List<Step> = [],
 }
 
 pub fn Garment.measured(self, step: Step, size: Int) -> read Measured {

@@ -6,7 +6,7 @@ fn pocket() -> Text {
   heading("S M", ["a"])
     + panel("a", "S", 200.0, 90.0)
     + panel("a", "M", 210.5, 100.0)
-    + "seam tube a:sw-nw to a:se-ne\n"
+    + "seam tube a:sw-nw to a:se-ne\nfinished a:sw-se a:nw-ne\n"
 }
 
 fn with_tool(scene: fn()) {

@@ -8,7 +8,7 @@ import ./units { Amount, Length, Percent }
 
 // Statements are read in this order, whatever their order in the file, so each can refer to the
 // kinds before it.
-type Keyword = sizes | tolerance | fabric | piece | outline | allowance | seam
+type Keyword = sizes | tolerance | fabric | piece | outline | fold | allowance | finished | seam
 
 data Drawing { outline: Outline, line: Int }
 
@@ -179,20 +179,36 @@ fn Reader.read_paths(self, edit words: Statement) -> List<Step> {
 }
 
 // Reads one or more paths, to the end of the statement.
-fn Reader.read_edges(self, edit words: Statement) -> List<Int> {
+fn Reader.read_edges(self, edit words: Statement) -> List<Step> {
   var steps = @read_paths(edit words)
   while words.has_more() { steps.append(@read_paths(edit words)) }
-  steps.map(step => step.edge)
+  steps
 }
 
-fn Reader.read_allowance(edit self, edit words: Statement) {
-  allowance = words.amount()
-  for edge in @read_edges(edit words) {
-    name = @garment.edges[edge].name
+fn Reader.set_allowance(edit self, steps: [Step], allowance: Amount, words: Statement) {
+  for step in steps {
+    name = @garment.edges[step.edge].name
     if @allowances.get_or_insert(name, allowance) != allowance {
       fail words.mistake("{name} has two different allowances")
     }
   }
+}
+
+fn Reader.read_allowance(edit self, edit words: Statement) {
+  allowance = words.amount()
+  steps = @read_edges(edit words)
+  @set_allowance(steps, allowance, words)
+}
+
+// A fold is a finished edge with no allowance.
+fn Reader.read_fold(edit self, edit words: Statement) {
+  steps = @read_edges(edit words)
+  @set_allowance(steps, 0, words)
+  @garment.finished.append(steps)
+}
+
+fn Reader.read_finished(edit self, edit words: Statement) {
+  @garment.finished.append(@read_edges(edit words))
 }
 
 fn Reader.measure(edit self, piece: Int, size: Int) {
@@ -285,7 +301,9 @@ pub fn read_garment(source: Str) -> Garment {
         :fabric => reader.read_fabric(edit words)
         :piece => reader.read_piece(edit words)
         :outline => reader.read_outline(edit words)
+        :fold => reader.read_fold(edit words)
         :allowance => reader.read_allowance(edit words)
+        :finished => reader.read_finished(edit words)
         :seam => reader.read_seam(edit words)
       }
     }

@@ -23,6 +23,7 @@ sizes M
 fabric knit
 piece patch knit allowance 10
 outline patch M a=0,0 b=400,0 c=0,300
+finished patch:a-b-c-a
 END
 expect_exit 0 "$PROGRAM" in --measurements
 expect_text out 'patch:b-c  450.00'
