@@ -2,11 +2,12 @@
 import ./coverage { Role }
 import ./ease
 import ./garment { Garment, Seam, Step }
+import ./notches { Mark, Miss }
 
 // The subject is a seam or another part of the garment, with a size if the fault has one.
 pub data Finding { subject: Text, fault: Text }
 
-fn describe(role: Role) -> Text {
+fn describe_role(role: Role) -> Text {
   match role {
     :seam(name) => "in seam {name}"
     :finished => "as finished"
@@ -18,7 +19,7 @@ fn coverage_findings(garment: Garment) -> List<Finding> {
     fault: Text = if misused.roles.is_empty() {
       "it's neither joined nor finished"
     } else {
-      "it's listed {misused.roles.size} times: {misused.roles.map(role => describe(role)).join(", ")}"
+      "it's listed {misused.roles.size} times: {misused.roles.map(role => describe_role(role)).join(", ")}"
     }
 
     Finding { subject: "edge {garment.edges[misused.edge].name}", fault }
@@ -40,12 +41,31 @@ fn length_fault(garment: Garment, seam: Seam, size: Int) -> Text? {
     + "it's {first} mm, and the second ({piece_names(garment, seam.second)}) is {second} mm{target}"
 }
 
+fn describe_mark(garment: Garment, mark: Mark) -> Text {
+  (piece, step) = (garment.piece_of(mark.step).name, mark.step)
+  match mark.kind {
+    :notch => "the notch {mark.along} mm along {piece}:{step.from}-{step.to}"
+    :join => "the join at {piece}:{step.from}"
+    :start => "the start at {piece}:{step.from}"
+    :end => "the end at {piece}:{step.to}"
+  }
+}
+
+fn notch_fault(garment: Garment, miss: Miss) -> Text {
+  gap = (miss.notch.at - miss.nearest.at).abs()
+  "{describe_mark(garment, miss.notch)} is {gap} mm from the nearest mark opposite, "
+    + describe_mark(garment, miss.nearest)
+}
+
 fn seam_findings(garment: Garment) -> List<Finding> {
   var found = List<Finding>()
   for seam in garment.seams {
     for size, size_name in garment.sizes {
       subject = "seam {seam.name}, size {size_name}"
       if length_fault(garment, seam, size) is some(fault) { found.push(Finding { subject, fault }) }
+      for miss in notches.misses(garment, seam, size) {
+        found.push(Finding { subject, fault: notch_fault(garment, miss) })
+      }
     }
   }
 

@@ -58,3 +58,51 @@ test "a fold is finished, and has no allowance" {
   expect found("", source).is_empty()
   expect reader.read_garment(source).edges[0].by_size[0].length == 100
 }
+
+test "notches that miss each other are one fault" {
+  expect found("seam", yoke(200.0, "", [40.0], [each(38.0, 42.0)])).is_empty()
+  expect found("seam", yoke(200.0, "", [40.0], [45.0]) + "tolerance notch 5").is_empty()
+  expect found("seam", yoke(200.0, "", [40.0], [42.01])) == [
+    "seam yoke, size M: the notch 40.00 mm along a:sw-se is 2.01 mm from the nearest mark opposite, the notch 42.01 mm along b:sw-se",
+  ]
+}
+
+test "a notch on either side needs a partner" {
+  expect found("seam", yoke(200.0, "", [190.0], [30.0])) == [
+    "seam yoke, size M: the notch 30.00 mm along b:sw-se is 30.00 mm from the nearest mark opposite, the start at a:sw",
+    "seam yoke, size M: the notch 190.00 mm along a:sw-se is 10.00 mm from the nearest mark opposite, the end at c:sw",
+  ]
+  expect found("seam", yoke(200.0, "", [40.0, 46.0], [40.0])).size == 1
+}
+
+test "a notch may line up with the join between two pieces" {
+  expect found("seam", yoke(200.0, "", [120.0])).is_empty()
+  expect found("seam", yoke(200.0, "", [126.0])) == [
+    "seam yoke, size M: the notch 126.00 mm along a:sw-se is 6.00 mm from the nearest mark opposite, the join at c:se",
+  ]
+}
+
+test "a notch that marks an allowance needs no partner" {
+  expect found("seam", yoke(200.0, "", [-5.0, 200.0], [0.0, 120.0, 125.0])).is_empty()
+}
+
+test "a corner within one piece is no mark" {
+  source = heading("M", ["a", "b"])
+    + panel("a", "M", 200.0, 50.0, [120.0])
+    + panel("b", "M", 120.0, 80.0)
+    + "seam s a:sw-se to b:sw-se-ne"
+  expect found("seam", source).size == 1
+}
+
+test "ease moves the notches evenly" {
+  expect found("seam", yoke(300.0, "gather 50%", [60.0, 180.0], [40.0])).is_empty()
+  expect found("seam", yoke(160.0, "stretch 40", [80.0, 96.0], [100.0])).is_empty()
+  expect found("seam", yoke(300.0, "gather 50%", [40.0], [40.0])).size == 1
+}
+
+test "notches show a piece that's put in backwards" {
+  source = yoke(200.0, "", [40.0], [40.0])
+  expect found("seam", source.replace("to b:sw-se", "to b:se-sw")).size == 1
+  expect found("seam", source.replace("a:sw-se to b:sw-se c:se-sw", "a:se-sw to c:sw-se b:se-sw"))
+    .is_empty()
+}

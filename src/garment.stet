@@ -12,6 +12,11 @@ pub data Piece { name: Text, fabric: Fabric, area_by_size: List<Length> = [] }
 // An edge's sewing line in one size. Notches are measured from the corner whose name sorts first.
 pub data Measured { length: Length, with_grain: Length, notches: List<Length> }
 
+// The notches in the order that they're met on the way between two corners.
+pub fn Measured.notches_toward(self, from: Str, to: Str) -> List<Length> {
+  if from < to { @notches } else { @notches.reversed().map(notch => @length - notch) }
+}
+
 pub data Edge { name: Text, piece: Int, by_size: List<Measured> = [] }
 
 // An edge, followed from one named corner to the other.
@@ -20,7 +25,7 @@ pub data Step { edge: Int, from: Text, to: Text }
 // The two sides are sewn together from their first corners to their last.
 pub data Seam { name: Text, first: List<Step>, second: List<Step>, ease: Ease, tolerance: Amount }
 
-pub data Tolerances { length: Amount = 2 }
+pub data Tolerances { length: Amount = 2, notch: Amount = 2 }
 
 pub data Garment {
   sizes: List<Text> = [],

@@ -37,10 +37,13 @@ fn Reader.read_sizes(edit self, edit words: Statement) {
 }
 
 fn Reader.read_tolerance(edit self, edit words: Statement) {
-  while words.option(["length"]) is some(option) {
+  while words.option(["length", "notch"]) is some(option) {
     if @tolerances_given.has(option) { fail words.mistake("`{option}` is given twice") }
     @tolerances_given.add(option)
-    @garment.tolerances.length = words.amount()
+    match option {
+      "length" => @garment.tolerances.length = words.amount()
+      else => @garment.tolerances.notch = words.amount()
+    }
   }
 }
 
