@@ -3,6 +3,7 @@ import ./coverage { Role }
 import ./ease
 import ./garment { Garment, Seam, Step }
 import ./notches { Mark, Miss }
+import ./stretch
 
 // The subject is a seam or another part of the garment, with a size if the fault has one.
 pub data Finding { subject: Text, fault: Text }
@@ -41,6 +42,13 @@ fn length_fault(garment: Garment, seam: Seam, size: Int) -> Text? {
     + "it's {first} mm, and the second ({piece_names(garment, seam.second)}) is {second} mm{target}"
 }
 
+fn stretch_fault(garment: Garment, seam: Seam, size: Int) -> Text? {
+  if not stretch.is_overstretched(garment, seam, size) { return none }
+  "the first side ({piece_names(garment, seam.first)}) only stretches to "
+    + "{stretch.stretched(garment, seam.first, size)} mm, "
+    + "and has to reach {garment.length(seam.second, size)} mm"
+}
+
 fn describe_mark(garment: Garment, mark: Mark) -> Text {
   (piece, step) = (garment.piece_of(mark.step).name, mark.step)
   match mark.kind {
@@ -63,6 +71,10 @@ fn seam_findings(garment: Garment) -> List<Finding> {
     for size, size_name in garment.sizes {
       subject = "seam {seam.name}, size {size_name}"
       if length_fault(garment, seam, size) is some(fault) { found.push(Finding { subject, fault }) }
+      if stretch_fault(garment, seam, size) is some(fault) {
+        found.push(Finding { subject, fault })
+      }
+
       for miss in notches.misses(garment, seam, size) {
         found.push(Finding { subject, fault: notch_fault(garment, miss) })
       }
@@ -72,8 +84,24 @@ fn seam_findings(garment: Garment) -> List<Finding> {
   found
 }
 
+fn opening_findings(garment: Garment) -> List<Finding> {
+  var found = List<Finding>()
+  for opening in garment.openings {
+    for size, size_name in garment.sizes {
+      missing = stretch.shortfall(garment, opening, size) else continue
+      found.push(Finding {
+        subject: "opening {opening.name}, size {size_name}",
+        fault: "it's {missing} mm too tight: it stretches to {stretch.reach(garment, opening, size)} mm, "
+          + "and needs {opening.needs_by_size[size]} mm",
+      })
+    }
+  }
+
+  found
+}
+
 pub fn findings(garment: Garment) -> List<Finding> {
-  coverage_findings(garment) + seam_findings(garment)
+  coverage_findings(garment) + seam_findings(garment) + opening_findings(garment)
 }
 
 pub fn report(garment: Garment, found: [Finding]) -> Text {

@@ -106,3 +106,44 @@ test "notches show a piece that's put in backwards" {
   expect found("seam", source.replace("a:sw-se to b:sw-se c:se-sw", "a:se-sw to c:sw-se b:se-sw"))
     .is_empty()
 }
+
+test "an opening stretches as its fabric does in that direction" {
+  (parts, reach) = each(
+    ("around a:sw-se", 300.0),
+    ("around a:sw-nw", 120.0),
+    ("around a:se-sw-nw", 420.0),
+    ("doubled around a:sw-se", 600.0),
+    ("stitching 30% around a:se-sw-nw", 380.0),
+  )
+  source = heading("M", ["a"]) + panel("a", "M", 200.0, 100.0)
+  expect found("opening", source + "opening neck needs {reach} {parts}").is_empty()
+  expect found("opening", source + "opening neck needs {reach + 0.01} {parts}") == [
+    "opening neck, size M: it's 0.01 mm too tight: it stretches to {reach}.00 mm, and needs {reach}.01 mm",
+  ]
+}
+
+test "each size has its own need" {
+  source = heading("S M", ["a"]) + panel("a", "S", 200.0, 90.0) + panel("a", "M", 210.0, 90.0)
+  expect found("opening", source + "opening cuff needs 300 316 around a:sw-se") == [
+    "opening cuff, size M: it's 1.00 mm too tight: it stretches to 315.00 mm, and needs 316.00 mm",
+  ]
+}
+
+test "a sewn opening is as tight as its tighter side" {
+  (length, ease, reach) = each((170.0, "stretch 15%", 255), (260.0, "gather 60", 300))
+  expect found("opening", yoke(length, ease) + "opening o needs {reach} around yoke").is_empty()
+  expect found("opening", yoke(length, ease) + "opening o needs {reach}.01 around yoke").size == 1
+}
+
+test "stitching stretches from the sewn length" {
+  source = yoke(170.0, "stretch 15%")
+  expect found("opening", source + "opening o needs 220 stitching 10% around yoke").is_empty()
+  expect found("opening", source + "opening o needs 221 stitching 10% around yoke").size == 1
+}
+
+test "a side can't be stretched further than its fabric goes" {
+  expect found("seam", yoke(132.0, "stretch 34%")).is_empty()
+  expect found("seam", yoke(130.0, "stretch 35%")) == [
+    "seam yoke, size M: the first side (a) only stretches to 195.00 mm, and has to reach 200.00 mm",
+  ]
+}

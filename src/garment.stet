@@ -25,6 +25,18 @@ pub data Step { edge: Int, from: Text, to: Text }
 // The two sides are sewn together from their first corners to their last.
 pub data Seam { name: Text, first: List<Step>, second: List<Step>, ease: Ease, tolerance: Amount }
 
+// An edge here is one that's in no seam.
+pub type OpeningPart = edge(Int) | seam(Int)
+
+// `stitching` is the most that its stitches stretch. It's doubled if the parts are only half of it.
+pub data Opening {
+  name: Text,
+  parts: List<OpeningPart>,
+  needs_by_size: List<Amount>,
+  stitching: Percent?,
+  is_doubled: Bool,
+}
+
 pub data Tolerances { length: Amount = 2, notch: Amount = 2 }
 
 pub data Garment {
@@ -34,6 +46,7 @@ pub data Garment {
   edges: List<Edge> = [],
   seams: List<Seam> = [],
   finished: List<Step> = [],
+  openings: List<Opening> = [],
 }
 
 pub fn Garment.measured(self, step: Step, size: Int) -> read Measured {

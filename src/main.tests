@@ -7,6 +7,7 @@ fn pocket() -> Text {
     + panel("a", "S", 200.0, 90.0)
     + panel("a", "M", 210.5, 100.0)
     + "seam tube a:sw-nw to a:se-ne\nfinished a:sw-se a:nw-ne\n"
+    + "opening top needs 300 around a:nw-ne\n"
 }
 
 fn with_tool(scene: fn()) {
@@ -24,6 +25,9 @@ test "every edge is measured in every size" with scenarios {
     seam                   S       M
     tube, first side   90.00  100.00
     tube, second side  90.00  100.00
+
+    opening              S       M
+    top, stretched  300.00  315.75
 
     No faults in 1 seam and 2 sizes.
 

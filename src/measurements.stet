@@ -1,6 +1,7 @@
 // Tables of what was measured, to compare with a tape or a size chart.
 import unicode { Align }
 import ./garment { Garment }
+import ./stretch
 import ./units { Length }
 
 fn row(garment: Garment, title: Str, length_in: fn(Int) -> Length) -> List<Text> {
@@ -21,5 +22,11 @@ pub fn tables(garment: Garment) -> Text {
     seams.push(row(garment, "{seam.name}, second side", size => garment.length(seam.second, size)))
   }
 
-  [format(garment, "edge", edges), format(garment, "seam", seams)].join("")
+  openings = garment.openings.map(opening => {
+    row(garment, "{opening.name}, stretched", size => stretch.reach(garment, opening, size))
+  })
+
+  format(garment, "edge", edges)
+    + format(garment, "seam", seams)
+    + format(garment, "opening", openings)
 }

@@ -1,6 +1,8 @@
 // Reads a pattern file into a measured garment. README.md describes the format.
 import ./ease { Difference, Ease }
-import ./garment { Edge, Fabric, Garment, Measured, Piece, Seam, Step, edge_name }
+import ./garment {
+  Edge, Fabric, Garment, Measured, Opening, OpeningPart, Piece, Seam, Step, edge_name,
+}
 import ./outline { Drawn, Outline }
 import ./sewing_line
 import ./statement { Mistake, Statement }
@@ -8,7 +10,17 @@ import ./units { Amount, Length, Percent }
 
 // Statements are read in this order, whatever their order in the file, so each can refer to the
 // kinds before it.
-type Keyword = sizes | tolerance | fabric | piece | outline | fold | allowance | finished | seam
+type Keyword =
+  | sizes
+  | tolerance
+  | fabric
+  | piece
+  | outline
+  | fold
+  | allowance
+  | finished
+  | seam
+  | opening
 
 data Drawing { outline: Outline, line: Int }
 
@@ -286,6 +298,67 @@ fn Reader.read_seam(edit self, edit words: Statement) {
   @garment.seams.push(Seam { name, first, second, ease, tolerance })
 }
 
+// One length for every size, or one for each.
+fn Reader.read_by_size(self, edit words: Statement) -> List<Amount> {
+  var amounts: List<Amount> = [words.amount()]
+  while words.peek() is some(next) and next.to_float() is not none { amounts.push(words.amount()) }
+
+  count = @garment.sizes.size
+  if amounts.size == 1 { return amounts.repeat(count) }
+  if amounts.size != count {
+    fail words.mistake("expected one length, or one for each size, but found {amounts.size}")
+  }
+
+  amounts
+}
+
+// A sewn edge can't be listed by itself, or the band that holds it in would be overlooked.
+fn Reader.opening_parts(self, word: Str, words: Statement) -> List<OpeningPart> {
+  if not word.has(':') {
+    return [:seam(@seam_indexes.get(word) else fail words.mistake("there's no seam named {word}"))]
+  }
+
+  @path(word, words).map(step => {
+    for seam in @garment.seams {
+      if (seam.first + seam.second).any(joined => joined.edge == step.edge) {
+        name = @garment.edges[step.edge].name
+        fail words.mistake("{name} is in seam {seam.name}, so list that seam instead")
+      }
+    }
+
+    OpeningPart.edge(step.edge)
+  })
+}
+
+fn Reader.read_opening(edit self, edit words: Statement) {
+  name = words.name("the opening's name")
+  if @garment.openings.any(opening => opening.name == name) {
+    fail words.mistake("there are two openings named {name}")
+  }
+
+  words.skip("needs")
+  needs_by_size = @read_by_size(edit words)
+  var stitching: Percent? = none, is_doubled = false
+  loop {
+    match words.option(["stitching", "doubled", "around"]) {
+      some("stitching") => stitching = words.percent()
+      some("doubled") => is_doubled = true
+      else => break
+    }
+  }
+
+  var parts = List<OpeningPart>()
+  while parts.is_empty() or words.has_more() {
+    word = words.word("`around` and the opening's seams or edges")
+    for part in @opening_parts(word, words) {
+      if parts.has(part) { fail words.mistake("`{word}` repeats a part of the opening") }
+      parts.push(part)
+    }
+  }
+
+  @garment.openings.push(Opening { name, parts, needs_by_size, stitching, is_doubled })
+}
+
 pub fn read_garment(source: Str) -> Garment {
   var statements = statement.split(source), reader = Reader {}
   for words in statements {
@@ -308,6 +381,7 @@ pub fn read_garment(source: Str) -> Garment {
         :allowance => reader.read_allowance(edit words)
         :finished => reader.read_finished(edit words)
         :seam => reader.read_seam(edit words)
+        :opening => reader.read_opening(edit words)
       }
     }
 

@@ -38,6 +38,24 @@ test "a mistake in a statement is reported with its line" {
     ("allowance 5 a:sw-ne", "a has no edge from `sw` to `ne`"),
     ("tolerance length 1 length 2", "`length` is given twice"),
     ("seam s a:sw-se and a:nw-ne", "expected `to`, but found `and`"),
+    (
+      "opening o needs 1 2 around a:sw-se",
+      "expected one length, or one for each size, but found 2",
+    ),
+    (
+      "opening o needs 1 a:sw-se",
+      "expected `stitching` or `doubled` or `around`, but found `a:sw-se`",
+    ),
+    (
+      "opening o needs 1 doubled",
+      "expected `around` and the opening's seams or edges after `doubled`",
+    ),
+    ("opening o needs 1 around neck", "there's no seam named neck"),
+    ("opening o needs 1 around a:sw-se a:se-sw", "`a:se-sw` repeats a part of the opening"),
+    (
+      "opening o needs 1 around a:se-sw\nseam s a:sw-se to a:nw-ne",
+      "a:se-sw is in seam s, so list that seam instead",
+    ),
     ("seam s a:sw-se to", "expected an edge after `to`"),
     ("seam s a:sw-se to a:nw-ne gather 1 stretch 1", "a seam can't both gather and stretch"),
     (
