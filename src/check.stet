@@ -2,6 +2,7 @@
 import ./coverage { Role }
 import ./ease
 import ./garment { Garment, Seam, Step }
+import ./grading { Shrinkage }
 import ./notches { Mark, Miss }
 import ./stretch
 
@@ -100,8 +101,46 @@ fn opening_findings(garment: Garment) -> List<Finding> {
   found
 }
 
+fn shrink_finding(garment: Garment, piece: Int, size: Int, shrinkage: Shrinkage) -> Finding {
+  (size_name, larger_name) = (garment.sizes[size], garment.sizes[shrinkage.larger_size])
+  match shrinkage.what {
+    :edge(index) => {
+      edge = garment.edges[index]
+      (length, larger) = (edge.by_size[size].length, edge.by_size[shrinkage.larger_size].length)
+      Finding {
+        subject: "edge {edge.name}, size {size_name}",
+        fault: "it's {larger - length} mm shorter than in size {larger_name}: {length} mm against {larger} mm",
+      }
+    }
+    :area => {
+      areas = garment.pieces[piece].area_by_size
+      loss = areas[shrinkage.larger_size] - areas[size]
+      Finding {
+        subject: "piece {garment.pieces[piece].name}, size {size_name}",
+        fault: "its area is {loss.to_int(:up)} square mm less than in size {larger_name}",
+      }
+    }
+  }
+}
+
+fn shrink_findings(garment: Garment) -> List<Finding> {
+  var found = List<Finding>()
+  for piece in 0..garment.pieces.size {
+    for size in 0..garment.sizes.size {
+      for shrinkage in grading.shrinkages(garment, piece, size) {
+        found.push(shrink_finding(garment, piece, size, shrinkage))
+      }
+    }
+  }
+
+  found
+}
+
 pub fn findings(garment: Garment) -> List<Finding> {
-  coverage_findings(garment) + seam_findings(garment) + opening_findings(garment)
+  coverage_findings(garment)
+    + seam_findings(garment)
+    + opening_findings(garment)
+    + shrink_findings(garment)
 }
 
 pub fn report(garment: Garment, found: [Finding]) -> Text {

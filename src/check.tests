@@ -147,3 +147,33 @@ test "a side can't be stretched further than its fabric goes" {
     "seam yoke, size M: the first side (a) only stretches to 195.00 mm, and has to reach 200.00 mm",
   ]
 }
+
+fn graded(widths: [F64]) -> Text {
+  var source = heading("S M L", ["a"]) + "finished a:sw-se-ne-nw-sw\n"
+  for at, size in ["S", "M", "L"] { source += panel("a", size, widths[at], 100.0) }
+  source
+}
+
+test "an edge that shrinks is reported, even a little at a time" {
+  expect found("", graded([200.0, 200.0, each(199.5, 200.0, 210.0)])).is_empty()
+  expect found("", graded([200.0, 199.6, 199.2])) == [
+    "edge a:ne-nw, size L: it's 0.80 mm shorter than in size S: 199.20 mm against 200.00 mm",
+    "edge a:se-sw, size L: it's 0.80 mm shorter than in size S: 199.20 mm against 200.00 mm",
+  ]
+  expect found("", graded([200.0, 199.6, 199.2]) + "tolerance shrink 1").is_empty()
+}
+
+test "shrinking that's expected is left out" {
+  source = graded([200.0, 210.0, 205.0])
+  expect found("", source + "may_shrink a:nw-ne").size == 1
+  expect found("", source + "may_shrink a").size == 2
+  expect found("", source + "may_shrink a:nw-ne a:sw-se")
+    == ["piece a, size L: its area is 500 square mm less than in size M"]
+  expect found("", source + "may_shrink a:nw-ne a:sw-se a").is_empty()
+}
+
+test "a piece can shrink while no edge does" {
+  source = graded([200.0, 200.0, 200.0]).replace("L sw=-10,-10", "L sw=-10,-10 100,-5")
+    + "tolerance shrink 0.7"
+  expect found("", source).map(line => Text(line.cut(':').0)) == ["piece a, size L"]
+}

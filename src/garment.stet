@@ -7,7 +7,12 @@ import ./units { Amount, Length, Percent }
 pub data Fabric { along: Percent, across: Percent }
 
 // Areas are inside the sewing line, in square millimetres.
-pub data Piece { name: Text, fabric: Fabric, area_by_size: List<Length> = [] }
+pub data Piece {
+  name: Text,
+  fabric: Fabric,
+  area_by_size: List<Length> = [],
+  may_shrink: Bool = false,
+}
 
 // An edge's sewing line in one size. Notches are measured from the corner whose name sorts first.
 pub data Measured { length: Length, with_grain: Length, notches: List<Length> }
@@ -17,7 +22,7 @@ pub fn Measured.notches_toward(self, from: Str, to: Str) -> List<Length> {
   if from < to { @notches } else { @notches.reversed().map(notch => @length - notch) }
 }
 
-pub data Edge { name: Text, piece: Int, by_size: List<Measured> = [] }
+pub data Edge { name: Text, piece: Int, by_size: List<Measured> = [], may_shrink: Bool = false }
 
 // An edge, followed from one named corner to the other.
 pub data Step { edge: Int, from: Text, to: Text }
@@ -37,7 +42,7 @@ pub data Opening {
   is_doubled: Bool,
 }
 
-pub data Tolerances { length: Amount = 2, notch: Amount = 2 }
+pub data Tolerances { length: Amount = 2, notch: Amount = 2, shrink: Amount = 0.5 }
 
 pub data Garment {
   sizes: List<Text> = [],

@@ -21,6 +21,7 @@ type Keyword =
   | finished
   | seam
   | opening
+  | may_shrink
 
 data Drawing { outline: Outline, line: Int }
 
@@ -49,12 +50,13 @@ fn Reader.read_sizes(edit self, edit words: Statement) {
 }
 
 fn Reader.read_tolerance(edit self, edit words: Statement) {
-  while words.option(["length", "notch"]) is some(option) {
+  while words.option(["length", "notch", "shrink"]) is some(option) {
     if @tolerances_given.has(option) { fail words.mistake("`{option}` is given twice") }
     @tolerances_given.add(option)
     match option {
       "length" => @garment.tolerances.length = words.amount()
-      else => @garment.tolerances.notch = words.amount()
+      "notch" => @garment.tolerances.notch = words.amount()
+      else => @garment.tolerances.shrink = words.amount()
     }
   }
 }
@@ -359,6 +361,19 @@ fn Reader.read_opening(edit self, edit words: Statement) {
   @garment.openings.push(Opening { name, parts, needs_by_size, stitching, is_doubled })
 }
 
+fn Reader.read_may_shrink(edit self, edit words: Statement) {
+  loop {
+    word = words.word("an edge or a piece")
+    if word.has(':') {
+      for step in @path(word, words) { @garment.edges[step.edge].may_shrink = true }
+    } else {
+      @garment.pieces[@piece_named(word, words)].may_shrink = true
+    }
+
+    if not words.has_more() { return }
+  }
+}
+
 pub fn read_garment(source: Str) -> Garment {
   var statements = statement.split(source), reader = Reader {}
   for words in statements {
@@ -382,6 +397,7 @@ pub fn read_garment(source: Str) -> Garment {
         :finished => reader.read_finished(edit words)
         :seam => reader.read_seam(edit words)
         :opening => reader.read_opening(edit words)
+        :may_shrink => reader.read_may_shrink(edit words)
       }
     }
 
