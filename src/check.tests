@@ -1,5 +1,6 @@
 import ./reader
 import ./samples { heading, panel }
+import ./units { Length }
 
 // The findings whose subjects start with `kind`.
 fn found(kind: Str, source: Str) -> List<Text> {
@@ -176,4 +177,68 @@ test "a piece can shrink while no edge does" {
   source = graded([200.0, 200.0, 200.0]).replace("L sw=-10,-10", "L sw=-10,-10 100,-5")
     + "tolerance shrink 0.7"
   expect found("", source).map(line => Text(line.cut(':').0)) == ["piece a, size L"]
+}
+
+// A panel in a row of them, which may be turned end for end. Its notch is in quarters of its width.
+data RowPanel { tens: Tens, notch: Quarter?, is_turned: Bool }
+type Tens = Int where 1 <= it <= 4
+type Quarter = Int where 1 <= it <= 3
+
+// What the model knows of one side. `marks` includes its notches, joins and ends.
+data ModelSide {
+  source: Text = "",
+  paths: Text = "",
+  length: Int = 0,
+  notches: List<Int> = [],
+  marks: List<Int>,
+}
+
+fn model_side(prefix: Str, row: [RowPanel], scale: Int) -> ModelSide {
+  var side = ModelSide { marks: [0] }
+  for index, each_panel in row {
+    (name, width) = ("{prefix}{index}", each_panel.tens * 40)
+    var drawn = List<F64>()
+    if each_panel.notch is some(quarter) {
+      from_sw = width * quarter / 4
+      drawn.push(F64(from_sw * scale))
+      side.notches.push(side.length + if each_panel.is_turned { width - from_sw } else { from_sw })
+    }
+
+    side.source += "piece {name} knit allowance 10\n"
+      + panel(name, "M", F64(width * scale), 50.0, drawn)
+    side.paths += if each_panel.is_turned { " {name}:se-sw" } else { " {name}:sw-se" }
+    side.length += width
+    side.marks.push(side.length)
+  }
+
+  side.marks.extend(side.notches)
+  side
+}
+
+test "seams across several panels match a plain model" (
+  first_row: [RowPanel; 3],
+  second_row: [RowPanel; 3],
+  counts: (Quarter, Quarter),
+  is_gathered: Bool,
+) {
+  first = model_side("a", first_row[..counts.0], if is_gathered { 2 } else { 1 })
+  second = model_side("b", second_row[..counts.1], 1)
+  source = heading("M", [])
+    + first.source
+    + second.source
+    + "seam s{first.paths} to{second.paths} {if is_gathered { "gather 100%" } else { "" }}"
+  lines = found("seam", source)
+  expect lines.count(line => line.contains(" mm too "))
+    == if first.length == second.length { 0 } else { 1 }
+
+  // A stray notch is reported, or else named as the one that another notch misses.
+  garment = reader.read_garment(source)
+  misses = notches.misses(garment, garment.seams[0], 0)
+  strays = first.notches.filter(at => not second.marks.has(at))
+    + second.notches.filter(at => not first.marks.has(at))
+  expect lines.count(line => line.contains("the nearest mark")) == misses.size
+  expect misses.all(miss => strays.any(at => Length(at) == miss.notch.at))
+  for at in strays {
+    expect misses.any(miss => miss.notch.at == Length(at) or miss.nearest.at == Length(at))
+  }
 }

@@ -2,6 +2,8 @@
 import server/scenarios { CommandResult, run_command, start_command }
 import ./samples { heading, panel }
 
+const tee: [u8] = embed "../examples/tee.seams"
+
 fn pocket() -> Text {
   heading("S M", ["a"])
     + panel("a", "S", 200.0, 90.0)
@@ -11,7 +13,7 @@ fn pocket() -> Text {
 }
 
 fn with_tool(scene: fn()) {
-  scenarios.run(main, autostart: false, files: [("pocket", pocket().bytes)], scene)
+  scenarios.run(main, autostart: false, files: [("pocket", pocket().bytes), ("tee", tee)], scene)
 }
 
 test "every edge is measured in every size" with scenarios {
@@ -48,6 +50,42 @@ test "a fault ends with 1" with scenarios {
     input = pocket().replace("a:se-ne", "a:se-ne gather 5% tolerance 4.5")
     expect run_command("-", input) == CommandResult { exit_code: 1, stdout }
   })
+}
+
+test "the example has the three faults that were put in it" with scenarios {
+  stdout = """
+    seam side, size L: the first side (front) is 6.00 mm too short: it's 469.00 mm, and the second (back) is 475.00 mm
+    seam armhole, size M: the notch 96.65 mm along sleeve:front_pit-back_pit is 5.00 mm from the nearest mark opposite, the notch 90.00 mm along front:pit-shoulder
+    opening neck, size S: it's 7.56 mm too tight: it stretches to 587.44 mm, and needs 595.00 mm
+    3 faults in 5 seams and 3 sizes.
+
+    """
+  with_tool(() => {
+    expect run_command("tee") == CommandResult { exit_code: 1, stdout }
+  })
+}
+
+// All that's printed for a pattern, with no tolerance, so that the least difference would show.
+fn strict_output(source: Str) -> Text {
+  garment = reader.read_garment("{source}\ntolerance length 0 notch 0 shrink 0")
+  measurements.tables(garment) + check.report(garment, check.findings(garment))
+}
+
+test "redrawing outlines in either direction, from any point, changes nothing" (
+  redrawings: [(Bool, u8); 12],
+) {
+  source = tee.utf8() else panic("the example is text")
+  parts = source.split_text("\noutline ").list()
+  var redrawn = Text(parts[0])
+  for index, part in parts[1..] {
+    (is_reversed, start) = redrawings[index]
+    var words = part.words().map(word => Text(word))
+    if is_reversed { words[2..].reverse() }
+    words[2..].rotate_left(Int(start) % (words.size - 2))
+    redrawn += "\noutline {words.join(" ")}"
+  }
+
+  expect strict_output(redrawn) == strict_output(source)
 }
 
 test "a file that can't be checked ends with 2" with scenarios {
