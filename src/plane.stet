@@ -27,6 +27,16 @@ pub fn signed_area(ring: [Vector]) -> F64 {
 
 pub data Segment { from: Vector, to: Vector }
 
+pub fn Segment.distance_to_ends(self, point: Vector) -> F64 {
+  min(distance(point, @from), distance(point, @to))
+}
+
+pub fn Segment.distance_to(self, point: Vector) -> F64 {
+  heading = (@to - @from).normalize() else return distance(point, @from)
+  is_alongside = 0.0 <= (point - @from).dot(heading) <= distance(@from, @to)
+  if is_alongside { heading.cross(point - @from).abs() } else { @distance_to_ends(point) }
+}
+
 // Outlines are full of level and upright lines, so a sweep along either axis would meet thousands
 // of segments at once.
 const sweep_axis = vec2(0.8, 0.6)

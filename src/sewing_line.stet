@@ -2,7 +2,7 @@
 import vectors { vec2 }
 import ./offset { Offset, Track }
 import ./outline { CutEdge, Outline }
-import ./plane { Vector }
+import ./plane { Segment, Vector }
 import ./units { Length, Point }
 
 pub data SewnEdge {
@@ -60,7 +60,42 @@ fn cut_line(edge: CutEdge) -> CutLine {
   }
 
   points.push(end)
+  notches.sort()
   CutLine { points, notches }
+}
+
+// Rounding to a tenth of a millimetre moves a point off its line by less than `jitter`. Between
+// points that are closer than `min_span`, that's enough to turn a curve into a longer zigzag.
+const jitter = 0.15
+const min_span = 2.0
+
+// A point between a span's ends that has to be kept: a real bend, or else one that halves the span.
+fn point_to_keep(span: [Vector]) -> Int? {
+  chord = Segment { from: span[0], to: span[span.size - 1] }
+  between = span[1..span.size - 1]
+  farthest = try between.find_max_by(point => chord.distance_to(point))
+  if chord.distance_to(between[farthest]) > jitter { return farthest + 1 }
+
+  middle = try between.find_max_by(point => chord.distance_to_ends(point))
+  if chord.distance_to_ends(between[middle]) >= min_span { middle + 1 } else { none }
+}
+
+// Leaves out the crowded points that add nothing but jitter. Notches are always kept.
+fn CutLine.smoothed(self) -> CutLine {
+  var kept = [0] + @notches + [@points.size - 1]
+  kept.dedup()
+  var spans = List.filled_by(kept.size - 1, at => (kept[at], kept[at + 1]))
+  while spans.pop() is some((first, last)) {
+    index = first + (point_to_keep(@points[first..last + 1]) else continue)
+    kept.push(index)
+    spans.extend([(first, index), (index, last)])
+  }
+
+  kept.sort()
+  CutLine {
+    points: kept.map(index => @points[index]),
+    notches: @notches.map(notch => kept.partition_point(index => index < notch)),
+  }
 }
 
 // The same ring on whole thousandths and without repeated points, for an exact test of crossings.
@@ -152,7 +187,7 @@ pub fn measure(
   grain_angle: F64,
 ) -> SewingLine {
   edges = outline.edges()
-  cuts = edges.map(edge => cut_line(edge))
+  cuts = edges.map(edge => cut_line(edge).smoothed())
   cut_ring = cuts.flat_map(cut => copy cut.points)
   if plane.self_contact(exact_ring(cut_ring)) is some(point) { fail Problem.crosses_itself(point) }
 

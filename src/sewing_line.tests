@@ -82,7 +82,7 @@ test "an armhole's sewing line is longer than its cut edge" {
   armhole = line.edges.first_where(edge => edge.notches.size == 1) else panic("it has a notch")
 
   trimmed = (10.0 / 110.0).asin()
-  expect armhole.length == rounded(110.0 * (pi / 2.0 - 2.0 * trimmed))
+  expect (armhole.length - rounded(110.0 * (pi / 2.0 - 2.0 * trimmed))).abs() <= 0.01
   from_a = if armhole.from == "a" {
     armhole.notches[0]
   } else {
@@ -90,6 +90,19 @@ test "an armhole's sewing line is longer than its cut edge" {
   }
 
   expect (from_a - rounded(110.0 * (pi / 6.0 - trimmed))).abs() <= 0.02
+}
+
+test "crowded points that were rounded don't lengthen a curve" {
+  // This is half a disc of radius 200, on a grid of 0.1 mm. It's sewn at a radius of 190.
+  steps = each(600, 1000, 2400, 9000)
+  arc = List.filled_by(steps + 1, step => {
+    angle = pi * F64(step) / F64(steps)
+    name = if step == 0 { "a" } else if step == steps { "b" } else { "" }
+    at((2000.0 * angle.cos()).round() / 10.0, (2000.0 * angle.sin()).round() / 10.0, name)
+  })
+
+  expected = rounded(190.0 * (pi - 2.0 * (10.0 / 190.0).asin()))
+  expect (lengths(arc + [at(0.0, 0.0, "c")])[0] - expected).abs() <= 0.2
 }
 
 test "a notch in the next allowance marks the end" {
