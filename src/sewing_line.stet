@@ -116,6 +116,9 @@ fn exact_ring(ring: [Vector]) -> List<Point> {
 // Where one edge's sewing line ends and the next one's starts, as distances along their tracks.
 data Meeting { end: F64, start: F64 }
 
+// How far the meeting is from the ends of the two tracks, in all.
+fn Meeting.shift(self, before: Track) -> F64 { (before.length() - @end).abs() + @start.abs() }
+
 // The crossing of two tracks that's nearest to their corner, if each may run on by `overrun`.
 fn nearest_crossing(before: Track, after: Track, overrun: F64) -> Meeting? {
   before_stops = before.stops(0.0, before.length() + overrun)
@@ -128,7 +131,7 @@ fn nearest_crossing(before: Track, after: Track, overrun: F64) -> Meeting? {
       }
     })
 
-  try meetings.min_by(meeting => (before.length() - meeting.end).abs() + meeting.start.abs())
+  try meetings.min_by(meeting => meeting.shift(before))
 }
 
 // Where the outline turns by less than 20 degrees, it counts as running straight on.
@@ -142,7 +145,15 @@ fn meeting(before: Track, after: Track, corner: Vector, depth: F64) -> Meeting {
 
   (heading_in, heading_out) = (before.heading_at(before.length()), after.heading_at(0.0))
   (cosine, sine) = (heading_in.dot(heading_out), heading_in.cross(heading_out).abs())
-  if cosine < straight_on_cosine and sine > 1e-6 {
+  if cosine >= straight_on_cosine {
+    // The real corner may be a bend just beside the named one.
+    if nearest_crossing(before, after, depth) is some(crossing)
+        and crossing.shift(before) <= depth
+        and before.heading_at(crossing.end).dot(after.heading_at(crossing.start))
+          < straight_on_cosine {
+      return crossing
+    }
+  } else if sine > 1e-6 {
     // Straight lines cross within half of this. The rest is for curves.
     overrun = 4.0 * depth / sine
     if nearest_crossing(before, after, overrun) is some(crossing) { return crossing }

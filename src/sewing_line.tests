@@ -154,6 +154,61 @@ test "any triangle shrinks about its inner circle" (x: u8, y: u8, base: u8, step
   }
 }
 
+// What's left of a convex ring once `depth` is cut from the left of the line from a to b.
+fn clipped(ring: [Vector], a: Vector, b: Vector, depth: F64) -> List<Vector> {
+  heading = (b - a).normalize_or_zero()
+  var left = List<Vector>()
+  for index, from in ring {
+    to = ring[(index + 1) % ring.size]
+    (from_depth, to_depth) = (heading.cross(from - a) - depth, heading.cross(to - a) - depth)
+    if from_depth >= 0.0 { left.push(from) }
+    if from_depth * to_depth < 0.0 {
+      left.push(from.mix(to, from_depth / (from_depth - to_depth)))
+    }
+  }
+
+  left
+}
+
+// Three named corners lie on an oval, with any number of bends between them.
+fn expect_trimmed_perimeter(bends: [u8], height: u8, allowance: u8) {
+  names = Map.of_pairs([(0, "a"), (70, "b"), (150, "c")])
+  var steps = names.keys() + bends.map(bend => Int(bend))
+  steps.sort()
+  steps.dedup()
+  drawing = steps.map(step => {
+    angle = pi * F64(step) / 128.0
+    at(400.0 * angle.cos(), (150.0 + F64(height)) * angle.sin(), names.get(step) else "")
+  })
+
+  depth = allowance % 40
+  ring = drawing.map(drawn => plane.vector_of(drawn.point))
+  var trimmed = ring
+  for index, from in ring {
+    trimmed = clipped(trimmed, from, ring[(index + 1) % ring.size], F64(depth))
+  }
+
+  var perimeter = 0.0
+  for index, from in trimmed {
+    perimeter += plane.distance(from, trimmed[(index + 1) % trimmed.size])
+  }
+
+  line = measure(Outline.of(drawing), (_, _) => Length(depth), 0.0)
+  expect (line.edges.sum(edge => edge.length) - rounded(perimeter)).abs() <= 0.05
+}
+
+test "a convex piece is sewn along what's left when each side is trimmed" (
+  bends: List<u8>,
+  height: u8,
+  allowance: u8,
+) {
+  expect_trimmed_perimeter(bends, height, allowance)
+}
+
+test "a named corner may be a slight bend just before a sharp one" {
+  expect_trimmed_perimeter([129, 151], 89, 11)
+}
+
 test "no outline makes the measuring panic" (points: List<(u8, u8, Bool)>, allowance: u8) {
   drawing = List.filled_by(points.size, index => {
     (x, y, is_corner) = points[index]
