@@ -186,7 +186,7 @@ fn sewn_edge(edge: CutEdge, cut: CutLine, moved: Offset, stops: [F64], grain: Ve
     from: edge.from,
     to: edge.to,
     length: rounded(end - start),
-    with_grain: rounded(with_grain),
+    with_grain: rounded(min(with_grain, end - start)),  // A sum of floats can come out a hair over.
     notches,
   }
 }
