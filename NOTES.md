@@ -5,13 +5,42 @@
   Should it read a CAD export, such as DXF-AAMA, directly?
 - SPEC.md gives no tolerances. Unless a file says otherwise, lengths and notches may be 2 mm out, and
   an edge may shrink by 0.5 mm. Are those the factory's figures?
+- A notch at an end of its own side of a seam, or at a join between that side's pieces, is taken to
+  mark the allowance, and needs no partner. Is that how the factory notches its patterns?
 
 ## Rules that must always hold
 1. Lengths are taken along the sewing line, never along the cut edge.
 2. A seam is faulted exactly when its sides differ by more than the tolerance, after the gathering or
    stretching that I asked for is allowed for.
-3. A notch that has nothing to line up with is always reported.
+3. A notch that has nothing to line up with is always reported, unless it only marks an allowance.
 4. An opening that won't stretch far enough is never passed.
 5. An edge that's shorter than in a smaller size is reported, unless I said that it may be.
 6. Every edge is joined or declared finished exactly once, or I'm told which isn't.
 7. Drawing an outline the other way round never changes the findings.
+
+## Other rules
+- Lengths are rounded to 0.01 mm. A difference that equals the tolerance passes. Openings have none.
+- Coordinates and lengths are within 100 m, and percentages are up to 10,000%.
+- A name can't contain `:`, `-`, `=` or a comma, apart from a size's. No corner is named `notch`.
+- Sewing lines meet in a sharp point at every corner, inside or outside. Where an outline turns by less
+  than 20 degrees at a named corner, both stop opposite it, and a step between two allowances isn't
+  counted in either edge.
+- Points within 0.2 mm of each other are one point. Points within 2 mm of each other are thinned out
+  where that moves the line by no more than 0.15 mm.
+- An outline that crosses itself, or is anywhere too narrow for its allowances, stops the whole check.
+  So does a named edge that the allowances swallow, so a clipped corner should be left unnamed.
+- A notch is a point on the outline, and not a slit that's drawn into it. One that lies in the next
+  edge's allowance counts as being at its own edge's end.
+- Notches are compared from the seam's start, as the second side lies flat. The first side is scaled by
+  the declared ease, and not by its actual length, so a wrong length doesn't move the notches before it.
+- Two notches that are each other's nearest mark, and miss, are one fault. One mark can serve several
+  notches that are all within tolerance of it.
+- A corner in the middle of one piece's run along a seam isn't a mark, since an operator can't see it.
+- A side that's to be stretched is also faulted if its fabric can't reach the other side's length.
+- At an angle to the grain, stretch is `along` times the cosine squared plus `across` times the sine
+  squared. A woven piece that's cut on the bias for its stretch needs a `fabric` of its own.
+- An opening's parts are taken on trust to go round it once. None may be listed twice.
+- In half a garment, an edge that's sewn to its own mirror image is declared `finished`.
+- A size is compared with the largest of all the sizes below it. A piece's area is reported only if
+  none of its edges is in that size, and may fall by the shrink tolerance times half its perimeter.
+- Faults are listed in this order: edges that are missed or repeated, seams, openings, and shrinking.
