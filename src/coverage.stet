@@ -14,13 +14,7 @@ fn add_seam(edit roles: [List<Role>], name: Str, steps: [Step]) {
     roles[edge].size == (old roles)[edge].size + times_in(steps, edge)
   }
 
-  for at, step in steps {
-    invariant every edge in 0..roles.size {
-      roles[edge].size == (old roles)[edge].size + times_in(steps[..at], edge)
-    }
-
-    roles[step.edge].push(:seam(name))
-  }
+  for step in steps { roles[step.edge].push(:seam(name)) }
 }
 
 // What each edge is used for.
