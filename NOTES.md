@@ -27,8 +27,9 @@
   counted in either edge.
 - Points within 0.2 mm of each other are one point. Points within 2 mm of each other are thinned out
   where that moves the line by no more than 0.15 mm.
-- An outline that crosses itself, or is anywhere too narrow for its allowances, stops the whole check.
-  So does a named edge that the allowances swallow, so a clipped corner should be left unnamed.
+- An outline that crosses itself, or has a waist or a tab too narrow for its allowances, stops the
+  whole check. So does a named edge that the allowances swallow, so name only one end of a
+  clipped corner.
 - A notch is a point on the outline, and not a slit that's drawn into it. One that lies in the next
   edge's allowance counts as being at its own edge's end.
 - Notches are compared from the seam's start, as the second side lies flat. The first side is scaled by
