@@ -149,6 +149,36 @@ test "a side can't be stretched further than its fabric goes" {
   ]
 }
 
+// Cuts one of a pattern's pieces from a fabric that stretches as much in every direction.
+fn recut(source: Str, piece: Str, percent: Int) -> Text {
+  source.replace("piece {piece} knit", "piece {piece} {piece}_fabric")
+    + "fabric {piece}_fabric along {percent}% across {percent}%\n"
+}
+
+test "a free edge stretches as its own piece's fabric does" {
+  source = recut(recut(yoke(200.0), "b", 0), "c", 100)
+  (parts, reach) =
+    each(("a:nw-ne", 300), ("b:nw-ne", 120), ("c:nw-ne", 160), ("c:nw-ne b:nw-ne a:nw-ne", 580))
+  expect found("opening", source + "opening o needs {reach} around {parts}").is_empty()
+  expect found("opening", source + "opening o needs {reach}.01 around {parts}").size == 1
+}
+
+test "each piece in a side stretches as its own fabric does" {
+  // Piece b is woven and c is mesh, so together they go from 200 mm to 280 mm.
+  (side, names) = each(("b:sw-se c:sw-se", "b, c"), ("c:sw-se b:sw-se", "c, b"))
+  sewn_to = each(282.0, 283.0)
+  source = recut(recut(yoke(sewn_to), "b", 0), "c", 100)
+    + "seam band {side} to a:sw-se stretch {sewn_to - 200.0}"
+  expect found("seam band", source)
+    == if sewn_to == 282.0 {
+      []
+    } else {
+      [
+        "seam band, size M: the first side ({names}) only stretches to 280.00 mm, and has to reach 283.00 mm",
+      ]
+    }
+}
+
 fn graded(widths: [F64]) -> Text {
   var source = heading("S M L", ["a"]) + "finished a:sw-se-ne-nw-sw\n"
   for at, size in ["S", "M", "L"] { source += panel("a", size, widths[at], 100.0) }
