@@ -179,6 +179,19 @@ test "each piece in a side stretches as its own fabric does" {
     }
 }
 
+test "a mesh panel can't make up for a woven one in the same opening" {
+  // The woven 120 mm stays as it is. The mesh 80 mm goes as far as the band or the stitches let it.
+  (stitching, reach) = each(("", 240), ("stitching 25%", 220))
+  panels_first = each(false, true)
+  var source = recut(recut(yoke(200.0), "b", 0), "c", 200)
+  if panels_first {
+    source = source.replace("a:sw-se to b:sw-se c:se-sw", "b:sw-se c:se-sw to a:sw-se")
+  }
+
+  expect found("opening", source + "opening o needs {reach} {stitching} around yoke").is_empty()
+  expect found("opening", source + "opening o needs {reach}.01 {stitching} around yoke").size == 1
+}
+
 fn graded(widths: [F64]) -> Text {
   var source = heading("S M L", ["a"]) + "finished a:sw-se-ne-nw-sw\n"
   for at, size in ["S", "M", "L"] { source += panel("a", size, widths[at], 100.0) }

@@ -1,6 +1,7 @@
 // How far edges can be pulled, and whether that's far enough.
 import ./ease { share_of }
-import ./garment { Fabric, Garment, Measured, Opening, OpeningPart, Seam, Step }
+import ./garment { Edge, Fabric, Garment, Measured, Opening, OpeningPart, Seam, Step }
+import ./layers { Strip }
 import ./units { Amount, Length, Percent }
 
 fn stretched_edge(edge: Measured, fabric: Fabric) -> Length {
@@ -16,8 +17,15 @@ fn stretched_edge(edge: Measured, fabric: Fabric) -> Length {
     + share_of(edge.length - edge.with_grain, fabric.across)
 }
 
+fn strips(garment: Garment, steps: [Step], size: Int) -> List<Strip> {
+  steps.map(step => {
+    edge = garment.measured(step, size)
+    Strip { length: edge.length, reach: stretched_edge(edge, garment.piece_of(step).fabric) }
+  })
+}
+
 pub fn stretched(garment: Garment, steps: [Step], size: Int) -> Length {
-  steps.sum(step => stretched_edge(garment.measured(step, size), garment.piece_of(step).fabric))
+  strips(garment, steps, size).sum(strip => strip.reach)
 }
 
 // Whether a side that's to be stretched onto the other won't go that far.
@@ -27,32 +35,42 @@ pub fn is_overstretched(garment: Garment, seam: Seam, size: Int) -> Bool {
 }
 
 // The most that stitching lets a sewn length be pulled to.
-fn held_by(stitching: Percent?, sewn: Length, fabric_reach: Length) -> Length {
+fn stitches_reach(sewn: Length, stitching: Percent) -> Length { sewn + share_of(sewn, stitching) }
+
+fn edge_reach(garment: Garment, edge: Edge, stitching: Percent?, size: Int) -> Length {
+  fabric_reach = stretched_edge(edge.by_size[size], garment.pieces[edge.piece].fabric)
+  most = stitching else return fabric_reach
+  min(fabric_reach, stitches_reach(edge.by_size[size].length, most))
+}
+
+fn seam_reach(garment: Garment, seam: Seam, stitching: Percent?, size: Int) -> Length {
+  sewn = garment.length(seam.second, size)
+  var sewn_together: List<List<Strip>> = [
+    strips(garment, seam.first, size),
+    strips(garment, seam.second, size),
+  ]
   if stitching is some(most) {
-    min(fabric_reach, sewn + share_of(sewn, most))
-  } else {
-    fabric_reach
+    sewn_together.push([Strip { length: sewn, reach: stitches_reach(sewn, most) }])
   }
+
+  layers.reach_together(sewn_together, sewn)
 }
 
 fn part_reach(garment: Garment, part: OpeningPart, stitching: Percent?, size: Int) -> Length {
   // A seam opens no further than either of its sides.
-  claim if part is :seam(index) {
-    result <= stretched(garment, garment.seams[index].first, size)
-      and result <= stretched(garment, garment.seams[index].second, size)
+  claim if part is :seam(index)
+      and stretched(garment, garment.seams[index].first, size) returns side {
+    result <= side
+  }
+
+  claim if part is :seam(index)
+      and stretched(garment, garment.seams[index].second, size) returns side {
+    result <= side
   }
 
   match part {
-    :edge(index) => {
-      edge = garment.edges[index]
-      fabric_reach = stretched_edge(edge.by_size[size], garment.pieces[edge.piece].fabric)
-      held_by(stitching, edge.by_size[size].length, fabric_reach)
-    }
-    :seam(index) => {
-      seam = garment.seams[index]
-      tighter = min(stretched(garment, seam.first, size), stretched(garment, seam.second, size))
-      held_by(stitching, garment.length(seam.second, size), tighter)
-    }
+    :edge(index) => edge_reach(garment, garment.edges[index], stitching, size)
+    :seam(index) => seam_reach(garment, garment.seams[index], stitching, size)
   }
 }
 
