@@ -1,5 +1,5 @@
 import ./reader
-import ./samples { heading, panel }
+import ./samples { Quarter, heading, panel }
 import ./units { Length }
 
 // The findings whose subjects start with `kind`.
@@ -225,7 +225,6 @@ test "a piece can shrink while no edge does" {
 // A panel in a row of them, which may be turned end for end. Its notch is in quarters of its width.
 data RowPanel { tens: Tens, notch: Quarter?, is_turned: Bool }
 type Tens = Int where 1 <= it <= 4
-type Quarter = Int where 1 <= it <= 3
 
 // What the model knows of one side. `marks` includes its notches, joins and ends.
 data ModelSide {

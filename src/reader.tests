@@ -1,4 +1,6 @@
-import ./samples { heading, panel }
+import vectors { vec2 }
+import ./plane { Vector }
+import ./samples { Quarter, heading, panel }
 
 fn one_panel() -> Text { heading("M", ["a"]) + panel("a", "M", 200.0, 100.0, [30.0]) }
 
@@ -18,6 +20,94 @@ test "the grain runs along y, unless the piece says otherwise" {
   expect read_garment(one_panel()).edges[0].by_size[0].with_grain == 0
   turned = one_panel().replace("allowance 10", "grain 0 allowance 10")
   expect read_garment(turned).edges[0].by_size[0].with_grain == 200
+}
+
+test "the grain's angle turns from x toward y" {
+  // The edge a-b rises at 30 degrees, and is 200 mm long.
+  (grain, with_grain) = each((30, 200.0), (-150, 200.0), (-30, 50.0), (60, 150.0), (120, 0.0))
+  source = heading("M", [])
+    + "piece p knit allowance 0 grain {grain}\noutline p M a=0,0 b=173.205,100 c=0,100"
+  expect F64(read_garment(source).edges[0].by_size[0].with_grain) == with_grain
+}
+
+// One corner of a six-sided sewing line, and the edge that leaves it. Its notch is in quarters.
+data Spoke { radius: u8, allowance: Allowance, notch: Quarter? }
+type Allowance = Int where 0 <= it <= 25
+type Degrees = Int where -360 <= it <= 360
+
+fn direction(degrees: Int) -> Vector {
+  vec2(F64(degrees).to_radians().cos(), F64(degrees).to_radians().sin())
+}
+
+fn outward(heading: Vector) -> Vector { vec2(heading.y, -heading.x) }
+
+// The way from a sewn corner to the cut one, which is outside each edge by that edge's allowance.
+fn mitre(before: Vector, before_depth: F64, after: Vector, after_depth: F64) -> Vector {
+  if before_depth == after_depth {
+    return outward(before + after).scale(after_depth / (1.0 + before.dot(after)))
+  }
+
+  (after.scale(before_depth) - before.scale(after_depth)).scale(-1.0 / before.cross(after))
+}
+
+fn is_near(found: Length, expected: F64, within_mm: F64) -> Bool {
+  (F64(found) - expected).abs() <= within_mm
+}
+
+// This works as a pattern maker does, from the sewing line outward, and so the other way to the
+// code.
+test "adding any allowances to a sewing line leaves its measurements as they were" (
+  spokes: [Spoke; 6],
+  turn: Degrees,
+  grain: Degrees,
+  is_reversed: Bool,
+) {
+  names = ["a", "e", "c", "d", "b", "f"]
+  sewn = List.filled_by(6, at => {
+    direction(turn + 60 * at).scale(600.0 + 4.0 * F64(spokes[at].radius))
+  })
+
+  sides = List.filled_by(6, at => sewn[(at + 1) % 6] - sewn[at])
+  headings = sides.map(side => side.normalize_or_zero())
+
+  // Two allowances make a step at a corner that runs straight on, which another test looks at.
+  is_even = List.filled_by(6, at => headings[at].dot(headings[(at + 1) % 6])).any(cos => cos > 0.93)
+  depths = List.filled_by(6, at => F64(spokes[if is_even { 0 } else { at }].allowance))
+
+  var source = heading("M", []) + "piece p knit allowance 99 grain {grain}\n", points = List<Text>()
+  for at, spoke in spokes {
+    source += "allowance {depths[at]} p:{names[at]}-{names[(at + 1) % 6]}\n"
+    before = (at + 5) % 6
+    cut = sewn[at] + mitre(headings[before], depths[before], headings[at], depths[at])
+    points.push("{names[at]}={cut.x},{cut.y}")
+    quarter = spoke.notch else continue
+    notch = sewn[at] + sides[at].scale(F64(quarter) / 4.0) + outward(headings[at]).scale(depths[at])
+    points.push("notch={notch.x},{notch.y}")
+  }
+
+  if is_reversed { points.reverse() }
+  garment = read_garment(source + "outline p M {points.join(" ")}")
+
+  // The file's coordinates are rounded to 0.001 mm, and each measurement to 0.01 mm.
+  var area = 0.0
+  for at, spoke in spokes {
+    (from, to, length) = (names[at], names[(at + 1) % 6], sides[at].length())
+    edge = garment.edges.first_where(edge => edge.name == edge_name("p", from, to))
+      else panic("each edge is listed")
+    measured = edge.by_size[0]
+    expect is_near(measured.length, length, 0.02)
+    expect is_near(measured.with_grain, length * headings[at].dot(direction(grain)).powi(2), 0.02)
+
+    notches = measured.notches_toward(from, to)
+    expect notches.size == if spoke.notch is none { 0 } else { 1 }
+    if spoke.notch is some(quarter) {
+      expect is_near(notches[0], length * F64(quarter) / 4.0, 0.02)
+    }
+
+    area += sewn[at].cross(sides[at]) / 2.0
+  }
+
+  expect is_near(garment.pieces[0].area_by_size[0], area, 10.0)
 }
 
 test "a mistake in a statement is reported with its line" {

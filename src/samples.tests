@@ -13,3 +13,6 @@ pub fn heading(sizes: Str, pieces: [Str]) -> Text {
   "sizes {sizes}\nfabric knit along 20% across 50%\n"
     + pieces.map(piece => "piece {piece} knit allowance 10\n").join("")
 }
+
+// A place for a generated notch, in quarters of its edge.
+pub type Quarter = Int where 1 <= it <= 3
