@@ -54,6 +54,27 @@ test "where the outline runs straight on, a change of allowance is a step" {
   expect lengths(drawing[..] + [at(0.0, 100.0)], 10) == [70, 260, 110, 80]
 }
 
+// The outline turns left by `degrees` at b, with 300 mm on each side, and is square at a and c.
+fn bent_at_b(degrees: F64) -> List<Drawn> {
+  heading = vec2(degrees.to_radians().cos(), degrees.to_radians().sin())
+  c = vec2(300.0, 0.0) + heading.scale(300.0)
+  d = c + vec2(-heading.y, heading.x).scale(300.0)
+  [at(0.0, 0.0, "a"), at(300.0, 0.0, "b"), at(c.x, c.y, "c"), at(d.x, d.y, "d"), at(0.0, 400.0)]
+}
+
+test "a corner runs straight on below 20 degrees, and comes to a point above" {
+  // A 25 mm allowance meets one of 10 mm. Below 20 degrees, each line loses its own allowance times
+  // tan(turn / 2). Above, the first loses (10 - 25 cos) / sin and the second (25 - 10 cos) / sin.
+  (degrees, to_b, from_b) = each(
+    (19.9, 285.61, 288.25),
+    (20.1, 329.22, 244.58),
+    (-19.9, 294.39, 291.75),
+    (-20.1, 250.78, 335.42),
+  )
+  found = lengths(bent_at_b(degrees), 25)
+  expect (F64(found[0]), F64(found[2])) == (to_b, from_b)
+}
+
 test "a corner that's clipped or drawn twice is measured as a sharp one" {
   expect lengths([at(0.0, 3.0), at(3.0, 0.0, "a")] + box(200.0, 100.0)[1..], 25)
     == [180, 65, 65, 180]
@@ -103,6 +124,20 @@ test "crowded points that were rounded don't lengthen a curve" {
 
   expected = rounded(190.0 * (pi - 2.0 * (10.0 / 190.0).asin()))
   expect (lengths(arc + [at(0.0, 0.0, "c")])[0] - expected).abs() <= 0.2
+}
+
+// How many points are left of an edge from 0,0 to 100,0 that has one more between those.
+fn points_left(x: F64, y: F64) -> Int {
+  points = [at(0.0, 0.0, "a"), at(x, y), at(100.0, 0.0, "b")]
+  cut_line(CutEdge { from: "a", to: "b", points }).smoothed().points.size
+}
+
+test "a point is only left out if it's repeated, or crowded and nearly in line" {
+  expect points_left(each(0.0, 100.0), 0.199) == 2
+  expect points_left(each(0.0, 100.0), 0.201) == 3
+  expect points_left(each(1.99, 98.01), each(0.149, -0.149)) == 2
+  expect points_left(each(1.99, 98.01), each(0.151, -0.151)) == 3
+  expect points_left(each(2.01, 97.99), 0.0) == 3
 }
 
 test "a notch in the next allowance marks the end" {
