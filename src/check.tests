@@ -68,6 +68,22 @@ test "notches that miss each other are one fault" {
   ]
 }
 
+test "only the notch tolerance says how far a notch may miss" {
+  (options, statement) = each(
+    ("tolerance 9", ""),
+    ("tolerance 0", ""),
+    ("", "tolerance length 9 shrink 9"),
+    ("", "tolerance length 0 shrink 0"),
+  )
+
+  // The notch is on the first side and then the second, beside the second's join or the first's
+  // start.
+  expect found("seam", yoke(200.0, options, [122.0]) + statement).is_empty()
+  expect found("seam", yoke(200.0, options, [122.01]) + statement).size == 1
+  expect found("seam", yoke(200.0, options, [], [2.0]) + statement).is_empty()
+  expect found("seam", yoke(200.0, options, [], [2.01]) + statement).size == 1
+}
+
 test "a notch on either side needs a partner" {
   expect found("seam", yoke(200.0, "", [190.0], [30.0])) == [
     "seam yoke, size M: the notch 30.00 mm along b:sw-se is 30.00 mm from the nearest mark opposite, the start at a:sw",
@@ -93,6 +109,16 @@ test "a corner within one piece is no mark" {
     + panel("b", "M", 120.0, 80.0)
     + "seam s a:sw-se to b:sw-se-ne"
   expect found("seam", source).size == 1
+}
+
+test "a side has a join where it skips part of one piece, as at a dart" {
+  // Piece b's side leaves off at se, and takes up again at ne.
+  source =
+    heading("M", ["a", "b"]) + panel("b", "M", 120.0, 80.0) + "seam s a:sw-se to b:sw-se b:ne-nw\n"
+  expect found("seam", source + panel("a", "M", 240.0, 50.0, [120.0])).is_empty()
+  expect found("seam", source + panel("a", "M", 240.0, 50.0, [125.0])) == [
+    "seam s, size M: the notch 125.00 mm along a:sw-se is 5.00 mm from the nearest mark opposite, the join at b:ne",
+  ]
 }
 
 test "ease moves the notches evenly" {

@@ -68,6 +68,8 @@ pub fn strays(marks: [Mark], others: [Mark], tolerance: Amount) -> List<Mark> {
 pub data Miss { notch: Mark, nearest: Mark }
 
 fn misses_of(marks: [Mark], others: [Mark], tolerance: Amount) -> List<Miss> {
+  claim result.map(miss => miss.notch) == strays(marks, others, tolerance)
+
   strays(marks, others, tolerance).map(notch => {
     nearest = others.min_by(other => ((other.at - notch.at).abs(), other.kind is not :notch))
       else panic("a side has two ends")
@@ -77,6 +79,21 @@ fn misses_of(marks: [Mark], others: [Mark], tolerance: Amount) -> List<Miss> {
 
 // In order along the seam. Two notches that miss each other are one fault.
 pub fn misses(garment: Garment, seam: Seam, size: Int) -> List<Miss> {
+  spec first_marks = eased_marks(garment, seam, size)
+  spec second_marks = marks_on(garment, seam.second, size)
+  spec first_strays = strays(first_marks, second_marks, garment.tolerances.notch)
+  spec second_strays = strays(second_marks, first_marks, garment.tolerances.notch)
+
+  // Each stray is named, if only as the mark that another one misses.
+  claim every stray in first_strays { result.any(miss => miss.notch == stray) }
+  claim every stray in second_strays {
+    result.any(miss => miss.notch == stray or miss.nearest == stray)
+  }
+
+  claim every miss in result {
+    first_strays.has(miss.notch) or second_strays.has(miss.notch)
+  }
+
   (first, second) = (eased_marks(garment, seam, size), marks_on(garment, seam.second, size))
   on_first = misses_of(first, second, garment.tolerances.notch)
   on_second = misses_of(second, first, garment.tolerances.notch)
