@@ -60,7 +60,21 @@ pub fn Garment.measured(self, step: Step, size: Int) -> read Measured {
 
 pub fn Garment.piece_of(self, step: Step) -> read Piece { @pieces[@edges[step.edge].piece] }
 
+// What's known of a step in one size. Claims need an answer even for an index that's out of range.
+pub spec fn Garment.known(self, step: Step, size: Int) -> Measured {
+  nothing = Measured { length: 0, with_grain: 0, notches: [] }
+  edge = @edges.get(step.edge) else return nothing
+  edge.by_size.get(size) else nothing
+}
+
+// A side's length, in hundredths of a millimetre.
+pub spec fn Garment.hundredths(self, steps: [Step], size: Int) -> Int {
+  steps.sum(step => @known(step, size).length.units)
+}
+
 pub fn Garment.length(self, steps: [Step], size: Int) -> Length {
+  claim result.units == @hundredths(steps, size)
+
   steps.sum(step => @measured(step, size).length)
 }
 

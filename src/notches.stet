@@ -1,5 +1,5 @@
 // Compares what an operator can see along the two sides of a seam.
-import ./garment { Garment, Seam, Step }
+import ./garment { Garment, Measured, Seam, Step }
 import ./units { Amount, Length }
 
 // A join is where one piece, or one stretch of a piece's outline, gives way to the next.
@@ -12,36 +12,105 @@ fn runs_on(garment: Garment, before: Step, after: Step) -> Bool {
   before.to == after.from and garment.edges[before.edge].piece == garment.edges[after.edge].piece
 }
 
+// A mark's kind, and its distance from the side's start in hundredths of a millimetre.
+spec data Place { kind: Kind, at: Int }
+
+spec fn places(marks: [Mark]) -> [Place] {
+  marks.map(mark => Place { kind: mark.kind, at: mark.at.units })
+}
+
+spec fn is_join(garment: Garment, before: Step, after: Step) -> Bool {
+  before.to != after.from
+    or garment.edges.get(before.edge)?.piece != garment.edges.get(after.edge)?.piece
+}
+
+spec fn notch_places(edge: Measured, step: Step, start: Int) -> [Place] {
+  if step.from < step.to {
+    edge.notches.map(notch => Place { kind: :notch, at: start + notch.units })
+  } else {
+    edge.notches.reversed()
+      .map(notch => Place { kind: :notch, at: start + edge.length.units - notch.units })
+  }
+}
+
+// What an operator sees along a side, apart from its end.
+spec fn seen_along(garment: Garment, steps: [Step], size: Int) -> [Place] {
+  last = steps.last() else return []
+  before = steps[..steps.size - 1]
+  start = garment.hundredths(before, size)
+  notches = notch_places(garment.known(last, size), last, start)
+  previous = before.last() else return [Place { kind: :start, at: 0 }] + notches
+  join: [Place] = if is_join(garment, previous, last) {
+    [Place { kind: :join, at: start }]
+  } else {
+    []
+  }
+
+  seen_along(garment, before, size) + join + notches
+}
+
+fn notch_marks(edge: Measured, step: Step, start: Length) -> List<Mark> {
+  claim places(result) == notch_places(edge, step, start.units)
+
+  edge.notches_toward(step.from, step.to)
+    .map(along => Mark { kind: :notch, at: start + along, step, along })
+}
+
 // One side's marks in order, as it lies flat.
 fn marks_on(garment: Garment, steps: [Step], size: Int) -> List<Mark> {
+  claim if steps.size > 0 {
+    places(result)
+      == seen_along(garment, steps, size)
+        + [Place { kind: :end, at: garment.hundredths(steps, size) }]
+  }
+
   var marks = List<Mark>(), done: Length = 0
   for index, step in steps {
+    invariant done.units == garment.hundredths(steps[..index], size)
+    invariant places(marks) == seen_along(garment, steps[..index], size)
+
     if index == 0 or not runs_on(garment, steps[index - 1], step) {
       marks.push(Mark { kind: if index == 0 { :start } else { :join }, at: done, step, along: 0 })
     }
 
     edge = garment.measured(step, size)
-    for along in edge.notches_toward(step.from, step.to) {
-      marks.push(Mark { kind: :notch, at: done + along, step, along })
-    }
-
+    marks.append(notch_marks(edge, step, done))
     done += edge.length
-    if index == steps.size - 1 {
-      marks.push(Mark { kind: :end, at: done, step, along: edge.length })
-    }
+  }
+
+  if steps.last() is some(step) {
+    marks.push(Mark { kind: :end, at: done, step, along: garment.measured(step, size).length })
   }
 
   marks
 }
 
+// Whether `at` is `flat * sewn / target`, to the nearest hundredth of a millimetre.
+spec fn is_scaled(at: Length, flat: Length, sewn: Length, target: Length) -> Bool {
+  -target.units <= 2 * (at.units * target.units - flat.units * sewn.units) <= target.units
+}
+
+fn scaled(flat: Length, sewn: Length, target: Length) -> Length {
+  claim if target > 0 { is_scaled(result, flat, sewn, target) }
+
+  flat.mul_div_decimal(sewn, target, :half_even) else panic("the target is above zero")
+}
+
 // The first side's marks, once the declared ease is spread evenly along it.
 fn eased_marks(garment: Garment, seam: Seam, size: Int) -> List<Mark> {
+  spec flat = marks_on(garment, seam.first, size)
+  spec second = garment.length(seam.second, size)
+  spec first = seam.ease.target(second)
+  claim result.size == flat.size
+  claim every index, mark in result { mark.kind == flat[index].kind }
+  claim if first > 0 {
+    every index, mark in result { is_scaled(mark.at, flat[index].at, second, first) }
+  }
+
   sewn = garment.length(seam.second, size)
   target = seam.ease.target(sewn)
-  marks_on(garment, seam.first, size).map(mark => {
-    at = mark.at.mul_div_decimal(sewn, target, :half_even) else panic("the target is above zero")
-    Mark { ..mark, at }
-  })
+  marks_on(garment, seam.first, size)
+    .map(mark => Mark { ..mark, at: scaled(mark.at, sewn, target) })
 }
 
 // The notches that have no mark on the other side to line up with. One that's at an end or a join
