@@ -248,6 +248,16 @@ test "a piece can shrink while no edge does" {
   expect found("", source).map(line => Text(line.cut(':').0)) == ["piece a, size L"]
 }
 
+test "an area may fall by the shrink tolerance times half its own perimeter" {
+  // At 194 by 100, size L has lost 600 square mm, and half its perimeter is 294 mm.
+  source = graded([200.0, 200.0, 194.0])
+    + "may_shrink a:nw-ne a:sw-se\npiece b knit allowance 10\n"
+    + ["S", "M", "L"].map(size => panel("b", size, 500.0, 500.0)).join("")
+  expect found("piece", source + "tolerance shrink 2.05").is_empty()
+  expect found("piece", source + "tolerance shrink 2.04")
+    == ["piece a, size L: its area is 600 square mm less than in size S"]
+}
+
 // A panel in a row of them, which may be turned end for end. Its notch is in quarters of its width.
 data RowPanel { tens: Tens, notch: Quarter?, is_turned: Bool }
 type Tens = Int where 1 <= it <= 4

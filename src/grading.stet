@@ -1,5 +1,5 @@
 // Finds sizes that are smaller than the ones below them.
-import ./garment { Garment }
+import ./garment { Edge, Garment }
 import ./units { Length }
 
 // The largest of the sizes below this one, if this one falls short of it by more than the
@@ -19,15 +19,59 @@ pub type Shrunk = edge(Int) | area
 
 pub data Shrinkage { what: Shrunk, larger_size: Int }
 
+// Whether some smaller size has more than this one, by over `tolerance` hundredths.
+pub spec fn has_fallen(by_size: [Length], size: Int, tolerance: Int) -> Bool {
+  0 <= size < by_size.size
+    and any below in 0..size { by_size[below].units - by_size[size].units > tolerance }
+}
+
+pub spec fn edge_shrinks(garment: Garment, edge: Edge, size: Int) -> Bool {
+  not edge.may_shrink
+    and has_fallen(
+      edge.by_size.map(each_size => each_size.length),
+      size,
+      garment.tolerances.shrink.units,
+    )
+}
+
+// This is about what a rectangle loses if each of its edges shrinks by the tolerance.
+fn area_tolerance(garment: Garment, piece: Int, size: Int) -> Length {
+  perimeter =
+    garment.edges.sum(edge => if edge.piece == piece { edge.by_size[size].length } else { 0 })
+  perimeter.div(2, :up).mul(garment.tolerances.shrink, :up) else panic("a piece's area fits")
+}
+
 // A piece can lose area while every edge grows, as when a waist is curved in further. Its area is
 // only reported if no edge explains the loss.
 pub fn shrinkages(garment: Garment, piece: Int, size: Int) -> List<Shrinkage> {
+  claim every index, edge in garment.edges {
+    result.any(shrinkage => shrinkage.what == :edge(index))
+      == (edge.piece == piece and edge_shrinks(garment, edge, size))
+  }
+
+  claim every shrinkage in result {
+    if shrinkage.what is :edge(index) { 0 <= index < garment.edges.size }
+  }
+
+  claim if area_tolerance(garment, piece, size) returns allowed {
+    result.any(shrinkage => shrinkage.what is :area)
+      == (not garment.edges.any(edge => edge.piece == piece and edge_shrinks(garment, edge, size))
+        and garment.pieces.get(piece) is some(whole)
+        and not whole.may_shrink
+        and has_fallen(whole.area_by_size, size, allowed.units))
+  }
+
   tolerance = garment.tolerances.shrink
-  var found = List<Shrinkage>(), perimeter: Length = 0
+  var found = List<Shrinkage>()
   for index, edge in garment.edges {
-    if edge.piece != piece { continue }
-    perimeter += edge.by_size[size].length
-    if edge.may_shrink { continue }
+    invariant every at, other in garment.edges {
+      found.any(shrinkage => shrinkage.what == :edge(at))
+        == (at < index and other.piece == piece and edge_shrinks(garment, other, size))
+    }
+
+    invariant every shrinkage in found { shrinkage.what is :edge(at) and 0 <= at < index }
+
+    if edge.piece != piece or edge.may_shrink { continue }
     if larger_below(edge.by_size.map(each_size => each_size.length), size, tolerance)
         is some(larger_size) {
       found.push(Shrinkage { what: :edge(index), larger_size })
@@ -36,9 +80,7 @@ pub fn shrinkages(garment: Garment, piece: Int, size: Int) -> List<Shrinkage> {
 
   if not found.is_empty() or garment.pieces[piece].may_shrink { return found }
 
-  // This is about what a rectangle loses if each of its edges shrinks by the tolerance.
-  area_tolerance = perimeter.div(2, :up).mul(tolerance, :up) else panic("a piece's area fits")
-  larger_size =
-    larger_below(garment.pieces[piece].area_by_size, size, area_tolerance) else return []
+  areas = garment.pieces[piece].area_by_size
+  larger_size = larger_below(areas, size, area_tolerance(garment, piece, size)) else return []
   [Shrinkage { what: :area, larger_size }]
 }
