@@ -1,7 +1,9 @@
 // Applies each rule to a whole garment, and words what it finds.
+part check_terms
+
 import ./coverage { Role }
 import ./ease
-import ./garment { Garment, Seam, Step }
+import ./garment { Garment, Opening, Seam, Step }
 import ./grading { Shrinkage }
 import ./notches { Mark, Miss }
 import ./stretch
@@ -17,6 +19,9 @@ fn describe_role(role: Role) -> Text {
 }
 
 fn coverage_findings(garment: Garment) -> List<Finding> {
+  claim names_misused_edges(result, garment)
+  claim result.is_empty() == edges_are_sound(garment)
+
   coverage.misused_edges(garment).map(misused => {
     fault: Text = if misused.roles.is_empty() {
       "it's neither joined nor finished"
@@ -66,19 +71,33 @@ fn notch_fault(garment: Garment, miss: Miss) -> Text {
     + describe_mark(garment, miss.nearest)
 }
 
+fn seam_faults(garment: Garment, seam: Seam, size: Int) -> List<Text> {
+  // There's one for the lengths if they're out, one if it's overstretched, and one for each miss.
+  spec first = garment.length(seam.first, size)
+  spec second = garment.length(seam.second, size)
+  claim result.size
+    == (if ease.misfit(first, second, seam.ease, seam.tolerance) is none { 0 } else { 1 })
+      + (if stretch.is_overstretched(garment, seam, size) { 1 } else { 0 })
+      + notches.misses(garment, seam, size).size
+  claim every miss in notches.misses(garment, seam, size) {
+    if notch_fault(garment, miss) returns fault { result.has(fault) }
+  }
+
+  var faults = List<Text>()
+  if length_fault(garment, seam, size) is some(fault) { faults.push(fault) }
+  if stretch_fault(garment, seam, size) is some(fault) { faults.push(fault) }
+  faults + notches.misses(garment, seam, size).map(miss => notch_fault(garment, miss))
+}
+
 fn seam_findings(garment: Garment) -> List<Finding> {
+  claim names_seam_faults(result, garment)
+  claim result.is_empty() == seams_are_sound(garment)
+
   var found = List<Finding>()
   for seam in garment.seams {
     for size, size_name in garment.sizes {
       subject = "seam {seam.name}, size {size_name}"
-      if length_fault(garment, seam, size) is some(fault) { found.push(Finding { subject, fault }) }
-      if stretch_fault(garment, seam, size) is some(fault) {
-        found.push(Finding { subject, fault })
-      }
-
-      for miss in notches.misses(garment, seam, size) {
-        found.push(Finding { subject, fault: notch_fault(garment, miss) })
-      }
+      for fault in seam_faults(garment, seam, size) { found.push(Finding { subject, fault }) }
     }
   }
 
@@ -86,6 +105,9 @@ fn seam_findings(garment: Garment) -> List<Finding> {
 }
 
 fn opening_findings(garment: Garment) -> List<Finding> {
+  claim names_tight_openings(result, garment)
+  claim result.is_empty() == openings_are_sound(garment)
+
   var found = List<Finding>()
   for opening in garment.openings {
     for size, size_name in garment.sizes {
@@ -123,20 +145,38 @@ fn shrink_finding(garment: Garment, piece: Int, size: Int, shrinkage: Shrinkage)
   }
 }
 
+fn piece_findings(garment: Garment, piece: Int, size: Int) -> List<Finding> {
+  claim names_losses(result, garment, piece, size)
+  claim result.size == grading.shrinkages(garment, piece, size).size
+
+  grading.shrinkages(garment, piece, size)
+    .map(shrinkage => shrink_finding(garment, piece, size, shrinkage))
+}
+
 fn shrink_findings(garment: Garment) -> List<Finding> {
+  claim names_shrinkages(result, garment)
+  claim result.is_empty() == sizes_are_sound(garment)
+
   var found = List<Finding>()
   for piece in 0..garment.pieces.size {
-    for size in 0..garment.sizes.size {
-      for shrinkage in grading.shrinkages(garment, piece, size) {
-        found.push(shrink_finding(garment, piece, size, shrinkage))
-      }
-    }
+    for size in 0..garment.sizes.size { found.append(piece_findings(garment, piece, size)) }
   }
 
   found
 }
 
 pub fn findings(garment: Garment) -> List<Finding> {
+  // No fault is dropped, and a garment that has none is passed.
+  claim names_misused_edges(result, garment)
+  claim names_seam_faults(result, garment)
+  claim names_tight_openings(result, garment)
+  claim names_shrinkages(result, garment)
+  claim result.is_empty()
+    == (edges_are_sound(garment)
+      and seams_are_sound(garment)
+      and openings_are_sound(garment)
+      and sizes_are_sound(garment))
+
   coverage_findings(garment)
     + seam_findings(garment)
     + opening_findings(garment)

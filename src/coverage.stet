@@ -7,6 +7,10 @@ spec fn times_joined(seams: [Seam], edge: Int) -> Int {
   seams.sum(seam => times_in(seam.first, edge) + times_in(seam.second, edge))
 }
 
+pub spec fn times_listed(garment: Garment, edge: Int) -> Int {
+  times_joined(garment.seams, edge) + times_in(garment.finished, edge)
+}
+
 pub type Role = seam(Text) | finished
 
 fn add_seam(edit roles: [List<Role>], name: Str, steps: [Step]) {
@@ -20,9 +24,7 @@ fn add_seam(edit roles: [List<Role>], name: Str, steps: [Step]) {
 // What each edge is used for.
 fn roles_by_edge(garment: Garment) -> List<List<Role>> {
   claim result.size == garment.edges.size
-  claim every edge in 0..result.size {
-    result[edge].size == times_joined(garment.seams, edge) + times_in(garment.finished, edge)
-  }
+  claim every edge in 0..result.size { result[edge].size == times_listed(garment, edge) }
 
   var roles = List.filled(garment.edges.size, List<Role>())
   for at, seam in garment.seams {
@@ -49,9 +51,10 @@ pub data Misused { edge: Int, roles: List<Role> }
 
 pub fn misused_edges(garment: Garment) -> List<Misused> {
   claim every edge in 0..garment.edges.size {
-    result.any(misused => misused.edge == edge)
-      == (times_joined(garment.seams, edge) + times_in(garment.finished, edge) != 1)
+    result.any(misused => misused.edge == edge) == (times_listed(garment, edge) != 1)
   }
+
+  claim every misused in result { 0 <= misused.edge < garment.edges.size }
 
   roles = roles_by_edge(garment)
   List
