@@ -184,7 +184,13 @@ pub fn findings(garment: Garment) -> List<Finding> {
 }
 
 pub fn report(garment: Garment, found: [Finding]) -> Text {
-  lines = found.map(finding => "{finding.subject}: {finding.fault}\n").join("")
+  // It starts with a line for each finding.
+  claim result.bytes.starts_with(
+    found.flat_map(finding => "{finding.subject}: {finding.fault}\n".bytes)
+  )
+
+  var lines = ""
+  for finding in found { lines.add("{finding.subject}: {finding.fault}\n") }
   count = if found.is_empty() { "No faults" } else { found.size.with_noun("fault", "faults") }
   seams = garment.seams.size.with_noun("seam", "seams")
   "{lines}{count} in {seams} and {garment.sizes.size.with_noun("size", "sizes")}.\n"

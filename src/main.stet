@@ -31,6 +31,28 @@ fn read_source(file: cli.FileOrDash) -> Text {
 }
 
 fn main() -> u8 {
+  // The garment that was read is checked, and all that's found is put in the report.
+  claim after reader.read_garment returned _ {
+    check.findings returned _ and check.report returned _
+  }
+
+  claim before check.findings(checked) {
+    last reader.read_garment returned given and identical(checked, given)
+  }
+
+  claim before check.report(_, reported) {
+    last check.findings returned found and reported == found
+  }
+
+  // Unless output was lost, it ends with that report, and the exit code says if there are faults.
+  claim after check.findings returned found {
+    result == exit_output_lost or result == if found.is_empty() { 0 } else { exit_faults_found }
+  }
+
+  claim after check.report returned report {
+    result == exit_output_lost or (io.printed() is some(out) and out.ends_with(report))
+  }
+
   options = cli.read<Options>("seams") catch e { return cli.report(e) }
   garment = reader.read_garment(read_source(options.file)) catch e {
     return match e {

@@ -28,6 +28,12 @@ END
 expect_exit 0 "$PROGRAM" in --measurements
 expect_text out 'patch:b-c  450.00'
 
+# A report that couldn't be written must never look like a pass.
+if [ -w /dev/full ]; then
+  expect_exit 3 sh -c '"$PROGRAM" in > /dev/full'
+  expect_text err 'the output is incomplete'
+fi
+
 expect_exit 2 "$PROGRAM" missing
 expect_text err 'no such file or folder'
 
