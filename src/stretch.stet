@@ -17,7 +17,22 @@ fn stretched_edge(edge: Measured, fabric: Fabric) -> Length {
     + share_of(edge.length - edge.with_grain, fabric.across)
 }
 
+// Whether `reach` is no more than an edge gets from its own piece's fabric, in its best direction.
+spec fn keeps_to_own_fabric(garment: Garment, edge: Edge, size: Int, reach: Length) -> Bool {
+  measured = edge.by_size.get(size) else return false
+  fabric = garment.pieces.get(edge.piece)?.fabric else return false
+  if 0 <= measured.with_grain <= measured.length {
+    (reach.units - measured.length.units) * 10_000
+      <= measured.length.units * max(fabric.along, fabric.across).units
+  }
+}
+
 fn strips(garment: Garment, steps: [Step], size: Int) -> List<Strip> {
+  claim result.size == steps.size
+  claim every index, strip in result {
+    keeps_to_own_fabric(garment, garment.edges[steps[index].edge], size, strip.reach)
+  }
+
   steps.map(step => {
     edge = garment.measured(step, size)
     Strip { length: edge.length, reach: stretched_edge(edge, garment.piece_of(step).fabric) }
@@ -57,6 +72,10 @@ fn seam_reach(garment: Garment, seam: Seam, stitching: Percent?, size: Int) -> L
 }
 
 fn part_reach(garment: Garment, part: OpeningPart, stitching: Percent?, size: Int) -> Length {
+  claim if part is :edge(index) {
+    keeps_to_own_fabric(garment, garment.edges[index], size, result)
+  }
+
   // A seam opens no further than either of its sides.
   claim if part is :seam(index)
       and stretched(garment, garment.seams[index].first, size) returns side {
