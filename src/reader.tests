@@ -1,4 +1,5 @@
 import vectors { vec2 }
+import ./garment { Tolerances }
 import ./plane { Vector }
 import ./samples { Quarter, heading, panel }
 
@@ -14,6 +15,53 @@ test "edges are named and measured from the corner that sorts first" {
   expect garment.edges.map(edge => "{edge.name} {edge.by_size[0].length}")
     == ["a:ne-nw 185.00", "a:ne-se 85.00", "a:nw-sw 85.00", "a:se-sw 185.00"]
   expect garment.edges[3].by_size[0].notches == [170]
+}
+
+test "several notches are in order from either end of an edge" {
+  outline = panel("a", "M", 200.0, 100.0, [30.0, 70.0, 190.0])
+
+  // Renaming a corner changes the direction in which the outline is measured.
+  source = heading("M", ["a"]) + outline.replace("nw=", each("nw=", "x="))
+  edge =
+    read_garment(source).edges.first_where(edge => edge.name == "a:se-sw") else panic("it's there")
+  expect edge.by_size[0].notches_toward("sw", "se") == [30, 70, 190]
+  expect edge.by_size[0].notches_toward("se", "sw") == [10, 130, 170]
+}
+
+test "each piece has its own allowance and grain" {
+  source = one_panel() + "piece b knit allowance 5 grain 0\n" + panel("b", "M", 200.0, 100.0)
+  edges = read_garment(source).edges
+  expect edges[0].by_size == [Measured { length: 200, with_grain: 0, notches: [] }]
+  expect edges[4].by_size == [Measured { length: 210, with_grain: 210, notches: [] }]
+}
+
+test "a fabric has no stretch that isn't declared" {
+  (options, along, across) = each(("", 0, 0), ("along 5%", 5, 0), ("across 5%", 0, 5))
+  fabric = read_garment(one_panel().replace("along 20% across 50%", options)).pieces[0].fabric
+  expect (fabric.along, fabric.across) == (Percent(along), Percent(across))
+}
+
+test "setting one tolerance leaves the others alone" {
+  (added, tolerances) = each(
+    ("", Tolerances { length: 2, notch: 2, shrink: 0.5 }),
+    ("tolerance length 7", Tolerances { length: 7, notch: 2, shrink: 0.5 }),
+    ("tolerance notch 7", Tolerances { length: 2, notch: 7, shrink: 0.5 }),
+    ("tolerance shrink 7", Tolerances { length: 2, notch: 2, shrink: 7 }),
+  )
+  seams = "seam s a:sw-se to a:nw-ne tolerance 9\nseam t a:sw-nw to a:se-ne\n"
+  garment = read_garment(one_panel() + seams + added)
+  expect garment.tolerances == tolerances
+  expect garment.seams.map(seam => seam.tolerance) == [9, tolerances.length]
+}
+
+test "folds, finishes and leave to shrink add up, and cover whole paths" {
+  garment = read_garment(
+    one_panel()
+      + "fold a:ne-nw\nfold a:se-sw\nfinished a:ne-se\nfinished a:sw-nw-ne\nmay_shrink a:ne-nw-sw"
+  )
+  expect garment.finished.map(step => step.edge).sorted() == [0, 0, 1, 2, 3]
+  expect garment.edges.map(edge => edge.may_shrink) == [true, false, true, false]
+  expect not garment.pieces[0].may_shrink
 }
 
 test "the grain runs along y, unless the piece says otherwise" {
@@ -120,6 +168,7 @@ test "a mistake in a statement is reported with its line" {
     ("piece b knit", "piece b needs an `allowance`"),
     ("piece b-c knit", "a name such as `b-c` can't contain : - = or a comma"),
     ("piece b knit allowance 5", "b has no outline in size M"),
+    ("piece b knit grain 361", "expected -360 to 360 degrees, but found `361`"),
     ("outline b M", "there's no piece named b"),
     ("outline a L", "there's no size L"),
     ("outline a M", "a has two outlines in size M"),
@@ -127,6 +176,7 @@ test "a mistake in a statement is reported with its line" {
     ("allowance 5 a", "expected PIECE:CORNER-CORNER, but found `a`"),
     ("allowance 5 a:sw-ne", "a has no edge from `sw` to `ne`"),
     ("tolerance length 1 length 2", "`length` is given twice"),
+    ("finished a:sw-se nw-ne", "expected PIECE:CORNER-CORNER, but found `nw-ne`"),
     ("seam s a:sw-se and a:nw-ne", "expected `to`, but found `and`"),
     (
       "opening o needs 1 2 around a:sw-se",
@@ -146,6 +196,7 @@ test "a mistake in a statement is reported with its line" {
       "opening o needs 1 around a:se-sw\nseam s a:sw-se to a:nw-ne",
       "a:se-sw is in seam s, so list that seam instead",
     ),
+    ("opening o needs 1 around a:sw-se-ne a:se-sw", "`a:se-sw` repeats a part of the opening"),
     ("seam s a:sw-se to", "expected an edge after `to`"),
     ("seam s a:sw-se to a:nw-ne gather 1 stretch 1", "a seam can't both gather and stretch"),
     (
@@ -164,6 +215,29 @@ test "a file needs sizes and pieces, and one allowance for an edge" {
   expect mistake_in("sizes S S") == "line 1: size S is listed twice"
   expect mistake_in(one_panel() + "allowance 5 a:sw-se\nallowance 6 a:se-sw")
     == "line 6: a:se-sw has two different allowances"
+}
+
+test "a mistake is still found in a later size or statement" {
+  source = heading("S M L", ["a"])
+    + panel("a", "S", 200.0, 100.0)
+    + panel("a", "M", 200.0, 100.0)
+    + panel("a", "L", 150.0, 100.0)
+    + "tolerance notch 1\nseam s a:sw-nw to a:se-ne\nopening o needs 1 around s\n"
+  (added, message) = each(
+    ("tolerance notch 3", "`notch` is given twice"),
+    ("seam s a:sw-se to a:nw-ne", "there are two seams named s"),
+    ("opening o needs 1 around s", "there are two openings named o"),
+    ("opening p needs 1 2 around s", "expected one length, or one for each size, but found 2"),
+    ("seam t a:sw-se to a:nw-ne stretch 150", "the stretch is as long as the whole seam in size L"),
+    (
+      "opening p needs 1 around a:nw-ne\nseam t a:sw-se to a:nw-ne",
+      "a:ne-nw is in seam t, so list that seam instead",
+    ),
+  )
+  expect mistake_in(source + added) == "line 10: {message}"
+  expect mistake_in(source.replace("L sw=", "L corner="))
+    == "line 6: a in size L: it needs the same corners, in the same order, as size S"
+  expect mistake_in(source.replace("L sw=", "L s-w=")).starts_with("line 6: expected X,Y or ")
 }
 
 test "an outline that can't be measured is refused" {

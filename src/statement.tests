@@ -33,6 +33,7 @@ test "an option has to be known, and comes once" {
 
 test "numbers are rounded, and have to be in range" {
   expect amount_of("9.526") == 9.53
+  expect amount_of("9.524") == 9.52
   expect amount_of(each("-1", "100001", "1e300", "nan", "5%", "")) is none
   expect percent_of("12.5%") == 12.5
   expect percent_of(each("12", "-1%", "10001%", "%")) is none
