@@ -92,6 +92,20 @@ test "a notch on either side needs a partner" {
   expect found("seam", yoke(200.0, "", [40.0, 46.0], [40.0])).size == 1
 }
 
+test "two notches that miss the same one are two faults" {
+  expect found("seam", yoke(200.0, "", [50.0], [45.0, 58.0])) == [
+    "seam yoke, size M: the notch 50.00 mm along a:sw-se is 5.00 mm from the nearest mark opposite, the notch 45.00 mm along b:sw-se",
+    "seam yoke, size M: the notch 58.00 mm along b:sw-se is 8.00 mm from the nearest mark opposite, the notch 50.00 mm along a:sw-se",
+  ]
+}
+
+test "a notch's place is given along its own edge" {
+  source = yoke(200.0, "", [], [30.0]).replace("b:sw-se c:se-sw", "c:sw-se b:se-sw")
+  expect found("seam", source) == [
+    "seam yoke, size M: the notch 90.00 mm along b:se-sw is 30.00 mm from the nearest mark opposite, the end at a:se",
+  ]
+}
+
 test "a notch may line up with the join between two pieces" {
   expect found("seam", yoke(200.0, "", [120.0])).is_empty()
   expect found("seam", yoke(200.0, "", [126.0])) == [
@@ -109,6 +123,7 @@ test "a corner within one piece is no mark" {
     + panel("b", "M", 120.0, 80.0)
     + "seam s a:sw-se to b:sw-se-ne"
   expect found("seam", source).size == 1
+  expect found("seam", source + " gather 5")[0].contains("the second (b) is 200.00 mm")
 }
 
 test "a side has a join where it skips part of one piece, as at a dart" {
@@ -168,8 +183,25 @@ test "stitching stretches from the sewn length" {
   expect found("opening", source + "opening o needs 221 stitching 10% around yoke").size == 1
 }
 
+test "stitching holds back every part, in every size" {
+  // The seam gathers 300 mm onto 200 mm in size S, and onto 210 mm in size M.
+  source = heading("S M", ["a", "b"])
+    + panel("a", "S", 300.0, 50.0)
+    + panel("a", "M", 300.0, 50.0)
+    + panel("b", "S", 200.0, 50.0)
+    + panel("b", "M", 210.0, 50.0)
+    + "seam s a:sw-se to b:sw-se gather 50%\n"
+  parts = each("s b:nw-ne", "b:nw-ne s")
+  expect found("opening", source + "opening o needs 999 stitching 10% doubled around {parts}") == [
+    "opening o, size S: it's 119.00 mm too tight: it stretches to 880.00 mm, and needs 999.00 mm",
+    "opening o, size M: it's 75.00 mm too tight: it stretches to 924.00 mm, and needs 999.00 mm",
+  ]
+}
+
 test "a side can't be stretched further than its fabric goes" {
   expect found("seam", yoke(132.0, "stretch 34%")).is_empty()
+  expect found("seam", yoke(132.0, "stretch 34% tolerance 1.99")).size == 1
+  expect found("seam", yoke(130.0, "stretch 35% tolerance 5")).is_empty()
   expect found("seam", yoke(130.0, "stretch 35%")) == [
     "seam yoke, size M: the first side (a) only stretches to 195.00 mm, and has to reach 200.00 mm",
   ]
@@ -249,8 +281,8 @@ test "a piece can shrink while no edge does" {
 }
 
 test "an area may fall by the shrink tolerance times half its own perimeter" {
-  // At 194 by 100, size L has lost 600 square mm, and half its perimeter is 294 mm.
-  source = graded([200.0, 200.0, 194.0])
+  // At 194 by 100, size L is 600 square mm below size S, and half its perimeter is 294 mm.
+  source = graded([200.0, 199.0, 194.0])
     + "may_shrink a:nw-ne a:sw-se\npiece b knit allowance 10\n"
     + ["S", "M", "L"].map(size => panel("b", size, 500.0, 500.0)).join("")
   expect found("piece", source + "tolerance shrink 2.05").is_empty()

@@ -40,6 +40,12 @@ test "every edge is measured in every size" with scenarios {
   })
 }
 
+test "each side of a seam has its own row of measurements" {
+  garment = reader.read_garment(pocket().replace("to a:se-ne", "to a:se-sw"))
+  expect measurements.tables(garment)
+    .contains("tube, first side    90.00  100.00\ntube, second side  200.00  210.50\n")
+}
+
 test "a fault ends with 1" with scenarios {
   stdout = """
     seam tube, size M: the first side (a) is 5.00 mm too short: it's 100.00 mm, and the second (a) is 100.00 mm, which calls for 105.00 mm
