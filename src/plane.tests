@@ -26,6 +26,18 @@ test "a ring may not cross, touch or retrace itself" {
   expect self_contact(ring_of([(0, 0), (6, 0), (4, 0), (4, 4)])) is not none
 }
 
+test "a touch is found wherever the ring starts" {
+  var ring = ring_of([(0, 0), (4, 0), (4, 4), (2, 0), (0, 4)])
+  ring.rotate_left(each(0..5))
+  expect self_contact(ring) is not none
+}
+
+test "a point beyond a segment's end is measured from that end" {
+  level = Segment { from: vec2(0.0, 0.0), to: vec2(10.0, 0.0) }
+  expect level.distance_to(vec2(6.0, each(4.0, -4.0))) == 4.0
+  expect level.distance_to(vec2(each(-3.0, 13.0), 4.0)) == 5.0
+}
+
 test "the sweep misses no contact" (pairs: List<(u8, u8)>) {
   var ring = pairs.map(((x, y)) => Point { x: Thousandths(x % 8), y: Thousandths(y % 8) })
   ring.truncate(7)

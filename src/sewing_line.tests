@@ -28,6 +28,7 @@ test "an edge loses its neighbours' allowances" {
   expect lengths(box(-200.0, 100.0)) == [180, 80, 80, 180]
   expect lengths(box(200.0, 100.0), 25) == [180, 65, 65, 180]
   expect lengths(box(200.0, 100.0), 0) == [180, 90, 90, 180]
+  expect lengths(box(200.0, 20.5)) == [180, 0.5, 0.5, 180]
   expect sewn(box(200.0, 100.0)).area == 14_400
 }
 
@@ -46,6 +47,21 @@ test "an inside corner gains, as at a V neck" {
     at(0.0, 300.0),
   ]
   expect lengths(drawing) == [100, 460, 100, 460]
+}
+
+test "a deep V neck gains far more than its allowance" {
+  // Each side is 130 mm, and gains 24 mm at the point. At the top it loses 10 mm times 2/3.
+  drawing = [
+    at(0.0, 200.0),
+    at(100.0, 200.0, "a"),
+    at(150.0, 80.0, "b"),
+    at(200.0, 200.0, "c"),
+    at(300.0, 200.0),
+    at(300.0, 0.0),
+    at(0.0, 0.0),
+  ]
+  found = lengths(drawing)
+  expect (found[0], found[2]) == (147.33, 147.33)
 }
 
 test "where the outline runs straight on, a change of allowance is a step" {
@@ -73,6 +89,20 @@ test "a corner runs straight on below 20 degrees, and comes to a point above" {
   )
   found = lengths(bent_at_b(degrees), 25)
   expect (F64(found[0]), F64(found[2])) == (to_b, from_b)
+}
+
+test "a step is kept even where the two sewing lines would cross nearby" {
+  expect lengths(bent_at_b(19.9), 11)[0] == 288.07
+
+  // The next edge turns up 30 mm after b, and crosses the line of the deeper allowance.
+  drawing = [
+    at(0.0, 0.0, "a"),
+    at(80.0, 0.0, "b"),
+    at(110.0, 0.0),
+    at(110.0, 100.0, "c"),
+    at(0.0, 100.0, "d"),
+  ]
+  expect lengths(drawing, 25) == [70, 65, 100, 90]
 }
 
 test "a corner that's clipped or drawn twice is measured as a sharp one" {
@@ -149,6 +179,12 @@ test "a notch in the next allowance marks the end" {
 test "a slanted edge is partly with the grain" {
   line = sewn([at(0.0, 0.0, "a"), at(400.0, 0.0, "b"), at(0.0, 300.0, "c")])
   expect line.edges.map(edge => edge.with_grain) == [0, 162, 270]
+}
+
+test "each part of a bent edge has its own angle to the grain" {
+  line = sewn([at(0.0, 0.0, "a"), at(200.0, 0.0), at(200.0, 100.0, "b"), at(0.0, 100.0, "c")])
+  edge = line.edges.max_by(edge => edge.length) else panic("it has edges")
+  expect (edge.length, edge.with_grain) == (260, 80)
 }
 
 test "an outline with no sewing line is refused" {
