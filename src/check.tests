@@ -92,7 +92,8 @@ test "a notch on either side needs a partner" {
   expect found("seam", yoke(200.0, "", [40.0, 46.0], [40.0])).size == 1
 }
 
-test "two notches that miss the same one are two faults" {
+test "misses are only merged if each notch is the other's nearest mark" {
+  expect found("seam", yoke(200.0, "", [105.0, 120.0], [114.0])).size == 2
   expect found("seam", yoke(200.0, "", [50.0], [45.0, 58.0])) == [
     "seam yoke, size M: the notch 50.00 mm along a:sw-se is 5.00 mm from the nearest mark opposite, the notch 45.00 mm along b:sw-se",
     "seam yoke, size M: the notch 58.00 mm along b:sw-se is 8.00 mm from the nearest mark opposite, the notch 50.00 mm along a:sw-se",
