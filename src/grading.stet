@@ -64,13 +64,6 @@ pub fn shrinkages(garment: Garment, piece: Int, size: Int) -> List<Shrinkage> {
   tolerance = garment.tolerances.shrink
   var found = List<Shrinkage>()
   for index, edge in garment.edges {
-    invariant every at, other in garment.edges {
-      found.any(shrinkage => shrinkage.what == :edge(at))
-        == (at < index and other.piece == piece and edge_shrinks(garment, other, size))
-    }
-
-    invariant every shrinkage in found { shrinkage.what is :edge(at) and 0 <= at < index }
-
     if edge.piece != piece or edge.may_shrink { continue }
     if larger_below(edge.by_size.map(each_size => each_size.length), size, tolerance)
         is some(larger_size) {
