@@ -79,6 +79,8 @@ fn seam_faults(garment: Garment, seam: Seam, size: Int) -> List<Text> {
     == (if ease.misfit(first, second, seam.ease, seam.tolerance) is none { 0 } else { 1 })
       + (if stretch.is_overstretched(garment, seam, size) { 1 } else { 0 })
       + notches.misses(garment, seam, size).size
+  claim if length_fault(garment, seam, size) returns some(fault) { result.has(fault) }
+  claim if stretch_fault(garment, seam, size) returns some(fault) { result.has(fault) }
   claim every miss in notches.misses(garment, seam, size) {
     if notch_fault(garment, miss) returns fault { result.has(fault) }
   }
