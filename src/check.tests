@@ -251,6 +251,23 @@ test "a mesh panel can't make up for a woven one in the same opening" {
   expect found("opening", source + "opening o needs {reach}.01 {stitching} around yoke").size == 1
 }
 
+test "the slack part of a bent edge can't make up for the part that runs with the grain" {
+  // The edge runs 100 mm across the grain, where the band or the stitches stop it at 150 mm, and
+  // then 100 mm with the grain, where it doesn't give at all.
+  limit = each(
+    "stitching 50% around p:a-b",
+    "around s\nseam s band:sw-se to p:a-b",
+    "around s\nseam s p:b-a to band:sw-se",
+  )
+  source = heading("M", ["band"])
+    + panel("band", "M", 200.0, 50.0)
+    + "fabric mesh across 100%\npiece p mesh allowance 0\n"
+    + "outline p M a=0,0 100,0 b=100,100 c=0,100\n"
+  expect found("opening", source + "opening o needs 290 {limit}") == [
+    "opening o, size M: it's 40.00 mm too tight: it stretches to 250.00 mm, and needs 290.00 mm",
+  ]
+}
+
 fn graded(widths: [F64]) -> Text {
   var source = heading("S M L", ["a"]) + "finished a:sw-se-ne-nw-sw\n"
   for at, size in ["S", "M", "L"] { source += panel("a", size, widths[at], 100.0) }
