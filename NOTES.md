@@ -7,9 +7,6 @@
   an edge may shrink by 0.5 mm. Are those the factory's figures?
 - A notch at an end of its own side of a seam, or at a join between that side's pieces, is taken to
   mark the allowance, and needs no partner. Is that how the factory notches its patterns?
-- Each edge is taken to stretch evenly from end to end. A curve that's tight only where it runs with
-  the grain is credited with its average, so an opening can seem looser than it is if a band or stitching
-  holds back the rest. Naming corners along the curve corrects that. Should it be split up unasked?
 
 ## Rules that must always hold
 1. Lengths are taken along the sewing line, never along the cut edge.
@@ -43,8 +40,8 @@
 - A side that's to be stretched is also faulted if its fabric can't reach the other side's length.
 - At an angle to the grain, stretch is `along` times the cosine squared plus `across` times the sine
   squared. A woven piece that's cut on the bias for its stretch needs a `fabric` of its own.
-- A seam in an opening is cut into sections wherever an edge of either side ends. Each section stretches
-  as far as the tightest of its two sides and its stitching.
+- An opening is cut into sections wherever an edge of either side ends or bends. Each section stretches
+  as far as the tightest of its sides and its stitching. Bends within 5 mm may be taken together.
 - An opening's parts are taken on trust to go round it once. None may be listed twice.
 - In half a garment, an edge that's sewn to its own mirror image is declared `finished`.
 - A size is compared with the largest of all the sizes below it. A piece's area is reported only if

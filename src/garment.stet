@@ -14,12 +14,29 @@ pub data Piece {
   may_shrink: Bool = false,
 }
 
-// An edge's sewing line in one size. Notches are measured from the corner whose name sorts first.
-pub data Measured { length: Length, with_grain: Length, notches: List<Length> }
+// A place where an edge changes its angle to the grain. `with_grain` is for the part before it.
+pub data Bend { at: Length, with_grain: Length }
+
+// An edge's sewing line in one size. Its notches and bends are measured from the corner whose name
+// sorts first.
+pub data Measured {
+  length: Length,
+  // How much of the length counts as running with the grain. The rest counts as across it.
+  with_grain: Length,
+  notches: List<Length>,
+  bends: List<Bend> = [],
+}
 
 // The notches in the order that they're met on the way between two corners.
 pub fn Measured.notches_toward(self, from: Str, to: Str) -> List<Length> {
   if from < to { @notches } else { @notches.reversed().map(notch => @length - notch) }
+}
+
+// The same for the bends.
+pub fn Measured.bends_toward(self, from: Str, to: Str) -> List<Bend> {
+  if from < to { return @bends }
+  @bends.reversed()
+    .map(bend => Bend { at: @length - bend.at, with_grain: @with_grain - bend.with_grain })
 }
 
 pub data Edge { name: Text, piece: Int, by_size: List<Measured> = [], may_shrink: Bool = false }
@@ -31,7 +48,13 @@ pub data Step { edge: Int, from: Text, to: Text }
 pub data Seam { name: Text, first: List<Step>, second: List<Step>, ease: Ease, tolerance: Amount }
 
 // An edge here is one that's in no seam.
-pub type OpeningPart = edge(Int) | seam(Int)
+pub type OpeningPart = edge(Step) | seam(Int)
+
+// An edge is the same part from either end.
+pub fn OpeningPart.is_same(self, other: OpeningPart) -> Bool {
+  if self is :edge(step) and other is :edge(other_step) { return step.edge == other_step.edge }
+  self == other
+}
 
 // `stitching` is the most that its stitches stretch. It's doubled if the parts are only half of it.
 pub data Opening {

@@ -5,24 +5,31 @@ import ./units { Length }
 // A run of one layer that stretches evenly: its length at rest, and pulled as far as it will go.
 pub data Strip { length: Length, reach: Length }
 
-// Where a strip lies along the seam.
-data Span { from: Length, to: Length, reach: Length }
+// What's left of a strip without its first part.
+pub fn Strip.after(self, first: Strip) -> Strip {
+  Strip { length: @length - first.length, reach: @reach - first.reach }
+}
 
-// The part of its reach that comes before a place on the seam.
-fn Span.reach_before(self, at: Length) -> Length {
-  if at <= @from { return 0 }
-  if at >= @to { return @reach }
-  @reach.mul_div_decimal(at - @from, @to - @from, :down) else panic("it's less than the whole")
+// Where a strip lies along the seam. `earlier` is the reach of the strips before it.
+data Span { from: Length, to: Length, reach: Length, earlier: Length }
+
+// The part of a layer's reach that comes before a place inside the seam.
+fn reach_before(spans: [Span], at: Length) -> Length {
+  span = spans[spans.partition_point(earlier => earlier.to <= at)]
+  part = span.reach.mul_div_decimal(at - span.from, span.to - span.from, :down)
+    else panic("it's less than the whole")
+  span.earlier + part
 }
 
 // Spreads a layer evenly along a seam whose length is `sewn`.
 fn spread(layer: [Strip], sewn: Length) -> List<Span> {
   whole = layer.sum(strip => strip.length)
-  var spans = List<Span>(), done: Length = 0, from: Length = 0
+  var spans = List<Span>(), done: Length = 0, from: Length = 0, earlier: Length = 0
   for strip in layer {
     done += strip.length
     to = sewn.mul_div_decimal(done, whole, :half_even) else panic("a layer has some length")
-    spans.push(Span { from, to, reach: strip.reach })
+    spans.push(Span { from, to, reach: strip.reach, earlier })
+    earlier += strip.reach
     from = to
   }
 
@@ -40,7 +47,7 @@ fn by_section(layer: [Strip], sewn: Length, cuts: [Length]) -> List<Length> {
   for at, cut in cuts {
     invariant sections.size == at and sections.sum() == done
 
-    before_cut = spans.sum(span => span.reach_before(cut))
+    before_cut = reach_before(spans, cut)
     sections.push(before_cut - done)
     done = before_cut
   }

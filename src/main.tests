@@ -62,7 +62,7 @@ test "the example has the three faults that were put in it" with scenarios {
   stdout = """
     seam side, size L: the first side (front) is 6.00 mm too short: it's 469.00 mm, and the second (back) is 475.00 mm
     seam armhole, size M: the notch 96.65 mm along sleeve:front_pit-back_pit is 5.00 mm from the nearest mark opposite, the notch 90.00 mm along front:pit-shoulder
-    opening neck, size S: it's 7.56 mm too tight: it stretches to 587.44 mm, and needs 595.00 mm
+    opening neck, size S: it's 10.16 mm too tight: it stretches to 584.84 mm, and needs 595.00 mm
     3 faults in 5 seams and 3 sizes.
 
     """

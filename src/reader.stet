@@ -6,7 +6,7 @@ import ./garment {
 import ./outline { Drawn, Outline }
 import ./sewing_line
 import ./statement { Mistake, Statement }
-import ./units { Amount, Length, Percent }
+import ./units { Amount, Percent }
 
 // Statements are read in this order, whatever their order in the file, so each can refer to the
 // kinds before it.
@@ -244,18 +244,20 @@ fn Reader.measure(edit self, piece: Int, size: Int) {
 
   @garment.pieces[piece].area_by_size.push(line.area)
   for edge in line.edges {
-    notches: List<Length> = if edge.from < edge.to {
-      edge.notches
-    } else {
-      edge.notches.reversed().map(notch => edge.length - notch)
+    // Turning an edge round is the same from either end.
+    as_measured = Measured {
+      length: edge.length,
+      with_grain: edge.with_grain,
+      notches: edge.notches,
+      bends: edge.bends,
     }
 
     index = @edge_indexes.get(edge_name(name, edge.from, edge.to))
       else panic("every size has the edges of the first")
     @garment.edges[index].by_size.push(Measured {
-      length: edge.length,
-      with_grain: edge.with_grain,
-      notches,
+      ..as_measured,
+      notches: as_measured.notches_toward(edge.from, edge.to),
+      bends: as_measured.bends_toward(edge.from, edge.to),
     })
   }
 }
@@ -328,7 +330,7 @@ fn Reader.opening_parts(self, word: Str, words: Statement) -> List<OpeningPart> 
       }
     }
 
-    OpeningPart.edge(step.edge)
+    OpeningPart.edge(step)
   })
 }
 
@@ -353,7 +355,10 @@ fn Reader.read_opening(edit self, edit words: Statement) {
   while parts.is_empty() or words.has_more() {
     word = words.word("`around` and the opening's seams or edges")
     for part in @opening_parts(word, words) {
-      if parts.has(part) { fail words.mistake("`{word}` repeats a part of the opening") }
+      if parts.any(other => other.is_same(part)) {
+        fail words.mistake("`{word}` repeats a part of the opening")
+      }
+
       parts.push(part)
     }
   }

@@ -2,6 +2,7 @@ import vectors { vec2 }
 import ./garment { Tolerances }
 import ./plane { Vector }
 import ./samples { Quarter, heading, panel }
+import ./units { Length }
 
 fn one_panel() -> Text { heading("M", ["a"]) + panel("a", "M", 200.0, 100.0, [30.0]) }
 

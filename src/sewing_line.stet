@@ -1,5 +1,6 @@
 // Finds the sewing line inside a cut outline, and measures each of its edges.
 import vectors { vec2 }
+import ./garment { Bend }
 import ./offset { Offset, Track }
 import ./outline { CutEdge, Outline }
 import ./plane { Segment, Vector }
@@ -11,8 +12,9 @@ pub data SewnEdge {
   length: Length,
   // How much of the length counts as running with the grain. The rest counts as across it.
   with_grain: Length,
-  // The distance of each notch from the corner `from`.
+  // These are measured from the corner `from`.
   notches: List<Length>,
+  bends: List<Bend>,
 }
 
 // The area is in square millimetres.
@@ -172,12 +174,22 @@ fn rounded(amount: F64) -> Length {
   Length.from_float(amount, :half_even) else panic("a line inside the coordinates' range fits")
 }
 
+// Segments that are shorter than this are taken together when their angle to the grain is worked
+// out, since rounding turns each of them a little.
+const min_run = 5.0
+
 fn sewn_edge(edge: CutEdge, cut: CutLine, moved: Offset, stops: [F64], grain: Vector) -> SewnEdge {
   (start, end) = (stops[0], stops[stops.size - 1])
-  var with_grain = 0.0
+  var with_grain = 0.0, bends = List<Bend>(), last_bend = start
   for at in 1..stops.size {
-    cosine = moved.track.heading_at(stops[at - 1]).dot(grain)
-    with_grain += (stops[at] - stops[at - 1]) * cosine * cosine
+    (from, to) = (stops[at - 1], stops[at])
+    if at > 1 and max(from - last_bend, to - from) >= min_run {
+      bends.push(Bend { at: rounded(from - start), with_grain: rounded(with_grain) })
+      last_bend = from
+    }
+
+    cosine = moved.track.heading_at(from).dot(grain)
+    with_grain += (to - from) * cosine * cosine
   }
 
   // A notch in the next edge's allowance is past the last stitch, and marks this edge's end.
@@ -188,6 +200,7 @@ fn sewn_edge(edge: CutEdge, cut: CutLine, moved: Offset, stops: [F64], grain: Ve
     length: rounded(end - start),
     with_grain: rounded(min(with_grain, end - start)),  // A sum of floats can come out a hair over.
     notches,
+    bends,
   }
 }
 

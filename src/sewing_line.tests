@@ -187,6 +187,14 @@ test "each part of a bent edge has its own angle to the grain" {
   expect (edge.length, edge.with_grain) == (260, 80)
 }
 
+test "short segments are taken together, but never with a long one" {
+  // The edge from a to b climbs three stairs of 3 mm, and goes on for 100 mm.
+  stairs: List<Drawn> = [at(0.0, 3.0), at(3.0, 3.0), at(3.0, 6.0), at(6.0, 6.0), at(6.0, 9.0)]
+  drawing = [at(0.0, 0.0, "a")] + stairs + [at(106.0, 9.0, "b"), at(106.0, -50.0, "c")]
+  edge = measure(Outline.of(drawing), (_, _) => 0, 90.0).edges[0]
+  expect edge.bends.map(bend => (bend.at, bend.with_grain)) == [(6, 3), (12, 6), (15, 9)]
+}
+
 test "an outline with no sewing line is refused" {
   expect sewn(box(200.0, each(20.0, 15.0, 1.0))) fails Problem
   expect sewn(box(15.0, 15.0)) fails Problem

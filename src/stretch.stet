@@ -1,20 +1,17 @@
 // How far edges can be pulled, and whether that's far enough.
 import ./ease { share_of }
-import ./garment { Edge, Fabric, Garment, Measured, Opening, OpeningPart, Seam, Step }
+import ./garment { Edge, Fabric, Garment, Opening, OpeningPart, Seam, Step }
 import ./layers { Strip }
 import ./units { Amount, Length, Percent }
 
-fn stretched_edge(edge: Measured, fabric: Fabric) -> Length {
-  // No edge gets more stretch than its fabric has in its best direction.
-  claim if 0 <= edge.with_grain <= edge.length {
-    edge.length <= result
-      and (result - edge.length).units * 10_000
-        <= edge.length.units * max(fabric.along, fabric.across).units
+fn stretched_line(length: Length, with_grain: Length, fabric: Fabric) -> Length {
+  // No line gets more stretch than its fabric has in its best direction.
+  claim if 0 <= with_grain <= length {
+    length <= result
+      and (result - length).units * 10_000 <= length.units * max(fabric.along, fabric.across).units
   }
 
-  edge.length
-    + share_of(edge.with_grain, fabric.along)
-    + share_of(edge.length - edge.with_grain, fabric.across)
+  length + share_of(with_grain, fabric.along) + share_of(length - with_grain, fabric.across)
 }
 
 // Whether `reach` is no more than an edge gets from its own piece's fabric, in its best direction.
@@ -27,16 +24,36 @@ spec fn keeps_to_own_fabric(garment: Garment, edge: Edge, size: Int, reach: Leng
   }
 }
 
-fn strips(garment: Garment, steps: [Step], size: Int) -> List<Strip> {
-  claim result.size == steps.size
-  claim every index, strip in result {
-    keeps_to_own_fabric(garment, garment.edges[steps[index].edge], size, strip.reach)
+// An edge only stretches evenly from one bend to the next. The strips are differences of running
+// totals, so rounding loses nothing.
+fn edge_strips(garment: Garment, step: Step, size: Int) -> List<Strip> {
+  claim keeps_to_own_fabric(
+    garment,
+    garment.edges[step.edge],
+    size,
+    result.sum(strip => strip.reach),
+  )
+
+  (edge, fabric) = (garment.measured(step, size), garment.piece_of(step).fabric)
+  var found = List<Strip>(), done = Strip { length: 0, reach: 0 }
+  for bend in edge.bends_toward(step.from, step.to) {
+    invariant found.sum(strip => strip.reach) == done.reach
+
+    so_far = Strip { length: bend.at, reach: stretched_line(bend.at, bend.with_grain, fabric) }
+    found.push(so_far.after(done))
+    done = so_far
   }
 
-  steps.map(step => {
-    edge = garment.measured(step, size)
-    Strip { length: edge.length, reach: stretched_edge(edge, garment.piece_of(step).fabric) }
-  })
+  whole = Strip { length: edge.length, reach: stretched_line(edge.length, edge.with_grain, fabric) }
+  found.push(whole.after(done))
+  found
+}
+
+fn strips(garment: Garment, steps: [Step], size: Int) -> List<Strip> {
+  claim result.sum(strip => strip.reach)
+    == steps.sum(step => edge_strips(garment, step, size).sum(strip => strip.reach))
+
+  steps.flat_map(step => edge_strips(garment, step, size))
 }
 
 pub fn stretched(garment: Garment, steps: [Step], size: Int) -> Length {
@@ -49,31 +66,29 @@ pub fn is_overstretched(garment: Garment, seam: Seam, size: Int) -> Bool {
     and stretched(garment, seam.first, size) + seam.tolerance < garment.length(seam.second, size)
 }
 
-// The most that stitching lets a sewn length be pulled to.
-fn stitches_reach(sewn: Length, stitching: Percent) -> Length { sewn + share_of(sewn, stitching) }
+// The layers lie along a line whose length is `sewn`. Any stitching is one more layer.
+fn stitched_reach(take fabric: List<List<Strip>>, sewn: Length, stitching: Percent?) -> Length {
+  claim every layer in old fabric { result <= layer.sum(strip => strip.reach) }
 
-fn edge_reach(garment: Garment, edge: Edge, stitching: Percent?, size: Int) -> Length {
-  fabric_reach = stretched_edge(edge.by_size[size], garment.pieces[edge.piece].fabric)
-  most = stitching else return fabric_reach
-  min(fabric_reach, stitches_reach(edge.by_size[size].length, most))
+  if stitching is some(most) {
+    fabric.push([Strip { length: sewn, reach: sewn + share_of(sewn, most) }])
+  }
+
+  layers.reach_together(fabric, sewn)
+}
+
+fn edge_reach(garment: Garment, step: Step, stitching: Percent?, size: Int) -> Length {
+  stitched_reach([edge_strips(garment, step, size)], garment.measured(step, size).length, stitching)
 }
 
 fn seam_reach(garment: Garment, seam: Seam, stitching: Percent?, size: Int) -> Length {
-  sewn = garment.length(seam.second, size)
-  var sewn_together: List<List<Strip>> = [
-    strips(garment, seam.first, size),
-    strips(garment, seam.second, size),
-  ]
-  if stitching is some(most) {
-    sewn_together.push([Strip { length: sewn, reach: stitches_reach(sewn, most) }])
-  }
-
-  layers.reach_together(sewn_together, sewn)
+  sides: List<List<Strip>> = [strips(garment, seam.first, size), strips(garment, seam.second, size)]
+  stitched_reach(sides, garment.length(seam.second, size), stitching)
 }
 
 fn part_reach(garment: Garment, part: OpeningPart, stitching: Percent?, size: Int) -> Length {
-  claim if part is :edge(index) {
-    keeps_to_own_fabric(garment, garment.edges[index], size, result)
+  claim if part is :edge(step) {
+    keeps_to_own_fabric(garment, garment.edges[step.edge], size, result)
   }
 
   // A seam opens no further than either of its sides.
@@ -88,7 +103,7 @@ fn part_reach(garment: Garment, part: OpeningPart, stitching: Percent?, size: In
   }
 
   match part {
-    :edge(index) => edge_reach(garment, garment.edges[index], stitching, size)
+    :edge(step) => edge_reach(garment, step, stitching, size)
     :seam(index) => seam_reach(garment, garment.seams[index], stitching, size)
   }
 }
