@@ -118,6 +118,19 @@ test "a notch that marks an allowance needs no partner" {
   expect found("seam", yoke(200.0, "", [-5.0, 200.0], [0.0, 120.0, 125.0])).is_empty()
 }
 
+test "a notch at the point of a V neck lines up with the band's, whether or not the point is named" {
+  (point, path) = each(
+    ("notch=150,80", "p:a-c"),
+    ("v=150,80 notch=150,80", "p:a-v-c"),
+    ("notch=150,80 v=150,80", "p:a-v-c"),
+  )
+  source = heading("M", ["band", "p"])
+    + "outline p M 0,200 a=100,200 {point} c=200,200 300,200 d=300,0 0,0\n"
+    + "seam neck band:sw-se to {path}\n"
+  expect found("seam", source + panel("band", "M", 294.66, 30.0, [147.33])).is_empty()
+  expect found("seam", source + panel("band", "M", 294.66, 30.0, [each(123.33, 171.33)])).size == 1
+}
+
 test "a corner within one piece is no mark" {
   source = heading("M", ["a", "b"])
     + panel("a", "M", 200.0, 50.0, [120.0])
