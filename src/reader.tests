@@ -79,8 +79,9 @@ test "the grain's angle turns from x toward y" {
   expect F64(read_garment(source).edges[0].by_size[0].with_grain) == with_grain
 }
 
-// One corner of a six-sided sewing line, and the edge that leaves it. Its notch is in quarters.
-data Spoke { radius: u8, allowance: Allowance, notch: Quarter? }
+// One corner of a six-sided sewing line, and the edge that leaves it. Its notch is in quarters,
+// and it may have others on its two corners.
+data Spoke { radius: u8, allowance: Allowance, notch: Quarter?, marks_start: Bool, marks_end: Bool }
 type Allowance = Int where 0 <= it <= 25
 type Degrees = Int where -360 <= it <= 360
 
@@ -128,7 +129,9 @@ test "adding any allowances to a sewing line leaves its measurements as they wer
     source += "allowance {depths[at]} p:{names[at]}-{names[(at + 1) % 6]}\n"
     before = (at + 5) % 6
     cut = sewn[at] + mitre(headings[before], depths[before], headings[at], depths[at])
+    if spokes[before].marks_end { points.push("notch={cut.x},{cut.y}") }
     points.push("{names[at]}={cut.x},{cut.y}")
+    if spoke.marks_start { points.push("notch={cut.x},{cut.y}") }
     quarter = spoke.notch else continue
     notch = sewn[at] + sides[at].scale(F64(quarter) / 4.0) + outward(headings[at]).scale(depths[at])
     points.push("notch={notch.x},{notch.y}")
@@ -147,10 +150,14 @@ test "adding any allowances to a sewing line leaves its measurements as they wer
     expect is_near(measured.length, length, 0.02)
     expect is_near(measured.with_grain, length * headings[at].dot(direction(grain)).powi(2), 0.02)
 
+    var quarters = List<Int>()
+    if spoke.marks_start { quarters.push(0) }
+    if spoke.notch is some(quarter) { quarters.push(quarter) }
+    if spoke.marks_end { quarters.push(4) }
     notches = measured.notches_toward(from, to)
-    expect notches.size == if spoke.notch is none { 0 } else { 1 }
-    if spoke.notch is some(quarter) {
-      expect is_near(notches[0], length * F64(quarter) / 4.0, 0.02)
+    expect notches.size == quarters.size
+    for index, quarter in quarters {
+      expect is_near(notches[index], length * F64(quarter) / 4.0, 0.02)
     }
 
     area += sewn[at].cross(sides[at]) / 2.0
