@@ -30,8 +30,8 @@
 - An outline that crosses itself, or has a waist or a tab too narrow for its allowances, stops the
   whole check. So does a named edge that the allowances swallow, so name only one end of a
   clipped corner.
-- A notch is a point on the outline, and not a slit that's drawn into it. One that lies in the next
-  edge's allowance counts as being at its own edge's end.
+- A notch is a point on the outline, and not a slit that's drawn into it. One that's on a named
+  corner, or in the next edge's allowance, counts as being at its own edge's end.
 - Notches are compared from the seam's start, as the second side lies flat. The first side is scaled by
   the declared ease, and not by its actual length, so a wrong length doesn't move the notches before it.
 - Two notches that are each other's nearest mark, and miss, are one fault. One mark can serve several

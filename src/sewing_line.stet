@@ -192,8 +192,14 @@ fn sewn_edge(edge: CutEdge, cut: CutLine, moved: Offset, stops: [F64], grain: Ve
     with_grain += (to - from) * cosine * cosine
   }
 
-  // A notch in the next edge's allowance is past the last stitch, and marks this edge's end.
-  notches = cut.notches.map(index => rounded(moved.landings[index].clamp(start, end) - start))
+  // A cut corner needn't be opposite the sewn one, but a notch on it marks this edge's end. So does
+  // one in the next edge's allowance, which is past the last stitch.
+  notches = cut.notches.map(index => {
+    if index == 0 { return 0 }
+    if index == cut.points.size - 1 { return rounded(end - start) }
+    rounded(moved.landings[index].clamp(start, end) - start)
+  })
+
   SewnEdge {
     from: edge.from,
     to: edge.to,
