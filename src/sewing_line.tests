@@ -70,6 +70,31 @@ test "where the outline runs straight on, a change of allowance is a step" {
   expect lengths(drawing[..] + [at(0.0, 100.0)], 10) == [70, 260, 110, 80]
 }
 
+// The same drawing, laid at another angle.
+fn turned(drawing: [Drawn], degrees: Int) -> List<Drawn> {
+  (cosine, sine) = (F64(degrees).to_radians().cos(), F64(degrees).to_radians().sin())
+  drawing.map(drawn => {
+    (x, y) = (F64(drawn.point.x), F64(drawn.point.y))
+    Drawn { ..drawn, point: at(x * cosine - y * sine, x * sine + y * cosine).point }
+  })
+}
+
+// The cut edge steps in from a to b, as at the top of a vent.
+fn stepped(step: [Drawn]) -> List<Drawn> {
+  var drawing: List<Drawn> = [at(0.0, -15.0, "a")]
+  drawing + step + [at(300.0, 0.0, "c"), at(300.0, 200.0, "d"), at(0.0, 200.0)]
+}
+
+test "a step that's drawn between two allowances isn't counted, at any angle" {
+  (outer, inner) = each(
+    (at(100.0, -15.0), at(100.0, 0.0, "b")),
+    (at(100.0, -15.0, "b"), at(100.0, 0.0)),
+    (at(85.0, -15.0), at(100.0, 0.0, "b")),
+    (at(100.0, -15.0, "b"), at(115.0, 0.0)),
+  )
+  expect lengths(turned(stepped([outer, inner]), each(0, 1, 2, 7, 45)), 25) == [90, 460, 190, 180]
+}
+
 // The outline turns left by `degrees` at b, with 300 mm on each side, and is square at a and c.
 fn bent_at_b(degrees: F64) -> List<Drawn> {
   heading = vec2(degrees.to_radians().cos(), degrees.to_radians().sin())
