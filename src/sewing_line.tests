@@ -95,6 +95,52 @@ test "a step that's drawn between two allowances isn't counted, at any angle" {
   expect lengths(turned(stepped([outer, inner]), each(0, 1, 2, 7, 45)), 25) == [90, 460, 190, 180]
 }
 
+// A sewing line turns a little at b, where its allowance changes to 10 mm. The cut edge steps
+// across squarely, or at a slant of up to 45 degrees, and b names the end of the step that's
+// opposite it.
+data DrawnStep {
+  turn: SlightTurn,
+  allowance: OtherAllowance,
+  slant: Slant,
+  is_named_first: Bool,
+  is_mirrored: Bool,
+}
+
+type SlightTurn = Int where -15 <= it <= 15
+type OtherAllowance = Int where 0 <= it <= 40 and it != 10
+type Slant = Int where 0 <= it <= 4
+
+fn DrawnStep.drawing(self) -> List<Drawn> {
+  (depth, angle) = (F64(@allowance), F64(@turn).to_radians())
+  (heading, outward) = (vec2(angle.cos(), angle.sin()), vec2(angle.sin(), -angle.cos()))
+  (b, run) = (vec2(200.0, 0.0), F64(@slant) / 4.0)
+  var first = vec2(200.0, -depth), second = b + outward.scale(10.0)
+  if @is_named_first {
+    rise = (second - first).dot(outward)
+    second = first + outward.scale(rise) + heading.scale(rise.abs() * run)
+  } else {
+    first = vec2(second.x - (second.y + depth).abs() * run, -depth)
+  }
+
+  c = b + heading.scale(210.0) + outward.scale(10.0)
+  points = [vec2(-10.0, -depth), first, second, c, c - outward.scale(300.0), vec2(-10.0, 400.0)]
+  names = if @is_named_first { ["a", "b", "", "c", "d", ""] } else { ["a", "", "b", "c", "d", ""] }
+  List.filled_by(6, index => {
+    at(if @is_mirrored { -points[index].x } else { points[index].x }, points[index].y, names[index])
+  })
+}
+
+test "two sewing lines that run on are measured as they were, however their step is drawn" (
+  step: DrawnStep,
+  laid_at: u8,
+) {
+  found = lengths(turned(step.drawing(), Int(laid_at)), Length(step.allowance))
+
+  // Each line has its own idea of what's opposite b, and they're this far apart.
+  doubt = F64(min(step.allowance, 10)) * (F64(step.turn.abs()) / 2.0).to_radians().tan()
+  expect [found[0], found[2]].all(length => (F64(length) - 200.0).abs() <= doubt + 0.02)
+}
+
 // The outline turns left by `degrees` at b, with 300 mm on each side, and is square at a and c.
 fn bent_at_b(degrees: F64) -> List<Drawn> {
   heading = vec2(degrees.to_radians().cos(), degrees.to_radians().sin())
