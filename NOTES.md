@@ -25,6 +25,8 @@
 - Sewing lines meet in a sharp point at every corner, inside or outside. Where an outline turns by less
   than 20 degrees at a named corner, both stop opposite it, and a step between two allowances isn't
   counted in either edge.
+- Such a step may be drawn, square or slanted, with a corner named on it or just beside it. If it's over
+  2 mm deeper than the difference between the allowances, it's a real step in the sewing line.
 - Points within 0.2 mm of each other are one point. Points within 2 mm of each other are thinned out
   where that moves the line by no more than 0.15 mm.
 - An outline that crosses itself, or has a waist or a tab too narrow for its allowances, stops the

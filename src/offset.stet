@@ -7,7 +7,11 @@ import vectors { vec2 }
 import ./plane { Segment, Vector }
 
 // A line with a place for every distance from its start, since it carries straight on at both ends.
-pub type Track { points: List<Vector>, distances: List<F64>, headings: List<Vector> }
+pub type Track {
+  pub readonly points: List<Vector>,
+  pub readonly distances: List<F64>,
+  pub readonly headings: List<Vector>,
+}
 
 pub fn Track.length(self) -> F64 { @distances[@distances.size - 1] }
 
@@ -35,6 +39,26 @@ pub fn Track.segments(self, stops: [F64]) -> List<Segment> {
   List.filled_by(stops.size - 1, at => {
     Segment { from: @point_at(stops[at]), to: @point_at(stops[at + 1]) }
   })
+}
+
+pub fn Track.reversed(self) -> Track {
+  Track {
+    points: @points.reversed(),
+    distances: @distances.reversed().map(distance => @length() - distance),
+    headings: @headings.reversed().map(heading => heading.scale(-1.0)),
+  }
+}
+
+// Leaves out some of the first and last segments, if any would be left. The rest keep their
+// distances, and carry straight on in their place.
+pub fn Track.without(self, first: Int, last: Int) -> Track? {
+  end = @headings.size - last
+  if first >= end { return none }
+  Track {
+    points: copy @points[first..end + 1],
+    distances: copy @distances[first..end + 1],
+    headings: copy @headings[first..end],
+  }
 }
 
 // Where two segments meet. Time runs from 0, on the original line, to 1.

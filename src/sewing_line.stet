@@ -116,7 +116,8 @@ fn exact_ring(ring: [Vector]) -> List<Point> {
 }
 
 // Where one edge's sewing line ends and the next one's starts, as distances along their tracks.
-data Meeting { end: F64, start: F64 }
+// The counts are of the segments next to the corner that only draw a step between two allowances.
+data Meeting { end: F64, start: F64, skipped_before: Int = 0, skipped_after: Int = 0 }
 
 // How far the meeting is from the ends of the two tracks, in all.
 fn Meeting.shift(self, before: Track) -> F64 { (before.length() - @end).abs() + @start.abs() }
@@ -139,20 +140,65 @@ fn nearest_crossing(before: Track, after: Track, overrun: F64) -> Meeting? {
 // Where the outline turns by less than 20 degrees, it counts as running straight on.
 const straight_on_cosine = 0.9397
 
+fn runs_on(heading: Vector, next: Vector) -> Bool { heading.dot(next) >= straight_on_cosine }
+
+// Two sewing lines that are this close, in millimetres, are meant to be in line.
+const in_line_gap = 2.0
+
+// Where the allowance changes along a line, the cut edge steps in or out. The step's own sewing
+// line isn't sewn, and only grazes the next edge's, so rounding would decide where the two cross.
+// This finds a step that's within `depth` of the end of `before`, and stops both lines opposite the
+// corner.
+fn step_before(before: Track, after: Track, corner: Vector, depth: F64) -> Meeting? {
+  onward = after.headings[0]
+  step = try before.headings.find_last_where(heading => not runs_on(heading, onward))
+  if before.length() - before.distances[step + 1] > depth { return none }
+
+  // The line has to turn aside for the step, and back again after it.
+  turn = if before.headings[step].cross(onward) > 0.0 { 1.0 } else { -1.0 }
+  last = try before.headings[..step].find_last_where(
+    heading => runs_on(heading, onward) or heading.cross(onward) * turn <= 0.0
+  )
+  heading = before.headings[last]
+  if not runs_on(heading, onward) or runs_on(heading, before.headings[step]) { return none }
+
+  // A step that's deeper than the allowances call for is a real one, with real corners.
+  start = (corner - after.points[0]).dot(onward)
+  gap = after.point_at(start) - before.points[last + 1]
+  if gap.cross(heading) * turn > in_line_gap { return none }
+
+  end = before.distances[last + 1] + gap.dot(heading)
+  Meeting { end, start, skipped_before: before.headings.size - 1 - last }
+}
+
+// A step may be drawn on either side of the corner that's named for it.
+fn drawn_step(before: Track, after: Track, corner: Vector, depth: F64) -> Meeting? {
+  if step_before(before, after, corner, depth) is some(found) { return found }
+  backward = try step_before(after.reversed(), before.reversed(), corner, depth)
+  Meeting {
+    end: before.length() - backward.start,
+    start: after.length() - backward.end,
+    skipped_after: backward.skipped_before,
+  }
+}
+
 // At a real corner, two sewing lines meet where they cross. Where the outline runs straight on,
 // they may cross far away or never, so each stops opposite the corner, with a step if the
-// allowances differ. `depth` is the larger allowance.
-fn meeting(before: Track, after: Track, corner: Vector, depth: F64) -> Meeting {
+// allowances differ.
+fn meeting(before: Track, after: Track, corner: Vector, depths: (F64, F64)) -> Meeting {
+  depth = max(depths.0, depths.1)
   if depth == 0.0 { return Meeting { end: before.length(), start: 0.0 } }
+  if depths.0 != depths.1 and drawn_step(before, after, corner, depth) is some(found) {
+    return found
+  }
 
   (heading_in, heading_out) = (before.heading_at(before.length()), after.heading_at(0.0))
   (cosine, sine) = (heading_in.dot(heading_out), heading_in.cross(heading_out).abs())
-  if cosine >= straight_on_cosine {
+  if runs_on(heading_in, heading_out) {
     // The real corner may be a bend just beside the named one.
     if nearest_crossing(before, after, depth) is some(crossing)
         and crossing.shift(before) <= depth
-        and before.heading_at(crossing.end).dot(after.heading_at(crossing.start))
-          < straight_on_cosine {
+        and not runs_on(before.heading_at(crossing.end), after.heading_at(crossing.start)) {
       return crossing
     }
   } else if sine > 1e-6 {
@@ -223,22 +269,25 @@ pub fn measure(
 
   inward = if plane.signed_area(cut_ring) > 0.0 { 1.0 } else { -1.0 }
   depths = edges.map(edge => F64(allowance(edge.from, edge.to)))
-  offsets = List.filled_by(edges.size, at => {
+  var offsets = List.filled_by(edges.size, at => {
     offset.offset(cuts[at].points, inward * depths[at]) catch e { fail Problem.no_room_at(e.at) }
   })
 
   // Each edge starts at the meeting that has its index.
   meetings = List.filled_by(edges.size, at => {
     before = (at - 1).floor_mod(edges.size)
-    depth = max(depths[before], depths[at])
-    meeting(offsets[before].track, offsets[at].track, cuts[at].points[0], depth)
+    both_depths = (depths[before], depths[at])
+    meeting(offsets[before].track, offsets[at].track, cuts[at].points[0], both_depths)
   })
 
-  stops = List.filled_by(edges.size, at => {
-    (start, end) = (meetings[at].start, meetings[(at + 1) % edges.size].end)
-    if end - start < point_size { fail Problem.no_room_on(edges[at].from, edges[at].to) }
-    offsets[at].track.stops(start, end)
-  })
+  var stops = List<List<F64>>()
+  for at, edit moved in offsets {
+    (first, last) = (meetings[at], meetings[(at + 1) % edges.size])
+    no_room = Problem.no_room_on(edges[at].from, edges[at].to)
+    if last.end - first.start < point_size { fail no_room }
+    moved.track = moved.track.without(first.skipped_after, last.skipped_before) else fail no_room
+    stops.push(moved.track.stops(first.start, last.end))
+  }
 
   var ring = List<Vector>()
   for at, moved in offsets {

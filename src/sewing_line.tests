@@ -95,6 +95,23 @@ test "a step that's drawn between two allowances isn't counted, at any angle" {
   expect lengths(turned(stepped([outer, inner]), each(0, 1, 2, 7, 45)), 25) == [90, 460, 190, 180]
 }
 
+test "a step may be named part of the way across, or just beside it" {
+  (step, to_b) = each(
+    ([at(100.0, -15.0), at(100.0, -7.0, "b"), at(100.0, 0.0)], 90),
+    ([at(90.0, -15.0, "b"), at(100.0, -15.0), at(100.0, 0.0)], 80),
+    ([at(88.0, -15.0, "b"), at(100.0, -15.0), at(100.0, 0.0)], 78),
+  )
+  found = lengths(turned(stepped(step), each(0, 1, 2, 7, 45)), 25)
+  expect (found[0], found[2]) == (Length(to_b), Length(280 - to_b))
+}
+
+test "a step that's over 2 mm deeper than the allowances call for is sewn" {
+  step = stepped([at(100.0, -15.0, "b"), at(100.0, 0.0)])
+  expect lengths(step, each(23.1, 25, 40))[0] == 90
+  expect lengths(step, 22.9)[0] == 80
+  expect lengths(step, 22.9)[2] == 202.1
+}
+
 // A sewing line turns a little at b, where its allowance changes to 10 mm. The cut edge steps
 // across squarely, or at a slant of up to 45 degrees, and b names the end of the step that's
 // opposite it.
