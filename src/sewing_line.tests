@@ -158,6 +158,19 @@ test "two sewing lines that run on are measured as they were, however their step
   expect [found[0], found[2]].all(length => (F64(length) - 200.0).abs() <= doubt + 0.02)
 }
 
+test "a short edge is measured even if it's all sewn beyond its cut ends" {
+  // The edge from b to c is cut from y = 0 to -8, and sewn from y = 10 to 2.
+  drawing = [
+    at(0.0, 0.0, "a"),
+    at(100.0, 0.0, "b"),
+    at(100.0, -8.0, "c"),
+    at(300.0, -8.0, "d"),
+    at(300.0, 200.0),
+    at(0.0, 200.0),
+  ]
+  expect lengths(turned(drawing, each(0, 1, 2, 7, 45))) == [100, 648, 8, 180]
+}
+
 // The outline turns left by `degrees` at b, with 300 mm on each side, and is square at a and c.
 fn bent_at_b(degrees: F64) -> List<Drawn> {
   heading = vec2(degrees.to_radians().cos(), degrees.to_radians().sin())
