@@ -166,6 +166,45 @@ test "adding any allowances to a sewing line leaves its measurements as they wer
   expect is_near(garment.pieces[0].area_by_size[0], area, 10.0)
 }
 
+type Sharpness = Int where 25 <= it <= 90
+type ShortLength = Int where 1 <= it <= 30
+
+test "an edge of any length between an inside and an outside corner is measured as it's sewn" (
+  length: ShortLength,
+  sharpness: Sharpness,
+  allowances: [Allowance; 3],
+  turn: Degrees,
+  is_inside_first: Bool,
+) {
+  // The sewing line jogs to one side from b to c, between two edges of 300 mm.
+  onward = direction(turn)
+  jog = direction(turn + if is_inside_first { -sharpness } else { sharpness })
+  (first, middle, last) = (F64(allowances[0]), F64(allowances[1]), F64(allowances[2]))
+  sewn_c = jog.scale(F64(length))
+  a = onward.scale(-300.0) + outward(onward).scale(first)
+  b = mitre(onward, first, jog, middle)
+  c = sewn_c + mitre(jog, middle, onward, last)
+  d = sewn_c + onward.scale(300.0) + outward(onward).scale(last)
+
+  // Some allowances leave no cut edge to draw.
+  if (c - b).dot(jog) < 1.0 { return }
+
+  back = outward(onward).scale(-300.0)
+  points = [("a=", a), ("b=", b), ("c=", c), ("d=", d), ("", d + back), ("", a + back)].map(
+    ((label, point)) => "{label}{point.x},{point.y}"
+  )
+  garment = read_garment(
+    heading("M", [])
+      + "piece p knit allowance 0\noutline p M {points.join(" ")}\n"
+      + "allowance {first} p:a-b\nallowance {middle} p:b-c\nallowance {last} p:c-d"
+  )
+
+  // The edges are a-b, a-d, b-c and c-d. Rounding a short edge's ends turns it a little.
+  for (index, expected) in [(0, 300.0), (2, F64(length)), (3, 300.0)] {
+    expect is_near(garment.edges[index].by_size[0].length, expected, 0.3)
+  }
+}
+
 test "a mistake in a statement is reported with its line" {
   (added, message) = each(
     ("sizes L", "the sizes are listed twice"),
