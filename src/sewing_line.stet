@@ -122,10 +122,11 @@ data Meeting { end: F64, start: F64, skipped_before: Int = 0, skipped_after: Int
 // How far the meeting is from the ends of the two tracks, in all.
 fn Meeting.shift(self, before: Track) -> F64 { (before.length() - @end).abs() + @start.abs() }
 
-// The crossing of two tracks that's nearest to their corner, if each may run on by `overrun`.
+// The crossing of two tracks that's nearest to their corner, if each may run on by `overrun`. A
+// short edge can be sewn entirely beyond its cut ends, so each also runs at least that far back.
 fn nearest_crossing(before: Track, after: Track, overrun: F64) -> Meeting? {
-  before_stops = before.stops(0.0, before.length() + overrun)
-  after_stops = after.stops(-overrun, after.length())
+  before_stops = before.stops(min(0.0, before.length() - overrun), before.length() + overrun)
+  after_stops = after.stops(-overrun, max(after.length(), overrun))
   meetings = plane.crossings(before.segments(before_stops), after.segments(after_stops))
     .map(found => {
       Meeting {
