@@ -168,7 +168,10 @@ fn step_before(before: Track, after: Track, corner: Vector, depth: F64) -> Meeti
   gap = after.point_at(start) - before.points[last + 1]
   if gap.cross(heading) * turn > in_line_gap { return none }
 
+  // Nor does the line run on if it has turned a real corner by the time that it's opposite this
+  // one.
   end = before.distances[last + 1] + gap.dot(heading)
+  if end < before.distances[last] and not runs_on(before.heading_at(end), onward) { return none }
   Meeting { end, start, skipped_before: before.headings.size - 1 - last }
 }
 

@@ -112,6 +112,18 @@ test "a step that's over 2 mm deeper than the allowances call for is sewn" {
   expect lengths(step, 22.9)[2] == 202.1
 }
 
+test "a small step doesn't hide a real corner just after it" {
+  drawing = [
+    at(0.0, 0.0, "a"),
+    at(100.0, 0.0, "b"),
+    at(100.0, 3.0),
+    at(107.0, 3.0),
+    at(107.0, 200.0, "c"),
+    at(0.0, 200.0, "d"),
+  ]
+  expect lengths(drawing, 25) == [87, 165, 165, 87]
+}
+
 // A sewing line turns a little at b, where its allowance changes to 10 mm. The cut edge steps
 // across squarely, or at a slant of up to 45 degrees, and b names the end of the step that's
 // opposite it.
@@ -294,6 +306,18 @@ test "short segments are taken together, but never with a long one" {
   drawing = [at(0.0, 0.0, "a")] + stairs + [at(106.0, 9.0, "b"), at(106.0, -50.0, "c")]
   edge = measure(Outline.of(drawing), (_, _) => 0, 90.0).edges[0]
   expect edge.bends.map(bend => (bend.at, bend.with_grain)) == [(6, 3), (12, 6), (15, 9)]
+}
+
+test "a named edge that the allowances swallow is refused" {
+  // Both ends of a slanted step are named, and its sewing line would run backward.
+  step = stepped([at(100.0, -15.0, "b"), at(115.0, 0.0, "e")])
+  allowance_of = Map.of_pairs([("ab", 25), ("ba", 25), ("be", 10), ("eb", 10)])
+  outline = Outline.of(turned(step, each(0, 1, 2, 7, 45)))
+  expect measure(
+    outline,
+    (from, to) => Length(allowance_of.get("{from}{to}") else 0),
+    90.0,
+  ) fails Problem.no_room_on(_, _)
 }
 
 test "an outline with no sewing line is refused" {
