@@ -112,6 +112,34 @@ test "a step that's over 2 mm deeper than the allowances call for is sewn" {
   expect lengths(step, 22.9)[2] == 202.1
 }
 
+test "a step that's well inside an edge is sewn" {
+  found = lengths(stepped([at(60.0, -15.0, "b"), at(100.0, -15.0), at(100.0, 0.0)]), 25)
+  expect (found[0], found[2]) == (50, 245)
+}
+
+test "a slight bend before a corner is no step" {
+  // The edge from b loses 10 mm at c, and gains 10 mm / tan(25 degrees) where it meets the fold.
+  var drawing = bent_at_b(25.0)
+  drawing[0] = at(0.0, -45.85, "a")
+  drawing.insert(1, at(260.0, 0.0))
+  expect lengths(drawing, 0)[2] == 311.44
+}
+
+test "sewing lines that cross twice meet at the crossing that's nearer their corner" {
+  // The edge from b goes round a narrow bay, and comes back across the line from a.
+  drawing = [
+    at(0.0, 0.0, "a"),
+    at(100.0, 0.0, "b"),
+    at(100.0, 30.0),
+    at(125.0, 30.0),
+    at(125.0, -50.0),
+    at(300.0, -50.0, "c"),
+    at(300.0, 200.0, "d"),
+    at(0.0, 200.0),
+  ]
+  expect lengths(drawing) == [80, 460, 310, 230]
+}
+
 test "a small step doesn't hide a real corner just after it" {
   drawing = [
     at(0.0, 0.0, "a"),
