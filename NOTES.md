@@ -6,13 +6,22 @@
 - SPEC.md gives no tolerances. Unless a file says otherwise, lengths and notches may be 2 mm out, and
   an edge may shrink by 0.5 mm. Are those the factory's figures?
 - A notch at an end of its own side of a seam, or at a join between that side's pieces, is taken to
-  mark the allowance, and needs no partner. Is that how the factory notches its patterns?
+  mark the allowance, and needs no partner. Is that how the factory notches its patterns? It means that
+  two yoke seams can miss each other by 15 mm at a side seam with no fault, even if both are notched.
+- Should two different allowances come to a point at a turn of under 20 degrees, if no step is drawn?
+  They're taken to step. So a plunging V neck on a fold measures about 30 mm short, or within 2 mm if
+  its corner is named where the stitching ends. At a turn of 20 to 60 degrees, or across a
+  long slanted step, a curved sewing line is carried straight on, and can be 10 mm or more out.
+- Does the factory's CAD draw notches as cuts in the outline? They're sewn round like any other shape, so
+  a V that's 3 mm wide and 5 mm deep adds 44 mm to its edge, and to an opening, with no warning.
+- Should an opening's parts have to join up into one loop? They're taken on trust, so listing both a
+  band's seam and its free edge counts the way round twice, and a tight opening passes.
 
 ## Rules that must always hold
 1. Lengths are taken along the sewing line, never along the cut edge.
 2. A seam is faulted exactly when its sides differ by more than the tolerance, after the gathering or
    stretching that I asked for is allowed for.
-3. A notch that has nothing to line up with is always reported, unless it only marks an allowance.
+3. A notch in a seam that has nothing to line up with is always reported, unless it only marks an allowance.
 4. An opening that won't stretch far enough is never passed.
 5. An edge that's shorter than in a smaller size is reported, unless I said that it may be.
 6. Every edge is joined or declared finished exactly once, or I'm told which isn't.
@@ -29,9 +38,11 @@
   2 mm deeper than the difference between the allowances, it's a real step in the sewing line.
 - Points within 0.2 mm of each other are one point. Points within 2 mm of each other are thinned out
   where that moves the line by no more than 0.15 mm.
-- An outline that crosses itself, or has a waist or a tab too narrow for its allowances, stops the
-  whole check. So does a named edge that the allowances swallow, so name only one end of a
-  clipped corner.
+- An outline that crosses itself, or has a waist too narrow for its allowances, stops the whole check.
+  So does a named edge that the allowances swallow. A tab that's too narrow either stops it or is left
+  out of the sewing line.
+- Name only one end of a clipped corner or a step. A clip has the allowance of the edge that it's in, so
+  leave it in the edge with the smaller one, or it can cut into the sewing line.
 - A notch is a point on the outline, and not a slit that's drawn into it. One that's on a named
   corner, or in the next edge's allowance, counts as being at its own edge's end.
 - Notches are compared from the seam's start, as the second side lies flat. The first side is scaled by
@@ -44,7 +55,8 @@
   squared. A woven piece that's cut on the bias for its stretch needs a `fabric` of its own.
 - An opening is cut into sections wherever an edge of either side ends or bends. Each section stretches
   as far as the tightest of its sides and its stitching. Bends within 5 mm may be taken together.
-- An opening's parts are taken on trust to go round it once. None may be listed twice.
+- No part of an opening may be listed twice.
+- Notches on finished edges aren't compared with anything.
 - In half a garment, an edge that's sewn to its own mirror image is declared `finished`.
 - A size is compared with the largest of all the sizes below it. A piece's area is reported only if
   none of its edges is in that size, and may fall by the shrink tolerance times half its perimeter.
