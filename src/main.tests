@@ -71,6 +71,47 @@ test "the example has the three faults that were put in it" with scenarios {
   })
 }
 
+fn expect_report(input: Str, exit_code: u8, lines: [Str]) {
+  stdout = lines.map(line => "{line}\n").join("")
+  with_tool(() => {
+    expect run_command("-", input) == CommandResult { exit_code, stdout }
+  })
+}
+
+test "a notch that's cut into a band doesn't widen its opening" with scenarios {
+  input = """
+    sizes M
+    fabric rib across 20%
+    piece band rib allowance 10
+    outline band M a=0,0 208.5,0 210,5 211.5,0 b=420,0 c=420,80 d=0,80
+    seam back band:a-d to band:b-c
+    finished band:a-b band:c-d
+    opening head needs 520 around band:a-b
+    """
+  expect_report(input, 1, [
+    "opening head, size M: it's 40.00 mm too tight: it stretches to 480.00 mm, and needs 520.00 mm",
+    "1 fault in 1 seam and 1 size.",
+  ])
+}
+
+test "a V, a slot and a slit are compared with the notches opposite" with scenarios {
+  input = """
+    sizes M
+    fabric woven
+    piece left woven allowance 10
+    piece right woven allowance 10
+    outline left M a=0,0 108.5,0 notch=110,5 111.5,0 209,0 209,6 211,6 211,0 310,0 310,4 310,0
+      b=420,0 c=420,80 d=0,80
+    outline right M d=0,80 c=420,80 b=420,0 notch=310,0 notch=216,0 notch=110,0 a=0,0
+    seam centre left:a-b to right:a-b
+    finished left:b-c-d-a right:b-c-d-a
+    """
+  expect_report(input, 1, [
+    "seam centre, size M: the notch 200.00 mm along left:a-b is 6.00 mm from the nearest mark opposite, the notch 206.00 mm along right:a-b",
+    "1 fault in 1 seam and 1 size.",
+  ])
+}
+
 // All that's printed for a pattern, with no tolerance, so that the least difference would show.
 fn strict_output(source: Str) -> Text {
   garment = reader.read_garment("{source}\ntolerance length 0 notch 0 shrink 0")
