@@ -12,8 +12,6 @@
   They're taken to step. So a plunging V neck on a fold measures about 30 mm short, or within 2 mm if
   its corner is named where the stitching ends. At a turn of 20 to 60 degrees, or across a
   long slanted step, a curved sewing line is carried straight on, and can be 10 mm or more out.
-- Does the factory's CAD draw notches as cuts in the outline? They're sewn round like any other shape, so
-  a V that's 3 mm wide and 5 mm deep adds 44 mm to its edge, and to an opening, with no warning.
 - Should an opening's parts have to join up into one loop? They're taken on trust, so listing both a
   band's seam and its free edge counts the way round twice, and a tight opening passes.
 
@@ -26,6 +24,7 @@
 5. An edge that's shorter than in a smaller size is reported, unless I said that it may be.
 6. Every edge is joined or declared finished exactly once, or I'm told which isn't.
 7. Drawing an outline the other way round never changes the findings.
+8. Cutting a notch into an outline gives the same report as marking it with a point.
 
 ## Other rules
 - Lengths are rounded to 0.01 mm. A difference that equals the tolerance passes. Openings have none.
@@ -43,8 +42,11 @@
   out of the sewing line.
 - Name only one end of a clipped corner or a step. A clip has the allowance of the edge that it's in, so
   leave it in the edge with the smaller one, or it can cut into the sewing line.
-- A notch is a point on the outline, and not a slit that's drawn into it. One that's on a named
-  corner, or in the next edge's allowance, counts as being at its own edge's end.
+- A nick's depth is square to its mouth, or to the outline if it's a slit. It may lean or widen inside,
+  but a cut that reaches over 18 mm from either side of its mouth is no nick, nor is one whose walls cross.
+- Nicks that touch, as in a W, are a notch each. If a nick's lips are rounded off, its mouth is taken
+  a little way down them, which can move its notch by a millimetre or two.
+- A notch that's on a named corner, or in the next edge's allowance, counts as being at its own edge's end.
 - Notches are compared from the seam's start, as the second side lies flat. The first side is scaled by
   the declared ease, and not by its actual length, so a wrong length doesn't move the notches before it.
 - Two notches that are each other's nearest mark, and miss, are one fault. One mark can serve several

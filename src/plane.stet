@@ -37,6 +37,13 @@ pub fn Segment.distance_to(self, point: Vector) -> F64 {
   if is_alongside { heading.cross(point - @from).abs() } else { @distance_to_ends(point) }
 }
 
+// Whether another segment's ends are on opposite sides of this one's line, each by over `margin`.
+pub fn Segment.separates_ends_of(self, other: Segment, margin: F64) -> Bool {
+  heading = (@to - @from).normalize_or_zero()
+  (a, b) = (heading.cross(other.from - @from), heading.cross(other.to - @from))
+  min(a, b) < -margin and max(a, b) > margin
+}
+
 // Outlines are full of level and upright lines, so a sweep along either axis would meet thousands
 // of segments at once.
 const sweep_axis = vec2(0.8, 0.6)

@@ -1,8 +1,10 @@
 // Finds the sewing line inside a cut outline, and measures each of its edges.
+part nicks
+
 import vectors { vec2 }
 import ./garment { Bend }
 import ./offset { Offset, Track }
-import ./outline { CutEdge, Outline }
+import ./outline { CutEdge, Drawn, Outline }
 import ./plane { Segment, Vector }
 import ./units { Length, Point }
 
@@ -39,17 +41,23 @@ fn place(at: Vector) -> Text { "{at.x.to_fixed(0)},{at.y.to_fixed(0)}" }
 // slightly different rounding, and the direction from one to the other means nothing.
 const point_size = 0.2
 
-// An edge without its repeated points. `notches` are indexes into `points`.
-data CutLine { points: List<Vector>, notches: List<Int> }
+// An edge without its repeated points. `notches` are indexes into `points`, and `sources` has each
+// point's index in the edge as it was drawn.
+data CutLine { points: List<Vector>, notches: List<Int>, sources: List<Int> }
 
 fn cut_line(edge: CutEdge) -> CutLine {
   start = plane.vector_of(edge.points[0].point)
   end = plane.vector_of(edge.points[edge.points.size - 1].point)
-  var points: List<Vector> = [start], notches = List<Int>()
-  for drawn in edge.points[1..edge.points.size - 1] {
+  var points: List<Vector> = [start], sources: List<Int> = [0], notches = List<Int>()
+  for at in 1..edge.points.size - 1 {
+    drawn = edge.points[at]
     point = plane.vector_of(drawn.point)
     is_new = [points[points.size - 1], end].all(other => plane.distance(point, other) >= point_size)
-    if is_new { points.push(point) }
+    if is_new {
+      points.push(point)
+      sources.push(at)
+    }
+
     if drawn.is_notch {
       notches.push(
         if plane.distance(point, end) < point_size { points.size } else { points.size - 1 }
@@ -62,8 +70,9 @@ fn cut_line(edge: CutEdge) -> CutLine {
   }
 
   points.push(end)
+  sources.push(edge.points.size - 1)
   notches.sort()
-  CutLine { points, notches }
+  CutLine { points, notches, sources }
 }
 
 // Rounding to a tenth of a millimetre moves a point off its line by less than `jitter`. Between
@@ -97,7 +106,15 @@ fn CutLine.smoothed(self) -> CutLine {
   CutLine {
     points: kept.map(index => @points[index]),
     notches: @notches.map(notch => kept.partition_point(index => index < notch)),
+    sources: kept.map(index => @sources[index]),
   }
+}
+
+fn cut_lines(edges: [CutEdge]) -> List<CutLine> { edges.map(edge => cut_line(edge).smoothed()) }
+
+// 1 if the piece is to the left of its outline, and -1 if it's to the right.
+fn inward_side(cuts: [CutLine]) -> F64 {
+  if plane.signed_area(cuts.flat_map(cut => copy cut.points)) > 0.0 { 1.0 } else { -1.0 }
 }
 
 // The same ring on whole thousandths and without repeated points, for an exact test of crossings.
@@ -266,12 +283,16 @@ pub fn measure(
   allowance: fn(Str, Str) -> Length,
   grain_angle: F64,
 ) -> SewingLine {
-  edges = outline.edges()
-  cuts = edges.map(edge => cut_line(edge).smoothed())
+  var edges = outline.edges(), cuts = cut_lines(edges)
+  if without_nicks(edges, cuts) is some(marked) {
+    edges = marked.edges()
+    cuts = cut_lines(edges)
+  }
+
   cut_ring = cuts.flat_map(cut => copy cut.points)
   if plane.self_contact(exact_ring(cut_ring)) is some(point) { fail Problem.crosses_itself(point) }
 
-  inward = if plane.signed_area(cut_ring) > 0.0 { 1.0 } else { -1.0 }
+  inward = inward_side(cuts)
   depths = edges.map(edge => F64(allowance(edge.from, edge.to)))
   var offsets = List.filled_by(edges.size, at => {
     offset.offset(cuts[at].points, inward * depths[at]) catch e { fail Problem.no_room_at(e.at) }

@@ -1,13 +1,13 @@
 import ./reader
 
-// The ways that 10 mm of an edge can run. The grain is along y.
+// The ways that 20 mm of an edge can run, which is too far to make a nick. The grain is along y.
 table Slope | x: Int | y: Int {
-  falling   | 6      | -8
-  dipping   | 8      | -6
-  level     | 10     | 0
-  rising    | 8      | 6
-  steep     | 6      | 8
-  upright   | 0      | 10
+  falling   | 12     | -16
+  dipping   | 16     | -12
+  level     | 20     | 0
+  rising    | 16     | 12
+  steep     | 12     | 16
+  upright   | 0      | 20
 }
 
 // Stretch comes in steps of 25%, so that the model's figures are exact.
@@ -34,7 +34,7 @@ fn Side.source(self, name: Str, scale: Int) -> Text {
   }
 
   "fabric {name} along {25 * @along}% across {25 * @across}%\npiece {name} {name} allowance 0\n"
-    + "outline {name} M {points} {300 * right},{y} c={300 * right},300 {-50 * right},300 {-50 * right},0\n"
+    + "outline {name} M {points} {600 * right},{y} c={600 * right},600 {-50 * right},600 {-50 * right},0\n"
 }
 
 fn Side.path(self, name: Str) -> Text {
@@ -44,7 +44,7 @@ fn Side.path(self, name: Str) -> Text {
 // How far a cell stretches, in hundredths of a millimetre. `at` counts from the path's start.
 fn Side.cell_reach(self, at: Int) -> Int {
   cell = @cells[if @is_turned { 7 - at } else { at }]
-  1000 + 10 * (cell.y * cell.y * @along + cell.x * cell.x * @across) / 4
+  2000 + 5 * (cell.y * cell.y * @along + cell.x * cell.x * @across) / 4
 }
 
 test "an opening reaches as far as the tightest layer lets each of its cells go" (
@@ -67,7 +67,7 @@ test "an opening reaches as far as the tightest layer lets each of its cells go"
   for at in 0..8 {
     var tightest = second.cell_reach(at)
     if is_sewn { tightest = min(tightest, scale * first.cell_reach(at)) }
-    if stitching is some(most) { tightest = min(tightest, 1000 + 250 * most) }
+    if stitching is some(most) { tightest = min(tightest, 2000 + 500 * most) }
     expected += tightest
   }
 

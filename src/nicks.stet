@@ -1,0 +1,222 @@
+// Finds the notches that are cut into an outline, so that they can be marked with points instead.
+part of sewing_line
+
+// The sizes of a nick, in millimetres.
+const min_nick_depth: Length = 2
+const max_nick_depth: Length = 10
+const max_nick_width: Length = 8
+
+// However a nick leans, no part of it is further than this from a lip.
+const nick_reach = F64(max_nick_depth + max_nick_width)
+
+// Its lips are the two sides of its mouth, as indexes into a line's points.
+data Nick { first_lip: Int, last_lip: Int }
+
+// The way that a line runs just before a point, if `step` is -1, or just after it, if it's 1.
+// Jitter turns a short segment a long way, so that's taken together with any others that are in
+// line.
+fn heading_beside(line: [Vector], at: Int, step: Int) -> Vector {
+  var far = at + step
+  while plane.distance(line[at], line[far]) < min_span and line.get(far + step) is some(further) {
+    chord = Segment { from: line[at], to: further }
+    between = line[min(at, far)..max(at, far) + 1]
+    if between.any(point => chord.distance_to(point) > jitter) { break }
+    far += step
+  }
+
+  (line[far] - line[at]).normalize_or_zero().scale(F64(step))
+}
+
+// How far a point is inside the line that has this heading through a lip. `inward` is 1 if the
+// piece is on the left, and -1 if it's on the right.
+fn depth_of(point: Vector, lip: Vector, heading: Vector, inward: F64) -> F64 {
+  heading.cross(point - lip) * inward
+}
+
+// How far each of a cut's inner points is inside both its lips.
+fn depths_in(cut: [Vector], heading: Vector, inward: F64) -> List<F64> {
+  lips = (cut[0], cut[cut.size - 1])
+  cut[1..cut.size - 1].map(point => {
+    min(depth_of(point, lips.0, heading, inward), depth_of(point, lips.1, heading, inward))
+  })
+}
+
+// A slit's walls lie along each other, so only a crossing that's more than jitter counts.
+fn walls_cross(cut: [Vector]) -> Bool {
+  walls = List.filled_by(cut.size - 1, at => Segment { from: cut[at], to: cut[at + 1] })
+  walls.any(a => walls.any(b => a.separates_ends_of(b, jitter) and b.separates_ends_of(a, jitter)))
+}
+
+// Whether the points from one lip to another have a nick's shape, in a line with this heading.
+fn is_nick(cut: [Vector], heading: Vector, inward: F64) -> Bool {
+  mouth = cut[cut.size - 1] - cut[0]
+  if rounded(mouth.length()) > max_nick_width or mouth.dot(heading) < -jitter { return false }
+  if cut.any(point => plane.distance(point, cut[cut.size - 1]) > nick_reach) { return false }
+
+  // Depth is square to the mouth, unless that's closed or its lips are out of line.
+  across = mouth.normalize_or_zero()
+  has_direction = mouth.length() >= point_size and runs_on(heading, across)
+  depths = depths_in(cut, if has_direction { across } else { heading }, inward)
+  deepest = depths.max() else return false
+
+  // A low step is deep enough by that measure too, but the line doesn't come back out of it.
+  comes_back = depths_in(cut, heading, inward).any(depth => depth >= F64(min_nick_depth) / 2.0)
+  min_nick_depth <= rounded(deepest) <= max_nick_depth
+    and depths.all(depth => depth > jitter)
+    and comes_back
+    and not walls_cross(cut)
+}
+
+// The points that could end a nick that starts at `first`. A line's ends are named corners, so
+// they're never lips.
+fn within_reach(line: [Vector], first: Int) -> List<Int> {
+  var found = List<Int>()
+  for last in first + 1..line.size - 1 {
+    if plane.distance(line[first], line[last]) > nick_reach { break }
+    found.push(last)
+  }
+
+  found
+}
+
+// A hollow curve between two nicks sags by less than this, in millimetres. Anything that's further
+// inside a mouth is a ledge or a tooth in one nick.
+const max_sag = 0.5
+
+// Where a nick ends, if one starts at `first` and the line runs on from it as it did `before`.
+fn last_lip(line: [Vector], first: Int, before: Vector, inward: F64) -> Int? {
+  ends = within_reach(line, first).filter(last => {
+    after = heading_beside(line, last, 1)
+    runs_on(before, after)
+      and depth_of(line[last - 1], line[last], after, inward) > jitter
+      and is_nick(line[first..last + 1], (before + after).normalize_or_zero(), inward)
+  })
+
+  var end = try ends.first()
+  for later in ends[1..] {
+    if Segment { from: line[first], to: line[later] }.distance_to(line[end]) > max_sag {
+      end = later
+    }
+  }
+
+  end
+}
+
+// The nick that starts at a point, if any, or else a row of nicks that share their lips, as in a W.
+fn nicks_from(line: [Vector], start: Int, inward: F64) -> List<Nick> {
+  before = heading_beside(line, start, -1)
+  var row = List<Nick>(), first = start
+  while depth_of(line[first + 1], line[first], before, inward) > jitter {
+    if last_lip(line, first, before, inward) is some(last) {
+      return row + [Nick { first_lip: first, last_lip: last }]
+    }
+
+    peak = within_reach(line, first).first_where(last => {
+      runs_on(before, (line[last] - line[first]).normalize_or_zero())
+        and depth_of(line[last + 1], line[last], before, inward) > jitter
+        and is_nick(line[first..last + 1], before, inward)
+    }) else break
+
+    row.push(Nick { first_lip: first, last_lip: peak })
+    first = peak
+  }
+
+  []
+}
+
+// The indexes of the points among which to look for nicks. Jitter is left out, but smoothing can
+// also take the lip off a gentle wall, so the ends of long segments are put back.
+fn landmarks(points: [Vector], cut: CutLine) -> List<Int> {
+  var indexes = copy cut.sources
+  for at in 1..points.size {
+    if plane.distance(points[at - 1], points[at]) >= min_span { indexes.extend([at - 1, at]) }
+  }
+
+  var apart: List<Int> = [0]
+  for index in indexes.sorted() {
+    if plane.distance(points[apart[apart.size - 1]], points[index]) >= point_size {
+      apart.push(index)
+    }
+  }
+
+  apart
+}
+
+fn place_of(drawn: Drawn) -> Vector { plane.vector_of(drawn.point) }
+
+fn nicks_in(edge: CutEdge, cut: CutLine, inward: F64) -> List<Nick> {
+  points = edge.points.map(drawn => place_of(drawn))
+  indexes = landmarks(points, cut)
+  line = indexes.map(index => points[index])
+  var found = List<Nick>(), start = 1
+  while start < line.size - 1 {
+    row = nicks_from(line, start, inward)
+    found.extend(row)
+    start = row.last()?.last_lip else (start + 1)
+  }
+
+  found.map(nick => Nick { first_lip: indexes[nick.first_lip], last_lip: indexes[nick.last_lip] })
+}
+
+// A point that's this near a line, in millimetres, is on it as nearly as a file can say.
+const on_line_gap = 0.002
+
+// Whether a lip is in a straight run, and too far from its neighbours for smoothing to leave it
+// out.
+fn is_spare(points: [Drawn], lip: Int) -> Bool {
+  run = Segment { from: place_of(points[lip - 1]), to: place_of(points[lip + 1]) }
+  point = place_of(points[lip])
+  run.distance_to(point) <= on_line_gap and run.distance_to_ends(point) >= min_span
+}
+
+// An edge's points as they'd have been drawn if its nicks had been marked and not cut.
+fn with_notches_for(nicks: [Nick], drawing: [Drawn]) -> List<Drawn> {
+  var points = List<Drawn>(), lips = List<Int>(), done = 0
+  for nick in nicks {
+    (first, last) = (drawing[nick.first_lip], drawing[nick.last_lip])
+    middle = place_of(first).mix(place_of(last), 0.5)
+    is_open = plane.distance(place_of(first), middle) >= point_size
+
+    // In a row, the nick before this one has dealt with the lip that they share.
+    if done <= nick.first_lip {
+      points.extend(drawing[done..nick.first_lip])
+      if is_open {
+        lips.push(points.size)
+        points.push(Drawn { point: first.point })
+      }
+    }
+
+    point = plane.point_of(middle) else panic("it's between two drawn points")
+    points.push(Drawn { point, is_notch: true })
+    if is_open {
+      lips.push(points.size)
+      points.push(Drawn { point: last.point })
+    }
+
+    // The last lip may have been drawn again, to mark it.
+    done = nick.last_lip
+    while plane.distance(place_of(drawing[done]), place_of(last)) < point_size { done += 1 }
+  }
+
+  points.extend(drawing[done..])
+  for lip in reverse lips {
+    if is_spare(points, lip) { points.remove(lip) }
+  }
+
+  points
+}
+
+// The same outline with a notch in place of each nick, or none if it has no nicks.
+fn without_nicks(edges: [CutEdge], cuts: [CutLine]) -> Outline? {
+  inward = inward_side(cuts)
+  nicks = List.filled_by(edges.size, at => nicks_in(edges[at], cuts[at], inward))
+  if nicks.all(found => found.is_empty()) { return none }
+
+  var drawing = List<Drawn>()
+  for at, edge in edges {
+    drawing.append(with_notches_for(nicks[at], edge.points))
+    _ = drawing.pop()  // The next edge starts with this corner.
+  }
+
+  Outline.of(drawing)
+}
