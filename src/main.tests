@@ -112,6 +112,58 @@ test "a V, a slot and a slit are compared with the notches opposite" with scenar
   ])
 }
 
+fn expect_refusal(input: Str, message: Str) {
+  with_tool(() => {
+    expect run_command("-", input)
+      == CommandResult { exit_code: 2, stderr: "seams: -: {message}\n" }
+  })
+}
+
+test "an opening can't go round both edges of a band" with scenarios {
+  input = """
+    sizes M
+    fabric rib across 20%
+    piece band rib allowance 10
+    outline band M a=0,0 b=420,0 c=420,80 d=0,80
+    seam back band:a-d to band:b-c
+    finished band:a-b band:c-d
+    opening head needs 560 around band:a-b band:c-d
+    """
+  expect_refusal(
+    input,
+    "line 7: opening head uses piece band in band:a-b and in band:c-d, which aren't linked end to end",
+  )
+}
+
+test "nor round a neck's seam and the free edge of its band" with scenarios {
+  source = tee.utf8() else panic("the example is text")
+  expect_refusal(
+    source.replace("around neckline", "around neckline\n  band:front_top-back_top"),
+    "line 25: opening neck uses piece band in neckline and in band:front_top-back_top, which aren't linked end to end",
+  )
+}
+
+test "two edges of one piece may be linked through an inset that's listed after them"
+    with scenarios {
+  input = """
+    sizes M
+    fabric rib across 20%
+    piece front rib allowance 10
+    piece inset rib allowance 10
+    piece back rib allowance 10
+    outline front M a=0,0 b=320,0 c=320,200 d=200,200 e=200,100 f=120,100 g=120,200 h=0,200
+    outline inset M f=0,0 e=120,0 d=120,120 g=0,120
+    outline back M a=0,0 b=320,0 c=320,200 h=0,200
+    seam inset front:d-e-f-g to inset:d-e-f-g
+    finished front:g-h-a-b-c-d inset:d-g back:a-b-c-h-a
+    opening top needs 730 around front:g-h front:c-d back:c-h inset:d-g
+    """
+  expect_report(input, 1, [
+    "opening top, size M: it's 10.00 mm too tight: it stretches to 720.00 mm, and needs 730.00 mm",
+    "1 fault in 1 seam and 1 size.",
+  ])
+}
+
 // All that's printed for a pattern, with no tolerance, so that the least difference would show.
 fn strict_output(source: Str) -> Text {
   garment = reader.read_garment("{source}\ntolerance length 0 notch 0 shrink 0")
