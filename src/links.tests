@@ -1,0 +1,119 @@
+// Compares which openings are accepted with a model that knows where each part lies on the body.
+import ./reader
+import ./samples { Quarter, heading }
+
+// A tube of two rows of panels, each 200 mm square, whose top and bottom edges have a corner half
+// way along. Its seams may each be declared in short parts, or as one that spans several pieces.
+data Tube { columns: Quarter, has_long_sides: Bool, has_long_waist: Bool }
+
+// `level` counts up from the hem, and `around` is in half panels.
+data Place { level: Int, around: Int }
+
+// An edge or a seam that an opening could list.
+data Part { name: Text, declaration: Text = "", ends: [Place; 2], pieces: List<Text> }
+
+fn Tube.place(self, level: Int, around: Int) -> Place {
+  Place { level, around: around % (2 * @columns) }
+}
+
+fn Tube.piece(self, row: Int, column: Int) -> Text { "p{row}{column % @columns}" }
+
+// A seam's sides are lists of paths. Every other seam is sewn from its far end.
+fn seam(number: Int, sides: [List<Text>; 2], ends: [Place; 2]) -> Part {
+  listed = sides.map(side => if number % 2 == 0 {
+    side
+  } else {
+    side.reversed().map(path => backward(path))
+  })
+
+  Part {
+    name: "s{number}",
+    declaration: "seam s{number} {listed[0].join(" ")} to {listed[1].join(" ")}\n",
+    ends,
+    pieces: (sides[0] + sides[1]).map(path => Text(path.cut(':').0)),
+  }
+}
+
+fn backward(path: Str) -> Text {
+  (piece, corners) = path.cut(':')
+  "{piece}:{(corners else "").split('-').list().reversed().join("-")}"
+}
+
+fn Tube.parts(self) -> List<Part> {
+  var parts = List<Part>(), below = List<Text>(), above = List<Text>()
+  for column in 0..@columns {
+    (low, high) = (@piece(0, column), @piece(1, column))
+    for half in 0..2 {
+      (bottom, top) = (["sw-s", "s-se"][half], ["nw-n", "n-ne"][half])
+      ends = [0, 1, 2].map(level => [
+        @place(level, 2 * column + half),
+        @place(level, 2 * column + half + 1),
+      ])
+      parts.push(Part { name: "{low}:{bottom}", ends: ends[0], pieces: [low] })
+      parts.push(Part { name: "{high}:{top}", ends: ends[2], pieces: [high] })
+      below.push("{low}:{top}")
+      above.push("{high}:{bottom}")
+      if not @has_long_waist {
+        parts.push(seam(parts.size, [["{low}:{top}"], ["{high}:{bottom}"]], ends[1]))
+      }
+    }
+
+    spans: List<(Int, Int)> = if @has_long_sides { [(0, 2)] } else { [(0, 1), (1, 2)] }
+    for (from, to) in spans {
+      left = List.filled_by(to - from, row => "{@piece(from + row, column)}:se-ne")
+      right = List.filled_by(to - from, row => "{@piece(from + row, column + 1)}:sw-nw")
+      parts.push(
+        seam(parts.size, [left, right], [@place(from, 2 * column + 2), @place(to, 2 * column + 2)])
+      )
+    }
+  }
+
+  if @has_long_waist {
+    parts.push(seam(parts.size, [below, above], [@place(1, 0), @place(1, 0)]))
+  }
+
+  parts
+}
+
+fn Tube.source(self) -> Text {
+  names = List.filled_by(2 * @columns, at => @piece(at % 2, at / 2))
+  points = "sw=0,0 s=110,0 se=220,0 ne=220,220 n=110,220 nw=0,220"
+  heading("M", names.map(name => name[..]))
+    + names.map(name => "outline {name} M {points}\n").join("")
+    + @parts().map(part => part.declaration).join("")
+}
+
+// Whether a finger could run from one part to another, turning only at their ends.
+fn are_linked(from: Part, to: Part, parts: [Part]) -> Bool {
+  var reached = Set.of(from.ends)
+  for _ in parts {
+    for part in parts {
+      if part.ends.any(end => reached.has(end)) { reached.extend(part.ends) }
+    }
+  }
+
+  reached.has(to.ends[0])
+}
+
+type Choices = List<u8> where 1 <= it.size <= 8
+
+test "an opening is refused just when it uses a piece in two places that it doesn't link" (
+  tube: Tube,
+  choices: Choices,
+) {
+  all = tube.parts()
+  var listed = List<Part>()
+  for choice in choices { listed.push_unique(all[choice % all.size]) }
+
+  is_linked = listed.all(a => listed.all(b => {
+    not a.pieces.any(piece => b.pieces.has(piece)) or are_linked(a, b, listed)
+  }))
+
+  source = tube.source() + "opening o needs 1 around {listed.map(part => part.name).join(" ")}"
+  _ = reader.read_garment(source) catch e {
+    expect not is_linked and e.message.starts_with("opening o uses piece ")
+    return
+  }
+
+  expect is_linked
+}
