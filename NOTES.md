@@ -12,8 +12,6 @@
   They're taken to step. So a plunging V neck on a fold measures about 30 mm short, or within 2 mm if
   its corner is named where the stitching ends. At a turn of 20 to 60 degrees, or across a
   long slanted step, a curved sewing line is carried straight on, and can be 10 mm or more out.
-- Should an opening's parts have to join up into one loop? They're taken on trust, so listing both a
-  band's seam and its free edge counts the way round twice, and a tight opening passes.
 
 ## Rules that must always hold
 1. Lengths are taken along the sewing line, never along the cut edge.
@@ -58,6 +56,9 @@
 - An opening is cut into sections wherever an edge of either side ends or bends. Each section stretches
   as far as the tightest of its sides and its stitching. Bends within 5 mm may be taken together.
 - No part of an opening may be listed twice.
+- At a join, the two corners on its own side are sewn together. So are those of a join opposite, if the
+  two line up within the notch tolerance in every size.
+- An opening whose parts aren't linked is refused at the line where its statement starts.
 - Notches on finished edges aren't compared with anything.
 - In half a garment, an edge that's sewn to its own mirror image is declared `finished`.
 - A size is compared with the largest of all the sizes below it. A piece's area is reported only if

@@ -199,13 +199,15 @@ test "stitching stretches from the sewn length" {
 
 test "stitching holds back every part, in every size" {
   // The seam gathers 300 mm onto 200 mm in size S, and onto 210 mm in size M.
-  source = heading("S M", ["a", "b"])
+  source = heading("S M", ["a", "b", "c"])
     + panel("a", "S", 300.0, 50.0)
     + panel("a", "M", 300.0, 50.0)
     + panel("b", "S", 200.0, 50.0)
     + panel("b", "M", 210.0, 50.0)
+    + panel("c", "S", 200.0, 50.0)
+    + panel("c", "M", 210.0, 50.0)
     + "seam s a:sw-se to b:sw-se gather 50%\n"
-  parts = each("s b:nw-ne", "b:nw-ne s")
+  parts = each("s c:nw-ne", "c:nw-ne s")
   expect found("opening", source + "opening o needs 999 stitching 10% doubled around {parts}") == [
     "opening o, size S: it's 119.00 mm too tight: it stretches to 880.00 mm, and needs 999.00 mm",
     "opening o, size M: it's 75.00 mm too tight: it stretches to 924.00 mm, and needs 999.00 mm",

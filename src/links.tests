@@ -1,6 +1,7 @@
 // Compares which openings are accepted with a model that knows where each part lies on the body.
 import ./reader
-import ./samples { Quarter, heading }
+import ./samples { Quarter, heading, panel }
+import ./statement { Mistake }
 
 // A tube of two rows of panels, each 200 mm square, whose top and bottom edges have a corner half
 // way along. Its seams may each be declared in short parts, or as one that spans several pieces.
@@ -116,4 +117,34 @@ test "an opening is refused just when it uses a piece in two places that it does
   }
 
   expect is_linked
+}
+
+test "joins on opposite sides are only sewn together if they line up, after ease, in every size" {
+  (heights, options, is_linked) = each(
+    ([100.0, 102.0], "", true),
+    ([100.0, 102.01], "", false),
+    ([102.01, 100.0], "", false),
+    ([100.0, 105.0], "\ntolerance notch 5", true),
+    ([50.0, 50.0], "gather 100%", true),
+    ([100.0, 100.0], "gather 100%", false),
+  )
+  var source = heading("S M", ["a", "b", "c", "d"])
+  for at, size in ["S", "M"] {
+    for piece in ["a", "b", "d"] { source += panel(piece, size, 200.0, 100.0) }
+    source += panel("c", size, 200.0, heights[at])
+  }
+
+  // The two edges of a are linked by going round c, but only if c's top is sewn to a's.
+  source += "opening o needs 1 around a:ne-nw c:nw-ne-se-sw a:se-sw\n"
+    + "seam side a:se-ne b:se-ne to c:sw-nw d:sw-nw {options}"
+  if is_linked {
+    expect reader.read_garment(source) succeeds
+  } else {
+    expect reader.read_garment(source) fails Mistake
+  }
+}
+
+test "a hem that's broken by vents is trusted, if each stretch of it is on its own piece" {
+  source = heading("M", ["a", "b"]) + panel("a", "M", 200.0, 100.0) + panel("b", "M", 200.0, 100.0)
+  expect reader.read_garment(source + "opening hem needs 1 around a:sw-se b:sw-se") succeeds
 }

@@ -113,6 +113,26 @@ fn eased_marks(garment: Garment, seam: Seam, size: Int) -> List<Mark> {
     .map(mark => Mark { ..mark, at: scaled(mark.at, sewn, target) })
 }
 
+// The joins on opposite sides that line up in every size, as the steps that start at them.
+pub fn facing_joins(garment: Garment, seam: Seam) -> List<(Step, Step)> {
+  var pairs = List<(Step, Step)>()
+  for size in 0..garment.sizes.size {
+    opposite = marks_on(garment, seam.second, size).filter(mark => mark.kind is :join)
+    var facing = List<(Step, Step)>()
+    for join in eased_marks(garment, seam, size).filter(mark => mark.kind is :join) {
+      for other in opposite {
+        if (other.at - join.at).abs() <= garment.tolerances.notch {
+          facing.push((join.step, other.step))
+        }
+      }
+    }
+
+    pairs = facing.filter(pair => size == 0 or pairs.has(pair))
+  }
+
+  pairs
+}
+
 // The notches that have no mark on the other side to line up with. One that's at an end or a join
 // of its own side only shows where the stitching goes, and needs none.
 pub fn strays(marks: [Mark], others: [Mark], tolerance: Amount) -> List<Mark> {

@@ -3,6 +3,7 @@ import ./ease { Difference, Ease }
 import ./garment {
   Edge, Fabric, Garment, Measured, Opening, OpeningPart, Piece, Seam, Step, edge_name,
 }
+import ./links { Links }
 import ./outline { Drawn, Outline }
 import ./sewing_line
 import ./statement { Mistake, Statement }
@@ -37,6 +38,7 @@ type Reader {
   allowances: Map<Text, Amount> = Map(),
   tolerances_given: Set<Text> = Set(),
   seam_indexes: Map<Text, Int> = Map(),
+  links: Links = Links.of(Garment {}),
 }
 
 fn Reader.read_sizes(edit self, edit words: Statement) {
@@ -334,6 +336,13 @@ fn Reader.opening_parts(self, word: Str, words: Statement) -> List<OpeningPart> 
   })
 }
 
+fn Reader.part_name(self, part: OpeningPart) -> Text {
+  match part {
+    :edge(step) => "{@garment.piece_of(step).name}:{step.from}-{step.to}"
+    :seam(index) => @garment.seams[index].name
+  }
+}
+
 fn Reader.read_opening(edit self, edit words: Statement) {
   name = words.name("the opening's name")
   if @garment.openings.any(opening => opening.name == name) {
@@ -361,6 +370,13 @@ fn Reader.read_opening(edit self, edit words: Statement) {
 
       parts.push(part)
     }
+  }
+
+  if @links.gap_in(@garment, parts) is some(gap) {
+    message =
+      "opening {name} uses piece {@garment.pieces[gap.piece].name} in {@part_name(gap.earlier)} "
+        + "and in {@part_name(gap.later)}, which aren't linked end to end"
+    fail Mistake { line: words.line(), message }
   }
 
   @garment.openings.push(Opening { name, parts, needs_by_size, stitching, is_doubled })
@@ -412,6 +428,7 @@ pub fn read_garment(source: Str) -> Garment {
 
     if keyword is :outline { reader.find_edges() }
     if keyword is :allowance { reader.measure_all() }
+    if keyword is :seam { reader.links = Links.of(reader.garment) }
   }
 
   reader.garment
