@@ -164,6 +164,21 @@ test "two edges of one piece may be linked through an inset that's listed after 
   ])
 }
 
+test "a plunging V neck on a fold fits its tape" with scenarios {
+  input = """
+    sizes M
+    fabric woven
+    piece front woven allowance 7
+    piece tape woven allowance 0
+    outline front M waist=0,-7 hem=257,-7 shoulder=257,547 neck=64.75,547 v=0,325
+    outline tape M a=0,0 b=250,0 c=250,20 d=0,20
+    fold front:waist-v
+    seam neckline tape:a-b to front:v-neck
+    finished front:waist-hem-shoulder-neck tape:b-c-d-a
+    """
+  expect_report(input, 0, ["No faults in 1 seam and 1 size."])
+}
+
 // All that's printed for a pattern, with no tolerance, so that the least difference would show.
 fn strict_output(source: Str) -> Text {
   garment = reader.read_garment("{source}\ntolerance length 0 notch 0 shrink 0")
