@@ -205,6 +205,41 @@ test "an edge of any length between an inside and an outside corner is measured 
   }
 }
 
+// In tenths of a degree.
+type OutsideTurn = Int where 50 <= it <= 450
+type Depth = Int where 1 <= it <= 25
+
+test "an edge with an allowance is measured up to where it's sewn into one with none" (
+  tenths: OutsideTurn,
+  allowance: Depth,
+  turn: Degrees,
+  is_bare_first: Bool,
+  is_mirrored: Bool,
+) {
+  // The sewing line runs 600 mm from a to v, and turns toward the piece for 600 mm more.
+  angle = (F64(tenths) / 10.0).to_radians()
+  (before, after) = (direction(turn), direction(turn).rotate(vec2(angle.cos(), angle.sin())))
+  (first, second) = if is_bare_first { (0.0, F64(allowance)) } else { (F64(allowance), 0.0) }
+  a = before.scale(-600.0) + outward(before).scale(first)
+  b = after.scale(600.0) + outward(after).scale(second)
+  (c, d) = (b - outward(after).scale(200.0), a - outward(before).scale(200.0))
+  points = [
+    ("a=", a),
+    ("v=", mitre(before, first, after, second)),
+    ("b=", b),
+    ("", c),
+    ("", d),
+  ].map(((label, point)) => "{label}{if is_mirrored { -point.x } else { point.x }},{point.y}")
+  garment = read_garment(
+    heading("M", [])
+      + "piece p knit allowance 0\noutline p M {points.join(" ")}\n"
+      + "allowance {first} p:a-v\nallowance {second} p:v-b"
+  )
+
+  // The edges are a-b, a-v and b-v.
+  for edge in garment.edges[1..] { expect is_near(edge.by_size[0].length, 600.0, 0.02) }
+}
+
 test "a mistake in a statement is reported with its line" {
   (added, message) = each(
     ("sizes L", "the sizes are listed twice"),
