@@ -8,10 +8,6 @@
 - A notch at an end of its own side of a seam, or at a join between that side's pieces, is taken to
   mark the allowance, and needs no partner. Is that how the factory notches its patterns? It means that
   two yoke seams can miss each other by 15 mm at a side seam with no fault, even if both are notched.
-- Should two different allowances come to a point at a turn of under 20 degrees, if no step is drawn?
-  They're taken to step. So a plunging V neck on a fold measures about 30 mm short, or within 2 mm if
-  its corner is named where the stitching ends. At a turn of 20 to 60 degrees, or across a
-  long slanted step, a curved sewing line is carried straight on, and can be 10 mm or more out.
 
 ## Rules that must always hold
 1. Lengths are taken along the sewing line, never along the cut edge.
@@ -30,9 +26,12 @@
 - A name can't contain `:`, `-`, `=` or a comma, apart from a size's. No corner is named `notch`.
 - Sewing lines meet in a sharp point at every corner, inside or outside. Where an outline turns by less
   than 20 degrees at a named corner, both stop opposite it, and a step between two allowances isn't
-  counted in either edge.
+  counted in either edge. But an edge with an allowance and one with none meet in a point at an outside
+  corner of 5 degrees or more.
 - Such a step may be drawn, square or slanted, with a corner named on it or just beside it. If it's over
   2 mm deeper than the difference between the allowances, it's a real step in the sewing line.
+- An edge with no allowance that slants in from such a corner, and levels off again no more than 2 mm
+  past its neighbour's sewing line, is a step and not a point.
 - Points within 0.2 mm of each other are one point. Points within 2 mm of each other are thinned out
   where that moves the line by no more than 0.15 mm.
 - An outline that crosses itself, or has a waist too narrow for its allowances, stops the whole check.

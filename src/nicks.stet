@@ -27,12 +27,6 @@ fn heading_beside(line: [Vector], at: Int, step: Int) -> Vector {
   (line[far] - line[at]).normalize_or_zero().scale(F64(step))
 }
 
-// How far a point is inside the line that has this heading through a lip. `inward` is 1 if the
-// piece is on the left, and -1 if it's on the right.
-fn depth_of(point: Vector, lip: Vector, heading: Vector, inward: F64) -> F64 {
-  heading.cross(point - lip) * inward
-}
-
 // How far each of a cut's inner points is inside both its lips.
 fn depths_in(cut: [Vector], heading: Vector, inward: F64) -> List<F64> {
   lips = (cut[0], cut[cut.size - 1])

@@ -117,6 +117,11 @@ fn inward_side(cuts: [CutLine]) -> F64 {
   if plane.signed_area(cuts.flat_map(cut => copy cut.points)) > 0.0 { 1.0 } else { -1.0 }
 }
 
+// How far a point is on the piece's side of the line that has this heading through `origin`.
+fn depth_of(point: Vector, origin: Vector, heading: Vector, inward: F64) -> F64 {
+  heading.cross(point - origin) * inward
+}
+
 // The same ring on whole thousandths and without repeated points, for an exact test of crossings.
 fn exact_ring(ring: [Vector]) -> List<Point> {
   var kept = List<Vector>()
@@ -203,10 +208,56 @@ fn drawn_step(before: Track, after: Track, corner: Vector, depth: F64) -> Meetin
   }
 }
 
+// The sine of 5 degrees, less a hair for rounding.
+const slight_turn_sine = 0.0871
+
+// Whether a line turns toward the piece by 5 degrees or more, as at an outside corner.
+fn turns_in(heading: Vector, next: Vector, inward: F64) -> Bool {
+  heading.cross(next) * inward >= slight_turn_sine
+}
+
+// Whether an edge with no allowance turns in from one that's heading `onward`, to cut across its
+// sewing line. If it levels off again by the time that it gets there, it's only a long slanted
+// step.
+fn cuts_across(bare: Track, onward: Vector, depth: F64, inward: F64) -> Bool {
+  slant = bare.headings[0]
+  if not turns_in(onward, slant, inward) { return false }
+  level = bare.headings.find_where(
+    heading => turns_in(heading, slant, inward) and not turns_in(onward, heading, inward)
+  ) else return true
+
+  not runs_on(onward, bare.headings[level])
+    or depth_of(bare.points[level], bare.points[0], onward, inward) > depth + in_line_gap
+}
+
+// Whether the outline itself has an outside corner between two edges. Their tracks can't tell,
+// since they may have lost their last segments.
+fn is_outside_corner(before: CutLine, after: CutLine, inward: F64) -> Bool {
+  corner = after.points[0]
+  heading_in = (corner - before.points[before.points.size - 2]).normalize_or_zero()
+  turns_in(heading_in, (after.points[1] - corner).normalize_or_zero(), inward)
+}
+
+// Whether an outside corner is a real one however blunt it is, like a V neck's point on a fold.
+fn comes_to_point(before: Track, after: Track, depths: (F64, F64), inward: F64) -> Bool {
+  if depths.1 == 0.0 {
+    return cuts_across(after, before.heading_at(before.length()), depths.0, inward)
+  }
+
+  depths.0 == 0.0
+    and cuts_across(before.reversed(), after.headings[0].scale(-1.0), depths.1, -inward)
+}
+
 // At a real corner, two sewing lines meet where they cross. Where the outline runs straight on,
 // they may cross far away or never, so each stops opposite the corner, with a step if the
 // allowances differ.
-fn meeting(before: Track, after: Track, corner: Vector, depths: (F64, F64)) -> Meeting {
+fn meeting(
+  before: Track,
+  after: Track,
+  corner: Vector,
+  depths: (F64, F64),
+  is_point: Bool,
+) -> Meeting {
   depth = max(depths.0, depths.1)
   if depth == 0.0 { return Meeting { end: before.length(), start: 0.0 } }
   if depths.0 != depths.1 and drawn_step(before, after, corner, depth) is some(found) {
@@ -215,7 +266,7 @@ fn meeting(before: Track, after: Track, corner: Vector, depths: (F64, F64)) -> M
 
   (heading_in, heading_out) = (before.heading_at(before.length()), after.heading_at(0.0))
   (cosine, sine) = (heading_in.dot(heading_out), heading_in.cross(heading_out).abs())
-  if runs_on(heading_in, heading_out) {
+  if runs_on(heading_in, heading_out) and not is_point {
     // The real corner may be a bend just beside the named one.
     if nearest_crossing(before, after, depth) is some(crossing)
         and crossing.shift(before) <= depth
@@ -301,8 +352,11 @@ pub fn measure(
   // Each edge starts at the meeting that has its index.
   meetings = List.filled_by(edges.size, at => {
     before = (at - 1).floor_mod(edges.size)
+    (track_in, track_out) = (offsets[before].track, offsets[at].track)
     both_depths = (depths[before], depths[at])
-    meeting(offsets[before].track, offsets[at].track, cuts[at].points[0], both_depths)
+    is_point = is_outside_corner(cuts[before], cuts[at], inward)
+      and comes_to_point(track_in, track_out, both_depths, inward)
+    meeting(track_in, track_out, cuts[at].points[0], both_depths, is_point)
   })
 
   var stops = List<List<F64>>()

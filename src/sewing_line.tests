@@ -232,6 +232,40 @@ test "a corner runs straight on below 20 degrees, and comes to a point above" {
   expect (F64(found[0]), F64(found[2])) == (to_b, from_b)
 }
 
+test "an edge with no allowance comes to a point from 5 degrees, but only at an outside corner" {
+  // At a point, the first line loses 10 / sin and the second gains 10 / tan. Otherwise each loses
+  // its own allowance times tan(turn / 2).
+  (degrees, allowance, to_b, from_b) = each(
+    (4.9, 0, 290.0, 289.57),
+    (5.0, 0, 175.26, 404.3),
+    (19.9, 0, 260.62, 317.62),
+    (-10.0, 0, 290.0, 290.87),
+    (12.0, 1, 289.89, 288.95),
+  )
+  found = lengths(bent_at_b(degrees), Length(allowance))
+  expect (F64(found[0]), F64(found[2])) == (to_b, from_b)
+}
+
+test "a bend just beside a corner that runs straight on doesn't make it a point" {
+  var drawing = bent_at_b(19.0)
+  drawing[1] = at(299.0, 0.0, "b")
+  drawing.insert(2, at(300.0, 0.0))
+  expect lengths(drawing, 0)[0] == 289
+}
+
+test "a long slanted step down to no allowance isn't a point, at any angle" {
+  // It slants at 6 to 11 degrees, and b is at its outer end. Both lines stop opposite b.
+  (depth, to_b, from_b) = each((10.0, 190.83, 89.17), (6.0, 190.3, 89.5), (11.9, 191.17, 89.02))
+  var drawing: List<Drawn> = [at(0.0, 0.0, "a"), at(140.0, 0.0), at(200.0, -depth, "b")]
+  drawing.extend([at(300.0, -depth, "c"), at(300.0, 200.0, "d"), at(0.0, 200.0)])
+  if each(false, true) {
+    drawing = drawing.map(drawn => at(-F64(drawn.point.x), F64(drawn.point.y), drawn.corner))
+  }
+
+  found = lengths(turned(drawing, each(0, 1, 2, 7, 45, 180)), 0)
+  expect (F64(found[0]), F64(found[2])) == (to_b, from_b)
+}
+
 test "a step is kept even where the two sewing lines would cross nearby" {
   expect lengths(bent_at_b(19.9), 11)[0] == 288.07
 
