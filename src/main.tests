@@ -179,6 +179,61 @@ test "a plunging V neck on a fold fits its tape" with scenarios {
   expect_report(input, 0, ["No faults in 1 seam and 1 size."])
 }
 
+test "notched yoke seams have to meet at the side seam" with scenarios {
+  input = """
+    sizes M
+    fabric woven
+    piece front woven allowance 10
+    piece front_yoke woven allowance 10
+    piece back woven allowance 10
+    piece back_yoke woven allowance 10
+    outline front M a=0,0 hem=220,0 notch=220,310 top=220,320 d=0,320
+    outline front_yoke M a=0,0 low=220,0 notch=220,10 pit=220,120 d=0,120
+    outline back M a=0,0 hem=220,0 notch=220,325 top=220,335 d=0,335
+    outline back_yoke M a=0,0 low=220,0 notch=220,10 pit=220,105 d=0,105
+    seam side front:hem-top front_yoke:low-pit to back:hem-top back_yoke:low-pit
+    seam chest front:d-top to front_yoke:a-low
+    seam blade back:d-top to back_yoke:a-low
+    finished front:d-a-hem back:d-a-hem front_yoke:pit-d-a back_yoke:pit-d-a
+    """
+  expect_report(input, 1, [
+    "seam side, size M: the join at front_yoke:low is 15.00 mm from the join opposite, at back_yoke:low",
+    "1 fault in 3 seams and 1 size.",
+  ])
+}
+
+test "they may be 2 mm apart, or staggered by over 25 mm" with scenarios {
+  input = """
+    sizes S M L
+    fabric woven
+    piece front woven allowance 10
+    piece front_yoke woven allowance 10
+    piece back woven allowance 10
+    piece back_yoke woven allowance 10
+    outline front S a=0,0 hem=220,0 notch=220,310 top=220,320 d=0,320
+    outline front_yoke S a=0,0 low=220,0 notch=220,10 pit=220,120 d=0,120
+    outline back S a=0,0 hem=220,0 notch=220,312 top=220,322 d=0,322
+    outline back_yoke S a=0,0 low=220,0 notch=220,10 pit=220,118 d=0,118
+    outline front M a=0,0 hem=220,0 notch=220,310 top=220,320 d=0,320
+    outline front_yoke M a=0,0 low=220,0 notch=220,10 pit=220,120 d=0,120
+    outline back M a=0,0 hem=220,0 notch=220,335 top=220,345 d=0,345
+    outline back_yoke M a=0,0 low=220,0 notch=220,10 pit=220,95 d=0,95
+    outline front L a=0,0 hem=220,0 notch=220,310 top=220,320 d=0,320
+    outline front_yoke L a=0,0 low=220,0 notch=220,10 pit=220,120 d=0,120
+    outline back L a=0,0 hem=220,0 notch=220,336 top=220,346 d=0,346
+    outline back_yoke L a=0,0 low=220,0 notch=220,10 pit=220,94 d=0,94
+    seam side front:hem-top front_yoke:low-pit to back:hem-top back_yoke:low-pit
+    seam chest front:d-top to front_yoke:a-low
+    seam blade back:d-top to back_yoke:a-low
+    finished front:d-a-hem back:d-a-hem front_yoke:pit-d-a back_yoke:pit-d-a
+    may_shrink back_yoke back_yoke:low-pit back_yoke:a-d
+    """
+  expect_report(input, 1, [
+    "seam side, size M: the join at front_yoke:low is 25.00 mm from the join opposite, at back_yoke:low",
+    "1 fault in 3 seams and 3 sizes.",
+  ])
+}
+
 // All that's printed for a pattern, with no tolerance, so that the least difference would show.
 fn strict_output(source: Str) -> Text {
   garment = reader.read_garment("{source}\ntolerance length 0 notch 0 shrink 0")
