@@ -385,3 +385,64 @@ test "seams across several panels match a plain model" (
     expect misses.any(miss => miss.notch.at == Length(at) or miss.nearest.at == Length(at))
   }
 }
+
+// A side of three panels, 300 mm long in all, whose joins are near its middle. Each join may have a
+// notch, a little before or after it.
+data JoinedSide { first_join: FirstJoin, between: Between, notches: [Nudge?; 2] }
+type FirstJoin = Int where 120 <= it <= 150
+type Between = Int where 10 <= it <= 40
+type Nudge = Int where -4 <= it <= 4
+
+fn JoinedSide.joins(self) -> [Int; 2] { [@first_join, @first_join + @between] }
+
+fn JoinedSide.notch_places(self) -> List<Int> {
+  [0, 1].filter_map(at => @notches[at].map(nudge => @joins()[at] + nudge))
+}
+
+fn JoinedSide.source(self, prefix: Str, scale: Int) -> Text {
+  ends = [0, @joins()[0], @joins()[1], 300]
+  List
+    .filled_by(3, at => {
+      (from, to) = (ends[at], ends[at + 1])
+      drawn = @notch_places()
+        .filter(notch => from <= notch < to)
+        .map(notch => F64((notch - from) * scale))
+      "piece {prefix}{at} knit allowance 10\n"
+        + panel("{prefix}{at}", "M", F64((to - from) * scale), 50.0, drawn)
+    })
+    .join("")
+}
+
+fn JoinedSide.is_loose(self, join: Int, opposite: JoinedSide, tolerance: Int) -> Bool {
+  is_near =
+    (opposite.joins()[..] + opposite.notch_places()).any(mark => (mark - join).abs() <= tolerance)
+  not is_near and @notch_places().any(notch => (notch - join).abs() <= tolerance)
+}
+
+test "each pair of loose joins within 25 mm is one fault, in order along the first side" (
+  first: JoinedSide,
+  second: JoinedSide,
+  tolerance: Quarter,
+  is_gathered: Bool,
+) {
+  var expected = List<Text>()
+  for at, join in first.joins() {
+    for other_at, other in second.joins() {
+      gap = (join - other).abs()
+      if gap <= 25
+          and first.is_loose(join, second, tolerance)
+          and second.is_loose(other, first, tolerance) {
+        expected.push(
+          "seam s, size M: the join at a{at + 1}:sw is {gap}.00 mm from the join opposite, at b{other_at + 1}:sw"
+        )
+      }
+    }
+  }
+
+  source = heading("M", [])
+    + first.source("a", if is_gathered { 2 } else { 1 })
+    + second.source("b", 1)
+    + "tolerance notch {tolerance}\n"
+    + "seam s a0:sw-se a1:sw-se a2:sw-se to b0:sw-se b1:sw-se b2:sw-se {if is_gathered { "gather 100%" } else { "" }}"
+  expect found("seam", source).filter(line => not line.contains("the nearest mark")) == expected
+}

@@ -154,6 +154,22 @@ pub fn strays(marks: [Mark], others: [Mark], tolerance: Amount) -> List<Mark> {
   })
 }
 
+// Whether a mark is a join that has a notch on its own side, and nothing opposite to line up with.
+spec fn is_loose(mark: Mark, marks: [Mark], others: [Mark], tolerance: Amount) -> Bool {
+  mark.kind is :join
+    and (any own in marks { own.kind is :notch and -tolerance <= own.at - mark.at <= tolerance })
+    and (every other in others { not (-tolerance <= other.at - mark.at <= tolerance) })
+}
+
+// Whether a mark on the first side and one on the second are loose joins that were meant to meet.
+spec fn should_meet(pair: Miss, first: [Mark], second: [Mark], tolerance: Amount) -> Bool {
+  first.has(pair.notch)
+    and second.has(pair.nearest)
+    and is_loose(pair.notch, first, second, tolerance)
+    and is_loose(pair.nearest, second, first, tolerance)
+    and -2500 <= pair.notch.at.units - pair.nearest.at.units <= 2500
+}
+
 pub data Miss { notch: Mark, nearest: Mark }
 
 fn misses_of(marks: [Mark], others: [Mark], tolerance: Amount) -> List<Miss> {
@@ -177,6 +193,11 @@ pub fn misses(garment: Garment, seam: Seam, size: Int) -> List<Miss> {
   claim every stray in first_strays { result.any(miss => miss.notch == stray) }
   claim every stray in second_strays {
     result.any(miss => miss.notch == stray or miss.nearest == stray)
+  }
+
+  // So is each pair of loose joins within 25 mm, with the first side's first.
+  claim every pair: Miss {
+    if should_meet(pair, first_marks, second_marks, garment.tolerances.notch) { result.has(pair) }
   }
 
   claim every miss in result {
