@@ -5,9 +5,6 @@
   Should it read a CAD export, such as DXF-AAMA, directly?
 - SPEC.md gives no tolerances. Unless a file says otherwise, lengths and notches may be 2 mm out, and
   an edge may shrink by 0.5 mm. Are those the factory's figures?
-- A notch at an end of its own side of a seam, or at a join between that side's pieces, is taken to
-  mark the allowance, and needs no partner. Is that how the factory notches its patterns? It means that
-  two yoke seams can miss each other by 15 mm at a side seam with no fault, even if both are notched.
 
 ## Rules that must always hold
 1. Lengths are taken along the sewing line, never along the cut edge.
@@ -48,6 +45,8 @@
   the declared ease, and not by its actual length, so a wrong length doesn't move the notches before it.
 - Two notches that are each other's nearest mark, and miss, are one fault. One mark can serve several
   notches that are all within tolerance of it.
+- Whether a join is notched is judged after the ease too. A loose join that's near two others is in two
+  faults.
 - A corner in the middle of one piece's run along a seam isn't a mark, since an operator can't see it.
 - A side that's to be stretched is also faulted if its fabric can't reach the other side's length.
 - At an angle to the grain, stretch is `along` times the cosine squared plus `across` times the sine

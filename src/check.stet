@@ -66,9 +66,15 @@ fn describe_mark(garment: Garment, mark: Mark) -> Text {
 }
 
 fn notch_fault(garment: Garment, miss: Miss) -> Text {
-  gap = (miss.notch.at - miss.nearest.at).abs()
-  "{describe_mark(garment, miss.notch)} is {gap} mm from the nearest mark opposite, "
-    + describe_mark(garment, miss.nearest)
+  gap = (miss.mark.at - miss.opposite.at).abs()
+  if miss.mark.kind is :join {
+    step = miss.opposite.step
+    return "{describe_mark(garment, miss.mark)} is {gap} mm from the join opposite, "
+      + "at {garment.piece_of(step).name}:{step.from}"
+  }
+
+  "{describe_mark(garment, miss.mark)} is {gap} mm from the nearest mark opposite, "
+    + describe_mark(garment, miss.opposite)
 }
 
 fn seam_faults(garment: Garment, seam: Seam, size: Int) -> List<Text> {

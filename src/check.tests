@@ -380,9 +380,9 @@ test "seams across several panels match a plain model" (
   strays = first.notches.filter(at => not second.marks.has(at))
     + second.notches.filter(at => not first.marks.has(at))
   expect lines.count(line => line.contains("the nearest mark")) == misses.size
-  expect misses.all(miss => strays.any(at => Length(at) == miss.notch.at))
+  expect misses.all(miss => strays.any(at => Length(at) == miss.mark.at))
   for at in strays {
-    expect misses.any(miss => miss.notch.at == Length(at) or miss.nearest.at == Length(at))
+    expect misses.any(miss => miss.mark.at == Length(at) or miss.opposite.at == Length(at))
   }
 }
 
@@ -445,4 +445,19 @@ test "each pair of loose joins within 25 mm is one fault, in order along the fir
     + "tolerance notch {tolerance}\n"
     + "seam s a0:sw-se a1:sw-se a2:sw-se to b0:sw-se b1:sw-se b2:sw-se {if is_gathered { "gather 100%" } else { "" }}"
   expect found("seam", source).filter(line => not line.contains("the nearest mark")) == expected
+}
+
+test "joins that miss are listed among the notches, at the place of the first side's" {
+  source = heading("M", ["a", "b", "c", "d"])
+    + panel("a", "M", 100.0, 50.0, [40.0, 100.0])
+    + panel("b", "M", 100.0, 50.0, [60.0])
+    + panel("c", "M", 80.0, 50.0, [80.0])
+    + panel("d", "M", 120.0, 50.0, [10.0])
+    + "seam s a:sw-se b:sw-se to c:sw-se d:sw-se"
+  expect found("seam", source).map(line => Text(line.cut_text(" is ").0)) == [
+    "seam s, size M: the notch 40.00 mm along a:sw-se",
+    "seam s, size M: the notch 10.00 mm along d:sw-se",
+    "seam s, size M: the join at b:sw",
+    "seam s, size M: the notch 60.00 mm along b:sw-se",
+  ]
 }

@@ -154,31 +154,63 @@ pub fn strays(marks: [Mark], others: [Mark], tolerance: Amount) -> List<Mark> {
   })
 }
 
+// A stray notch and the nearest mark to it, or a loose join on the first side and one on the
+// second.
+pub data Miss { mark: Mark, opposite: Mark }
+
 // Whether a mark is a join that has a notch on its own side, and nothing opposite to line up with.
 spec fn is_loose(mark: Mark, marks: [Mark], others: [Mark], tolerance: Amount) -> Bool {
   mark.kind is :join
-    and (any own in marks { own.kind is :notch and -tolerance <= own.at - mark.at <= tolerance })
+    and (any own in marks {
+      own.kind is :notch and -tolerance <= own.at - mark.at <= tolerance
+    })
     and (every other in others { not (-tolerance <= other.at - mark.at <= tolerance) })
 }
 
-// Whether a mark on the first side and one on the second are loose joins that were meant to meet.
-spec fn should_meet(pair: Miss, first: [Mark], second: [Mark], tolerance: Amount) -> Bool {
-  first.has(pair.notch)
-    and second.has(pair.nearest)
-    and is_loose(pair.notch, first, second, tolerance)
-    and is_loose(pair.nearest, second, first, tolerance)
-    and -2500 <= pair.notch.at.units - pair.nearest.at.units <= 2500
+spec fn are_near(mark: Mark, other: Mark) -> Bool {
+  -2500 <= mark.at.units - other.at.units <= 2500
 }
 
-pub data Miss { notch: Mark, nearest: Mark }
+fn loose_joins(marks: [Mark], others: [Mark], tolerance: Amount) -> List<Mark> {
+  claim every mark: Mark {
+    result.has(mark) == (marks.has(mark) and is_loose(mark, marks, others, tolerance))
+  }
+
+  marks.filter(mark => {
+    mark.kind is :join
+      and marks.any(own => own.kind is :notch and (own.at - mark.at).abs() <= tolerance)
+      and not others.any(other => (other.at - mark.at).abs() <= tolerance)
+  })
+}
+
+// Joins that are further apart than this, in millimetres, are staggered on purpose.
+const max_join_gap: Length = 25
+
+fn near_pairs(first: [Mark], second: [Mark]) -> List<Miss> {
+  claim every pair in result {
+    first.has(pair.mark) and second.has(pair.opposite) and are_near(pair.mark, pair.opposite)
+  }
+
+  claim every mark in first {
+    every opposite in second {
+      if are_near(mark, opposite) { result.has(Miss { mark, opposite }) }
+    }
+  }
+
+  first.flat_map(mark => {
+    second
+      .filter(opposite => (opposite.at - mark.at).abs() <= max_join_gap)
+      .map(opposite => Miss { mark, opposite })
+  })
+}
 
 fn misses_of(marks: [Mark], others: [Mark], tolerance: Amount) -> List<Miss> {
-  claim result.map(miss => miss.notch) == strays(marks, others, tolerance)
+  claim result.map(miss => miss.mark) == strays(marks, others, tolerance)
 
   strays(marks, others, tolerance).map(notch => {
     nearest = others.min_by(other => ((other.at - notch.at).abs(), other.kind is not :notch))
       else panic("a side has two ends")
-    Miss { notch, nearest }
+    Miss { mark: notch, opposite: nearest }
   })
 }
 
@@ -188,25 +220,35 @@ pub fn misses(garment: Garment, seam: Seam, size: Int) -> List<Miss> {
   spec second_marks = marks_on(garment, seam.second, size)
   spec first_strays = strays(first_marks, second_marks, garment.tolerances.notch)
   spec second_strays = strays(second_marks, first_marks, garment.tolerances.notch)
+  spec first_loose = loose_joins(first_marks, second_marks, garment.tolerances.notch)
+  spec second_loose = loose_joins(second_marks, first_marks, garment.tolerances.notch)
 
   // Each stray is named, if only as the mark that another one misses.
-  claim every stray in first_strays { result.any(miss => miss.notch == stray) }
+  claim every stray in first_strays { result.any(miss => miss.mark == stray) }
   claim every stray in second_strays {
-    result.any(miss => miss.notch == stray or miss.nearest == stray)
+    result.any(miss => miss.mark == stray or miss.opposite == stray)
   }
 
   // So is each pair of loose joins within 25 mm, with the first side's first.
-  claim every pair: Miss {
-    if should_meet(pair, first_marks, second_marks, garment.tolerances.notch) { result.has(pair) }
+  claim every mark in first_loose {
+    every opposite in second_loose {
+      if are_near(mark, opposite) { result.has(Miss { mark, opposite }) }
+    }
   }
 
   claim every miss in result {
-    first_strays.has(miss.notch) or second_strays.has(miss.notch)
+    first_strays.has(miss.mark)
+      or second_strays.has(miss.mark)
+      or (first_loose.has(miss.mark)
+        and second_loose.has(miss.opposite)
+        and are_near(miss.mark, miss.opposite))
   }
 
   (first, second) = (eased_marks(garment, seam, size), marks_on(garment, seam.second, size))
-  on_first = misses_of(first, second, garment.tolerances.notch)
-  on_second = misses_of(second, first, garment.tolerances.notch)
-    .filter(miss => not on_first.has(Miss { notch: miss.nearest, nearest: miss.notch }))
-  (on_first + on_second).sorted_by(miss => miss.notch.at)
+  tolerance = garment.tolerances.notch
+  on_first = misses_of(first, second, tolerance)
+  on_second = misses_of(second, first, tolerance)
+    .filter(miss => not on_first.has(Miss { mark: miss.opposite, opposite: miss.mark }))
+  joins = near_pairs(loose_joins(first, second, tolerance), loose_joins(second, first, tolerance))
+  (on_first + on_second + joins).sorted_by(miss => miss.mark.at)
 }
