@@ -1,16 +1,14 @@
 # Notes
 
 ## Open questions
-- SPEC.md names no file format. The checker reads a plain text format of its own, in millimetres.
-  Should it read a CAD export, such as DXF-AAMA, directly?
-- SPEC.md gives no tolerances. Unless a file says otherwise, lengths and notches may be 2 mm out, and
-  an edge may shrink by 0.5 mm. Are those the factory's figures?
+There are none.
 
 ## Rules that must always hold
 1. Lengths are taken along the sewing line, never along the cut edge.
 2. A seam is faulted exactly when its sides differ by more than the tolerance, after the gathering or
    stretching that I asked for is allowed for.
-3. A notch in a seam that has nothing to line up with is always reported, unless it only marks an allowance.
+3. A notch in a seam that has nothing to line up with is always reported, unless it's at an end or a join
+   of its own side. So are two loose joins that are within 25 mm of each other.
 4. An opening that won't stretch far enough is never passed.
 5. An edge that's shorter than in a smaller size is reported, unless I said that it may be.
 6. Every edge is joined or declared finished exactly once, or I'm told which isn't.
@@ -25,17 +23,15 @@
   than 20 degrees at a named corner, both stop opposite it, and a step between two allowances isn't
   counted in either edge. But an edge with an allowance and one with none meet in a point at an outside
   corner of 5 degrees or more.
-- Such a step may be drawn, square or slanted, with a corner named on it or just beside it. If it's over
+- A step may be drawn, square or slanted, with a corner named on it or just beside it. If it's over
   2 mm deeper than the difference between the allowances, it's a real step in the sewing line.
-- An edge with no allowance that slants in from such a corner, and levels off again no more than 2 mm
+- An edge with no allowance that slants in from a blunt corner, and levels off again no more than 2 mm
   past its neighbour's sewing line, is a step and not a point.
 - Points within 0.2 mm of each other are one point. Points within 2 mm of each other are thinned out
   where that moves the line by no more than 0.15 mm.
 - An outline that crosses itself, or has a waist too narrow for its allowances, stops the whole check.
   So does a named edge that the allowances swallow. A tab that's too narrow either stops it or is left
   out of the sewing line.
-- Name only one end of a clipped corner or a step. A clip has the allowance of the edge that it's in, so
-  leave it in the edge with the smaller one, or it can cut into the sewing line.
 - A nick's depth is square to its mouth, or to the outline if it's a slit. It may lean or widen inside,
   but a cut that reaches over 18 mm from either side of its mouth is no nick, nor is one whose walls cross.
 - Nicks that touch, as in a W, are a notch each. If a nick's lips are rounded off, its mouth is taken
