@@ -14,6 +14,9 @@ There are none.
 6. Every edge is joined or declared finished exactly once, or I'm told which isn't.
 7. Drawing an outline the other way round never changes the findings.
 8. Cutting a notch into an outline gives the same report as marking it with a point.
+9. Every piece and size in an export is checked, skipped by name or reported.
+10. An imported outline gives the same report as the same outline typed.
+11. Which way an export draws an outline, and from where, never changes the findings.
 
 ## Other rules
 - Lengths are rounded to 0.01 mm. A difference that equals the tolerance passes. Openings have none.
@@ -57,4 +60,18 @@ There are none.
 - In half a garment, an edge that's sewn to its own mirror image is declared `finished`.
 - A size is compared with the largest of all the sizes below it. A piece's area is reported only if
   none of its edges is in that size, and may fall by the shrink tolerance times half its perimeter.
-- Faults are listed in this order: edges that are missed or repeated, seams, openings, and shrinking.
+- Faults are listed in this order: an export's pieces and sizes that aren't checked, edges that are missed
+  or repeated, seams, openings, and shrinking.
+- A malformed export, or a block without a name or a size, is refused whatever is skipped. A block with two
+  different names or sizes is malformed, and so is an export with two kinds of units or a block after its end.
+- An export's text that isn't UTF-8 is read as Latin-1. A control character in a name is spelt like `%1b`.
+- `corners` and `skip` match names as an export's are matched. A block that matches two pieces or two sizes
+  is refused. A name in `skip` needn't match anything.
+- An export's coordinates are rounded to 0.001 mm, as typed ones are, before anything is compared.
+- Polylines join if their ends are within 0.2 mm. One that's marked as closed has to be the whole cut edge.
+- Vertices in a row that are within 0.2 mm of each other are one turn point, and notches that land within
+  0.2 mm of each other are one notch.
+- An imported notch that lands exactly on a corner is on the edge that leaves it anticlockwise.
+- Several grain lines in a block are refused unless they're parallel, or the piece gives its own grain.
+- `--corners` refuses only what's wrong with a whole export. For a block whose cut edge can't be followed,
+  it prints the reason as a comment in place of the turn points. It takes no other option.
