@@ -1,8 +1,9 @@
 // Splits a pattern file into statements, and reads their words.
 import ./units { Amount, Coordinate, Hundredths, Length, Percent, Point, Thousandths }
 
-// Something in the file that keeps it from being checked.
-pub data Mistake { line: Int?, message: Text }
+// Something that keeps a garment from being checked. It's in the pattern file, unless it names an
+// export.
+pub data Mistake { file: Text? = none, line: Int?, message: Text }
 
 Mistake is Shown {
   fn text(self) -> Text {

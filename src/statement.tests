@@ -4,11 +4,13 @@ test "indented lines continue a statement, past comments and blank lines" {
     == ["sizes 1", "fabric 5"]
   expect statements[0].word("a size") == "S"
   expect statements[0].amount() fails Mistake {
+    file: none,
     line: 4,
     message: "expected 0 to 100000 millimetres, but found `M`",
   }
 
   expect statements[0].word("a size") fails Mistake {
+    file: none,
     line: 4,
     message: "expected a size after `M`",
   }
@@ -24,6 +26,7 @@ test "an option has to be known, and comes once" {
   expect statement.option(["along", "across"]) == "along"
   expect statement.option(["along"]) fails Mistake { message: "`along` is given twice", .. }
   expect statement.option(["along", "across"]) fails Mistake {
+    file: none,
     message: "expected `along` or `across`, but found `bias`",
     ..,
   }

@@ -1,0 +1,79 @@
+import ./exports { block, export, padded, polyline, text, unnamed_block }
+
+fn names_in(source: [u8]) -> List<Text> {
+  read_blocks("x.dxf", source).map(found => "{found.piece} {found.size}")
+}
+
+fn mistake_in(source: [u8]) -> Text {
+  _ = read_blocks("x.dxf", source) catch e { return "{e.file else "no file"}: {e}" }
+  "none"
+}
+
+fn two_blocks() -> Text {
+  export(block("Tee Front", "X-L", polyline("0,0 9,0 0,9")) + block("BACK", "2"))
+}
+
+test "each block with a name is a piece in a size" {
+  source = each(
+    two_blocks(),
+    padded(two_blocks()),
+    "\u{feff}999\nA comment\n0\nSECTION\n2\nHEADER\n9\n$ACADVER\n1\nAC1009\n0\nENDSEC\n{two_blocks()}",
+    two_blocks().replace("Piece Name: ", "PIECE NAME:").replace("Size:", " size : "),
+    two_blocks() + "\n\u{1a}",
+    Text(two_blocks().trim()),
+  )
+  expect names_in(source) == ["Tee_Front X_L", "BACK 2"]
+}
+
+test "a block with no name and no cut edge is ignored, and so are other texts" {
+  logo = unnamed_block(text("Size: 3") + polyline("0,0 9,0 0,9", layer: 8))
+  piece = block("a", "M", text("Sample Size: S") + text("Size: m") + text("Size"))
+  expect names_in(export(logo + piece)) == ["a M"]
+}
+
+test "a text that isn't UTF-8 is Latin-1" {
+  source = export(block("R?CKEN", "M", text("Annotation: ?")) + block("Ärmel", "M"))
+  expect names_in(source.bytes.replace("?", [0xdc])) == ["RÜCKEN M", "Ärmel M"]
+}
+
+test "the units are the file's" {
+  (given, units) = each(("METRIC", Units.metric), ("ENGLISH", :english), ("English", :english))
+  expect read_blocks("x.dxf", export(block("a", "M"), given))[0].units == units
+}
+
+test "an export that's cut short anywhere is refused" {
+  whole = two_blocks()
+  for end in 0..whole.size - 1 {
+    expect mistake_in(whole.bytes[..end]).starts_with("x.dxf: line")
+  }
+
+  expect mistake_in("0\nSECTION\n2\nBLOCKS\n") == "x.dxf: line 4: it's cut short, before its EOF"
+}
+
+test "so is one that's malformed" {
+  whole = export(block("a", "M"))
+  (source, line, problem) = each(
+    (Text("sizes S M\n"), 1, "expected a DXF text file's group code"),
+    (Text("8\n1\n"), 2, "expected a SECTION"),
+    (block("a", "M"), 2, "expected a SECTION"),
+    (whole.replace_first("0\nENDBLK\n", ""), 6, "a BLOCK has no ENDBLK"),
+    (whole.replace_first("\nBLOCK\n", "\nBLOK\n"), 54, "an ENDBLK has no BLOCK"),
+    (whole.replace_first("0\nENDSEC\n", ""), 2, "a SECTION has no ENDSEC"),
+    (whole + whole, 124, "there's a block after its EOF"),
+    (whole.replace("Quantity: 1", "Size: L"), 42, "a block's `Size` is both M and L"),
+    (
+      whole.replace("Sample Size: S", "Units: ENGLISH"),
+      110,
+      "its units are both METRIC and ENGLISH",
+    ),
+  )
+  expect mistake_in(source) == "x.dxf: line {line}: it's malformed: {problem}"
+}
+
+test "an export needs units, and a piece needs a name and a size" {
+  expect mistake_in(export(block("a", "M"), "CM"))
+    == "x.dxf: it has no `Units: METRIC` or `Units: ENGLISH` text"
+  expect mistake_in(export(block("a", ""))) == "x.dxf: line 6: a block of a has no `Size:` text"
+  expect mistake_in(export(block("", "M", polyline("0,0 9,0 0,9"))))
+    == "x.dxf: line 6: a block in size M has a cut edge, but no `Piece Name:` text"
+}

@@ -1,0 +1,37 @@
+// Writes DXF-AAMA exports for the tests. Points are given as in a pattern file, as `X,Y X,Y`.
+
+pub fn text(words: Str) -> Text { "0\nTEXT\n8\n1\n10\n0\n20\n0\n40\n1\n1\n{words}\n" }
+
+fn place(point: Str) -> Text { "10\n{point.replace(",", "\n20\n")}\n" }
+
+pub fn polyline(vertices: Str, is_closed: Bool = true, layer: Int = 1) -> Text {
+  "0\nPOLYLINE\n8\n{layer}\n66\n1\n70\n{if is_closed { 1 } else { 0 }}\n"
+    + vertices.words().map(vertex => "0\nVERTEX\n8\n{layer}\n{place(vertex)}").join("")
+    + "0\nSEQEND\n"
+}
+
+pub fn unnamed_block(contents: Str) -> Text {
+  "0\nBLOCK\n8\n1\n2\nB\n70\n0\n10\n0\n20\n0\n{contents}0\nENDBLK\n"
+}
+
+pub fn block(piece: Str, size: Str, contents: Str = "") -> Text {
+  unnamed_block(text("Piece Name: {piece}") + text("Size: {size}") + text("Quantity: 1") + contents)
+}
+
+// The first block's BLOCK is on line 6.
+pub fn export(blocks: Str, units: Str = "METRIC") -> Text {
+  "0\nSECTION\n2\nBLOCKS\n{blocks}{unnamed_block("")}0\nENDSEC\n"
+    + "0\nSECTION\n2\nENTITIES\n0\nINSERT\n8\n1\n2\nB\n10\n0\n20\n0\n"
+    + text("Style Name: TEST")
+    + text("Sample Size: S")
+    + text("Units: {units}")
+    + "0\nENDSEC\n0\nEOF\n"
+}
+
+// The same export with CRLF, and its group codes padded.
+pub fn padded(source: Str) -> Text {
+  lines = source.lines()
+  List
+    .filled_by(lines.size, at => "{lines[at].pad_start(if at % 2 == 0 { 3 } else { 0 })}\r\n")
+    .join("")
+}
