@@ -1,22 +1,21 @@
 // Reads the blocks of a DXF-AAMA export, each of which is one piece in one size.
 import ./entities { Entities, Entity, malformed }
+import ./figures { Figures }
 import ./names
 import ./statement { Mistake }
+import ./units { Units }
 
 // Its piece and size are spelt as a pattern file would spell them.
-pub data Block { file: Text, line: Int, piece: Text, size: Text, units: Units = :metric }
-
-pub type Units = metric | english
+pub data Block {
+  file: Text,
+  line: Int,
+  piece: Text,
+  size: Text,
+  figures: Figures,
+  units: Units = :metric,
+}
 
 const text_code = 1
-const layer_code = 8
-const cut_layer = 1
-
-fn layer_of(entity: Entity) -> Int? { (try entity.group(layer_code)).value.to_int() }
-
-fn is_cut_edge(entity: Entity) -> Bool {
-  entity.kind is some(:polyline | :lwpolyline) and layer_of(entity) == cut_layer
-}
 
 // What follows the label in a text such as `Size: M`.
 fn labelled(entity: Entity, label: Str) -> Text? {
@@ -44,7 +43,7 @@ fn name_in(contents: [Entity], label: Str) -> Text? {
 // It's none for a block that isn't a piece, such as a drawing's model space.
 fn block_of(contents: [Entity], file: Str, line: Int) -> Block? {
   given_piece = name_in(contents, "Piece Name")
-  if given_piece is none and not contents.any(entity => is_cut_edge(entity)) { return none }
+  if given_piece is none and not contents.any(entity => figures.is_cut_edge(entity)) { return none }
   given_size = name_in(contents, "Size")
   piece = given_piece else {
     in_size: Text = if given_size is some(size) { " in size {size}" } else { "" }
@@ -52,7 +51,11 @@ fn block_of(contents: [Entity], file: Str, line: Int) -> Block? {
   }
 
   size = given_size else fail Mistake { line, message: "a block of {piece} has no `Size:` text" }
-  Block { file, line, piece, size }
+  found = Figures.of(contents) catch mistake {
+    fail Mistake { ..mistake, message: "{piece} in size {size}: {mistake.message}" }
+  }
+
+  Block { file, line, piece, size, figures: found }
 }
 
 type Export { file: Str, entities: Entities, units: Units? = none, blocks: List<Block> = [] }
@@ -61,12 +64,12 @@ type Export { file: Str, entities: Entities, units: Units? = none, blocks: List<
 fn Export.next_entity(edit self) -> Entity {
   entity = @entities.next()
   if labelled(entity, "Units") is some(name)
-      and Units.from_name(name.lower_ascii()) is some(units) {
-    if @units is some(earlier) and earlier != units {
+      and Units.from_name(name.lower_ascii()) is some(given) {
+    if @units is some(earlier) and earlier != given {
       fail malformed(entity.line, "its units are both METRIC and ENGLISH")
     }
 
-    @units = units
+    @units = given
   }
 
   entity
@@ -113,13 +116,13 @@ fn Export.read_sections(edit self) {
 pub fn read_blocks(file: Str, source: [u8]) -> List<Block> {
   var export = Export { file, entities: Entities.of(source) }
   export.read_sections() catch mistake { fail Mistake { ..mistake, file } }
-  units = export.units else fail Mistake {
+  given = export.units else fail Mistake {
     file,
     line: none,
     message: "it has no `Units: METRIC` or `Units: ENGLISH` text",
   }
 
   var blocks = take export.blocks
-  for edit block in blocks { block.units = units }
+  for edit block in blocks { block.units = given }
   blocks
 }

@@ -1,4 +1,7 @@
-import ./exports { block, export, padded, polyline, text, unnamed_block }
+import vectors { vec2 }
+import ./exports {
+  block, export, grain, light_polyline, padded, points, polyline, text, unnamed_block,
+}
 
 fn names_in(source: [u8]) -> List<Text> {
   read_blocks("x.dxf", source).map(found => "{found.piece} {found.size}")
@@ -76,4 +79,73 @@ test "an export needs units, and a piece needs a name and a size" {
   expect mistake_in(export(block("a", ""))) == "x.dxf: line 6: a block of a has no `Size:` text"
   expect mistake_in(export(block("", "M", polyline("0,0 9,0 0,9"))))
     == "x.dxf: line 6: a block in size M has a cut edge, but no `Piece Name:` text"
+}
+
+// The first of them is on line 54.
+fn with_figures(contents: Str) -> Text { export(block("a", "M", contents)) }
+
+fn figures_in(contents: Str) -> Figures { read_blocks("x.dxf", with_figures(contents))[0].figures }
+
+test "both kinds of polyline are read, open or closed" {
+  (vertices, is_closed) = ("0,0 9.5,-1e1 .5,9.", each(false, true))
+  drawn = each(polyline(vertices, is_closed), light_polyline(vertices, is_closed))
+  expect figures_in(drawn).polylines == [
+    figures.Polyline {
+      line: 54,
+      vertices: [vec2(0.0, 0.0), vec2(9.5, -10.0), vec2(0.5, 9.0)],
+      is_closed,
+    },
+  ]
+}
+
+test "only the lowest bit of a polyline's flags says that it's closed" {
+  (flags, is_closed) = each((128, false), (129, true))
+  drawn = light_polyline("0,0 9,0 0,9").replace("70\n1\n", "70\n{flags}\n")
+  expect figures_in(drawn).polylines[0].is_closed == is_closed
+}
+
+test "a bulge is an arc, unless it's zero" {
+  (drawn, line) = each((polyline("0,0 9,7 0,9"), 78), (light_polyline("0,0 9,7 0,9"), 70))
+  expect figures_in(drawn.replace("20\n7\n", "20\n7\n42\n-0.5\n")).arc_line == line
+  expect figures_in(drawn.replace("20\n7\n", "20\n7\n42\n0.0\n")).arc_line is none
+}
+
+test "each layer has its own meaning" {
+  layer = each(0..90)
+  found = figures_in(
+    points(layer, "1,2")
+      + polyline("0,0 9,0", layer: layer)
+      + grain("1,2", "3,4").replace("8\n7", "8\n{layer}")
+  )
+  expect found.polylines.size == if layer == 1 { 1 } else { 0 }
+  expect found.turn_marks.size == if layer == 2 { 1 } else { 0 }
+  expect found.notches.size == if [4, 80, 81, 82, 83].has(layer) { 1 } else { 0 }
+  expect found.grain_lines.size == if layer == 7 { 1 } else { 0 }
+}
+
+test "what's on another layer isn't even read" {
+  ignored = points(3, "x,y") + polyline("0,0 x,y", layer: 14).replace("0\nSEQEND\n", "")
+  expect figures_in(ignored) == Figures {}
+}
+
+test "a malformed figure is refused with its piece and size" {
+  (drawn, line, problem) = each(
+    (points(2, "1,2x"), 60, "expected a number"),
+    (points(4, "nan,2"), 58, "expected a number"),
+    (polyline("0,0 1e999,0"), 74, "expected a number"),
+    (polyline("0,0").replace("70\n1", "70\nyes"), 60, "expected a whole number"),
+    (grain("1,2", "3"), 54, "a coordinate is missing"),
+    (polyline("0,0 9"), 70, "a coordinate is missing"),
+    (light_polyline("0,0 9 0,9"), 54, "a coordinate is missing"),
+    (
+      light_polyline("0,0 9,0").replace("90\n2", "90\n3"),
+      54,
+      "an LWPOLYLINE has 2 vertices, but says 3",
+    ),
+    (polyline("0,0").replace("0\nSEQEND\n", ""), 54, "a POLYLINE has no SEQEND"),
+    (polyline("0,0 9,0").replace_first("VERTEX", "VORTEX"), 54, "a POLYLINE has no SEQEND"),
+    (polyline("0,0").replace("POLYLINE", "POLY"), 62, "a VERTEX has no POLYLINE"),
+  )
+  expect mistake_in(with_figures(drawn))
+    == "x.dxf: line {line}: a in size M: it's malformed: {problem}"
 }

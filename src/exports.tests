@@ -10,6 +10,19 @@ pub fn polyline(vertices: Str, is_closed: Bool = true, layer: Int = 1) -> Text {
     + "0\nSEQEND\n"
 }
 
+pub fn light_polyline(vertices: Str, is_closed: Bool = true) -> Text {
+  "0\nLWPOLYLINE\n8\n1\n90\n{vertices.words().count()}\n70\n{if is_closed { 1 } else { 0 }}\n"
+    + vertices.words().map(vertex => place(vertex)).join("")
+}
+
+pub fn points(layer: Int, places: Str) -> Text {
+  places.words().map(point => "0\nPOINT\n8\n{layer}\n{place(point)}").join("")
+}
+
+pub fn grain(from: Str, to: Str) -> Text {
+  "0\nLINE\n8\n7\n{place(from)}11\n{to.replace(",", "\n21\n")}\n"
+}
+
 pub fn unnamed_block(contents: Str) -> Text {
   "0\nBLOCK\n8\n1\n2\nB\n70\n0\n10\n0\n20\n0\n{contents}0\nENDBLK\n"
 }

@@ -1,5 +1,5 @@
 // Splits a pattern file into statements, and reads their words.
-import ./units { Amount, Coordinate, Hundredths, Length, Percent, Point, Thousandths }
+import ./units { Amount, Coordinate, Hundredths, Length, Percent, Point, Units }
 
 // Something that keeps a garment from being checked. It's in the pattern file, unless it names an
 // export.
@@ -101,9 +101,7 @@ pub fn percent_of(word: Str) -> Percent? {
   Percent.of(try Hundredths.from_float(number, :half_up))
 }
 
-fn coordinate_of(word: Str) -> Coordinate? {
-  Coordinate.of(try Thousandths.from_float(try word.to_float(), :half_up))
-}
+fn coordinate_of(word: Str) -> Coordinate? { Units.metric.coordinate(try word.to_float()) }
 
 pub fn point_of(word: Str) -> Point? {
   (x, y) = word.cut(',')
