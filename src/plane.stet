@@ -1,6 +1,6 @@
 // Lines in the plane, in millimetres, and where they cross.
 import vectors { Vec2, vec2 }
-import ./units { Coordinate, Point, Thousandths }
+import ./units { Coordinate, Length, Point, Thousandths }
 
 pub type Vector = Vec2<F64>
 
@@ -129,4 +129,21 @@ pub fn self_contact(ring: [Point]) -> Point? {
   })
 
   contact
+}
+
+// In square thousandths of a millimetre. It's exact, so limits and ties don't hang on rounding.
+pub fn squared_gap(a: Point, b: Point) -> Int {
+  (x, y) = ((b.x - a.x).units, (b.y - a.y).units)
+  x * x + y * y
+}
+
+pub fn is_within(a: Point, b: Point, reach: Coordinate) -> Bool {
+  squared_gap(a, b) <= reach.units * reach.units
+}
+
+// As it would be typed, to two decimals.
+pub fn point_text(point: Point) -> Text {
+  [point.x, point.y]
+    .map(coordinate => "{Length.from_decimal(coordinate, :half_up) else panic("it's in range")}")
+    .join(",")
 }
