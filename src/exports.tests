@@ -23,6 +23,24 @@ pub fn grain(from: Str, to: Str) -> Text {
   "0\nLINE\n8\n7\n{place(from)}11\n{to.replace(",", "\n21\n")}\n"
 }
 
+// A cut edge with a turn point at every vertex.
+pub fn polygon(vertices: Str) -> Text { polyline(vertices) + points(2, vertices) }
+
+// A band that's 80 mm high, with a notch in each end. It has a sewing line too, with its own marks.
+pub fn band(size: Str, width: Int, x: Int = 0, y: Int = 0) -> Text {
+  (right, top) = (x + width, y + 80)
+  sewn = "{x + 10},{y + 10} {right - 10},{y + 10} {right - 10},{top - 10} {x + 10},{top - 10}"
+  block(
+    "HEAD-BAND",
+    size,
+    polygon("{right},{top} {right},{y} {x},{y} {x},{top}")
+      + points(4, "{right},{y + 40} {x},{y + 40}")
+      + grain("200,20", "200,60")
+      + polyline(sewn, layer: 14)
+      + points(2, sewn),
+  )
+}
+
 pub fn unnamed_block(contents: Str) -> Text {
   "0\nBLOCK\n8\n1\n2\nB\n70\n0\n10\n0\n20\n0\n{contents}0\nENDBLK\n"
 }

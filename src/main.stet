@@ -1,10 +1,13 @@
 // seams FILE [--measurements]
+// seams EXPORT --corners
 //
 // Reads a pattern file, and prints what's wrong with the garment.
 import cli
 import io
 import system
 import ./check
+import ./corners
+import ./dxf
 import ./measurements
 import ./reader
 import ./statement { Mistake }
@@ -13,7 +16,8 @@ import ./statement { Mistake }
 data Options {
   file: cli.FileOrDash,  // the pattern file, or - for standard input
   measurements: Bool,    // also print every length that was measured
-}
+  corners: Bool,         // read FILE as an export, and print a `corners` statement for each block
+} where not (corners and measurements), "--corners takes just an export, and no other option"
 
 Options is cli.Cli { file as "FILE" }
 
@@ -23,6 +27,29 @@ const exit_output_lost: u8 = 3
 
 fn report_error(exit_code: u8, message: Str) -> u8 {
   io.report(exit_code, "seams: {system.unquoted_line(message)}")
+}
+
+fn report_mistake(mistake: Mistake, pattern_file: Str) -> u8 {
+  report_error(exit_unreadable, "{mistake.file else pattern_file}: {mistake}")
+}
+
+fn report_lost_output(error: io.Error) -> u8 {
+  report_error(exit_output_lost, "the output is incomplete: {error}")
+}
+
+fn print_corners(file: cli.FileOrDash) -> u8 {
+  blocks = dxf.read_blocks(file.text(), io.reader_or_stdin(file.path()).read_all()) catch e {
+    return match e {
+      io.Error(error) => report_error(exit_unreadable, "{error}")
+      Mistake(mistake) => report_mistake(mistake, file.text())
+    }
+  }
+
+  io.with_stdout(print => print(corners.statements(blocks))) catch e {
+    return report_lost_output(e)
+  }
+
+  0
 }
 
 fn read_source(file: cli.FileOrDash) -> Text {
@@ -54,17 +81,19 @@ fn main() -> u8 {
   }
 
   options = cli.read<Options>("seams") catch e { return cli.report(e) }
+  if options.corners { return print_corners(options.file) }
+
   garment = reader.read_garment(read_source(options.file)) catch e {
     return match e {
       io.Error(error) => report_error(exit_unreadable, "{error}")
-      Mistake(mistake) => report_error(exit_unreadable, "{options.file.text()}: {mistake}")
+      Mistake(mistake) => report_mistake(mistake, options.file.text())
     }
   }
 
   findings = check.findings(garment)
   tables = if options.measurements { measurements.tables(garment) } else { "" }
   io.with_stdout(print => print(tables + check.report(garment, findings))) catch e {
-    return report_error(exit_output_lost, "the output is incomplete: {e}")
+    return report_lost_output(e)
   }
 
   if findings.is_empty() { 0 } else { exit_faults_found }

@@ -1,5 +1,6 @@
 // These tests run the real main on a simulated machine.
 import server/scenarios { CommandResult, run_command, start_command }
+import ./exports { band, block, export, grain, points, polygon, polyline }
 import ./samples { heading, panel }
 
 const tee: [u8] = embed "../examples/tee.seams"
@@ -274,5 +275,49 @@ test "a reader that goes away ends the tool with 141" with scenarios {
     process = start_command("pocket")
     process.close_output()
     expect process.wait_for_exit(1m) == 141
+  })
+}
+
+fn expect_run(command: Str, files: [(Str, Text)], expected: CommandResult) {
+  scenarios.run(main, autostart: false, () => {
+    for (name, contents) in files { scenarios.write_file(name, contents) }
+    expect run_command(command) == expected
+  })
+}
+
+test "--corners prints a statement for each block, in the export's order" with scenarios {
+  front = polyline("250,304.5 300,274.5 300,-25.5 0,-25.5 0,364.5 60,374.5 90,424.5 240,394.5")
+    + points(2, "0,364.5 90,424.5 240,394.5 300,274.5 300,-25.5 0,-25.5 0,-25.5")
+    + grain("200,20", "200,60")
+    + polyline("100,150 180,150 180,240 100,240", layer: 8)
+    + points(2, "100,150 180,150 180,240 100,240")
+  pieces = export(block("TEE FRONT", "M", front) + band("M", 440, 1000, 500) + band("S", 420))
+  stdout = """
+    corners TEE_FRONT M p1=0.00,-25.50 p2=300.00,-25.50 p3=300.00,274.50 p4=240.00,394.50 p5=90.00,424.50 p6=0.00,364.50
+    corners HEAD_BAND M p1=1000.00,500.00 p2=1440.00,500.00 p3=1440.00,580.00 p4=1000.00,580.00
+    corners HEAD_BAND S p1=0.00,0.00 p2=420.00,0.00 p3=420.00,80.00 p4=0.00,80.00
+
+    """
+  expect_run("pieces.dxf --corners", [("pieces.dxf", pieces)], CommandResult { stdout })
+}
+
+test "it prints millimetres, and goes on past a block that's badly drawn" with scenarios {
+  label = block("Label", "os", polyline("0,0 1,0 1,1", is_closed: false))
+  pieces = export(label + block("Tab", "x-l", polygon("-0.0001,0 0.125,0 0,1")), "ENGLISH")
+  stdout = """
+    corners Label os  # line 54: its cut edge doesn't close at 25.40,25.40
+    corners Tab x_l p1=0.00,0.00 p2=3.18,0.00 p3=0.00,25.40
+
+    """
+  expect_run("pieces.dxf --corners", [("pieces.dxf", pieces)], CommandResult { stdout })
+}
+
+test "it refuses what isn't an export, and any other option" with scenarios {
+  stderr = "seams: in: line 1: it's malformed: expected a DXF text file's group code\n"
+  expect_run("in --corners", [("in", pocket())], CommandResult { exit_code: 2, stderr })
+  with_tool(() => {
+    expect run_command("x --corners").exit_code == 2
+    expect run_command("- --corners", input: export("")) == CommandResult {}
+    expect run_command("- --corners --measurements", input: export("")).exit_code == 2
   })
 }
