@@ -1,7 +1,48 @@
 // Gives names to the turn points of an imported outline.
 import ./dxf { Block }
+import ./outline { Drawn }
 import ./plane
 import ./ring { Ring }
+import ./units { Coordinate, Point }
+
+// How far a name may be from its turn point, in millimetres.
+const reach: Coordinate = 10
+
+pub type Problem = out_of_reach(Text) | tied_points(Text) | shared_point(Text, Text)
+
+Problem is Shown {
+  fn text(self) -> Text {
+    match self {
+      :out_of_reach(name) => "there's no turn point within 10 mm of {name}"
+      :tied_points(name) => "two turn points are equally near {name}"
+      :shared_point(name, other) => "{name} and {other} are on the same turn point"
+    }
+  }
+}
+
+// The index of the least cost, or none if there's a tie for it.
+fn only_least(costs: [i128]) -> Int? {
+  least = try costs.find_min_by(cost => cost)
+  for at, cost in costs {
+    if at != least and cost == costs[least] { return none }
+  }
+
+  least
+}
+
+// Gives a corner's name to the nearest turn point. `names` has an item for each of those.
+pub fn place(corner: Drawn, turn_points: [Point], edit names: [Text]) {
+  require names.size == turn_points.size
+
+  if not turn_points.any(point => plane.is_within(point, corner.point, reach)) {
+    fail Problem.out_of_reach(corner.corner)
+  }
+
+  nearest = only_least(turn_points.map(point => i128(plane.squared_gap(point, corner.point))))
+    else fail Problem.tied_points(corner.corner)
+  if not names[nearest].is_empty() { fail Problem.shared_point(names[nearest], corner.corner) }
+  names[nearest] = corner.corner
+}
 
 // One block that's badly drawn mustn't keep the others from being listed, since it may be skipped.
 fn statement_for(block: Block) -> Text {

@@ -41,6 +41,18 @@ pub fn band(size: Str, width: Int, x: Int = 0, y: Int = 0) -> Text {
   )
 }
 
+// A pattern file for bands in sizes S and M, with corners for one that's 420 mm wide in size S.
+pub const band_pattern = """
+  sizes S M
+  fabric rib along 20% across 60%
+  piece head_band rib allowance 10
+  corners head_band S a=0,0 b=418,3 c=420,80 d=0,80
+  seam back head_band:a-d to head_band:b-c
+  finished head_band:a-b head_band:c-d
+  opening head needs 560 580 around head_band:a-b
+
+  """
+
 pub fn unnamed_block(contents: Str) -> Text {
   "0\nBLOCK\n8\n1\n2\nB\n70\n0\n10\n0\n20\n0\n{contents}0\nENDBLK\n"
 }

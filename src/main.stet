@@ -1,4 +1,4 @@
-// seams FILE [--measurements]
+// seams FILE [--dxf EXPORT]... [--measurements]
 // seams EXPORT --corners
 //
 // Reads a pattern file, and prints what's wrong with the garment.
@@ -15,11 +15,14 @@ import ./statement { Mistake }
 // Measures the edges that will be sewn together in every size of a garment.
 data Options {
   file: cli.FileOrDash,  // the pattern file, or - for standard input
+  dxf: List<cli.File>,   // a DXF-AAMA export to read outlines from
   measurements: Bool,    // also print every length that was measured
   corners: Bool,         // read FILE as an export, and print a `corners` statement for each block
-} where not (corners and measurements), "--corners takes just an export, and no other option"
+}
+  where not corners or (dxf.is_empty() and not measurements),
+    "--corners takes just an export, and no other option"
 
-Options is cli.Cli { file as "FILE" }
+Options is cli.Cli { file as "FILE", dxf as "--dxf EXPORT" }
 
 const exit_faults_found: u8 = 1
 const exit_unreadable: u8 = 2
@@ -57,6 +60,10 @@ fn read_source(file: cli.FileOrDash) -> Text {
     else fail Mistake { line: none, message: "it isn't UTF-8 text" }
 }
 
+fn read_exports(files: [cli.File]) -> List<dxf.Block> {
+  files.flat_map(file => dxf.read_blocks(file.text(), io.reader(file.path()).read_all()))
+}
+
 fn main() -> u8 {
   // The garment that was read is checked, and all that's found is put in the report.
   claim after reader.read_garment returned _ {
@@ -83,7 +90,7 @@ fn main() -> u8 {
   options = cli.read<Options>("seams") catch e { return cli.report(e) }
   if options.corners { return print_corners(options.file) }
 
-  garment = reader.read_garment(read_source(options.file)) catch e {
+  garment = reader.read_garment(read_source(options.file), read_exports(options.dxf)) catch e {
     return match e {
       io.Error(error) => report_error(exit_unreadable, "{error}")
       Mistake(mistake) => report_mistake(mistake, options.file.text())

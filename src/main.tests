@@ -1,6 +1,6 @@
 // These tests run the real main on a simulated machine.
 import server/scenarios { CommandResult, run_command, start_command }
-import ./exports { band, block, export, grain, points, polygon, polyline }
+import ./exports { band, band_pattern, block, export, grain, points, polygon, polyline }
 import ./samples { heading, panel }
 
 const tee: [u8] = embed "../examples/tee.seams"
@@ -320,4 +320,27 @@ test "it refuses what isn't an export, and any other option" with scenarios {
     expect run_command("- --corners", input: export("")) == CommandResult {}
     expect run_command("- --corners --measurements", input: export("")).exit_code == 2
   })
+}
+
+test "outlines come from every export that's given" with scenarios {
+  pattern = band_pattern + "corners head_band M a=0,0 b=410,0 c=410,80 d=0,80"
+  files = [("in", pattern), ("s.dxf", export(band("S", 420))), ("m.dxf", export(band("M", 410)))]
+  stdout = """
+    edge head_band:a-b, size M: it's 10.00 mm shorter than in size S: 390.00 mm against 400.00 mm
+    edge head_band:c-d, size M: it's 10.00 mm shorter than in size S: 390.00 mm against 400.00 mm
+    2 faults in 1 seam and 2 sizes.
+
+    """
+  expect_run("in --dxf s.dxf --dxf m.dxf", files, CommandResult { exit_code: 1, stdout })
+}
+
+test "an export that's missing or cut short is refused by its name" with scenarios {
+  whole = export(band("S", 420) + band("M", 440, 1000, 500))
+  cut_short = Text(whole.cut_text("0\nENDSEC").0)
+  files = [("in", Text(band_pattern)), ("band.dxf", cut_short)]
+  (name, message) = each(
+    ("band.dxf", "band.dxf: line {cut_short.lines().size}: it's cut short, before its EOF"),
+    ("x.dxf", "\"x.dxf\": no such file or folder"),
+  )
+  expect_run("in --dxf {name}", files, CommandResult { exit_code: 2, stderr: "seams: {message}\n" })
 }

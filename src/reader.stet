@@ -1,9 +1,15 @@
 // Reads a pattern file into a measured garment. README.md describes the format.
+part imports
+
+import ./corners
+import ./dxf { Block }
 import ./ease { Difference, Ease }
 import ./garment {
   Edge, Fabric, Garment, Measured, Opening, OpeningPart, Piece, Seam, Step, edge_name,
 }
+import ./imported { Imported }
 import ./links { Links }
+import ./names
 import ./outline { Drawn, Outline }
 import ./sewing_line
 import ./statement { Mistake, Statement }
@@ -17,6 +23,7 @@ type Keyword =
   | fabric
   | piece
   | outline
+  | corners
   | fold
   | allowance
   | finished
@@ -24,10 +31,24 @@ type Keyword =
   | opening
   | may_shrink
 
-data Drawing { outline: Outline, line: Int }
+// The line is that of the statement that names its corners.
+data Drawing { outline: Outline, grain_angle: F64, line: Int }
+
+// A name for each of an imported outline's turn points. It's empty if the point isn't a corner.
+data Naming { names: List<Text>, line: Int }
 
 // What's needed to measure a piece.
-data Plan { line: Int, allowance: Amount, grain_angle: F64, drawing_by_size: List<Drawing?> }
+data Plan {
+  line: Int,
+  allowance: Amount,
+  grain_angle: F64?,
+  imported_by_size: List<Imported?>,
+  naming_by_size: List<Naming?>,
+  drawing_by_size: List<Drawing?>,
+}
+
+// The grain of a typed outline whose piece doesn't give one.
+const default_grain_angle = 90.0
 
 type Reader {
   garment: Garment = Garment {},
@@ -86,7 +107,7 @@ fn Reader.read_piece(edit self, edit words: Statement) {
   fabric =
     @fabrics.get(fabric_name) else fail words.mistake("there's no fabric named {fabric_name}")
 
-  var given_allowance: Amount? = none, grain_angle = 90.0
+  var given_allowance: Amount? = none, grain_angle: F64? = none
   while words.option(["allowance", "grain"]) is some(option) {
     if option == "allowance" {
       given_allowance = words.amount()
@@ -96,9 +117,16 @@ fn Reader.read_piece(edit self, edit words: Statement) {
   }
 
   allowance = given_allowance else fail words.mistake("piece {name} needs an `allowance`")
-  drawing_by_size = List<Drawing?>.filled(@garment.sizes.size, none)
   @piece_indexes[name] = @plans.size
-  @plans.push(Plan { line: words.line(), allowance, grain_angle, drawing_by_size })
+  @plans.push(Plan {
+    line: words.line(),
+    allowance,
+    grain_angle,
+    imported_by_size: List<Imported?>.filled(@garment.sizes.size, none),
+    naming_by_size: List<Naming?>.filled(@garment.sizes.size, none),
+    drawing_by_size: List<Drawing?>.filled(@garment.sizes.size, none),
+  })
+
   @garment.pieces.push(Piece { name, fabric })
 }
 
@@ -127,7 +155,11 @@ fn Reader.read_outline(edit self, edit words: Statement) {
     points.push(words.take_as("X,Y or CORNER=X,Y or notch=X,Y, within 100000 of 0", drawn_of))
   }
 
-  @plans[piece].drawing_by_size[size] = Drawing { outline: Outline.of(points), line: words.line() }
+  @plans[piece].drawing_by_size[size] = Drawing {
+    outline: Outline.of(points),
+    grain_angle: @plans[piece].grain_angle else default_grain_angle,
+    line: words.line(),
+  }
 }
 
 fn Reader.drawing(self, piece: Int, size: Int) -> read Drawing {
@@ -136,9 +168,18 @@ fn Reader.drawing(self, piece: Int, size: Int) -> read Drawing {
   fail Mistake { line: @plans[piece].line, message }
 }
 
+fn Reader.about(self, piece: Int, size: Int, problem: Str) -> Text {
+  "{@garment.pieces[piece].name} in size {@garment.sizes[size]}: {problem}"
+}
+
 fn Reader.outline_mistake(self, piece: Int, size: Int, problem: Str) -> Mistake {
-  message = "{@garment.pieces[piece].name} in size {@garment.sizes[size]}: {problem}"
-  Mistake { line: @drawing(piece, size).line, message }
+  Mistake { line: @drawing(piece, size).line, message: @about(piece, size, problem) }
+}
+
+// An imported outline's shape is in its export, though its corners are named in the pattern file.
+fn Reader.shape_mistake(self, piece: Int, size: Int, problem: Str) -> Mistake {
+  imported = @plans[piece].imported_by_size[size] else return @outline_mistake(piece, size, problem)
+  Mistake { file: imported.file, line: imported.line, message: @about(piece, size, problem) }
 }
 
 fn Reader.edge_names(self, piece: Int, size: Int) -> List<Text> {
@@ -235,12 +276,12 @@ fn Reader.measure(edit self, piece: Int, size: Int) {
   line = sewing_line.measure(
     @drawing(piece, size).outline,
     (from, to) => @allowances.get(edge_name(name, from, to)) else @plans[piece].allowance,
-    @plans[piece].grain_angle,
+    @drawing(piece, size).grain_angle,
   ) catch e {
     fail match e {
       Mistake(mistake) => mistake
       outline.Problem(problem) => @outline_mistake(piece, size, "{problem}")
-      sewing_line.Problem(problem) => @outline_mistake(piece, size, "{problem}")
+      sewing_line.Problem(problem) => @shape_mistake(piece, size, "{problem}")
     }
   }
 
@@ -395,7 +436,8 @@ fn Reader.read_may_shrink(edit self, edit words: Statement) {
   }
 }
 
-pub fn read_garment(source: Str) -> Garment {
+// `blocks` are those of all the exports, in order.
+pub fn read_garment(source: Str, blocks: [Block] = []) -> Garment {
   var statements = statement.split(source), reader = Reader {}
   for words in statements {
     if Keyword.from_name(words.keyword()) is none {
@@ -413,6 +455,7 @@ pub fn read_garment(source: Str) -> Garment {
         :fabric => reader.read_fabric(edit words)
         :piece => reader.read_piece(edit words)
         :outline => reader.read_outline(edit words)
+        :corners => reader.read_corners(edit words)
         :fold => reader.read_fold(edit words)
         :allowance => reader.read_allowance(edit words)
         :finished => reader.read_finished(edit words)
@@ -426,7 +469,12 @@ pub fn read_garment(source: Str) -> Garment {
       fail Mistake { line: none, message: "there are no sizes" }
     }
 
-    if keyword is :outline { reader.find_edges() }
+    if keyword is :outline { reader.import_blocks(blocks) }
+    if keyword is :corners {
+      reader.draw_imports()
+      reader.find_edges()
+    }
+
     if keyword is :allowance { reader.measure_all() }
     if keyword is :seam { reader.links = Links.of(reader.garment) }
   }

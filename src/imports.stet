@@ -1,0 +1,95 @@
+// Puts the outlines from exports in their places among the pattern file's pieces and sizes.
+part of reader
+
+// The index of the pattern file's name that matches another, if any. It fails if two do.
+fn matching(name: Str, declared: [Text], line: Int) -> Int? {
+  key = names.key(name)
+  matches = declared.filter(other => names.key(other) == key)
+  if matches.size > 1 {
+    fail Mistake { line, message: "{name} could be either {matches[0]} or {matches[1]}" }
+  }
+
+  declared.find(try matches.first())
+}
+
+fn Reader.piece_names(self) -> List<Text> { @garment.pieces.map(piece => piece.name) }
+
+fn Reader.import_block(edit self, block: Block) {
+  (piece, size) = (
+    matching(block.piece, @piece_names(), block.line) else return,
+    matching(block.size, @garment.sizes, block.line) else return,
+  ) catch mistake {
+    fail Mistake { ..mistake, file: block.file }
+  }
+
+  twice = "{@garment.pieces[piece].name} has two outlines in size {@garment.sizes[size]}"
+  if @plans[piece].drawing_by_size[size] is some(typed) {
+    message = "{twice}, and the other is at line {block.line} of {block.file}"
+    fail Mistake { line: typed.line, message }
+  }
+
+  if @plans[piece].imported_by_size[size] is some(earlier) {
+    message = "{twice}, and the other is at {earlier.origin()}"
+    fail Mistake { file: block.file, line: block.line, message }
+  }
+
+  @plans[piece].imported_by_size[size] = Imported.of(block, @plans[piece].grain_angle) catch e {
+    fail Mistake { file: block.file, line: e.line, message: @about(piece, size, e.message) }
+  }
+}
+
+fn Reader.import_blocks(edit self, blocks: [Block]) {
+  for block in blocks { @import_block(block) }
+}
+
+fn corner_of(word: Str) -> Drawn? {
+  drawn = try drawn_of(word)
+  if drawn.is_corner() { drawn } else { none }
+}
+
+fn Reader.read_corners(edit self, edit words: Statement) {
+  name = words.word("a piece")
+  piece = matching(name, @piece_names(), words.line())
+    else fail words.mistake("there's no piece named {name}")
+  size_name = words.word("a size")
+  size = matching(size_name, @garment.sizes, words.line())
+    else fail words.mistake("there's no size {size_name}")
+  if @plans[piece].naming_by_size[size] is not none {
+    fail words.mistake(@about(piece, size, "its `corners` are given twice"))
+  }
+
+  imported = @plans[piece].imported_by_size[size]
+    else fail words.mistake(@about(piece, size, "it has `corners`, but isn't imported"))
+  turn_points = imported.turn_points()
+  var corner_names = List.filled(turn_points.size, Text())
+  while words.has_more() {
+    corner = words.take_as("CORNER=X,Y, within 100000 of 0", corner_of)
+    corners.place(corner, turn_points, edit corner_names) catch problem {
+      fail words.mistake(@about(piece, size, "{problem}, in the block at {imported.origin()}"))
+    }
+  }
+
+  @plans[piece].naming_by_size[size] = Naming { names: corner_names, line: words.line() }
+}
+
+fn Reader.naming(self, piece: Int, size: Int, imported: Imported) -> Naming {
+  @plans[piece].naming_by_size[size] else {
+    problem = "it's imported from {imported.origin()}, but the piece has no `corners`"
+    fail Mistake { line: @plans[piece].line, message: @about(piece, size, problem) }
+  }
+}
+
+// From here on, an imported outline is treated as a typed one is.
+fn Reader.draw_imports(edit self) {
+  for piece in 0..@plans.size {
+    for size in 0..@garment.sizes.size {
+      imported = @plans[piece].imported_by_size[size] else continue
+      naming = @naming(piece, size, imported)
+      @plans[piece].drawing_by_size[size] = Drawing {
+        outline: imported.outline(naming.names),
+        grain_angle: imported.grain_angle,
+        line: naming.line,
+      }
+    }
+  }
+}

@@ -1,0 +1,150 @@
+// An imported outline has to give the same garment as a typed one, or else be refused.
+import ./dxf
+import ./exports { block, export, grain, points, polygon, polyline }
+import ./garment { Garment }
+import ./reader
+import ./samples { heading }
+
+fn imported(pattern: Str, blocks: Str) -> Garment {
+  reader.read_garment(pattern, dxf.read_blocks("x.dxf", export(blocks)))
+}
+
+fn mistake_in(pattern: Str, blocks: Str) -> Text {
+  _ = imported(pattern, blocks) catch e { return "{e.file else "pattern"}: {e}" }
+  "none"
+}
+
+const box = "0,0 200,0 200,100 0,100"
+const box_corners = "a=0,0 b=200,0 c=200,100 d=0,100"
+
+fn upright() -> Text { grain("5,5", "5,9") }
+
+// The piece is on line 3, and its corners are on line 4.
+fn pattern_with(corners: Str = box_corners) -> Text {
+  heading("M", ["p"]) + "corners p M {corners}\n"
+}
+
+// The block is on line 6, and its first figure is on line 54.
+fn piece_with(figures: Str) -> Text { block("p", "M", figures + upright()) }
+
+fn typed(points_typed: Str) -> Garment {
+  reader.read_garment(heading("M", ["p"]) + "outline p M {points_typed}")
+}
+
+test "each name goes to the nearest turn point, and other turn points are just points" {
+  drawn = piece_with(polygon("0,0 195,0 200,0 200,100 90,120 0,100"))
+  expect imported(pattern_with("d=6,108 b=197.501,0 a=0,-10 c=200,100"), drawn)
+    == typed("a=0,0 195,0 b=200,0 c=200,100 90,120 d=0,100")
+}
+
+test "names match in any case, and with any of the marks that can't be in one" {
+  pattern =
+    heading("X-L", ["Tee_front"]) + "corners {each("Tee_front X-L", "TEE_FRONT x_l")} {box_corners}"
+  drawn =
+    block("tee{each(" ", ",", ":", "-", "=", "#", "_")}FRONT", "x l", polygon(box) + upright())
+  expect imported(pattern, drawn).edges[0].name == "Tee_front:a-b"
+}
+
+test "a name that matches two is refused" {
+  drawn = piece_with(polygon(box))
+  expect mistake_in(heading("M", ["p", "P"]), drawn) == "x.dxf: line 6: p could be either p or P"
+  expect mistake_in(heading("m M", ["p"]), drawn) == "x.dxf: line 6: M could be either m or M"
+}
+
+test "the grain line is the grain, from either end, unless the piece gives one" {
+  (lines, given, angle) = each(
+    (grain("0,0", "50,0"), "", 0),
+    (grain("50,0", "0,0"), "", 0),
+    (grain("10,10", "-20,-20"), "", 45),
+    (grain("0,0", "-20,20") + grain("9,9", "9,9") + grain("5,5", "10,0.001"), "", 135),
+    (grain("0,0", "50,0"), " grain 30", 30),
+    (grain("0,0", "50,0") + upright(), " grain 90", 90),
+    (Text(), " grain 90", 90),
+  )
+  (start, slant) = (heading("M", []) + "piece p knit allowance 10", "a=0,0 b=200,50 c=0,100")
+  expect imported(
+    "{start}{given}\ncorners p M {slant}",
+    block("p", "M", polygon("0,0 200,50 0,100") + lines),
+  ) == reader.read_garment("{start} grain {angle}\noutline p M {slant}")
+}
+
+test "a typed size keeps the usual grain beside an imported one" {
+  pattern = heading("S M", ["p"]) + "outline p S {box_corners}\ncorners p M {box_corners}"
+  edge = imported(pattern, block("p", "M", polygon(box) + grain("0,0", "9,0"))).edges[0]
+  expect edge.by_size.map(measured => measured.with_grain) == [0, 180]
+}
+
+test "a block that's badly drawn is refused at its line of the export" {
+  (figures, line, problem) = each(
+    (polyline(box, is_closed: false) + upright(), 54, "its cut edge doesn't close at 0.00,100.00"),
+    (
+      polygon(box).replace_first("10\n200\n", "42\n1\n10\n200\n") + upright(),
+      74,
+      "its cut edge has an arc (a bulge)",
+    ),
+    (
+      polygon(box) + grain("5,5", "5,5"),
+      6,
+      "it has no grain line on layer 7, and its `piece` statement gives no `grain`",
+    ),
+    (
+      upright() + grain("0,0", "1,90") + polygon(box),
+      54,
+      "its grain lines disagree, and its `piece` statement gives no `grain`",
+    ),
+    (
+      polygon("0,0 200,0 200,100 100,-50 0,100") + upright(),
+      6,
+      "it crosses or touches itself near 200,100",
+    ),
+  )
+  expect mistake_in(pattern_with(), block("P", "m", figures))
+    == "x.dxf: line {line}: p in size M: {problem}"
+}
+
+test "two outlines for a piece and size are refused" {
+  drawn = piece_with(polygon(box))
+  expect mistake_in(pattern_with(), drawn + drawn.replace("Size: M", "Size: m"))
+    == "x.dxf: line 142: p has two outlines in size M, and the other is at line 6 of x.dxf"
+  expect mistake_in(pattern_with() + "outline p M {box_corners}", drawn)
+    == "pattern: line 5: p has two outlines in size M, and the other is at line 6 of x.dxf"
+}
+
+test "a name needs one turn point of its own" {
+  drawn = piece_with(polyline("0,0 100,0 200,0 200,10 200,100 0,100") + points(2, "{box} 200,10"))
+  (added, problem) = each(
+    ("e=100,0", "there's no turn point within 10 mm of e"),
+    ("e=206,18.001", "there's no turn point within 10 mm of e"),
+    ("e=199,5", "two turn points are equally near e"),
+    ("e=1,1", "a and e are on the same turn point"),
+  )
+  expect mistake_in(pattern_with("{box_corners}\n  {added}"), drawn)
+    == "pattern: line 5: p in size M: {problem}, in the block at line 6 of x.dxf"
+}
+
+test "other mistakes in `corners` are refused at their line of the pattern file" {
+  (pattern, mistake) = each(
+    (
+      heading("M", ["p"]),
+      "line 3: p in size M: it's imported from line 6 of x.dxf, but the piece has no `corners`",
+    ),
+    (
+      pattern_with() + "corners P m {box_corners}",
+      "line 5: p in size M: its `corners` are given twice",
+    ),
+    (
+      heading("S M", ["p"]) + "corners p S {box_corners}",
+      "line 4: p in size S: it has `corners`, but isn't imported",
+    ),
+    (pattern_with() + "corners q M", "line 5: there's no piece named q"),
+    (pattern_with() + "corners p S", "line 5: there's no size S"),
+    (
+      pattern_with("notch=0,0"),
+      "line 4: expected CORNER=X,Y, within 100000 of 0, but found `notch=0,0`",
+    ),
+    (pattern_with("0,0"), "line 4: expected CORNER=X,Y, within 100000 of 0, but found `0,0`"),
+    (pattern_with("a=0,0 b=200,0"), "line 4: p in size M: it needs at least three named corners"),
+    (pattern_with("a=0,0 b=200,0 a=0,100"), "line 4: p in size M: it has two corners named a"),
+  )
+  expect mistake_in(pattern, piece_with(polygon(box))) == "pattern: {mistake}"
+}
