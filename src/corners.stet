@@ -8,7 +8,12 @@ import ./units { Coordinate, Point }
 // How far a name may be from its turn point, in millimetres.
 const reach: Coordinate = 10
 
-pub type Problem = out_of_reach(Text) | tied_points(Text) | shared_point(Text, Text)
+pub type Problem =
+  | out_of_reach(Text)
+  | tied_points(Text)
+  | shared_point(Text, Text)
+  | different_counts(Int, Int)
+  | tied_pairings
 
 Problem is Shown {
   fn text(self) -> Text {
@@ -16,6 +21,9 @@ Problem is Shown {
       :out_of_reach(name) => "there's no turn point within 10 mm of {name}"
       :tied_points(name) => "two turn points are equally near {name}"
       :shared_point(name, other) => "{name} and {other} are on the same turn point"
+      :different_counts(leader, own) =>
+        "it has {own.with_noun("turn point", "turn points")} against {leader}"
+      :tied_pairings => "two ways of pairing their turn points are equally good"
     }
   }
 }
@@ -42,6 +50,34 @@ pub fn place(corner: Drawn, turn_points: [Point], edit names: [Text]) {
     else fail Problem.tied_points(corner.corner)
   if not names[nearest].is_empty() { fail Problem.shared_point(names[nearest], corner.corner) }
   names[nearest] = corner.corner
+}
+
+// The nearest size that has a `corners` statement, and the smaller on a tie.
+pub fn leader(has_corners: [Bool], size: Int) -> Int? {
+  var nearest: Int? = none
+  for other, is_named in has_corners {
+    if nearest is some(best) and (best - size).abs() <= (other - size).abs() { continue }
+    if is_named { nearest = other }
+  }
+
+  nearest
+}
+
+fn pairing_cost(leading: [Point], following: [Point], shift: Int) -> i128 {
+  var cost: i128 = 0
+  for at, point in leading {
+    cost += plane.squared_gap(point, following[(at + shift) % following.size])
+  }
+
+  cost
+}
+
+// How many places further on each of the leader's turn points has its partner. Moving a size adds
+// the same to every cost, so the two needn't be drawn in the same place.
+pub fn pairing(leading: [Point], following: [Point]) -> Int {
+  if leading.size != following.size { fail Problem.different_counts(leading.size, following.size) }
+  only_least(List.filled_by(leading.size, shift => pairing_cost(leading, following, shift)))
+    else fail Problem.tied_pairings
 }
 
 // One block that's badly drawn mustn't keep the others from being listed, since it may be skipped.

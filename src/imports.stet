@@ -70,13 +70,32 @@ fn Reader.read_corners(edit self, edit words: Statement) {
   }
 
   @plans[piece].naming_by_size[size] = Naming { names: corner_names, line: words.line() }
+  _ = imported.outline(corner_names).edges() catch outline.Problem(problem) {
+    fail Mistake { line: words.line(), message: @about(piece, size, "{problem}") }
+  }
 }
 
+// A size's own names for its turn points, or else those of the nearest size that has some.
 fn Reader.naming(self, piece: Int, size: Int, imported: Imported) -> Naming {
-  @plans[piece].naming_by_size[size] else {
+  plan = @plans[piece]
+  leader = corners.leader(plan.naming_by_size.map(naming => naming is not none), size) else {
     problem = "it's imported from {imported.origin()}, but the piece has no `corners`"
-    fail Mistake { line: @plans[piece].line, message: @about(piece, size, problem) }
+    fail Mistake { line: plan.line, message: @about(piece, size, problem) }
   }
+
+  (some(naming), some(led_by)) = (plan.naming_by_size[leader], plan.imported_by_size[leader])
+    else panic("a leader has `corners`, which only an imported size may have")
+  if leader == size { return naming }
+
+  shift = corners.pairing(led_by.turn_points(), imported.turn_points()) catch problem {
+    message = "it can't follow size {@garment.sizes[leader]}, since {problem}, "
+      + "so the block at {imported.origin()} needs `corners` of its own"
+    fail Mistake { line: naming.line, message: @about(piece, size, message) }
+  }
+
+  var followed = copy naming
+  followed.names.rotate_right(shift)
+  followed
 }
 
 // From here on, an imported outline is treated as a typed one is.

@@ -148,3 +148,49 @@ test "other mistakes in `corners` are refused at their line of the pattern file"
   )
   expect mistake_in(pattern, piece_with(polygon(box))) == "pattern: {mistake}"
 }
+
+fn sized(size: Str, vertices: Str) -> Text { block("p", size, polygon(vertices) + upright()) }
+
+test "a size follows the nearest that has corners, and the smaller on a tie" {
+  pattern = heading("1 2 3 4 5 6 7", ["p"])
+  turned = "b=0,0 c=200,0 d=200,100 a=0,100"
+  blocks = ["7", "6", "5", "4", "3", "2", "1"].map(size => sized(size, box)).join("")
+  outlines =
+    List.filled_by(7, at => "outline p {at + 1} {if at < 4 { box_corners } else { turned }}\n")
+  expect imported(pattern + "corners p 6 {turned}\ncorners p 2 {box_corners}", blocks)
+    == reader.read_garment(pattern + outlines.join(""))
+}
+
+test "it's paired by its shape, wherever it lies and whichever turn point is lowest" {
+  pattern = heading("S M", ["p"])
+  blocks = sized("S", "0,0 200,1 200,100 0,100") + sized("M", "-900,701 -900,800 -680,800 -680,700")
+  expect imported(pattern + "corners p S a=0,0 b=200,0 c=200,100", blocks) == reader.read_garment(
+    pattern
+      + "outline p S a=0,0 b=200,1 c=200,100 0,100\n"
+      + "outline p M a=-900,701 b=-680,700 c=-680,800 -900,800"
+  )
+}
+
+test "a size that can't be paired is refused" {
+  pattern = heading("S M", ["p"]) + "corners p S a=0,0 b=200,0 c=200,200 d=0,200"
+  (vertices, problem) = each(
+    ("0,0 100,0 200,0 200,200 0,200", "it has 5 turn points against 4"),
+    ("0,0 200,0 200,200", "it has 3 turn points against 4"),
+    ("150,0 300,150 150,300 0,150", "two ways of pairing their turn points are equally good"),
+  )
+  expect mistake_in(pattern, sized("M", vertices) + sized("S", "0,0 200,0 200,200 0,200"))
+    == "pattern: line 4: p in size M: it can't follow size S, since {problem}, "
+      + "so the block at line 6 of x.dxf needs `corners` of its own"
+}
+
+test "a mistake in the names is put down to the size that they're given for" {
+  expect mistake_in(heading("S M", ["p"]) + "corners p M", sized("S", box) + sized("M", box))
+    == "pattern: line 4: p in size M: it needs at least three named corners"
+}
+
+test "every size needs an outline, with the same corners" {
+  pattern = heading("S M", ["p"]) + "corners p M {box_corners}\n"
+  expect mistake_in(pattern, sized("M", box)) == "pattern: line 3: p has no outline in size S"
+  expect mistake_in(pattern + "outline p S a=0,0 b=90,0 c=0,90", sized("M", box))
+    == "pattern: line 4: p in size M: it needs the same corners, in the same order, as size S"
+}

@@ -1,6 +1,8 @@
 // These tests run the real main on a simulated machine.
 import server/scenarios { CommandResult, run_command, start_command }
-import ./exports { band, band_pattern, block, export, grain, points, polygon, polyline }
+import ./exports {
+  band, band_pattern, block, export, grain, light_polyline, padded, points, polygon, polyline,
+}
 import ./samples { heading, panel }
 
 const tee: [u8] = embed "../examples/tee.seams"
@@ -343,4 +345,103 @@ test "an export that's missing or cut short is refused by its name" with scenari
     ("x.dxf", "\"x.dxf\": no such file or folder"),
   )
   expect_run("in --dxf {name}", files, CommandResult { exit_code: 2, stderr: "seams: {message}\n" })
+}
+
+fn expect_import(pattern: Str, exported: Str, expected: CommandResult, options: Str = "") {
+  files = [("pattern.seams", Text(pattern)), ("band.dxf", Text(exported))]
+  expect_run("pattern.seams --dxf band.dxf{options}", files, expected)
+}
+
+test "a size with no corners follows one that has them" with scenarios {
+  stdout = """
+    edge                S       M
+    head_band:a-b  400.00  420.00
+    head_band:a-d   60.00   60.00
+    head_band:b-c   60.00   60.00
+    head_band:c-d  400.00  420.00
+
+    seam                   S      M
+    back, first side   60.00  60.00
+    back, second side  60.00  60.00
+
+    opening               S       M
+    head, stretched  640.00  672.00
+
+    No faults in 1 seam and 2 sizes.
+
+    """
+  exported = export(band("S", 420) + band("M", 440, 1000, 500))
+  expect_import(band_pattern, exported, CommandResult { stdout }, " --measurements")
+}
+
+test "an export in inches has a size that's cut across the grain" with scenarios {
+  pattern = band_pattern
+    .replace("allowance 10", "allowance 12.7")
+    .replace("b=418,3 c=420,80 d=0,80", "b=406,0 c=406,76 d=0,76")
+  small = polyline("0,0 16,0 16,3", is_closed: false)
+    + polyline("0,0 0,3 16,3", is_closed: false)
+    + points(2, "0,0 16,0 16,3 0,3 0,0 16,3")
+    + grain("8,1", "8,2")
+  medium =
+    light_polyline("0,0 17,0 17,3 0,3") + points(2, "0,0 17,0 17,3 0,3") + grain("4,1", "12,1")
+  exported = export(block("Head Band", "s", small) + block("Head Band", "m", medium), "ENGLISH")
+    .replace("Piece Name", "PIECE NAME")
+    .replace("Size", "SIZE")
+    .replace("Units", "UNITS")
+  stdout = """
+    edge                S       M
+    head_band:a-b  381.00  406.40
+    head_band:a-d   50.80   50.80
+    head_band:b-c   50.80   50.80
+    head_band:c-d  381.00  406.40
+
+    seam                   S      M
+    back, first side   50.80  50.80
+    back, second side  50.80  50.80
+
+    opening               S       M
+    head, stretched  609.60  487.68
+
+    opening head, size M: it's 92.32 mm too tight: it stretches to 487.68 mm, and needs 580.00 mm
+    1 fault in 1 seam and 2 sizes.
+
+    """
+  expect_import(
+    pattern,
+    padded(exported),
+    CommandResult { exit_code: 1, stdout },
+    " --measurements",
+  )
+}
+
+// It has a fifth turn point, in the middle of its lower edge.
+fn split_band(size: Str, width: Int) -> Text {
+  block(
+    "HEAD-BAND",
+    size,
+    polygon("0,0 {width / 2},0 {width},0 {width},80 0,80")
+      + points(4, "{width},40 0,40")
+      + grain("200,20", "200,60"),
+  )
+}
+
+test "a size with another turn point can't follow" with scenarios {
+  stderr =
+    "seams: pattern.seams: line 4: head_band in size M: it can't follow size S, since it has "
+      + "5 turn points against 4, so the block at line 232 of band.dxf needs `corners` of its own\n"
+  exported = export(band("S", 420) + split_band("M", 440))
+  expect_import(band_pattern, exported, CommandResult { exit_code: 2, stderr })
+}
+
+test "but it can have corners of its own, for the next size to follow" with scenarios {
+  pattern = band_pattern.replace("sizes S M", "sizes S M L").replace("560 580", "560 580 600")
+    + "corners head_band M a=0,0 b=440,0 c=440,80 d=0,80"
+  stdout = """
+    edge head_band:a-b, size L: it's 10.00 mm shorter than in size M: 410.00 mm against 420.00 mm
+    edge head_band:c-d, size L: it's 10.00 mm shorter than in size M: 410.00 mm against 420.00 mm
+    2 faults in 1 seam and 3 sizes.
+
+    """
+  exported = export(band("S", 420) + split_band("M", 440) + split_band("L", 430))
+  expect_import(pattern, exported, CommandResult { exit_code: 1, stdout })
 }
