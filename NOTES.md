@@ -70,7 +70,7 @@ There are none.
 - An export's coordinates are rounded to 0.001 mm, as typed ones are, before anything is compared.
 - Polylines join if their ends are within 0.2 mm. One that's marked as closed has to be the whole cut edge.
 - Vertices in a row that are within 0.2 mm of each other are one turn point, and notches that land within
-  0.2 mm of each other are one notch.
+  0.2 mm of each other are one notch. So are a nick and any that land within 0.2 mm of it.
 - An imported notch that lands exactly on a corner is on the edge that leaves it anticlockwise.
 - Several grain lines in a block are refused unless they're parallel, or the piece gives its own grain.
 - `--corners` refuses only what's wrong with a whole export. For a block whose cut edge can't be followed,

@@ -1,10 +1,16 @@
-// A block that's to be checked: its cut edge, turn points and grain, ready for corners to be named.
+// A block that's to be checked: its cut edge, turn points, notches and grain. Once its corners are
+// named, it's an outline like any other.
 import ./dxf { Block }
+import ./nearby
 import ./outline { Drawn, Outline }
 import ./plane { Segment, Vector }
 import ./ring { Ring }
+import ./sewing_line
 import ./statement { Mistake }
 import ./units { Point }
+
+// A place on the cut edge, at the point that has this index or on the way to the next.
+data Landing { index: Int, point: Point }
 
 // `turns` are indexes into the cut edge's points. The grain is in degrees from the x axis.
 pub type Imported {
@@ -13,6 +19,7 @@ pub type Imported {
   pub readonly grain_angle: F64,
   cut_edge: Ring,
   turns: List<Int>,
+  notches: List<Landing>,
 }
 
 // A grain line means the same from either end, so this always points upward, or else to the right.
@@ -42,6 +49,51 @@ fn grain_angle_of(block: Block) -> F64 {
   longest.y.atan2(longest.x).to_degrees()
 }
 
+// How far a notch may be from the cut edge, in millimetres, and a hair more for a float's rounding.
+const notch_reach = 5.0 + 1e-9
+
+// The nearest place on the cut edge, if that's in reach.
+fn landing_of(notch: Point, points: [Point], segments: [Segment]) -> Landing? {
+  place = plane.vector_of(notch)
+  index = try segments.find_min_by(segment => (segment.nearest_to(place) - place).length_squared())
+  nearest = segments[index].nearest_to(place)
+  if plane.distance(nearest, place) > notch_reach { return none }
+
+  point = plane.point_of(nearest) else panic("it's between two drawn points")
+  next = (index + 1) % points.size
+  Landing { index: if point == points[next] { next } else { index }, point }
+}
+
+// They're in order round the cut edge, without repeats.
+fn notches_on(points: [Point], block: Block) -> List<Landing> {
+  segments = List.filled_by(points.size, at => {
+    Segment {
+      from: plane.vector_of(points[at]),
+      to: plane.vector_of(points[(at + 1) % points.size]),
+    }
+  })
+
+  var landings = List<Landing>()
+  for notch in block.figures.notches {
+    point = ring.point_of(notch.at, block.units)
+      else fail Mistake { line: notch.line, message: "a notch isn't within 100000 mm of 0" }
+    landings.push(landing_of(point, points, segments) else {
+      message = "the notch at {plane.point_text(point)} is over 5 mm from its cut edge"
+      fail Mistake { line: notch.line, message }
+    })
+  }
+
+  landings.sort_by(found => (found.index, plane.squared_gap(points[found.index], found.point)))
+  var distinct = List<Landing>()
+  for landing in landings {
+    if not distinct.any(other => nearby.coincide(other.point, landing.point)) {
+      distinct.push(landing)
+    }
+  }
+
+  distinct
+}
+
 // `given_grain` is the piece's own, from the pattern file.
 pub fn Imported.of(block: Block, given_grain: F64?) -> Imported {
   if block.figures.arc_line is some(line) {
@@ -50,8 +102,9 @@ pub fn Imported.of(block: Block, given_grain: F64?) -> Imported {
 
   cut_edge = Ring.of(block)
   turns = cut_edge.turn_points(block)
+  notches = notches_on(cut_edge.points, block)
   grain_angle = given_grain else grain_angle_of(block)
-  Imported { file: block.file, line: block.line, grain_angle, cut_edge, turns }
+  Imported { file: block.file, line: block.line, grain_angle, cut_edge, turns, notches }
 }
 
 // Where it is, for a message about another file.
@@ -60,11 +113,32 @@ pub fn Imported.origin(self) -> Text { "line {@line} of {@file}" }
 // They go anticlockwise.
 pub fn Imported.turn_points(self) -> List<Point> { @turns.map(index => @cut_edge.points[index]) }
 
+fn is_on(wall: Segment, point: Point) -> Bool {
+  nearest = plane.point_of(wall.nearest_to(plane.vector_of(point)))
+    else panic("it's between two drawn points")
+  nearby.coincide(nearest, point)
+}
+
 // The outline as it would be typed. There's a name for each turn point, which may be empty.
 pub fn Imported.outline(self, names: [Text]) -> Outline {
   require names.size == @turns.size
 
   var drawing = @cut_edge.points.map(point => Drawn { point })
   for at, index in @turns { drawing[index].corner = names[at] }
+  unmarked = Outline.of(drawing)
+  if @notches.is_empty() { return unmarked }
+
+  // A nick is a notch already, and another point on its wall could keep it from being recognised.
+  // An outline that can't be searched for nicks will be refused when it's measured.
+  walls = sewing_line.nick_walls(unmarked) catch _ { return unmarked }
+  for notch in reverse @notches {
+    if walls.any(wall => is_on(wall, notch.point)) { continue }
+    if drawing[notch.index] == Drawn { point: notch.point } {
+      drawing[notch.index].is_notch = true
+    } else {
+      drawing.insert(notch.index + 1, Drawn { point: notch.point, is_notch: true })
+    }
+  }
+
   Outline.of(drawing)
 }

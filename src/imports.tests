@@ -194,3 +194,57 @@ test "every size needs an outline, with the same corners" {
   expect mistake_in(pattern + "outline p S a=0,0 b=90,0 c=0,90", sized("M", box))
     == "pattern: line 4: p in size M: it needs the same corners, in the same order, as size S"
 }
+
+fn with_notches(vertices: Str, places: Str) -> Garment {
+  imported(pattern_with(), piece_with(polygon(vertices) + points(4, places)))
+}
+
+test "a notch is at the nearest place on the cut edge" {
+  expect with_notches("0,0 60,0 200,0 200,100 0,100", "150,-5 -1,30 60,2 90,5 204,103 -1,-1")
+    == typed(
+      "a=0,0 notch=0,0 notch=60,0 notch=90,0 notch=150,0 b=200,0 c=200,100 notch=200,100 d=0,100 notch=0,30"
+    )
+}
+
+test "one that's repeated counts once" {
+  expect with_notches(box, "50,0 50,3 50.2,0 50,0 80,0 80.201,0 0,0.1 0,0")
+    == typed("a=0,0 notch=0,0 notch=50,0 notch=80,0 notch=80.201,0 b=200,0 c=200,100 d=0,100")
+}
+
+test "one that's over 5 mm from it is refused" {
+  (place, problem) = each(
+    ("50,5.001", "the notch at 50.00,5.00 is over 5 mm from its cut edge"),
+    ("204,103.001", "the notch at 204.00,103.00 is over 5 mm from its cut edge"),
+    ("1e9,0", "a notch isn't within 100000 mm of 0"),
+  )
+  expect mistake_in(pattern_with(), piece_with(points(80, place) + polygon(box)))
+    == "x.dxf: line 54: p in size M: {problem}"
+}
+
+test "a narrow nick is still found if it's marked at its mouth" {
+  expect with_notches("0,0 99.8,0 100,2 100.2,0 200,0 200,100 0,100", "100,0 101,0")
+    == typed("a=0,0 99.8,0 100,2 100.2,0 notch=101,0 b=200,0 c=200,100 d=0,100")
+}
+
+// Sizes are in tenths of a millimetre.
+type HalfWidth = Int where 0 <= it <= 40
+type Depth = Int where 20 <= it <= 100
+type Share = Int where -10 <= it <= 10
+
+// Each mark is somewhere across the mouth, and from 1 mm outside it to the nick's full depth.
+test "one that's also cut as a nick counts once" (
+  half_width: HalfWidth,
+  depth: Depth,
+  is_slot: Bool,
+  marks: [(Share, Share); 2],
+) {
+  (half, deep) = (F64(half_width) / 10.0, F64(depth) / 10.0)
+  (left, right) = (100.0 - half, 100.0 + half)
+  inside: Text = if is_slot { "{left},{deep} {right},{deep}" } else { "100,{deep}" }
+  places = marks.map(((across, down)) => {
+    "{100.0 + half * F64(across) / 10.0},{F64(down) / 10.0 * if down < 0 { 1.0 } else { deep }}"
+  })
+
+  expect with_notches("0,0 {left},0 {inside} {right},0 200,0 200,100 0,100", places.join(" "))
+    == typed("a=0,0 notch=100,0 b=200,0 c=200,100 d=0,100")
+}

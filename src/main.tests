@@ -445,3 +445,40 @@ test "but it can have corners of its own, for the next size to follow" with scen
   exported = export(band("S", 420) + split_band("M", 440) + split_band("L", 430))
   expect_import(pattern, exported, CommandResult { exit_code: 1, stdout })
 }
+
+// It has a nick that's marked too, and a notch that's on two layers and 1 mm inside the edge.
+fn notched_front(size: Str, width: Int, height: Int, nick: Int, notch: Int) -> Text {
+  cut = "{width},{nick - 2} {width - 5},{nick} {width},{nick + 2}"
+  figures = polygon("0,0 {width},0 {cut} {width},{height} 0,{height}")
+    + points(4, "{width},{nick} {width - 1},{notch}")
+    + points(81, "{width - 1},{notch}")
+  export(block("FRONT", size, figures))
+}
+
+test "an imported piece's notches are compared with a typed one's" with scenarios {
+  pattern = """
+    sizes S M
+    fabric jersey along 20% across 60%
+    piece front jersey allowance 10 grain 90
+    piece back jersey allowance 10
+    corners front M waist=0,0 hem=260,0 pit=260,440 top=0,440
+    outline back S waist=0,0 hem=240,0 notch=240,150 notch=240,300 pit=240,420 top=0,420
+    outline back M waist=0,0 hem=260,0 notch=260,160 notch=260,320 pit=260,440 top=0,440
+    seam side front:hem-pit to back:hem-pit
+    finished front:pit-top-waist-hem back:pit-top-waist-hem
+    """
+  files = [
+    ("pattern.seams", Text(pattern)),
+    ("small.dxf", notched_front("S", 240, 420, 150, 300)),
+    ("medium.dxf", notched_front("M", 260, 440, 160, 326)),
+  ]
+  stdout = """
+    seam side, size M: the notch 316.00 mm along front:hem-pit is 6.00 mm from the nearest mark opposite, the notch 310.00 mm along back:hem-pit
+    1 fault in 1 seam and 2 sizes.
+
+    """
+  expect_run("pattern.seams --dxf small.dxf --dxf medium.dxf", files, CommandResult {
+    exit_code: 1,
+    stdout,
+  })
+}

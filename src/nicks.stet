@@ -152,6 +152,23 @@ fn nicks_in(edge: CutEdge, cut: CutLine, inward: F64) -> List<Nick> {
   found.map(nick => Nick { first_lip: indexes[nick.first_lip], last_lip: indexes[nick.last_lip] })
 }
 
+// The segments that draw an outline's nicks.
+pub fn nick_walls(outline: Outline) -> List<Segment> {
+  edges = outline.edges()
+  cuts = cut_lines(edges)
+  inward = inward_side(cuts)
+  var walls = List<Segment>()
+  for index, edge in edges {
+    for nick in nicks_in(edge, cuts[index], inward) {
+      for at in nick.first_lip..nick.last_lip {
+        walls.push(Segment { from: place_of(edge.points[at]), to: place_of(edge.points[at + 1]) })
+      }
+    }
+  }
+
+  walls
+}
+
 // A point that's this near a line, in millimetres, is on it as nearly as a file can say.
 const on_line_gap = 0.002
 

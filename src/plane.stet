@@ -37,6 +37,13 @@ pub fn Segment.distance_to(self, point: Vector) -> F64 {
   if is_alongside { heading.cross(point - @from).abs() } else { @distance_to_ends(point) }
 }
 
+pub fn Segment.nearest_to(self, point: Vector) -> Vector {
+  run = @to - @from
+  along = (point - @from).dot(run)
+  if along <= 0.0 { return @from }
+  if along >= run.length_squared() { @to } else { @from + run.scale(along / run.length_squared()) }
+}
+
 // Whether another segment's ends are on opposite sides of this one's line, each by over `margin`.
 pub fn Segment.separates_ends_of(self, other: Segment, margin: F64) -> Bool {
   heading = (@to - @from).normalize_or_zero()
