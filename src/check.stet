@@ -11,6 +11,15 @@ import ./stretch
 // The subject is a seam or another part of the garment, with a size if the fault has one.
 pub data Finding { subject: Text, fault: Text }
 
+fn unchecked_findings(garment: Garment) -> List<Finding> {
+  claim names_unchecked(result, garment)
+  claim result.is_empty() == exports_are_sound(garment)
+
+  fault = "it's in an export, but isn't checked"
+  garment.unchecked.pieces.map(piece => Finding { subject: "piece {piece.spelling}", fault })
+    + garment.unchecked.sizes.map(size => Finding { subject: "size {size.spelling}", fault })
+}
+
 fn describe_role(role: Role) -> Text {
   match role {
     :seam(name) => "in seam {name}"
@@ -175,17 +184,20 @@ fn shrink_findings(garment: Garment) -> List<Finding> {
 
 pub fn findings(garment: Garment) -> List<Finding> {
   // No fault is dropped, and a garment that has none is passed.
+  claim names_unchecked(result, garment)
   claim names_misused_edges(result, garment)
   claim names_seam_faults(result, garment)
   claim names_tight_openings(result, garment)
   claim names_shrinkages(result, garment)
   claim result.is_empty()
-    == (edges_are_sound(garment)
+    == (exports_are_sound(garment)
+      and edges_are_sound(garment)
       and seams_are_sound(garment)
       and openings_are_sound(garment)
       and sizes_are_sound(garment))
 
-  coverage_findings(garment)
+  unchecked_findings(garment)
+    + coverage_findings(garment)
     + seam_findings(garment)
     + opening_findings(garment)
     + shrink_findings(garment)

@@ -6,6 +6,15 @@ spec fn mentions(found: [Finding], subject: [u8]) -> Bool {
   found.any(finding => finding.subject.bytes == subject)
 }
 
+spec fn names_unchecked(found: [Finding], garment: Garment) -> Bool {
+  (every piece in garment.unchecked.pieces { mentions(found, "piece {piece.spelling}".bytes) })
+    and (every size in garment.unchecked.sizes { mentions(found, "size {size.spelling}".bytes) })
+}
+
+spec fn exports_are_sound(garment: Garment) -> Bool {
+  garment.unchecked.pieces.is_empty() and garment.unchecked.sizes.is_empty()
+}
+
 spec fn names_misused_edges(found: [Finding], garment: Garment) -> Bool {
   every index, edge in garment.edges {
     if coverage.times_listed(garment, index) != 1 { mentions(found, "edge {edge.name}".bytes) }

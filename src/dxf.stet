@@ -1,16 +1,15 @@
 // Reads the blocks of a DXF-AAMA export, each of which is one piece in one size.
 import ./entities { Entities, Entity, malformed }
 import ./figures { Figures }
-import ./names
+import ./names { Name }
 import ./statement { Mistake }
 import ./units { Units }
 
-// Its piece and size are spelt as a pattern file would spell them.
 pub data Block {
   file: Text,
   line: Int,
-  piece: Text,
-  size: Text,
+  piece: Name,
+  size: Name,
   figures: Figures,
   units: Units = :metric,
 }
@@ -26,11 +25,11 @@ fn labelled(entity: Entity, label: Str) -> Text? {
   if value.utf8() is some(text) { Text(text) } else { Text.from_latin1(value) }
 }
 
-fn name_in(contents: [Entity], label: Str) -> Text? {
-  var name: Text? = none
+fn name_in(contents: [Entity], label: Str) -> Name? {
+  var name: Name? = none
   for entity in contents {
-    given = names.spelling(labelled(entity, label) else continue)
-    if name is some(earlier) and names.key(earlier) != names.key(given) {
+    given = Name.of(labelled(entity, label) else continue)
+    if name is some(earlier) and earlier.key != given.key {
       fail malformed(entity.line, "a block's `{label}` is both {earlier} and {given}")
     }
 

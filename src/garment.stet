@@ -1,6 +1,7 @@
 // A garment, measured in every size. Its parts refer to each other by index, and each list that's
 // named for sizes has an item for every size, from the smallest.
 import ./ease { Ease }
+import ./names { Name }
 import ./units { Amount, Length, Percent }
 
 // How much longer the fabric can be pulled, along its grain and across it.
@@ -67,6 +68,9 @@ pub data Opening {
 
 pub data Tolerances { length: Amount = 2, notch: Amount = 2, shrink: Amount = 0.5 }
 
+// What's in the exports, but is neither declared nor skipped.
+pub data Unchecked { pieces: List<Name> = [], sizes: List<Name> = [] }
+
 pub data Garment {
   sizes: List<Text> = [],
   tolerances: Tolerances = Tolerances {},
@@ -75,6 +79,7 @@ pub data Garment {
   seams: List<Seam> = [],
   finished: List<Step> = [],
   openings: List<Opening> = [],
+  unchecked: Unchecked = Unchecked {},
 }
 
 pub fn Garment.measured(self, step: Step, size: Int) -> read Measured {

@@ -1,26 +1,23 @@
 // Puts the outlines from exports in their places among the pattern file's pieces and sizes.
 part of reader
 
-// The index of the pattern file's name that matches another, if any. It fails if two do.
-fn matching(name: Str, declared: [Text], line: Int) -> Int? {
-  key = names.key(name)
-  matches = declared.filter(other => names.key(other) == key)
-  if matches.size > 1 {
-    fail Mistake { line, message: "{name} could be either {matches[0]} or {matches[1]}" }
+fn Reader.read_skip(edit self, edit words: Statement) {
+  loop {
+    @roster.skipped.push(Name.of(words.word("a piece or a size")))
+    if not words.has_more() { return }
   }
-
-  declared.find(try matches.first())
 }
 
-fn Reader.piece_names(self) -> List<Text> { @garment.pieces.map(piece => piece.name) }
+// A pattern file's own names may differ in ways that an export's can't.
+fn ambiguity(name: Name, declared: [Name]) -> Text? {
+  matches = declared.filter(other => other.key == name.key)
+  if matches.size > 1 { "{name} could be either {matches[0]} or {matches[1]}" } else { none }
+}
 
 fn Reader.import_block(edit self, block: Block) {
-  (piece, size) = (
-    matching(block.piece, @piece_names(), block.line) else return,
-    matching(block.size, @garment.sizes, block.line) else return,
-  ) catch mistake {
-    fail Mistake { ..mistake, file: block.file }
-  }
+  (piece, size) = @roster.place_of(block) else return
+  doubt = ambiguity(block.piece, @roster.pieces) else ambiguity(block.size, @roster.sizes)
+  if doubt is some(message) { fail Mistake { file: block.file, line: block.line, message } }
 
   twice = "{@garment.pieces[piece].name} has two outlines in size {@garment.sizes[size]}"
   if @plans[piece].drawing_by_size[size] is some(typed) {
@@ -40,6 +37,7 @@ fn Reader.import_block(edit self, block: Block) {
 
 fn Reader.import_blocks(edit self, blocks: [Block]) {
   for block in blocks { @import_block(block) }
+  @garment.unchecked = @roster.unchecked(blocks)
 }
 
 fn corner_of(word: Str) -> Drawn? {
@@ -49,10 +47,10 @@ fn corner_of(word: Str) -> Drawn? {
 
 fn Reader.read_corners(edit self, edit words: Statement) {
   name = words.word("a piece")
-  piece = matching(name, @piece_names(), words.line())
+  piece = names.find(Name.of(name), @roster.pieces)
     else fail words.mistake("there's no piece named {name}")
   size_name = words.word("a size")
-  size = matching(size_name, @garment.sizes, words.line())
+  size = names.find(Name.of(size_name), @roster.sizes)
     else fail words.mistake("there's no size {size_name}")
   if @plans[piece].naming_by_size[size] is not none {
     fail words.mistake(@about(piece, size, "its `corners` are given twice"))

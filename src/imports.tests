@@ -1,4 +1,5 @@
 // An imported outline has to give the same garment as a typed one, or else be refused.
+import ./check
 import ./dxf
 import ./exports { block, export, grain, points, polygon, polyline }
 import ./garment { Garment }
@@ -247,4 +248,55 @@ test "one that's also cut as a nick counts once" (
 
   expect with_notches("0,0 {left},0 {inside} {right},0 200,0 200,100 0,100", places.join(" "))
     == typed("a=0,0 notch=100,0 b=200,0 c=200,100 d=0,100")
+}
+
+fn subjects(garment: Garment) -> List<Text> { check.findings(garment).map(found => found.subject) }
+
+test "what isn't declared is one fault, before the others, pieces first and as it's first spelt" {
+  blocks = block("label", "x-l")
+    + block("p", "XS")
+    + block("Tab", "X L")
+    + piece_with(polygon(box))
+    + block("a", "m")
+    + block("TAB", "xs")
+  expect subjects(imported(pattern_with() + "skip LABEL\nfinished p:a-b-c-d", blocks))
+    == ["piece Tab", "piece a", "size XS", "size x_l", "edge p:a-d"]
+}
+
+test "a skipped block is left out however it's drawn, and an outline may be typed in its place" {
+  bad = polyline("0,0 1e9,0", is_closed: false).replace("0\nSEQEND", "42\n1\n0\nSEQEND")
+    + points(4, "50,50")
+  pattern = heading("M", ["p"]) + "skip x-l unused\nskip {each("P", "m")}\n"
+  blocks = block("p", "M", bad) + block("p", "M", bad) + block("q", "X L", bad)
+  expect imported(pattern + "outline p M {box_corners}", blocks) == typed(box_corners)
+  expect mistake_in(pattern, blocks) == "pattern: line 3: p has no outline in size M"
+  expect mistake_in(pattern + "corners p M {box_corners}", blocks)
+    == "pattern: line 6: p in size M: it has `corners`, but isn't imported"
+  expect mistake_in(pattern + "skip", blocks)
+    == "pattern: line 6: expected a piece or a size after `skip`"
+}
+
+// The pattern file declares the first piece and the first size.
+type Label = Int where 0 <= it <= 2
+
+test "every block is checked, skipped or reported" (
+  others: List<(Label, Label)>,
+  skipped: [Bool; 4],
+) {
+  (pieces, sizes) = (["p", "q", "r"], ["M", "L", "S"])
+  skips = List.filled_by(4, at => if skipped[at] { ["q", "r", "L", "S"][at] } else { "none" })
+  var blocks = piece_with(polygon(box)), reported = (List<Text>(), List<Text>())
+  for (piece, size) in others {
+    blocks += block(pieces[piece], sizes[size])
+    if skips.has(pieces[piece]) or skips.has(sizes[size]) { continue }
+    if piece > 0 { reported.0.push_unique("piece {pieces[piece]}") }
+    if size > 0 { reported.1.push_unique("size {sizes[size]}") }
+  }
+
+  pattern = pattern_with() + "finished p:a-b-c-d-a\nskip {skips.join(" ")}"
+  if others.has((0, 0)) {
+    expect mistake_in(pattern, blocks).contains("p has two outlines in size M")
+  } else {
+    expect subjects(imported(pattern, blocks)) == reported.0 + reported.1
+  }
 }

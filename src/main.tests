@@ -482,3 +482,24 @@ test "an imported piece's notches are compared with a typed one's" with scenario
     stdout,
   })
 }
+
+test "a piece and a size that aren't checked are faults, unless they're skipped" with scenarios {
+  pocket_figures = polygon("0,0 90,0 90,70 0,70") + grain("200,20", "200,60")
+  exported = export(
+    band("S", 420)
+      + band("M", 440, 1000, 500)
+      + band("XL", 480)
+      + block("KEY POCKET", "S", pocket_figures)
+      + block("KEY POCKET", "M", pocket_figures)
+      + block("LABEL", "OS", polyline("0,0 30,0 30,20 0,20", is_closed: false))
+  )
+  stdout = """
+    piece KEY_POCKET: it's in an export, but isn't checked
+    size XL: it's in an export, but isn't checked
+    opening head, size M: it's 8.00 mm too tight: it stretches to 672.00 mm, and needs 680.00 mm
+    3 faults in 1 seam and 2 sizes.
+
+    """
+  pattern = band_pattern.replace("560 580", "560 680") + "skip label"
+  expect_import(pattern, exported, CommandResult { exit_code: 1, stdout })
+}

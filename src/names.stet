@@ -2,7 +2,7 @@
 import unicode
 
 // The name as one word that a pattern file can hold.
-pub fn spelling(name: Str) -> Text {
+fn spelling(name: Str) -> Text {
   var word = ""
   for c in name.chars {
     if c is ' ' | '\t' | ',' | ':' | '-' | '=' | '#' {
@@ -18,9 +18,22 @@ pub fn spelling(name: Str) -> Text {
 }
 
 // Two names match if they have the same key.
-pub fn key(name: Str) -> Text { unicode.name_key(spelling(name)) }
+pub type Name { pub readonly spelling: Text, pub readonly key: Text }
+
+Name is Shown {
+  fn text(self) -> Text { @spelling }
+}
+
+pub fn Name.of(name: Str) -> Name {
+  word = spelling(name)
+  Name { key: unicode.name_key(word), spelling: word }
+}
+
+pub fn find(name: Name, listed: [Name]) -> Int? {
+  listed.find_where(other => other.key == name.key)
+}
 
 expect spelling("Tee Front,2:a-b=c#d.e") == "Tee_Front_2_a_b_c_d.e"
 expect spelling("a\u{1b}[2J") == "a%1b[2J"
-expect key("X-L") == key("x l") and key("RÜCKEN") == key("rücken")
-expect key("XL") != key("X L") and key("RÜCKEN") != key("RUCKEN")
+expect Name.of("X-L").key == Name.of("x l").key and Name.of("RÜCKEN").key == Name.of("rücken").key
+expect Name.of("XL").key != Name.of("X L").key and Name.of("RÜCKEN").key != Name.of("RUCKEN").key

@@ -9,8 +9,9 @@ import ./garment {
 }
 import ./imported { Imported }
 import ./links { Links }
-import ./names
+import ./names { Name }
 import ./outline { Drawn, Outline }
+import ./roster { Roster }
 import ./sewing_line
 import ./statement { Mistake, Statement }
 import ./units { Amount, Percent }
@@ -22,6 +23,7 @@ type Keyword =
   | tolerance
   | fabric
   | piece
+  | skip
   | outline
   | corners
   | fold
@@ -55,6 +57,7 @@ type Reader {
   fabrics: Map<Text, Fabric> = Map(),
   piece_indexes: Map<Text, Int> = Map(),
   plans: List<Plan> = [],
+  roster: Roster = Roster {},
   edge_indexes: Map<Text, Int> = Map(),
   allowances: Map<Text, Amount> = Map(),
   tolerances_given: Set<Text> = Set(),
@@ -67,6 +70,7 @@ fn Reader.read_sizes(edit self, edit words: Statement) {
   loop {
     size = words.word("a size")
     if @garment.sizes.has(size) { fail words.mistake("size {size} is listed twice") }
+    @roster.sizes.push(Name.of(size))
     @garment.sizes.push(size)
     if not words.has_more() { return }
   }
@@ -127,6 +131,7 @@ fn Reader.read_piece(edit self, edit words: Statement) {
     drawing_by_size: List<Drawing?>.filled(@garment.sizes.size, none),
   })
 
+  @roster.pieces.push(Name.of(name))
   @garment.pieces.push(Piece { name, fabric })
 }
 
@@ -454,6 +459,7 @@ pub fn read_garment(source: Str, blocks: [Block] = []) -> Garment {
         :tolerance => reader.read_tolerance(edit words)
         :fabric => reader.read_fabric(edit words)
         :piece => reader.read_piece(edit words)
+        :skip => reader.read_skip(edit words)
         :outline => reader.read_outline(edit words)
         :corners => reader.read_corners(edit words)
         :fold => reader.read_fold(edit words)
