@@ -1,7 +1,7 @@
 // An imported outline has to give the same garment as a typed one, or else be refused.
 import ./check
 import ./dxf
-import ./exports { block, export, grain, points, polygon, polyline }
+import ./exports { block, export, grain, light_polyline, points, polygon, polyline }
 import ./garment { Garment }
 import ./reader
 import ./samples { heading }
@@ -299,4 +299,54 @@ test "every block is checked, skipped or reported" (
   } else {
     expect subjects(imported(pattern, blocks)) == reported.0 + reported.1
   }
+}
+
+const tee: [u8] = embed "../examples/tee.seams"
+
+// How one outline is exported. It's split into a polyline for each edge, or else drawn whole.
+data Redrawing { is_reversed: Bool, start: u8, is_split: Bool, is_light: Bool }
+
+// `words` are an outline's points as they're typed.
+fn Redrawing.figures(self, take words: List<Text>) -> Text {
+  if @is_reversed { words.reverse() }
+  words.rotate_left(Int(@start) % words.size)
+  var strands = [List<Text>()].list(), marks = ""
+  for word in words + words[..1] {
+    (label, after) = word.cut('=')
+    place = after else label
+    strands[strands.size - 1].push(place)
+    if after is none { continue }
+    marks += points(if label == "notch" { 4 } else { 2 }, place)
+    if @is_split and label != "notch" { strands.push([place]) }
+  }
+
+  drawn = strands.sorted().map(strand => {
+    if @is_light {
+      light_polyline(strand.join(" "), false)
+    } else {
+      polyline(strand.join(" "), false)
+    }
+  })
+
+  marks + drawn.join("") + if @is_reversed { grain("0,9", "0,0") } else { grain("0,0", "0,9") }
+}
+
+type SizeIndex = Int where 0 <= it <= 2
+
+test "the tee is the same garment however it's exported, with its corners named in any one size" (
+  redrawings: [Redrawing; 12],
+  named: SizeIndex,
+) {
+  source = tee.utf8() else panic("the example is text")
+  parts = source.split_text("\noutline ").list()
+  var pattern = Text(parts[0]), blocks = ""
+  for index, part in parts[1..] {
+    words = part.words().map(word => Text(word))
+    blocks += block(words[0].upper_ascii(), words[1], redrawings[index].figures(copy words[2..]))
+    if index % 3 != named { continue }
+    corners = words[2..].filter(word => word.has('=') and not word.starts_with("notch="))
+    pattern += "\ncorners {words[0]} {words[1]} {corners.join(" ")}"
+  }
+
+  expect imported(pattern, blocks) == reader.read_garment(source)
 }
