@@ -1,7 +1,9 @@
 # Notes
 
 ## Open questions
-There are none.
+- Which edge has an imported notch that lands exactly on a corner? A typed outline says so by its order, but
+  an export can't. Today it's the edge that leaves the corner anticlockwise. That shows in a fault's wording,
+  and in whether a join there is loose, so two joins that miss can pass if their notches are on the corners.
 
 ## Rules that must always hold
 1. Lengths are taken along the sewing line, never along the cut edge.
@@ -64,14 +66,13 @@ There are none.
   or repeated, seams, openings, and shrinking.
 - A malformed export, or a block without a name or a size, is refused whatever is skipped. A block with two
   different names or sizes is malformed, and so is an export with two kinds of units or a block after its end.
-- An export's text that isn't UTF-8 is read as Latin-1. A control character in a name is spelt like `%1b`.
+- In an export's names, a tab is read as `_`, and any other control character is spelt like `%1b`.
 - `corners` and `skip` match names as an export's are matched. A block that matches two pieces or two sizes
   is refused. A name in `skip` needn't match anything.
 - An export's coordinates are rounded to 0.001 mm, as typed ones are, before anything is compared.
-- Polylines join if their ends are within 0.2 mm. One that's marked as closed has to be the whole cut edge.
+- A polyline that's marked as closed has to be the whole cut edge.
 - Vertices in a row that are within 0.2 mm of each other are one turn point, and notches that land within
   0.2 mm of each other are one notch. So are a nick and any that land within 0.2 mm of it.
-- An imported notch that lands exactly on a corner is on the edge that leaves it anticlockwise.
 - Several grain lines in a block are refused unless they're parallel, or the piece gives its own grain.
 - `--corners` refuses only what's wrong with a whole export. For a block whose cut edge can't be followed,
   it prints the reason as a comment in place of the turn points. It takes no other option.

@@ -503,3 +503,31 @@ test "a piece and a size that aren't checked are faults, unless they're skipped"
   pattern = band_pattern.replace("560 580", "560 680") + "skip label"
   expect_import(pattern, exported, CommandResult { exit_code: 1, stdout })
 }
+
+const band_example: [u8] = embed "../examples/band.seams"
+const band_export: [u8] = embed "../examples/band.dxf"
+
+test "the example of an export prints what README.md says" with scenarios {
+  listing = """
+    corners HEAD_BAND S p1=0.00,0.00 p2=420.00,0.00 p3=420.00,80.00 p4=0.00,80.00
+    corners HEAD_BAND M p1=0.00,0.00 p2=440.00,0.00 p3=440.00,80.00 p4=0.00,80.00
+    corners HEAD_BAND XL p1=0.00,0.00 p2=480.00,0.00 p3=480.00,80.00 p4=0.00,80.00
+    corners LABEL OS p1=0.00,0.00 p2=30.00,0.00 p3=30.00,20.00 p4=0.00,20.00
+
+    """
+  report = """
+    size XL: it's in an export, but isn't checked
+    1 fault in 1 seam and 2 sizes.
+
+    """
+  scenarios.run(
+    main,
+    autostart: false,
+    files: [("band.seams", band_example), ("band.dxf", band_export)],
+    () => {
+      expect run_command("band.dxf --corners") == CommandResult { stdout: listing }
+      expect run_command("band.seams --dxf band.dxf")
+        == CommandResult { exit_code: 1, stdout: report }
+    },
+  )
+}
