@@ -77,6 +77,8 @@ test "an export needs units, and a piece needs a name and a size" {
   expect mistake_in(export(block("a", "M"), "CM"))
     == "x.dxf: it has no `Units: METRIC` or `Units: ENGLISH` text"
   expect mistake_in(export(block("a", ""))) == "x.dxf: line 6: a block of a has no `Size:` text"
+  expect mistake_in(export(unnamed_block(light_polyline("0,0 9,0 0,9"))))
+    == "x.dxf: line 6: a block has a cut edge, but no `Piece Name:` text"
   expect mistake_in(export(block("", "M", polyline("0,0 9,0 0,9"))))
     == "x.dxf: line 6: a block in size M has a cut edge, but no `Piece Name:` text"
 }

@@ -350,3 +350,25 @@ test "the tee is the same garment however it's exported, with its corners named 
 
   expect imported(pattern, blocks) == reader.read_garment(source)
 }
+
+type Cell = Int where 0 <= it <= 3
+
+// Most of these are refused, since they're flat, cross themselves or have too few turn points.
+test "any scribble gets the same answer from either direction and any start" (
+  cells: List<(Cell, Cell)>,
+  start: u8,
+) {
+  var vertices = cells.map(((x, y)) => "{100 * x},{100 * y}")
+  vertices.push("0,0")
+  corners = vertices.last_items(3).map(vertex => "c{vertex.replace(",", "_")}={vertex}").join(" ")
+  pattern = pattern_with(corners)
+  marks = points(4, "1,1 {vertices[0]}")
+  first = piece_with(marks + polygon(vertices.join(" ")))
+  vertices.reverse()
+  vertices.rotate_left(Int(start) % vertices.size)
+  second = piece_with(marks + polygon(vertices.join(" ")))
+  expect mistake_in(pattern, first) == mistake_in(pattern, second)
+  if mistake_in(pattern, first) == "none" {
+    expect imported(pattern, first) == imported(pattern, second)
+  }
+}

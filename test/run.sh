@@ -32,6 +32,9 @@ expect_text out 'patch:b-c  450.00'
 if [ -w /dev/full ]; then
   expect_exit 3 sh -c '"$PROGRAM" in > /dev/full'
   expect_text err 'the output is incomplete'
+  printf '%s\n' 0 SECTION 0 BLOCK 0 TEXT 1 'Piece Name: a' 0 TEXT 1 'Size: M' 0 ENDBLK \
+    0 TEXT 1 'Units: METRIC' 0 ENDSEC 0 EOF > in.dxf
+  expect_exit 3 sh -c '"$PROGRAM" in.dxf --corners > /dev/full'
 fi
 
 expect_exit 2 "$PROGRAM" missing
