@@ -1,9 +1,10 @@
 # Notes
 
 ## Open questions
-- Which edge has an imported notch that lands exactly on a corner? A typed outline says so by its order, but
-  an export can't. Today it's the edge that leaves the corner anticlockwise. That shows in a fault's wording,
-  and in whether a join there is loose, so two joins that miss can pass if their notches are on the corners.
+- What should become of a block that `ungraded` leaves with no use? That's an ungraded piece's block in another
+  declared size, or another piece's block in a size that only `ungraded` names. Passing over it would break
+  rule 9, so today each is a fault, even if it's a copy of the one that's checked. `skip` can't name one block,
+  so that fault may only go away with a new export. Should it be able to?
 
 ## Rules that must always hold
 1. Lengths are taken along the sewing line, never along the cut edge.
@@ -19,6 +20,7 @@
 9. Every piece and size in an export is checked, skipped by name or reported.
 10. An imported outline gives the same report as the same outline typed.
 11. Which way an export draws an outline, and from where, never changes the findings.
+12. An ungraded piece is measured and faulted just as if its outline had been copied into every size.
 
 ## Other rules
 - Lengths are rounded to 0.01 mm. A difference that equals the tolerance passes. Openings have none.
@@ -62,8 +64,8 @@
 - In half a garment, an edge that's sewn to its own mirror image is declared `finished`.
 - A size is compared with the largest of all the sizes below it. A piece's area is reported only if
   none of its edges is in that size, and may fall by the shrink tolerance times half its perimeter.
-- Faults are listed in this order: an export's pieces and sizes that aren't checked, edges that are missed
-  or repeated, seams, openings, and shrinking.
+- Faults are listed in this order: an export's pieces, sizes and single blocks that aren't checked, edges that
+  are missed or repeated, seams, openings, and shrinking.
 - A malformed export, or a block without a name or a size, is refused whatever is skipped. A block with two
   different names or sizes is malformed, and so is an export with two kinds of units or a block after its end.
 - In an export's names, a tab is read as `_`, and any other control character is spelt like `%1b`.
@@ -76,3 +78,5 @@
 - Several grain lines in a block are refused unless they're parallel, or the piece gives its own grain.
 - `--corners` refuses only what's wrong with a whole export. For a block whose cut edge can't be followed,
   it prints the reason as a comment in place of the turn points. It takes no other option.
+- An ungraded piece's `outline` spells its size as `ungraded` does. Its `outline` or `corners` in any other size
+  is refused. A mistake in its outline is put down to that one size, and a missing outline to the `ungraded` line.
