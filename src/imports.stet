@@ -19,7 +19,7 @@ fn Reader.import_block(edit self, block: Block) {
   doubt = ambiguity(block.piece, @roster.pieces) else ambiguity(block.size, @roster.sizes)
   if doubt is some(message) { fail Mistake { file: block.file, line: block.line, message } }
 
-  twice = "{@garment.pieces[piece].name} has two outlines in size {@garment.sizes[size]}"
+  twice = "{@garment.pieces[piece].name} has two outlines in size {@plans[piece].sizes[size]}"
   if @plans[piece].drawing_by_size[size] is some(typed) {
     message = "{twice}, and the other is at line {block.line} of {block.file}"
     fail Mistake { line: typed.line, message }
@@ -86,7 +86,7 @@ fn Reader.naming(self, piece: Int, size: Int, imported: Imported) -> Naming {
   if leader == size { return naming }
 
   shift = corners.pairing(led_by.turn_points(), imported.turn_points()) catch problem {
-    message = "it can't follow size {@garment.sizes[leader]}, since {problem}, "
+    message = "it can't follow size {plan.sizes[leader]}, since {problem}, "
       + "so the block at {imported.origin()} needs `corners` of its own"
     fail Mistake { line: naming.line, message: @about(piece, size, message) }
   }
@@ -99,7 +99,7 @@ fn Reader.naming(self, piece: Int, size: Int, imported: Imported) -> Naming {
 // From here on, an imported outline is treated as a typed one is.
 fn Reader.draw_imports(edit self) {
   for piece in 0..@plans.size {
-    for size in 0..@garment.sizes.size {
+    for size in 0..@plans[piece].sizes.size {
       imported = @plans[piece].imported_by_size[size] else continue
       naming = @naming(piece, size, imported)
       @plans[piece].drawing_by_size[size] = Drawing {

@@ -39,9 +39,11 @@ data Drawing { outline: Outline, grain_angle: F64, line: Int }
 // A name for each of an imported outline's turn points. It's empty if the point isn't a corner.
 data Naming { names: List<Text>, line: Int }
 
-// What's needed to measure a piece.
+// What's needed to measure a piece. It needs an outline in each of `sizes`, and its lists have an
+// item for each of those.
 data Plan {
   line: Int,
+  sizes: List<Text>,
   allowance: Amount,
   grain_angle: F64?,
   imported_by_size: List<Imported?>,
@@ -124,6 +126,7 @@ fn Reader.read_piece(edit self, edit words: Statement) {
   @piece_indexes[name] = @plans.size
   @plans.push(Plan {
     line: words.line(),
+    sizes: @garment.sizes,
     allowance,
     grain_angle,
     imported_by_size: List<Imported?>.filled(@garment.sizes.size, none),
@@ -150,7 +153,7 @@ fn Reader.read_outline(edit self, edit words: Statement) {
   name = words.word("a piece")
   piece = @piece_named(name, words)
   size_name = words.word("a size")
-  size = @garment.sizes.find(size_name) else fail words.mistake("there's no size {size_name}")
+  size = @plans[piece].sizes.find(size_name) else fail words.mistake("there's no size {size_name}")
   if @plans[piece].drawing_by_size[size] is not none {
     fail words.mistake("{name} has two outlines in size {size_name}")
   }
@@ -169,12 +172,12 @@ fn Reader.read_outline(edit self, edit words: Statement) {
 
 fn Reader.drawing(self, piece: Int, size: Int) -> read Drawing {
   if @plans[piece].drawing_by_size[size] is some(drawing) { return drawing }
-  message = "{@garment.pieces[piece].name} has no outline in size {@garment.sizes[size]}"
+  message = "{@garment.pieces[piece].name} has no outline in size {@plans[piece].sizes[size]}"
   fail Mistake { line: @plans[piece].line, message }
 }
 
 fn Reader.about(self, piece: Int, size: Int, problem: Str) -> Text {
-  "{@garment.pieces[piece].name} in size {@garment.sizes[size]}: {problem}"
+  "{@garment.pieces[piece].name} in size {@plans[piece].sizes[size]}: {problem}"
 }
 
 fn Reader.outline_mistake(self, piece: Int, size: Int, problem: Str) -> Mistake {
@@ -200,9 +203,9 @@ fn Reader.find_edges(edit self) {
   if @plans.is_empty() { fail Mistake { line: none, message: "there are no pieces" } }
   for piece in 0..@plans.size {
     names = @edge_names(piece, 0)
-    for size in 1..@garment.sizes.size {
+    for size in 1..@plans[piece].sizes.size {
       if @edge_names(piece, size) != names {
-        problem = "it needs the same corners, in the same order, as size {@garment.sizes[0]}"
+        problem = "it needs the same corners, in the same order, as size {@plans[piece].sizes[0]}"
         fail @outline_mistake(piece, size, problem)
       }
     }
@@ -312,7 +315,7 @@ fn Reader.measure(edit self, piece: Int, size: Int) {
 
 fn Reader.measure_all(edit self) {
   for piece in 0..@plans.size {
-    for size in 0..@garment.sizes.size { @measure(piece, size) }
+    for size in 0..@plans[piece].sizes.size { @measure(piece, size) }
   }
 }
 
