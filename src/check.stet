@@ -18,6 +18,9 @@ fn unchecked_findings(garment: Garment) -> List<Finding> {
   fault = "it's in an export, but isn't checked"
   garment.unchecked.pieces.map(piece => Finding { subject: "piece {piece.spelling}", fault })
     + garment.unchecked.sizes.map(size => Finding { subject: "size {size.spelling}", fault })
+    + garment.unchecked.strays.map(stray => {
+      Finding { subject: "piece {stray.piece.spelling}, size {stray.size.spelling}", fault }
+    })
 }
 
 fn describe_role(role: Role) -> Text {

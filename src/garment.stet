@@ -68,8 +68,12 @@ pub data Opening {
 
 pub data Tolerances { length: Amount = 2, notch: Amount = 2, shrink: Amount = 0.5 }
 
-// What's in the exports, but is neither declared nor skipped.
-pub data Unchecked { pieces: List<Name> = [], sizes: List<Name> = [] }
+// A block whose piece and size are both declared, but don't go together. Either the piece is
+// ungraded, or the size is only for pieces that are.
+pub data Stray { piece: Name, size: Name }
+
+// What's in the exports, but is neither checked nor skipped.
+pub data Unchecked { pieces: List<Name> = [], sizes: List<Name> = [], strays: List<Stray> = [] }
 
 pub data Garment {
   sizes: List<Text> = [],
