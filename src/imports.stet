@@ -50,8 +50,8 @@ fn Reader.read_corners(edit self, edit words: Statement) {
   piece = names.find(Name.of(name), @roster.pieces)
     else fail words.mistake("there's no piece named {name}")
   size_name = words.word("a size")
-  size = names.find(Name.of(size_name), @roster.sizes)
-    else fail words.mistake("there's no size {size_name}")
+  size = names.find(Name.of(size_name), @roster.sizes_of(piece))
+    else fail words.mistake(@wrong_size(piece, size_name))
   if @plans[piece].naming_by_size[size] is not none {
     fail words.mistake(@about(piece, size, "its `corners` are given twice"))
   }

@@ -23,6 +23,7 @@ type Keyword =
   | tolerance
   | fabric
   | piece
+  | ungraded
   | skip
   | outline
   | corners
@@ -44,12 +45,15 @@ data Naming { names: List<Text>, line: Int }
 data Plan {
   line: Int,
   sizes: List<Text>,
+  ungraded_line: Int? = none,
   allowance: Amount,
   grain_angle: F64?,
   imported_by_size: List<Imported?>,
   naming_by_size: List<Naming?>,
   drawing_by_size: List<Drawing?>,
 }
+
+fn Plan.is_ungraded(self) -> Bool { @ungraded_line is not none }
 
 // The grain of a typed outline whose piece doesn't give one.
 const default_grain_angle = 90.0
@@ -149,11 +153,37 @@ fn Reader.piece_named(self, name: Str, words: Statement) -> Int {
   @piece_indexes.get(name) else fail words.mistake("there's no piece named {name}")
 }
 
+fn Reader.read_ungraded(edit self, edit words: Statement) {
+  name = words.word("a piece")
+  piece = @piece_named(name, words)
+  edit plan = @plans[piece]
+  if plan.is_ungraded() { fail words.mistake("`ungraded` is given twice for {name}") }
+  size = words.word("a size")
+  if words.has_more() {
+    fail words.mistake("{name} is ungraded, so it takes just one size")
+  }
+
+  @roster.ungraded[piece] = Name.of(size)
+  plan.ungraded_line = words.line()
+  plan.sizes = [size]
+  plan.imported_by_size = [none]
+  plan.naming_by_size = [none]
+  plan.drawing_by_size = [none]
+}
+
+// Why a piece can't have an outline in a size.
+fn Reader.wrong_size(self, piece: Int, size_name: Str) -> Text {
+  plan = @plans[piece]
+  if not plan.is_ungraded() { return "there's no size {size_name}" }
+  "{@garment.pieces[piece].name} is ungraded, so its one outline is in size {plan.sizes[0]}, "
+    + "and not in {size_name}"
+}
+
 fn Reader.read_outline(edit self, edit words: Statement) {
   name = words.word("a piece")
   piece = @piece_named(name, words)
   size_name = words.word("a size")
-  size = @plans[piece].sizes.find(size_name) else fail words.mistake("there's no size {size_name}")
+  size = @plans[piece].sizes.find(size_name) else fail words.mistake(@wrong_size(piece, size_name))
   if @plans[piece].drawing_by_size[size] is not none {
     fail words.mistake("{name} has two outlines in size {size_name}")
   }
@@ -173,7 +203,7 @@ fn Reader.read_outline(edit self, edit words: Statement) {
 fn Reader.drawing(self, piece: Int, size: Int) -> read Drawing {
   if @plans[piece].drawing_by_size[size] is some(drawing) { return drawing }
   message = "{@garment.pieces[piece].name} has no outline in size {@plans[piece].sizes[size]}"
-  fail Mistake { line: @plans[piece].line, message }
+  fail Mistake { line: @plans[piece].ungraded_line else @plans[piece].line, message }
 }
 
 fn Reader.about(self, piece: Int, size: Int, problem: Str) -> Text {
@@ -293,7 +323,9 @@ fn Reader.measure(edit self, piece: Int, size: Int) {
     }
   }
 
-  @garment.pieces[piece].area_by_size.push(line.area)
+  // An ungraded piece's one outline stands for every size.
+  copies = if @plans[piece].is_ungraded() { @garment.sizes.size } else { 1 }
+  @garment.pieces[piece].area_by_size.grow_by(copies, line.area)
   for edge in line.edges {
     // Turning an edge round is the same from either end.
     as_measured = Measured {
@@ -305,7 +337,7 @@ fn Reader.measure(edit self, piece: Int, size: Int) {
 
     index = @edge_indexes.get(edge_name(name, edge.from, edge.to))
       else panic("every size has the edges of the first")
-    @garment.edges[index].by_size.push(Measured {
+    @garment.edges[index].by_size.grow_by(copies, Measured {
       ..as_measured,
       notches: as_measured.notches_toward(edge.from, edge.to),
       bends: as_measured.bends_toward(edge.from, edge.to),
@@ -462,6 +494,7 @@ pub fn read_garment(source: Str, blocks: [Block] = []) -> Garment {
         :tolerance => reader.read_tolerance(edit words)
         :fabric => reader.read_fabric(edit words)
         :piece => reader.read_piece(edit words)
+        :ungraded => reader.read_ungraded(edit words)
         :skip => reader.read_skip(edit words)
         :outline => reader.read_outline(edit words)
         :corners => reader.read_corners(edit words)
