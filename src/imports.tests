@@ -372,3 +372,112 @@ test "any scribble gets the same answer from either direction and any start" (
     expect imported(pattern, first) == imported(pattern, second)
   }
 }
+
+// A piece's one outline is the tee's in the size `source`. It's given the size `label`, and it's
+// typed unless it's redrawn in an export.
+data Ungrading { source: SizeIndex, label: SizeLabel, redrawing: Redrawing? }
+type SizeLabel = Int where 0 <= it <= 4
+
+test "an ungraded piece is the same as one whose outline is copied into every size" (
+  ungradings: [Ungrading?; 4],
+) {
+  source = tee.utf8() else panic("the example is text")
+  parts = source.split_text("\noutline ").list()
+  var pattern = Text(parts[0]), copied = Text(parts[0]), blocks = ""
+  for index, part in parts[1..] {
+    ungrading = ungradings[index / 3] else {
+      pattern += "\noutline {part}"
+      copied += "\noutline {part}"
+      continue
+    }
+
+    if index % 3 != ungrading.source { continue }
+    words = part.words().map(word => Text(word))
+    (piece, drawn) = (words[0], words[2..])
+    for size in ["S", "M", "L"] { copied += "\noutline {piece} {size} {drawn.join(" ")}" }
+
+    size = ["S", "L", "m", "OS", "one-size"][ungrading.label]
+    pattern += "\nungraded {piece} {size}"
+    if ungrading.redrawing is some(redrawing) {
+      corners = drawn.filter(word => word.has('=') and not word.starts_with("notch="))
+      pattern += "\ncorners {piece} {size.lower_ascii()} {corners.join(" ")}"
+      blocks += block(piece, size.upper_ascii().replace("-", " "), redrawing.figures(copy drawn))
+    } else {
+      pattern += "\noutline {piece} {size} {drawn.join(" ")}"
+    }
+  }
+
+  expect imported(pattern, blocks) == reader.read_garment(copied)
+}
+
+test "an ungraded piece needs one outline in its own size, with its corners there" {
+  (drawn, named) = (sized("OS", box), "corners p OS {box_corners}\n")
+  (added, blocks, mistake) = each(
+    (Text("skip {each("p", "os")}"), drawn, "pattern: line 4: p has no outline in size OS"),
+    (Text(), sized("S", box) + sized("M", box), "pattern: line 4: p has no outline in size OS"),
+    (
+      named + "skip OS",
+      drawn,
+      "pattern: line 5: p in size OS: it has `corners`, but isn't imported",
+    ),
+    (
+      Text(),
+      drawn,
+      "pattern: line 3: p in size OS: it's imported from line 6 of x.dxf, but the piece has no `corners`",
+    ),
+    (
+      Text("corners p M {box_corners}"),
+      drawn + sized("M", box),
+      "pattern: line 5: p is ungraded, so its one outline is in size OS, and not in M",
+    ),
+    (
+      named + "outline p M {box_corners}",
+      drawn,
+      "pattern: line 6: p is ungraded, so its one outline is in size OS, and not in M",
+    ),
+    (
+      named + "outline p OS {box_corners}",
+      drawn,
+      "pattern: line 6: p has two outlines in size OS, and the other is at line 6 of x.dxf",
+    ),
+    (
+      named,
+      drawn + drawn,
+      "x.dxf: line 142: p has two outlines in size OS, and the other is at line 6 of x.dxf",
+    ),
+    (
+      named + "piece P knit allowance 10",
+      sized("M", box),
+      "x.dxf: line 6: p could be either p or P",
+    ),
+  )
+  expect mistake_in(heading("S M", ["p"]) + "ungraded p OS\n" + added, blocks) == mistake
+}
+
+type SizeName = Int where 0 <= it <= 3
+
+// Every outline that's needed is typed, so a block that's picked shows itself by being refused.
+test "beside an ungraded piece, every block is still checked, skipped or reported" (
+  piece_index: Label,
+  size_index: SizeName,
+  own_index: SizeName,
+  skips_size: Bool,
+) {
+  sizes = ["S", "M", "OS", "XL"]
+  (piece, size, own) = (["p", "tab", "q"][piece_index], sizes[size_index], sizes[own_index])
+  pattern = heading("S M", ["p", "tab"])
+    + "ungraded tab {own}\nfinished p:a-b-c-d-a tab:a-b-c-d-a\n"
+    + ["p S", "p M", "tab {own}"].map(place => "outline {place} {box_corners}\n").join("")
+    + if skips_size { "skip {size}" } else { "" }
+  blocks = block(piece, size)
+  if not skips_size and ["p S", "p M", "tab {own}"].has("{piece} {size}") {
+    expect mistake_in(pattern, blocks).contains("{piece} has two outlines in size {size}")
+    return
+  }
+
+  var expected = List<Text>()
+  if piece == "q" { expected.push("piece q") }
+  if not ["S", "M", own].has(size) { expected.push("size {size}") }
+  if expected.is_empty() { expected.push("piece {piece}, size {size}") }
+  expect subjects(imported(pattern, blocks)) == if skips_size { [] } else { expected }
+}
