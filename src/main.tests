@@ -528,6 +528,17 @@ test "the example of an export prints what README.md says" with scenarios {
       expect run_command("band.dxf --corners") == CommandResult { stdout: listing }
       expect run_command("band.seams --dxf band.dxf")
         == CommandResult { exit_code: 1, stdout: report }
+
+      label = """
+        piece label rib allowance 0 grain 90
+        ungraded label OS
+        corners LABEL OS a=0.00,0.00 b=30.00,0.00 c=30.00,20.00 d=0.00,20.00
+        finished label:a-b-c-d-a
+        """
+      source = band_example.utf8() else panic("the example is text")
+      input = source.replace("skip LABEL", label)
+      expect run_command("- --dxf band.dxf", input)
+        == CommandResult { exit_code: 1, stdout: report }
     },
   )
 }
