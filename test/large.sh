@@ -28,3 +28,14 @@ cat out
 [ "$code" = 1 ]
 grep -q '^seam s8, size 5: the first side (p8) is 9\.4. mm too long' out
 grep -qx '1 fault in 20 seams and 15 sizes\.' out
+
+# With every piece cut from its outline in size 5, that fault is in every size.
+awk '$1 == "outline" { is_dropped = $3 != 5; if (!is_dropped) print "ungraded " $2 " 5" }
+$1 == "piece" { is_dropped = 0 }
+!is_dropped' large.seams > ungraded.seams
+
+code=0
+"$PROGRAM" ungraded.seams > out || code=$?
+[ "$code" = 1 ]
+[ "$(grep -c '^seam s8, size [0-9]*: the first side (p8) is 9\.4. mm too long' out)" = 15 ]
+grep -qx '15 faults in 20 seams and 15 sizes\.' out
