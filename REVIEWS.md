@@ -103,3 +103,101 @@ These stop a good garment from passing:
 - The two scripts of large garments, and an export with 2,000 notches. None took over two seconds.
 
 I had no export from a real pattern system.
+
+## 2027-01-09, at 24d905e
+
+A second look at the same code. I found three more bugs, again all in measuring the sewing line. They're numbered on
+from the three above, which are still open.
+
+### Bugs, worst first
+
+**4. A real step isn't counted if its inner end is a named corner, and it's no deeper than the allowance.**
+
+```
+sizes M
+fabric f
+piece p f allowance 15
+piece q f allowance 15
+outline p M a=0,0 b=200,0 200,-15 c=430,-15 d=430,200 e=0,200
+outline q M a=0,0 c=430,0 d=430,200 e=0,200
+seam s p:a-b-c to q:a-c
+finished p:c-d-e-a q:c-d-e-a
+```
+
+- Right: `the first side (p) is 15.00 mm too long`. It's sewn through 15,15 215,15 215,0 415,0, which is 415 mm
+  against 400 mm. The allowances are equal, so NOTES.md makes any step of over 2 mm "a real step in the sewing line".
+  That's the answer if `b` names the step's other end, or if both ends are named. A step of 15.1 mm is counted too.
+- Seen: `p:a-b-c` is 400.00 mm, and there are `No faults`, with exit code 0. Make q 15 mm longer, so that the two
+  match, and there's a false fault.
+- The whole step is lost, so it's up to 25 mm with an allowance of 25 mm. It also happens between different
+  allowances: from 10 to 25 mm, a cut step of 24 mm should add 9 mm, and adds nothing.
+
+**5. A notch that's marked on the tip of an outward V is moved sideways,** one way or the other by the corners' names.
+
+```
+sizes M
+fabric f
+piece p f allowance 10
+piece q f allowance 10
+outline p M a=0,0 97,0 notch=100,-5 103,0 b=420,0 c=420,280 d=0,280
+outline q M b=0,0 97,0 notch=100,-5 103,0 a=420,0 d=420,280 c=0,280
+seam s p:a-b to q:b-a
+finished p:b-c-d-a q:a-d-c-b
+```
+
+- Right: no faults. The two pieces have the very same points, and each notch is 90.00 mm along. README.md says to
+  mark any notch that isn't a nick with a point.
+- Seen: `the notch 87.34 mm along p:a-b is 5.32 mm from the nearest mark opposite, the notch 92.66 mm along q:b-a`.
+- It hides faults too. Put `notch=96,0` in place of q's V, 4 mm from p's notch, and there are `No faults` (rule 3).
+- With allowances of 15 mm, each notch is 5.49 mm out. With 6 mm, it's 0.40 mm.
+
+**6. Two points that are exactly 0.2 mm apart can move a sewn corner by 10 to 44 mm, or get a good export refused.**
+Coordinates in tenths of a millimetre can give that gap.
+
+```
+sizes M
+fabric f along 20% across 20%
+piece p f allowance 10
+outline p M a=0,0 200,60.2 b=200,60 c=400,0 d=400,280 e=0,280
+finished p:a-b-c-d-e-a
+opening o needs 250 around p:a-b
+```
+
+- Right: `p:a-b` is 198.37 mm, and the opening is 11.97 mm too tight (rule 4). NOTES.md says that points within
+  0.2 mm are one point. That's the answer with `200,60.19`, and also if the whole piece is just moved up by 100 mm.
+- Seen: `p:a-b` is 215.08 mm, and there are `No faults`. With `200.12,60.16`, it's 242.23 mm.
+- An export gives the same lengths if one polyline ends at that point and the next starts at `b`, though README.md
+  lets their ends "join within 0.2 mm". A rectangle of the polylines `0,0 420,0.2` and `420,0 420,280 0,280 0,0`
+  is joined, and then refused: `it crosses or touches itself near 420,0`.
+
+### More known gaps, for the owner to decide
+
+Each follows from a rule in README.md or NOTES.md. These give a wrong answer with no warning:
+- **A statement that's indented by mistake under `skip` vanishes,** since its words are taken as names to skip.
+  With one space before `opening` there, a headband that's 260 mm too tight passed.
+- **A stretched side is judged as a whole,** though its stretching is spread evenly. 200 mm of rib and 200 mm of
+  a woven with no stretch passed with `stretch 20%` onto 500 mm, where each would have to reach 250 mm.
+- **An outward V that isn't marked is no notch.** Two that were 50 mm apart passed. Two that touch, as in a double
+  notch, added 10.69 mm to their edge, and one that was 6 mm from an inside corner added 25 mm.
+- **A hem whose end is mirrored to turn up,** on a flared piece, is 15 mm short if the corner is named at the
+  hem's fold (allowances of 10 and 25 mm, and a flare of 5 degrees). Naming the cut edge's lowest corner is right.
+
+These stop a good garment from passing:
+- **A square outward notch,** 6 mm wide and 4 mm high, gets the file refused as a tab that's too narrow.
+- **A hem's sharp corner that's rounded off** can be refused, even if it's named as README.md advises for a clipped
+  one. I saw it with a corner of 60 degrees, a radius of 10 mm, and allowances of 10 and 25 mm.
+
+### What else I tried
+
+- 190,000 pieces with inside corners and unnamed bends, built from known sewing lines. With allowances of up to
+  25 mm that changed only at turns of 65 degrees or more, all 165,000 were within 1 mm. The rest also had blunter
+  changes and allowances of 40 mm, and under 1% of those were out, by up to 214 mm. The ones that I read all had a
+  blunt corner between two allowances, which README.md warns of.
+- 15,000 nicks beside corners and steps, against marked notches. No length or notch was over 2 mm out.
+- 9,000 rounded corners, and 13,000 outward Vs beside corners. What I found is in the gaps above.
+- Exports with repeated or spline-fitted polylines, with CRLF, through a link or a pipe, and with names in
+  Shift JIS or GBK or with odd spaces, copied back from `--corners`.
+- Pinked, scalloped and jagged edges of up to 60,000 points, a slanted one of 200,000, and 200 notched pieces in
+  30 sizes. None took a second, and nothing that I tried caused a panic.
+
+I had no export from a real pattern system either.
