@@ -715,3 +715,36 @@ test "an ungraded piece has its block's grain in every size" with scenarios {
   exported = export(rectangle("BAND", "M", 420, 80, grain_end: "50,0"))
   expect_import(pattern, exported, CommandResult { exit_code: 1, stdout })
 }
+
+// Its corners are given by the statement `keyword`.
+fn headband(keyword: Str) -> Text {
+  """
+    sizes M
+    fabric rib along 20% across 20%
+    piece band rib allowance 10
+    {keyword} band M a=0,0 b=420,0 c=420,80 d=0,80
+    seam back band:a-d to band:b-c
+    finished band:a-b band:c-d
+
+    """
+}
+
+test "a statement that's indented under `skip` is refused" with scenarios {
+  expect_refusal(
+    headband("outline") + "skip LABEL\n opening head needs 740 around band:a-b\n",
+    "line 8: it's indented under `skip`, but `opening` starts a statement",
+  )
+}
+
+test "anywhere else in `skip`, a statement's word is a name" with scenarios {
+  pattern =
+    headband("corners") + "skip opening\n  LABEL fold\nopening head needs 740 around band:a-b\n"
+  blocks = rectangle("BAND", "M", 420, 80)
+    + ["OPENING", "LABEL", "FOLD"].map(piece => rectangle(piece, "M", 30, 20)).join("")
+  stdout = """
+    opening head, size M: it's 260.00 mm too tight: it stretches to 480.00 mm, and needs 740.00 mm
+    1 fault in 1 seam and 1 size.
+
+    """
+  expect_import(pattern, export(blocks), CommandResult { exit_code: 1, stdout })
+}
