@@ -291,6 +291,41 @@ test "a mistake in a statement is reported with its line" {
   expect mistake_in(one_panel() + "stitch").starts_with("line 5: expected one of sizes, ")
 }
 
+// One statement of each kind that a file of typed and graded outlines can have.
+fn every_statement() -> List<Text> {
+  source = heading("M", ["a"]) + panel("a", "M", 200.0, 100.0)
+  source.lines().map(line => Text(line)) + [
+    "tolerance notch 1",
+    "skip label",
+    "fold a:ne-nw",
+    "allowance 25 a:sw-se",
+    "finished a:sw-se",
+    "seam s a:sw-nw to a:se-ne",
+    "opening o needs 1 around s",
+    "may_shrink a",
+  ]
+}
+
+test "a statement that's indented by mistake is refused, whichever it's under" {
+  statements = every_statement()
+  expect mistake_in(statements.join("\n")) == "none"
+
+  for above in statements {
+    for slipped in statements.filter(other => other != above) {
+      others = statements.filter(other => other != above and other != slipped)
+      expect mistake_in("{above}\n {slipped}\n{others.join("\n")}") != "none"
+    }
+  }
+}
+
+test "under `skip`, its line is named, even if the statement is needed before `skip` is read" {
+  keyword = each(Keyword.all).name
+  indent = each(" ", "\t", "  M\n\n# note\n  ")
+  expect mistake_in("piece a knit allowance 5\nskip label\n{indent}{keyword} x")
+    == "line {3 + indent.count("\n")}: it's indented under `skip`, but `{keyword}` starts a statement"
+  expect mistake_in(one_panel() + "skip {keyword}\n {keyword.upper_ascii()} {keyword}") == "none"
+}
+
 test "a file needs sizes and pieces, and one allowance for an edge" {
   expect mistake_in("") == "there are no sizes"
   expect mistake_in("sizes S") == "there are no pieces"
