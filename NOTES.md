@@ -1,10 +1,8 @@
 # Notes
 
 ## Open questions
-- What should become of a block that `ungraded` leaves with no use? That's an ungraded piece's block in another
-  declared size, or another piece's block in a size that only `ungraded` names. Passing over it would break
-  rule 9, so today each is a fault, even if it's a copy of the one that's checked. `skip` can't name one block,
-  so that fault may only go away with a new export. Should it be able to?
+- Should a line that continues `sizes` be refused too, if it starts with a statement's word? Today its words are
+  sizes. That gets the file refused for want of their outlines, unless every piece is `ungraded`.
 
 ## Rules that must always hold
 1. Lengths are taken along the sewing line, never along the cut edge.
@@ -78,5 +76,6 @@
 - Several grain lines in a block are refused unless they're parallel, or the piece gives its own grain.
 - `--corners` refuses only what's wrong with a whole export. For a block whose cut edge can't be followed,
   it prints the reason as a comment in place of the turn points. It takes no other option.
+- A block that `ungraded` leaves with no use is a fault even if it's a copy of the one that's checked.
 - An ungraded piece's `outline` spells its size as `ungraded` does. Its `outline` or `corners` in any other size
   is refused. A mistake in its outline is put down to that one size, and a missing outline to the `ungraded` line.

@@ -484,6 +484,8 @@ pub fn read_garment(source: Str, blocks: [Block] = []) -> Garment {
       known = Keyword.all.map(keyword => keyword.name).join(", ")
       fail words.mistake("expected one of {known}, but found `{words.keyword()}`")
     }
+
+    if words.keyword() == Keyword.skip.name { refuse_indented_statements(words) }
   }
 
   for keyword in Keyword.all {

@@ -11,7 +11,7 @@ Mistake is Shown {
   }
 }
 
-data Word { text: Str, line: Int }
+pub data Word { text: Str, line: Int }
 
 // A keyword, and the words after it on that line and on the indented lines below.
 pub type Statement { words: List<Word>, taken: Size = 1, options: List<Text> = [] }
@@ -42,6 +42,11 @@ pub fn split(source: Str) -> List<Statement> {
 
 pub fn Statement.keyword(self) -> Str { @words[0].text }
 pub fn Statement.line(self) -> Int { @words[0].line }
+
+// The first word of each indented line.
+pub fn Statement.continuations(self) -> List<Word> {
+  @words.chunks_by(word => word.line).map(words => words[0]).filter(word => word.line > @line())
+}
 
 // A mistake in the word that was read last.
 pub fn Statement.mistake(self, message: Str) -> Mistake {
