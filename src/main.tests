@@ -748,3 +748,27 @@ test "anywhere else in `skip`, a statement's word is a name" with scenarios {
     """
   expect_import(pattern, export(blocks), CommandResult { exit_code: 1, stdout })
 }
+
+// The edge from b to c leaves a fold at a blunt corner.
+fn neck_on_fold(points: Str) -> Text {
+  """
+    sizes M
+    fabric woven
+    piece p woven allowance 10
+    outline p M a=-300,0 b=0,0 {points} e=-300,700
+    fold p:a-b
+    finished p:b-c-d-e-a
+    opening o needs 350 around p:b-c
+    """
+}
+
+test "a notch next to a fold neither lengthens nor shortens its edge" with scenarios {
+  (points, short_by, length) = each(
+    ("notch=1,0.1 c=299.6,15.7 d=299.6,700", "59.74", "290.26"),
+    ("notch=0.25,0.02 c=295.4,52.1 d=295.4,700", "1.73", "348.27"),
+  )
+  expect_report(neck_on_fold(points), 1, [
+    "opening o, size M: it's {short_by} mm too tight: it stretches to {length} mm, and needs 350.00 mm",
+    "1 fault in 0 seams and 1 size.",
+  ])
+}
