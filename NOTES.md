@@ -19,6 +19,7 @@
 10. An imported outline gives the same report as the same outline typed.
 11. Which way an export draws an outline, and from where, never changes the findings.
 12. An ungraded piece is measured and faulted just as if its outline had been copied into every size.
+13. Marking a point as a notch never changes an edge's length.
 
 ## Other rules
 - Lengths are rounded to 0.01 mm. A difference that equals the tolerance passes. Openings have none.
@@ -73,6 +74,7 @@
 - A polyline that's marked as closed has to be the whole cut edge.
 - Vertices in a row that are within 0.2 mm of each other are one turn point, and notches that land within
   0.2 mm of each other are one notch. So are a nick and any that land within 0.2 mm of it.
+- A notch between two of an export's vertices adds no point to the outline, as one that's typed there does.
 - Several grain lines in a block are refused unless they're parallel, or the piece gives its own grain.
 - `--corners` refuses only what's wrong with a whole export. For a block whose cut edge can't be followed,
   it prints the reason as a comment in place of the turn points. It takes no other option.

@@ -136,7 +136,8 @@ pub fn Imported.outline(self, names: [Text]) -> Outline {
     if drawing[notch.index] == Drawn { point: notch.point } {
       drawing[notch.index].is_notch = true
     } else {
-      drawing.insert(notch.index + 1, Drawn { point: notch.point, is_notch: true })
+      mark = Drawn { point: notch.point, is_notch: true, is_vertex: false }
+      drawing.insert(notch.index + 1, mark)
     }
   }
 

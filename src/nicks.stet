@@ -120,10 +120,12 @@ fn nicks_from(line: [Vector], start: Int, inward: F64) -> List<Nick> {
 
 // The indexes of the points among which to look for nicks. Jitter is left out, but smoothing can
 // also take the lip off a gentle wall, so the ends of long segments are put back.
-fn landmarks(points: [Vector], cut: CutLine) -> List<Int> {
-  var indexes = copy cut.sources
+fn landmarks(edge: CutEdge, points: [Vector], cut: CutLine) -> List<Int> {
+  var indexes = copy cut.sources, previous = 0
   for at in 1..points.size {
-    if plane.distance(points[at - 1], points[at]) >= min_span { indexes.extend([at - 1, at]) }
+    if not edge.points[at].is_vertex { continue }
+    if plane.distance(points[previous], points[at]) >= min_span { indexes.extend([previous, at]) }
+    previous = at
   }
 
   var apart: List<Int> = [0]
@@ -136,11 +138,9 @@ fn landmarks(points: [Vector], cut: CutLine) -> List<Int> {
   apart
 }
 
-fn place_of(drawn: Drawn) -> Vector { plane.vector_of(drawn.point) }
-
 fn nicks_in(edge: CutEdge, cut: CutLine, inward: F64) -> List<Nick> {
   points = edge.points.map(drawn => place_of(drawn))
-  indexes = landmarks(points, cut)
+  indexes = landmarks(edge, points, cut)
   line = indexes.map(index => points[index])
   var found = List<Nick>(), start = 1
   while start < line.size - 1 {
@@ -172,17 +172,23 @@ pub fn nick_walls(outline: Outline) -> List<Segment> {
 // A point that's this near a line, in millimetres, is on it as nearly as a file can say.
 const on_line_gap = 0.002
 
-// Whether a lip is in a straight run, and too far from its neighbours for smoothing to leave it
-// out.
-fn is_spare(points: [Drawn], lip: Int) -> Bool {
-  run = Segment { from: place_of(points[lip - 1]), to: place_of(points[lip + 1]) }
+// Whether a lip is in a straight run, and isn't one of a crowd of points that smoothing picks from.
+// `mouths` has the indexes of all the nicks' lips and middles, which don't make a crowd.
+fn is_spare(points: [Drawn], lip: Int, mouths: Set<Int>) -> Bool {
+  var before = lip - 1, after = lip + 1
+  while not points[before].is_vertex { before -= 1 }
+  while not points[after].is_vertex { after += 1 }
+
   point = place_of(points[lip])
-  run.distance_to(point) <= on_line_gap and run.distance_to_ends(point) >= min_span
+  run = Segment { from: place_of(points[before]), to: place_of(points[after]) }
+  run.distance_to(point) <= on_line_gap and [before, after].all(at => {
+    mouths.has(at) or plane.distance(point, place_of(points[at])) >= min_span
+  })
 }
 
 // An edge's points as they'd have been drawn if its nicks had been marked and not cut.
 fn with_notches_for(nicks: [Nick], drawing: [Drawn]) -> List<Drawn> {
-  var points = List<Drawn>(), lips = List<Int>(), done = 0
+  var points = List<Drawn>(), lips = List<Int>(), middles = List<Int>(), done = 0
   for nick in nicks {
     (first, last) = (drawing[nick.first_lip], drawing[nick.last_lip])
     middle = place_of(first).mix(place_of(last), 0.5)
@@ -198,6 +204,7 @@ fn with_notches_for(nicks: [Nick], drawing: [Drawn]) -> List<Drawn> {
     }
 
     point = plane.point_of(middle) else panic("it's between two drawn points")
+    middles.push(points.size)
     points.push(Drawn { point, is_notch: true })
     if is_open {
       lips.push(points.size)
@@ -210,9 +217,8 @@ fn with_notches_for(nicks: [Nick], drawing: [Drawn]) -> List<Drawn> {
   }
 
   points.extend(drawing[done..])
-  for lip in reverse lips {
-    if is_spare(points, lip) { points.remove(lip) }
-  }
+  mouths = Set.of(lips + middles)
+  for lip in reverse lips.filter(lip => is_spare(points, lip, mouths)) { points.remove(lip) }
 
   points
 }

@@ -27,6 +27,36 @@ pub fn Track.point_at(self, distance: F64) -> Vector {
   @points[at] + @headings[at].scale(distance - @distances[at])
 }
 
+// A segment that's shorter than this, in millimetres, may be all that's left of a bump, so its
+// heading says nothing of which way the track goes.
+const min_segment = 0.2
+
+// How far it is from `from` to the first place that's opposite a point, going forward if `step` is
+// 1 and back if it's -1. It's zero if that way leads away from the point.
+fn Track.gap_to(self, point: Vector, from: F64, step: Int) -> F64 {
+  var at = @segment_at(from), gap = 0.0
+  loop {
+    (start, end) = ((@distances[at] - from) * F64(step), (@distances[at + 1] - from) * F64(step))
+    (near, far) = (max(min(start, end), 0.0), max(start, end))
+    foot = start + (point - @points[at]).dot(@headings[at]) * F64(step)
+    is_last = @headings.get(at + step) is none
+    if is_last or far - near >= min_segment {
+      if foot <= near { return gap }
+      if is_last or foot <= far { return foot }
+      gap = far
+    }
+
+    at += step
+  }
+}
+
+// The distance that's opposite a point, as found from the distance `near`. In a hollow there may be
+// one on each side, and this is between them, so that the track's direction doesn't matter.
+pub fn Track.opposite(self, point: Vector, near: F64) -> F64 {
+  from = near.clamp(@distances[0], @length())
+  from + @gap_to(point, from, 1) - @gap_to(point, from, -1)
+}
+
 // The distances of the bends between `from` and `to`, with those two at the ends.
 pub fn Track.stops(self, from: F64, to: F64) -> List<F64> {
   var stops: List<F64> = [from]
@@ -135,7 +165,7 @@ fn Front.merge(edit self, collapse: Collapse) {
 }
 
 // `landings` says how far along the track each point of the original line ended up.
-pub data Offset { track: Track, landings: List<F64> }
+pub data Offset { track: Track, landings: List<F64>, shift: F64 }
 
 fn Front.finish(self, point_count: Int) -> Offset {
   var track = Track { points: [], distances: [], headings: [] }, distance = 0.0
@@ -160,7 +190,7 @@ fn Front.finish(self, point_count: Int) -> Offset {
   }
 
   landings.truncate(point_count)
-  Offset { track, landings }
+  Offset { track, landings, shift: @shift }
 }
 
 // Moves a line to its left, or to its right if `shift` is negative.

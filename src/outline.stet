@@ -2,8 +2,9 @@
 // gets its outlines from here, which is why the direction can't change a finding.
 import ./units { Point }
 
-// One point of an outline as it was drawn. An edge runs from one corner to the next.
-pub data Drawn { corner: Text = "", point: Point, is_notch: Bool = false }
+// One point of an outline as it was drawn. An edge runs from one corner to the next. An export's
+// notch may be between two vertices, and is then no part of the outline's shape.
+pub data Drawn { corner: Text = "", point: Point, is_notch: Bool = false, is_vertex: Bool = true }
 Drawn is Ordered
 
 pub fn Drawn.is_corner(self) -> Bool { not @corner.is_empty() }

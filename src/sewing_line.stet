@@ -1,5 +1,5 @@
 // Finds the sewing line inside a cut outline, and measures each of its edges.
-part nicks
+part landings, nicks
 
 import vectors { vec2 }
 import ./garment { Bend }
@@ -41,27 +41,21 @@ fn place(at: Vector) -> Text { "{at.x.to_fixed(0)},{at.y.to_fixed(0)}" }
 // slightly different rounding, and the direction from one to the other means nothing.
 const point_size = 0.2
 
-// An edge without its repeated points. `notches` are indexes into `points`, and `sources` has each
-// point's index in the edge as it was drawn.
-data CutLine { points: List<Vector>, notches: List<Int>, sources: List<Int> }
+fn place_of(drawn: Drawn) -> Vector { plane.vector_of(drawn.point) }
+
+// An edge's shape, without its repeated points. It knows nothing of notches, so they can't change a
+// length. `sources` has each point's index in the edge as it was drawn.
+data CutLine { points: List<Vector>, sources: List<Int> }
 
 fn cut_line(edge: CutEdge) -> CutLine {
-  start = plane.vector_of(edge.points[0].point)
-  end = plane.vector_of(edge.points[edge.points.size - 1].point)
-  var points: List<Vector> = [start], sources: List<Int> = [0], notches = List<Int>()
+  (start, end) = (place_of(edge.points[0]), place_of(edge.points[edge.points.size - 1]))
+  var points: List<Vector> = [start], sources: List<Int> = [0]
   for at in 1..edge.points.size - 1 {
-    drawn = edge.points[at]
-    point = plane.vector_of(drawn.point)
+    point = place_of(edge.points[at])
     is_new = [points[points.size - 1], end].all(other => plane.distance(point, other) >= point_size)
-    if is_new {
+    if is_new and edge.points[at].is_vertex {
       points.push(point)
       sources.push(at)
-    }
-
-    if drawn.is_notch {
-      notches.push(
-        if plane.distance(point, end) < point_size { points.size } else { points.size - 1 }
-      )
     }
   }
 
@@ -71,9 +65,11 @@ fn cut_line(edge: CutEdge) -> CutLine {
 
   points.push(end)
   sources.push(edge.points.size - 1)
-  notches.sort()
-  CutLine { points, notches, sources }
+  CutLine { points, sources }
 }
+
+// The direction from one of its points to the next.
+fn CutLine.heading(self, at: Int) -> Vector { (@points[at + 1] - @points[at]).normalize_or_zero() }
 
 // Rounding to a tenth of a millimetre moves a point off its line by less than `jitter`. Between
 // points that are closer than `min_span`, that's enough to turn a curve into a longer zigzag.
@@ -91,11 +87,10 @@ fn point_to_keep(span: [Vector]) -> Int? {
   if chord.distance_to_ends(between[middle]) >= min_span { middle + 1 } else { none }
 }
 
-// Leaves out the crowded points that add nothing but jitter. Notches are always kept.
+// Leaves out the crowded points that add nothing but jitter.
 fn CutLine.smoothed(self) -> CutLine {
-  var kept = [0] + @notches + [@points.size - 1]
-  kept.dedup()
-  var spans = List.filled_by(kept.size - 1, at => (kept[at], kept[at + 1]))
+  end = @points.size - 1
+  var kept: List<Int> = [0, end], spans: List<(Int, Int)> = [(0, end)]
   while spans.pop() is some((first, last)) {
     index = first + (point_to_keep(@points[first..last + 1]) else continue)
     kept.push(index)
@@ -103,11 +98,7 @@ fn CutLine.smoothed(self) -> CutLine {
   }
 
   kept.sort()
-  CutLine {
-    points: kept.map(index => @points[index]),
-    notches: @notches.map(notch => kept.partition_point(index => index < notch)),
-    sources: kept.map(index => @sources[index]),
-  }
+  CutLine { points: kept.map(index => @points[index]), sources: kept.map(index => @sources[index]) }
 }
 
 fn cut_lines(edges: [CutEdge]) -> List<CutLine> { edges.map(edge => cut_line(edge).smoothed()) }
@@ -296,34 +287,42 @@ fn rounded(amount: F64) -> Length {
 // out, since rounding turns each of them a little.
 const min_run = 5.0
 
+// Rounding to thousandths turns a straight line by less than this at a point on it, in radians.
+const in_line_angle = 0.001
+
 fn sewn_edge(edge: CutEdge, cut: CutLine, moved: Offset, stops: [F64], grain: Vector) -> SewnEdge {
   (start, end) = (stops[0], stops[stops.size - 1])
-  var with_grain = 0.0, bends = List<Bend>(), last_bend = start
+
+  // A point in a straight run is no bend, or a notch that's typed there could round an opening
+  // differently from one that's cut or exported.
+  var with_grain = 0.0, turns = List<(F64, F64)>(), run = moved.track.heading_at(start)
   for at in 1..stops.size {
     (from, to) = (stops[at - 1], stops[at])
-    if at > 1 and max(from - last_bend, to - from) >= min_run {
-      bends.push(Bend { at: rounded(from - start), with_grain: rounded(with_grain) })
-      last_bend = from
+    heading = moved.track.heading_at(from)
+    if plane.distance(heading, run) >= in_line_angle {
+      turns.push((from, with_grain))
+      run = heading
     }
 
-    cosine = moved.track.heading_at(from).dot(grain)
+    cosine = heading.dot(grain)
     with_grain += (to - from) * cosine * cosine
   }
 
-  // A cut corner needn't be opposite the sewn one, but a notch on it marks this edge's end. So does
-  // one in the next edge's allowance, which is past the last stitch.
-  notches = cut.notches.map(index => {
-    if index == 0 { return 0 }
-    if index == cut.points.size - 1 { return rounded(end - start) }
-    rounded(moved.landings[index].clamp(start, end) - start)
-  })
+  var bends = List<Bend>(), last_bend = start
+  for at, (from, with_grain_before) in turns {
+    to = turns.get(at + 1)?.0 else end
+    if max(from - last_bend, to - from) >= min_run {
+      bends.push(Bend { at: rounded(from - start), with_grain: rounded(with_grain_before) })
+      last_bend = from
+    }
+  }
 
   SewnEdge {
     from: edge.from,
     to: edge.to,
     length: rounded(end - start),
     with_grain: rounded(min(with_grain, end - start)),  // A sum of floats can come out a hair over.
-    notches,
+    notches: notches_on(edge, cut, moved, start, end),
     bends,
   }
 }
