@@ -772,3 +772,31 @@ test "a notch next to a fold neither lengthens nor shortens its edge" with scena
     "1 fault in 0 seams and 1 size.",
   ])
 }
+
+// The allowance steps from 10 to 40 mm at `top`. Each size has points for p and for q.
+fn vent(sizes: [(Str, Str, Str)]) -> Text {
+  outlines = sizes.map(((size, stepped, plain)) => {
+    "outline p {size} a=-10,-10 top=300,-10 {stepped} c=610,-40 d=610,200 e=-10,200\n"
+      + "outline q {size} a=-10,-10 {plain} c=610,-10 d=610,200 e=-10,200\n"
+  })
+
+  heading(sizes.map(size => size.0).join(" "), ["p", "q"])
+    + "allowance 40 p:top-c\nseam s p:a-top-c to q:a-c\nfinished p:c-d-e-a q:c-d-e-a\n"
+    + outlines.join("")
+}
+
+test "a notch just past a vent's step misses one that's further along" with scenarios {
+  expect_report(vent([("M", "300,-40 notch=315,-40", "notch=330,-10")]), 1, [
+    "seam s, size M: the notch 15.00 mm along p:top-c is 15.00 mm from the nearest mark opposite, the notch 330.00 mm along q:a-c",
+    "1 fault in 1 seam and 1 size.",
+  ])
+}
+
+test "it meets one that's opposite, as does a nick there or a notch on the step" with scenarios {
+  input = vent([
+    ("S", "300,-40 notch=315,-40", "notch=315,-10"),
+    ("M", "300,-40 313,-40 315,-35 317,-40", "notch=315,-10"),
+    ("L", "notch=300,-40", "notch=300,-10"),
+  ])
+  expect_report(input, 0, ["No faults in 1 seam and 3 sizes."])
+}
