@@ -6,6 +6,7 @@ import ./garment { Garment, Measured }
 import ./plane { Vector }
 import ./reader
 import ./samples { heading }
+import ./sketches { Dot, Laying, dot, is_near }
 
 // All that's measured apart from the notches, or none if the outline is too jagged to be sewn.
 fn without_notches(source: Str, blocks: Str = "") -> Garment? {
@@ -78,4 +79,82 @@ test "nor does an export's notch, on a vertex or between two" (
   source = "{edge.statements()}corners p M a=-300,0 b=0,0 c={edge.c()} d=300,700"
   expect without_notches(source, block("p", "M", outline + points(4, marks.join(" "))))
     == without_notches(source, block("p", "M", outline))
+}
+
+// A seam is sewn along y = 0, from x = -200 to 200. At x = 0 its allowance gets wider, by a step
+// that's square or leans forward by some quarters of its depth. b names one end of the step.
+data Vent { narrow: Allowance, extra: Extra, slant: Slant, is_inner_named: Bool }
+type Extra = Int where 3 <= it <= 30
+type Slant = Int where 0 <= it <= 6
+
+fn Vent.wide(self) -> Int { @narrow + @extra }
+fn Vent.run(self) -> F64 { F64(@extra * @slant) / 4.0 }
+
+// The marks come before the step, on it and after it.
+fn Vent.dots(self, before: [Dot], on_step: [Dot], after: [Dot]) -> List<Dot> {
+  (inner, outer) = (-F64(@narrow), -F64(@wide()))
+  var dots: List<Dot> = [dot(-200.0, inner, "a")]
+  dots.extend(before)
+  dots.push(dot(0.0, inner, if @is_inner_named { "b" } else { "" }))
+  dots.extend(on_step)
+  dots.push(dot(@run(), outer, if @is_inner_named { "" } else { "b" }))
+  dots + after + [dot(200.0, outer, "c")]
+}
+
+type Reach = Int where 0 <= it <= 60
+type Fourths = Int where 0 <= it <= 4
+
+test "a notch before, on or after a step is straight in from where it's drawn" (
+  vent: Vent,
+  before: Reach,
+  down_step: Fourths,
+  after: Reach,
+  is_nick: Bool,
+  laying: Laying,
+) {
+  (inner, outer, share) = (-F64(vent.narrow), -F64(vent.wide()), F64(down_step) / 4.0)
+  xs = [-F64(before), vent.run() * share, vent.run() + F64(after)]
+  last: List<Dot> = if is_nick and after > 2 {
+    [dot(xs[2] - 2.0, outer), dot(xs[2], outer + 2.5), dot(xs[2] + 2.0, outer)]
+  } else {
+    [dot(xs[2], outer, "notch")]
+  }
+
+  on_step = dot(xs[1], inner + (outer - inner) * share, "notch")
+  dots = vent.dots([dot(xs[0], inner, "notch")], [on_step], last)
+  found = laying.side(dots, vent.narrow, vent.wide()).notches
+  expect found.size == 3
+  for at, x in xs { expect is_near(found[at], 200.0 + x, 0.05) }
+}
+
+type Radius = Int where 300 <= it <= 1000
+
+// The sewing line is carried straight on under the step, which can move the corner there, and a
+// notch with it, by a millimetre or so.
+test "so is one by a square step in a curve" (
+  vent: Vent,
+  radius: Radius,
+  is_hollow: Bool,
+  after: Reach,
+  laying: Laying,
+) {
+  var before_step = List<Dot>(), after_step = List<Dot>()
+  for x in 1..67 {
+    before_step.push(dot(F64(3 * x - 200), -F64(vent.narrow), if x == 30 { "notch" } else { "" }))
+    after_step.push(dot(F64(3 * x), -F64(vent.wide()), if x == after / 3 { "notch" } else { "" }))
+  }
+
+  on_step = dot(0.0, -F64(vent.narrow) - F64(vent.extra) / 2.0, "notch")
+  rise = if is_hollow { -F64(radius) } else { F64(radius) }
+  dots = Vent { ..vent, slant: 0 }.dots(before_step, [on_step], after_step).map(flat => {
+    (angle, reach) = (flat.place.x / rise, rise - flat.place.y)
+    dot(reach * angle.sin(), rise - reach * angle.cos(), flat.label)
+  })
+
+  // The first notch is 110 mm before the step.
+  found = laying.side(dots, vent.narrow, vent.wide()).notches
+  expect is_near(found[1] - found[0], 110.0, 2.0)
+  if after >= 3 {
+    expect is_near(found[2] - found[0], 110.0 + F64(after / 3 * 3), 0.5)
+  }
 }
