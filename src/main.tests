@@ -800,3 +800,23 @@ test "it meets one that's opposite, as does a nick there or a notch on the step"
   ])
   expect_report(input, 0, ["No faults in 1 seam and 3 sizes."])
 }
+
+test "a notch on the tip of an outward V is in one place, whatever the corners' names"
+    with scenarios {
+  input = """
+    sizes M L
+    fabric woven
+    piece p woven allowance 10
+    piece q woven allowance 10
+    outline p M a=0,0 97,0 notch=100,-5 103,0 b=420,0 c=420,280 d=0,280
+    outline q M b=0,0 97,0 notch=100,-5 103,0 a=420,0 d=420,280 c=0,280
+    outline p L a=0,0 97,0 notch=100,-5 103,0 b=420,0 c=420,280 d=0,280
+    outline q L b=0,0 notch=96,0 a=420,0 d=420,280 c=0,280
+    seam s p:a-b to q:b-a
+    finished p:b-c-d-a q:a-d-c-b
+    """
+  expect_report(input, 1, [
+    "seam s, size L: the notch 90.00 mm along p:a-b is 4.00 mm from the nearest mark opposite, the notch 86.00 mm along q:b-a",
+    "1 fault in 1 seam and 2 sizes.",
+  ])
+}
