@@ -158,3 +158,59 @@ test "so is one by a square step in a curve" (
     expect is_near(found[2] - found[0], 110.0 + F64(after / 3 * 3), 0.5)
   }
 }
+
+// An outward V whose tip is at x = 0. Its lips are `left` and `right` of that. Its walls are too
+// steep to count as running on.
+data Tip { left: Lip, right: Lip, height: Height }
+type Lip = Int where 1 <= it <= 8
+type Height = Int where 3 <= it <= 10
+
+// How much longer the sewing line is before x = 0 for following the V. It only does if the V is too
+// large for the allowance, and then between the places where its walls' lines cross the edge's.
+fn Tip.detour(self, allowance: F64) -> F64 {
+  (down, up) = (F64(@height).atan2(F64(@left)), F64(@height).atan2(F64(@right)))
+  from = allowance * (down / 2.0).tan() - F64(@left)
+  to = F64(@right) - allowance * (up / 2.0).tan()
+  if from >= to { return 0.0 }
+
+  bottom = (from * down.tan() + to * up.tan()) / (down.tan() + up.tan())
+  (bottom.clamp(from, max(from, 0.0)) - from) * (1.0 / down.cos() - 1.0)
+    + (to.clamp(bottom, max(bottom, 0.0)) - bottom) * (1.0 / up.cos() - 1.0)
+}
+
+test "a notch on any outward V is straight in from its tip, and an unmarked V is no notch" (
+  tip: Tip,
+  allowance: Allowance,
+  laying: Laying,
+) {
+  for label in ["notch", ""] {
+    v: List<Dot> = [
+      dot(-F64(tip.left), 0.0),
+      dot(0.0, -F64(tip.height), label),
+      dot(F64(tip.right), 0.0),
+    ]
+    dots = [dot(-200.0, 0.0, "a")] + v + [dot(200.0, 0.0, "b"), dot(400.0, 0.0, "c")]
+    found = laying.side(dots, allowance, allowance).notches
+    expect found.size == if label == "" { 0 } else { 1 }
+    expect found.all(at => is_near(at, 200.0 + tip.detour(F64(allowance)), 0.05))
+  }
+}
+
+type Wide = Int where 10 <= it <= 25
+
+test "so is one anywhere on a bump that leaves no trace in the sewing line" (
+  top: Fourths,
+  marked: Fourths,
+  allowance: Wide,
+  laying: Laying,
+) {
+  // The bump is a V, or has a flat top that's up to 2 mm wide.
+  half = F64(top) / 4.0
+  places = [(-3.0, 0.0), (-1.5 - half / 2.0, -1.5), (-half, -3.0), (half, -3.0), (3.0, 0.0)]
+  bump = List.filled_by(
+    5,
+    at => dot(places[at].0, places[at].1, if at == marked { "notch" } else { "" }),
+  )
+  dots = [dot(-200.0, 0.0, "a")] + bump + [dot(200.0, 0.0, "b"), dot(400.0, 0.0, "c")]
+  expect is_near(laying.side(dots, allowance, allowance).notches[0], 200.0 + places[marked].0, 0.05)
+}
