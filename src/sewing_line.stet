@@ -290,7 +290,14 @@ const min_run = 5.0
 // Rounding to thousandths turns a straight line by less than this at a point on it, in radians.
 const in_line_angle = 0.001
 
-fn sewn_edge(edge: CutEdge, cut: CutLine, moved: Offset, stops: [F64], grain: Vector) -> SewnEdge {
+fn sewn_edge(
+  edge: CutEdge,
+  cut: CutLine,
+  moved: Offset,
+  inward: F64,
+  stops: [F64],
+  grain: Vector,
+) -> SewnEdge {
   (start, end) = (stops[0], stops[stops.size - 1])
 
   // A point in a straight run is no bend, or a notch that's typed there could round an opening
@@ -322,7 +329,7 @@ fn sewn_edge(edge: CutEdge, cut: CutLine, moved: Offset, stops: [F64], grain: Ve
     to: edge.to,
     length: rounded(end - start),
     with_grain: rounded(min(with_grain, end - start)),  // A sum of floats can come out a hair over.
-    notches: notches_on(edge, cut, moved, start, end),
+    notches: notches_on(edge, cut, moved, inward, start, end),
     bends,
   }
 }
@@ -382,7 +389,7 @@ pub fn measure(
   grain = vec2(grain_angle.to_radians().cos(), grain_angle.to_radians().sin())
   SewingLine {
     edges: List.filled_by(edges.size, at => {
-      sewn_edge(edges[at], cuts[at], offsets[at], stops[at], grain)
+      sewn_edge(edges[at], cuts[at], offsets[at], inward, stops[at], grain)
     }),
     area: rounded(area),
   }
