@@ -820,3 +820,41 @@ test "a notch on the tip of an outward V is in one place, whatever the corners' 
     "1 fault in 1 seam and 2 sizes.",
   ])
 }
+
+test "a real step counts, though its inner end is named and it's no deeper than the allowance"
+    with scenarios {
+  input = """
+    sizes M L
+    fabric woven
+    piece p woven allowance 15
+    piece q woven allowance 15
+    outline p M a=0,0 b=200,0 200,-15 c=430,-15 d=430,200 e=0,200
+    outline q M a=0,0 c=430,0 d=430,200 e=0,200
+    outline p L a=0,0 b=200,0 200,-15 c=430,-15 d=430,200 e=0,200
+    outline q L a=0,0 c=445,0 d=445,200 e=0,200
+    seam s p:a-b-c to q:a-c
+    finished p:c-d-e-a q:c-d-e-a
+    """
+  expect_report(input, 1, [
+    "seam s, size M: the first side (p) is 15.00 mm too long: it's 415.00 mm, and the second (q) is 400.00 mm",
+    "1 fault in 1 seam and 2 sizes.",
+  ])
+}
+
+test "between two allowances, it counts for what they don't call for" with scenarios {
+  input = """
+    sizes M
+    fabric woven
+    piece p woven allowance 10
+    piece q woven allowance 10
+    allowance 25 p:b-c
+    outline p M a=0,0 b=200,0 200,-24 c=420,-24 d=420,200 e=0,200
+    outline q M a=0,0 c=420,0 d=420,200 e=0,200
+    seam s p:a-b-c to q:a-c
+    finished p:c-d-e-a q:c-d-e-a
+    """
+  expect_report(input, 1, [
+    "seam s, size M: the first side (p) is 9.00 mm too long: it's 409.00 mm, and the second (q) is 400.00 mm",
+    "1 fault in 1 seam and 1 size.",
+  ])
+}
