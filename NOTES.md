@@ -20,6 +20,7 @@
 11. Which way an export draws an outline, and from where, never changes the findings.
 12. An ungraded piece is measured and faulted just as if its outline had been copied into every size.
 13. Marking a point as a notch never changes an edge's length.
+14. A real, square step adds the same to its side of a seam, whichever of its ends is named.
 
 ## Other rules
 - Lengths are rounded to 0.01 mm. A difference that equals the tolerance passes. Openings have none.
@@ -30,7 +31,10 @@
   counted in either edge. But an edge with an allowance and one with none meet in a point at an outside
   corner of 5 degrees or more.
 - A step may be drawn, square or slanted, with a corner named on it or just beside it. If it's over
-  2 mm deeper than the difference between the allowances, it's a real step in the sewing line.
+  2 mm deeper than the difference between the allowances, it's a real step in the sewing line. That counts in
+  full, in the edge that it's drawn in and with that edge's allowance. If the wider allowance is on its inner
+  side, the difference is added to its depth. An outline that turns by 45 degrees or more in all has a corner
+  there, and not a step.
 - An edge with no allowance that slants in from a blunt corner, and levels off again no more than 2 mm
   past its neighbour's sewing line, is a step and not a point.
 - Points within 0.2 mm of each other are one point. Points within 2 mm of each other are thinned out

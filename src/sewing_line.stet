@@ -1,5 +1,5 @@
 // Finds the sewing line inside a cut outline, and measures each of its edges.
-part landings, nicks
+part landings, nicks, steps
 
 import vectors { vec2 }
 import ./garment { Bend }
@@ -351,9 +351,7 @@ pub fn measure(
 
   inward = inward_side(cuts)
   depths = edges.map(edge => F64(allowance(edge.from, edge.to)))
-  var offsets = List.filled_by(edges.size, at => {
-    offset.offset(cuts[at].points, inward * depths[at]) catch e { fail Problem.no_room_at(e.at) }
-  })
+  var offsets = List.filled_by(edges.size, at => moved_in(cuts, depths, at, inward))
 
   // Each edge starts at the meeting that has its index.
   meetings = List.filled_by(edges.size, at => {
