@@ -858,3 +858,13 @@ test "between two allowances, it counts for what they don't call for" with scena
     "1 fault in 1 seam and 1 size.",
   ])
 }
+
+test "two identical pieces with crowded points match, whatever their corners' names"
+    with scenarios {
+  crowded = "2.1,0.1 2.2,0.2 notch=150,7.9"
+  input = heading("M", ["p", "q"])
+    + "outline p M a=-300,0 b=0,0 {crowded} c=299.6,15.7 d=299.6,700 e=-300,700\n"
+    + "outline q M a=-300,0 e=0,0 {crowded} d=299.6,15.7 c=299.6,700 b=-300,700\n"
+    + "seam s p:b-c to q:e-d\nfold p:a-b q:a-e\nfinished p:c-d-e-a q:d-c-b-a"
+  expect_report(input, 0, ["No faults in 1 seam and 1 size."])
+}
