@@ -214,3 +214,34 @@ test "so is one anywhere on a bump that leaves no trace in the sewing line" (
   dots = [dot(-200.0, 0.0, "a")] + bump + [dot(200.0, 0.0, "b"), dot(400.0, 0.0, "c")]
   expect is_near(laying.side(dots, allowance, allowance).notches[0], 200.0 + places[marked].0, 0.05)
 }
+
+// How far a point is from the last, and from the x axis, in tenths of a millimetre. A few are far
+// enough out to make a nick or a V. Such round numbers give plenty of ties.
+data Stroke { gap: Gap, aside: Tenths, jump: Jump?, is_marked: Bool }
+type Tenths = Int where -1 <= it <= 1
+type Jump = Int where -50 <= it <= 50
+
+test "no notch moves when the corners are renamed" (
+  strokes: [Stroke; 10],
+  turn: Turn,
+  allowances: (Allowance, Allowance),
+  laying: Laying,
+  ranks: [u8; 5],
+) {
+  var dots: List<Dot> = [dot(-300.0, 300.0 * F64(turn).to_radians().tan(), "a"), dot(0.0, 0.0, "b")]
+  var x = 0
+  for at, stroke in strokes {
+    x += stroke.gap
+    y = if at % 4 == 2 { stroke.jump else stroke.aside } else { stroke.aside }
+    dots.push(dot(F64(x) / 10.0, F64(y) / 10.0, if stroke.is_marked { "notch" } else { "" }))
+  }
+
+  dots.extend([dot(200.0, 0.0, "notch"), dot(300.0, 0.0, "c")])
+  found = [laying, Laying { ..laying, ranks }].map(named => {
+    named.side(dots, allowances.0, allowances.1).notches catch _ { [] }
+  })
+
+  // Each edge's notches are rounded from one of its ends.
+  expect found[0].size == found[1].size
+  for at, notch in found[0] { expect is_near(notch, found[1][at], 0.011) }
+}
