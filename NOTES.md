@@ -21,9 +21,12 @@
 12. An ungraded piece is measured and faulted just as if its outline had been copied into every size.
 13. Marking a point as a notch never changes an edge's length.
 14. A real, square step adds the same to its side of a seam, whichever of its ends is named.
+15. Where a notch is along a seam doesn't depend on what the corners are called, or on which end of a square
+    step between two allowances is named.
 
 ## Other rules
 - Lengths are rounded to 0.01 mm. A difference that equals the tolerance passes. Openings have none.
+- A notch's place is rounded from one end of its edge, so renaming the corners can move it by 0.01 mm.
 - Coordinates and lengths are within 100 m, and percentages are up to 10,000%.
 - A name can't contain `:`, `-`, `=` or a comma, apart from a size's. No corner is named `notch`.
 - Sewing lines meet in a sharp point at every corner, inside or outside. Where an outline turns by less

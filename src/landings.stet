@@ -39,14 +39,14 @@ fn straight_in(point: Vector, near: F64, cut: CutLine, moved: Offset) -> F64 {
 data OutwardV { tip: Vector, along: Vector, height: F64 }
 
 // The V that has its tip at a point, if any.
-fn CutLine.outward_v(self, tip: Int, inward: F64) -> OutwardV? {
+fn CutLine.outward_v(self, tip: Int) -> OutwardV? {
   (down, up) = (@heading(tip - 1), @heading(tip))
-  if runs_on(down, up) or not turns_in(down, up, inward) { return none }
+  if runs_on(down, up) or not turns_in(down, up) { return none }
   (first, last) = (@run_through(tip - 1).0, @run_through(tip).1)
   if first == 0 or last == @points.size - 1 { return none }
 
   (before, after) = (@heading(first - 1), @heading(last))
-  if not (turns_in(down, before, inward) and turns_in(after, up, inward)) { return none }
+  if not (turns_in(down, before) and turns_in(after, up)) { return none }
   mouth = Segment { from: @points[first], to: @points[last] }
   across = (mouth.to - mouth.from).normalize_or_zero()
   if runs_on(down, across) or runs_on(up, across) { return none }
@@ -63,22 +63,20 @@ fn CutLine.outward_v(self, tip: Int, inward: F64) -> OutwardV? {
 
 // Where a line from its tip, square to the edge, meets the track. It misses if the V is in the
 // allowance of a corner.
-fn OutwardV.landing(self, near: F64, moved: Offset, inward: F64) -> F64? {
-  reach = 2.0 * (@height + moved.shift.abs())
-  ray = Segment { from: @tip, to: @tip + @along.perpendicular().scale(inward * reach) }
+fn OutwardV.landing(self, near: F64, moved: Offset) -> F64? {
+  reach = 2.0 * (@height + moved.shift)
+  ray = Segment { from: @tip, to: @tip + @along.perpendicular().scale(reach) }
   stops = moved.track.stops(near - reach, near + reach)
   hit = try plane.crossings([ray], moved.track.segments(stops)).min_by(found => found.first_along)
   stops[hit.second] + hit.second_along
 }
 
 // The distance along the track for a notch on one of the cut line's points, between its corners.
-fn landing_at(at: Int, cut: CutLine, moved: Offset, inward: F64) -> F64 {
+fn landing_at(at: Int, cut: CutLine, moved: Offset) -> F64 {
   (point, joint) = (cut.points[at], moved.landings[at])
 
   // What's left of a V in the sewing line can be well to one side of its tip.
-  if cut.outward_v(at, inward) is some(v) and v.landing(joint, moved, inward) is some(hit) {
-    return hit
-  }
+  if cut.outward_v(at) is some(v) and v.landing(joint, moved) is some(hit) { return hit }
 
   // A joint slides along once it has lost a segment, and no longer stands for the point.
   is_intact = moved.landings[at - 1] + point_size <= joint <= moved.landings[at + 1] - point_size
@@ -105,17 +103,10 @@ fn landing_beside(drawn: [Vector], index: Int, segment: Int, cut: CutLine, moved
   straight_in(drawn[index] + lean, near, cut, moved)
 }
 
-// An edge's notches, as measured from its start. It's sewn from `start` to `end` along its track.
-fn notches_on(
-  edge: CutEdge,
-  cut: CutLine,
-  moved: Offset,
-  inward: F64,
-  start: F64,
-  end: F64,
-) -> List<Length> {
+// The distances of an edge's notches along its track, in order. It's sewn from `start` to `end`.
+fn notches_on(edge: CutEdge, cut: CutLine, moved: Offset, start: F64, end: F64) -> List<F64> {
   drawn = edge.points.map(point => place_of(point))
-  var notches = List<Length>()
+  var notches = List<F64>()
   for index, point in edge.points {
     if not point.is_notch { continue }
     segment = cut.sources.partition_point(source => source < index) - 1
@@ -131,11 +122,11 @@ fn notches_on(
     } else if nearer == cut.points.size - 1 {
       end
     } else {
-      landing_at(nearer, cut, moved, inward)
+      landing_at(nearer, cut, moved)
     }
 
-    notches.push(rounded(landing.clamp(start, end) - start))
+    notches.push(landing.clamp(start, end))
   }
 
-  notches.sorted()
+  notches.sorted_by(notch => notch)
 }

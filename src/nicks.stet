@@ -28,10 +28,10 @@ fn heading_beside(line: [Vector], at: Int, step: Int) -> Vector {
 }
 
 // How far each of a cut's inner points is inside both its lips.
-fn depths_in(cut: [Vector], heading: Vector, inward: F64) -> List<F64> {
+fn depths_in(cut: [Vector], heading: Vector) -> List<F64> {
   lips = (cut[0], cut[cut.size - 1])
   cut[1..cut.size - 1].map(point => {
-    min(depth_of(point, lips.0, heading, inward), depth_of(point, lips.1, heading, inward))
+    min(depth_of(point, lips.0, heading), depth_of(point, lips.1, heading))
   })
 }
 
@@ -42,7 +42,7 @@ fn walls_cross(cut: [Vector]) -> Bool {
 }
 
 // Whether the points from one lip to another have a nick's shape, in a line with this heading.
-fn is_nick(cut: [Vector], heading: Vector, inward: F64) -> Bool {
+fn is_nick(cut: [Vector], heading: Vector) -> Bool {
   mouth = cut[cut.size - 1] - cut[0]
   if rounded(mouth.length()) > max_nick_width or mouth.dot(heading) < -jitter { return false }
   if cut.any(point => plane.distance(point, cut[cut.size - 1]) > nick_reach) { return false }
@@ -50,11 +50,11 @@ fn is_nick(cut: [Vector], heading: Vector, inward: F64) -> Bool {
   // Depth is square to the mouth, unless that's closed or its lips are out of line.
   across = mouth.normalize_or_zero()
   has_direction = mouth.length() >= point_size and runs_on(heading, across)
-  depths = depths_in(cut, if has_direction { across } else { heading }, inward)
+  depths = depths_in(cut, if has_direction { across } else { heading })
   deepest = depths.max() else return false
 
   // A low step is deep enough by that measure too, but the line doesn't come back out of it.
-  comes_back = depths_in(cut, heading, inward).any(depth => depth >= F64(min_nick_depth) / 2.0)
+  comes_back = depths_in(cut, heading).any(depth => depth >= F64(min_nick_depth) / 2.0)
   min_nick_depth <= rounded(deepest) <= max_nick_depth
     and depths.all(depth => depth > jitter)
     and comes_back
@@ -78,12 +78,12 @@ fn within_reach(line: [Vector], first: Int) -> List<Int> {
 const max_sag = 0.5
 
 // Where a nick ends, if one starts at `first` and the line runs on from it as it did `before`.
-fn last_lip(line: [Vector], first: Int, before: Vector, inward: F64) -> Int? {
+fn last_lip(line: [Vector], first: Int, before: Vector) -> Int? {
   ends = within_reach(line, first).filter(last => {
     after = heading_beside(line, last, 1)
     runs_on(before, after)
-      and depth_of(line[last - 1], line[last], after, inward) > jitter
-      and is_nick(line[first..last + 1], (before + after).normalize_or_zero(), inward)
+      and depth_of(line[last - 1], line[last], after) > jitter
+      and is_nick(line[first..last + 1], (before + after).normalize_or_zero())
   })
 
   var end = try ends.first()
@@ -97,18 +97,18 @@ fn last_lip(line: [Vector], first: Int, before: Vector, inward: F64) -> Int? {
 }
 
 // The nick that starts at a point, if any, or else a row of nicks that share their lips, as in a W.
-fn nicks_from(line: [Vector], start: Int, inward: F64) -> List<Nick> {
+fn nicks_from(line: [Vector], start: Int) -> List<Nick> {
   before = heading_beside(line, start, -1)
   var row = List<Nick>(), first = start
-  while depth_of(line[first + 1], line[first], before, inward) > jitter {
-    if last_lip(line, first, before, inward) is some(last) {
+  while depth_of(line[first + 1], line[first], before) > jitter {
+    if last_lip(line, first, before) is some(last) {
       return row + [Nick { first_lip: first, last_lip: last }]
     }
 
     peak = within_reach(line, first).first_where(last => {
       runs_on(before, (line[last] - line[first]).normalize_or_zero())
-        and depth_of(line[last + 1], line[last], before, inward) > jitter
-        and is_nick(line[first..last + 1], before, inward)
+        and depth_of(line[last + 1], line[last], before) > jitter
+        and is_nick(line[first..last + 1], before)
     }) else break
 
     row.push(Nick { first_lip: first, last_lip: peak })
@@ -138,13 +138,13 @@ fn landmarks(edge: CutEdge, points: [Vector], cut: CutLine) -> List<Int> {
   apart
 }
 
-fn nicks_in(edge: CutEdge, cut: CutLine, inward: F64) -> List<Nick> {
+fn nicks_in(edge: CutEdge, cut: CutLine) -> List<Nick> {
   points = edge.points.map(drawn => place_of(drawn))
   indexes = landmarks(edge, points, cut)
   line = indexes.map(index => points[index])
   var found = List<Nick>(), start = 1
   while start < line.size - 1 {
-    row = nicks_from(line, start, inward)
+    row = nicks_from(line, start)
     found.extend(row)
     start = row.last()?.last_lip else (start + 1)
   }
@@ -154,12 +154,10 @@ fn nicks_in(edge: CutEdge, cut: CutLine, inward: F64) -> List<Nick> {
 
 // The segments that draw an outline's nicks.
 pub fn nick_walls(outline: Outline) -> List<Segment> {
-  edges = outline.edges()
-  cuts = cut_lines(edges)
-  inward = inward_side(cuts)
+  shape = CutOutline.of(outline)
   var walls = List<Segment>()
-  for index, edge in edges {
-    for nick in nicks_in(edge, cuts[index], inward) {
+  for index, edge in shape.edges {
+    for nick in nicks_in(edge, shape.cuts[index]) {
       for at in nick.first_lip..nick.last_lip {
         walls.push(Segment { from: place_of(edge.points[at]), to: place_of(edge.points[at + 1]) })
       }
@@ -224,13 +222,12 @@ fn with_notches_for(nicks: [Nick], drawing: [Drawn]) -> List<Drawn> {
 }
 
 // The same outline with a notch in place of each nick, or none if it has no nicks.
-fn without_nicks(edges: [CutEdge], cuts: [CutLine]) -> Outline? {
-  inward = inward_side(cuts)
-  nicks = List.filled_by(edges.size, at => nicks_in(edges[at], cuts[at], inward))
+fn without_nicks(shape: CutOutline) -> Outline? {
+  nicks = List.filled_by(shape.edges.size, at => nicks_in(shape.edges[at], shape.cuts[at]))
   if nicks.all(found => found.is_empty()) { return none }
 
   var drawing = List<Drawn>()
-  for at, edge in edges {
+  for at, edge in shape.edges {
     drawing.append(with_notches_for(nicks[at], edge.points))
     _ = drawing.pop()  // The next edge starts with this corner.
   }

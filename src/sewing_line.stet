@@ -101,15 +101,36 @@ fn CutLine.smoothed(self) -> CutLine {
   CutLine { points: kept.map(index => @points[index]), sources: kept.map(index => @sources[index]) }
 }
 
-fn cut_lines(edges: [CutEdge]) -> List<CutLine> { edges.map(edge => cut_line(edge).smoothed()) }
+// An outline's edges and their cut lines, going anticlockwise, so that the piece is on their left.
+// The corners' names decide which way the outline itself goes, and mustn't decide any ties.
+data CutOutline { edges: List<CutEdge>, cuts: List<CutLine>, is_reversed: Bool }
 
-// 1 if the piece is to the left of its outline, and -1 if it's to the right.
-fn inward_side(cuts: [CutLine]) -> F64 {
-  if plane.signed_area(cuts.flat_map(cut => copy cut.points)) > 0.0 { 1.0 } else { -1.0 }
+fn ring_of(cuts: [CutLine]) -> List<Vector> { cuts.flat_map(cut => copy cut.points) }
+
+fn reversed(take edges: List<CutEdge>) -> List<CutEdge> {
+  edges.reverse()
+  for edit edge in edges {
+    swap(edit edge.from, edit edge.to)
+    edge.points.reverse()
+  }
+
+  edges
+}
+
+fn CutOutline.of(outline: Outline) -> CutOutline {
+  var edges = outline.edges(), cuts = edges.map(edge => cut_line(edge))
+  is_reversed = plane.signed_area(ring_of(cuts)) < 0.0
+  if is_reversed {
+    edges = reversed(edges)
+    cuts = edges.map(edge => cut_line(edge))
+  }
+
+  CutOutline { edges, cuts: cuts.map(cut => cut.smoothed()), is_reversed }
 }
 
 // How far a point is on the piece's side of the line that has this heading through `origin`.
-fn depth_of(point: Vector, origin: Vector, heading: Vector, inward: F64) -> F64 {
+// `inward` is 1 if the piece is on the left, and -1 for a line that's followed backward.
+fn depth_of(point: Vector, origin: Vector, heading: Vector, inward: F64 = 1.0) -> F64 {
   heading.cross(point - origin) * inward
 }
 
@@ -203,7 +224,7 @@ fn drawn_step(before: Track, after: Track, corner: Vector, depth: F64) -> Meetin
 const slight_turn_sine = 0.0871
 
 // Whether a line turns toward the piece by 5 degrees or more, as at an outside corner.
-fn turns_in(heading: Vector, next: Vector, inward: F64) -> Bool {
+fn turns_in(heading: Vector, next: Vector, inward: F64 = 1.0) -> Bool {
   heading.cross(next) * inward >= slight_turn_sine
 }
 
@@ -223,20 +244,19 @@ fn cuts_across(bare: Track, onward: Vector, depth: F64, inward: F64) -> Bool {
 
 // Whether the outline itself has an outside corner between two edges. Their tracks can't tell,
 // since they may have lost their last segments.
-fn is_outside_corner(before: CutLine, after: CutLine, inward: F64) -> Bool {
+fn is_outside_corner(before: CutLine, after: CutLine) -> Bool {
   corner = after.points[0]
   heading_in = (corner - before.points[before.points.size - 2]).normalize_or_zero()
-  turns_in(heading_in, (after.points[1] - corner).normalize_or_zero(), inward)
+  turns_in(heading_in, (after.points[1] - corner).normalize_or_zero())
 }
 
 // Whether an outside corner is a real one however blunt it is, like a V neck's point on a fold.
-fn comes_to_point(before: Track, after: Track, depths: (F64, F64), inward: F64) -> Bool {
+fn comes_to_point(before: Track, after: Track, depths: (F64, F64)) -> Bool {
   if depths.1 == 0.0 {
-    return cuts_across(after, before.heading_at(before.length()), depths.0, inward)
+    return cuts_across(after, before.heading_at(before.length()), depths.0, 1.0)
   }
 
-  depths.0 == 0.0
-    and cuts_across(before.reversed(), after.headings[0].scale(-1.0), depths.1, -inward)
+  depths.0 == 0.0 and cuts_across(before.reversed(), after.headings[0].scale(-1.0), depths.1, -1.0)
 }
 
 // At a real corner, two sewing lines meet where they cross. Where the outline runs straight on,
@@ -279,6 +299,41 @@ fn meeting(
   Meeting { end: before.length() + gap_in, start: gap_out }
 }
 
+// An edge is sewn from `start` to `end` along its track. `notches` are distances along that too.
+data Course { track: Track, start: F64, end: F64, notches: List<F64> }
+
+fn Course.stops(self) -> List<F64> { @track.stops(@start, @end) }
+
+fn Course.reversed(self) -> Course {
+  length = @track.length()
+  notches = @notches.reversed().map(notch => length - notch)
+  Course { track: @track.reversed(), start: length - @end, end: length - @start, notches }
+}
+
+// Each edge's course, or none if the allowances swallow it.
+fn CutOutline.courses(self, depths: [F64]) -> List<Course?> {
+  var offsets = List.filled_by(@cuts.size, at => moved_in(@cuts, depths, at))
+
+  // Each edge starts at the meeting that has its index.
+  meetings = List.filled_by(@cuts.size, at => {
+    before = (at - 1).floor_mod(@cuts.size)
+    (track_in, track_out) = (offsets[before].track, offsets[at].track)
+    both_depths = (depths[before], depths[at])
+    is_point = is_outside_corner(@cuts[before], @cuts[at])
+      and comes_to_point(track_in, track_out, both_depths)
+    meeting(track_in, track_out, @cuts[at].points[0], both_depths, is_point)
+  })
+
+  List<Course?>.filled_by(@cuts.size, at => {
+    (first, last) = (meetings[at], meetings[(at + 1) % @cuts.size])
+    if last.end - first.start < point_size { return none }
+    edit moved = offsets[at]
+    moved.track = try moved.track.without(first.skipped_after, last.skipped_before)
+    notches = notches_on(@edges[at], @cuts[at], moved, first.start, last.end)
+    Course { track: moved.track, start: first.start, end: last.end, notches }
+  })
+}
+
 fn rounded(amount: F64) -> Length {
   Length.from_float(amount, :half_even) else panic("a line inside the coordinates' range fits")
 }
@@ -290,22 +345,15 @@ const min_run = 5.0
 // Rounding to thousandths turns a straight line by less than this at a point on it, in radians.
 const in_line_angle = 0.001
 
-fn sewn_edge(
-  edge: CutEdge,
-  cut: CutLine,
-  moved: Offset,
-  inward: F64,
-  stops: [F64],
-  grain: Vector,
-) -> SewnEdge {
-  (start, end) = (stops[0], stops[stops.size - 1])
+fn sewn_edge(edge: CutEdge, course: Course, grain: Vector) -> SewnEdge {
+  (track, start, end, stops) = (course.track, course.start, course.end, course.stops())
 
   // A point in a straight run is no bend, or a notch that's typed there could round an opening
   // differently from one that's cut or exported.
-  var with_grain = 0.0, turns = List<(F64, F64)>(), run = moved.track.heading_at(start)
+  var with_grain = 0.0, turns = List<(F64, F64)>(), run = track.heading_at(start)
   for at in 1..stops.size {
     (from, to) = (stops[at - 1], stops[at])
-    heading = moved.track.heading_at(from)
+    heading = track.heading_at(from)
     if plane.distance(heading, run) >= in_line_angle {
       turns.push((from, with_grain))
       run = heading
@@ -329,7 +377,7 @@ fn sewn_edge(
     to: edge.to,
     length: rounded(end - start),
     with_grain: rounded(min(with_grain, end - start)),  // A sum of floats can come out a hair over.
-    notches: notches_on(edge, cut, moved, inward, start, end),
+    notches: course.notches.map(notch => rounded(notch - start)),
     bends,
   }
 }
@@ -340,55 +388,38 @@ pub fn measure(
   allowance: fn(Str, Str) -> Length,
   grain_angle: F64,
 ) -> SewingLine {
-  var edges = outline.edges(), cuts = cut_lines(edges)
-  if without_nicks(edges, cuts) is some(marked) {
-    edges = marked.edges()
-    cuts = cut_lines(edges)
-  }
+  var shape = CutOutline.of(outline)
+  if without_nicks(shape) is some(marked) { shape = CutOutline.of(marked) }
 
-  cut_ring = cuts.flat_map(cut => copy cut.points)
+  // Problems are reported, and edges rounded, in the outline's own direction.
+  var cut_ring = ring_of(shape.cuts)
+  if shape.is_reversed { cut_ring.reverse() }
   if plane.self_contact(exact_ring(cut_ring)) is some(point) { fail Problem.crosses_itself(point) }
 
-  inward = inward_side(cuts)
-  depths = edges.map(edge => F64(allowance(edge.from, edge.to)))
-  var offsets = List.filled_by(edges.size, at => moved_in(cuts, depths, at, inward))
-
-  // Each edge starts at the meeting that has its index.
-  meetings = List.filled_by(edges.size, at => {
-    before = (at - 1).floor_mod(edges.size)
-    (track_in, track_out) = (offsets[before].track, offsets[at].track)
-    both_depths = (depths[before], depths[at])
-    is_point = is_outside_corner(cuts[before], cuts[at], inward)
-      and comes_to_point(track_in, track_out, both_depths, inward)
-    meeting(track_in, track_out, cuts[at].points[0], both_depths, is_point)
-  })
-
-  var stops = List<List<F64>>()
-  for at, edit moved in offsets {
-    (first, last) = (meetings[at], meetings[(at + 1) % edges.size])
-    no_room = Problem.no_room_on(edges[at].from, edges[at].to)
-    if last.end - first.start < point_size { fail no_room }
-    moved.track = moved.track.without(first.skipped_after, last.skipped_before) else fail no_room
-    stops.push(moved.track.stops(first.start, last.end))
+  var found = shape.courses(shape.edges.map(edge => F64(allowance(edge.from, edge.to))))
+  var edges = take shape.edges
+  if shape.is_reversed {
+    edges = reversed(edges)
+    found = found.reversed().map(course => course.map(sewn => sewn.reversed()))
   }
 
-  var ring = List<Vector>()
-  for at, moved in offsets {
-    ring.append(stops[at].map(stop => moved.track.point_at(stop)))
+  var courses = List<Course>(), ring = List<Vector>()
+  for at, sewn in take found {
+    course = sewn else fail Problem.no_room_on(edges[at].from, edges[at].to)
+    ring.append(course.stops().map(stop => course.track.point_at(stop)))
+    courses.push(course)
   }
 
   if plane.self_contact(exact_ring(ring)) is some(point) {
     fail Problem.no_room_at(plane.vector_of(point))
   }
 
-  area = inward * plane.signed_area(ring)
+  area = plane.signed_area(ring) * if shape.is_reversed { -1.0 } else { 1.0 }
   if area < point_size * point_size { fail Problem.no_room }
 
   grain = vec2(grain_angle.to_radians().cos(), grain_angle.to_radians().sin())
   SewingLine {
-    edges: List.filled_by(edges.size, at => {
-      sewn_edge(edges[at], cuts[at], offsets[at], inward, stops[at], grain)
-    }),
+    edges: List.filled_by(edges.size, at => sewn_edge(edges[at], courses[at], grain)),
     area: rounded(area),
   }
 }

@@ -40,8 +40,8 @@ fn lead_in(onward: Vector, line: [Vector], lost: Int, depths: (F64, F64), inward
 }
 
 // Moves the edge that has this index in by its allowance.
-fn moved_in(cuts: [CutLine], depths: [F64], at: Int, inward: F64) -> Offset {
-  (cut, shift) = (cuts[at], inward * depths[at])
+fn moved_in(cuts: [CutLine], depths: [F64], at: Int) -> Offset {
+  (cut, shift) = (cuts[at], depths[at])
   plain = offset.offset(cut.points, shift) catch e { fail Problem.no_room_at(e.at) }
 
   (before, after) = ((at - 1).floor_mod(cuts.size), (at + 1) % cuts.size)
@@ -53,14 +53,14 @@ fn moved_in(cuts: [CutLine], depths: [F64], at: Int, inward: F64) -> Offset {
     cut.points.first_items(lost_first + 3),
     lost_first,
     (depths[before], depths[at]),
-    inward,
+    1.0,
   )
   last = lead_in(
     cuts[after].heading(0).scale(-1.0),
     cut.points.last_items(lost_last + 3).reversed(),
     lost_last,
     (depths[after], depths[at]),
-    -inward,
+    -1.0,
   )
   if first is none and last is none { return plain }
 
