@@ -50,8 +50,9 @@
 - Nicks that touch, as in a W, are a notch each. If a nick's lips are rounded off, its mouth is taken
   a little way down them, which can move its notch by a millimetre or two.
 - A notch on or beside a step between two allowances is straight in from where it's drawn.
-- An outward V has walls that slant by 20 degrees or more, and no named corner at a lip. A notch on any other
-  bend is at that bend in the sewing line, or straight in from it if the allowance leaves no trace of it.
+- An outward V has walls that slant by 20 degrees or more and no named corner at a lip, and is at most 10 mm
+  taller than the allowance. A notch on any other bend is at that bend in the sewing line, or straight in from
+  it if the allowance leaves no trace of it.
 - A notch that's on a named corner, or in the next edge's allowance, counts as being at its own edge's end.
 - Notches are compared from the seam's start, as the second side lies flat. The first side is scaled by
   the declared ease, and not by its actual length, so a wrong length doesn't move the notches before it.

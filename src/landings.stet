@@ -75,8 +75,13 @@ fn OutwardV.landing(self, near: F64, moved: Offset) -> F64? {
 fn landing_at(at: Int, cut: CutLine, moved: Offset) -> F64 {
   (point, joint) = (cut.points[at], moved.landings[at])
 
-  // What's left of a V in the sewing line can be well to one side of its tip.
-  if cut.outward_v(at) is some(v) and v.landing(joint, moved) is some(hit) { return hit }
+  // What's left of a V in the sewing line can be well to one side of its tip. But a tall one is
+  // sewn right round, and is a corner like any other.
+  if cut.outward_v(at) is some(v)
+      and v.height <= F64(max_nick_depth) + moved.shift
+      and v.landing(joint, moved) is some(hit) {
+    return hit
+  }
 
   // A joint slides along once it has lost a segment, and no longer stands for the point.
   is_intact = moved.landings[at - 1] + point_size <= joint <= moved.landings[at + 1] - point_size

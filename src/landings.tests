@@ -215,6 +215,13 @@ test "so is one anywhere on a bump that leaves no trace in the sewing line" (
   expect is_near(laying.side(dots, allowance, allowance).notches[0], 200.0 + places[marked].0, 0.05)
 }
 
+test "but a notch on a large point is at its corner in the sewing line" (laying: Laying) {
+  // The point's first side is square to the edge, and is sewn for 50 mm. The second is 3:4:5.
+  point: List<Dot> = [dot(0.0, 0.0), dot(0.0, -60.0, "notch"), dot(80.0, 0.0)]
+  dots = [dot(-200.0, 0.0, "a")][..] + point + [dot(200.0, 0.0, "b"), dot(400.0, 0.0, "c")]
+  expect is_near(laying.side(dots, 10, 10).notches[0], 260.0, 0.05)
+}
+
 // How far a point is from the last, and from the x axis, in tenths of a millimetre. A few are far
 // enough out to make a nick or a V. Such round numbers give plenty of ties.
 data Stroke { gap: Gap, aside: Tenths, jump: Jump?, is_marked: Bool }
