@@ -146,10 +146,8 @@ test "so is one by a square step in a curve" (
 
   on_step = dot(0.0, -F64(vent.narrow) - F64(vent.extra) / 2.0, "notch")
   rise = if is_hollow { -F64(radius) } else { F64(radius) }
-  dots = Vent { ..vent, slant: 0 }.dots(before_step, [on_step], after_step).map(flat => {
-    (angle, reach) = (flat.place.x / rise, rise - flat.place.y)
-    dot(reach * angle.sin(), rise - reach * angle.cos(), flat.label)
-  })
+  dots =
+    Vent { ..vent, slant: 0 }.dots(before_step, [on_step], after_step).map(flat => flat.bent(rise))
 
   // The first notch is 110 mm before the step.
   found = laying.side(dots, vent.narrow, vent.wide()).notches

@@ -268,10 +268,13 @@ fn meeting(
   corner: Vector,
   depths: (F64, F64),
   is_point: Bool,
+  is_real_step: Bool,
 ) -> Meeting {
   depth = max(depths.0, depths.1)
   if depth == 0.0 { return Meeting { end: before.length(), start: 0.0 } }
-  if depths.0 != depths.1 and drawn_step(before, after, corner, depth) is some(found) {
+  if depths.0 != depths.1
+      and not is_real_step
+      and drawn_step(before, after, corner, depth) is some(found) {
     return found
   }
 
@@ -317,17 +320,18 @@ fn CutOutline.courses(self, depths: [F64]) -> List<Course?> {
   // Each edge starts at the meeting that has its index.
   meetings = List.filled_by(@cuts.size, at => {
     before = (at - 1).floor_mod(@cuts.size)
-    (track_in, track_out) = (offsets[before].track, offsets[at].track)
+    (track_in, track_out) = (offsets[before].moved.track, offsets[at].moved.track)
     both_depths = (depths[before], depths[at])
     is_point = is_outside_corner(@cuts[before], @cuts[at])
       and comes_to_point(track_in, track_out, both_depths)
-    meeting(track_in, track_out, @cuts[at].points[0], both_depths, is_point)
+    is_real_step = offsets[before].has_last_step or offsets[at].has_first_step
+    meeting(track_in, track_out, @cuts[at].points[0], both_depths, is_point, is_real_step)
   })
 
   List<Course?>.filled_by(@cuts.size, at => {
     (first, last) = (meetings[at], meetings[(at + 1) % @cuts.size])
     if last.end - first.start < point_size { return none }
-    edit moved = offsets[at]
+    edit moved = offsets[at].moved
     moved.track = try moved.track.without(first.skipped_after, last.skipped_before)
     notches = notches_on(@edges[at], @cuts[at], moved, first.start, last.end)
     Course { track: moved.track, start: first.start, end: last.end, notches }

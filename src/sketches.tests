@@ -10,6 +10,12 @@ pub data Dot { label: Text, place: Vector }
 
 pub fn dot(x: F64, y: F64, label: Str = "") -> Dot { Dot { label, place: vec2(x, y) } }
 
+// Where it is once the x axis is bent up round this radius, or down if that's negative.
+pub fn Dot.bent(self, radius: F64) -> Dot {
+  (angle, reach) = (@place.x / radius, radius - @place.y)
+  dot(reach * angle.sin(), radius - reach * angle.cos(), @label)
+}
+
 // How a sketch is put in a file. Each corner's name gets a number in front, to change their order.
 pub data Laying { degrees: u8, is_mirrored: Bool, ranks: [u8; 5] }
 

@@ -39,8 +39,11 @@ fn lead_in(onward: Vector, line: [Vector], lost: Int, depths: (F64, F64), inward
   if lead > 0.0 { lead } else { none }
 }
 
+// An edge that's been moved in, and whether a real step had to be put back at each end.
+data MovedIn { moved: Offset, has_first_step: Bool = false, has_last_step: Bool = false }
+
 // Moves the edge that has this index in by its allowance.
-fn moved_in(cuts: [CutLine], depths: [F64], at: Int) -> Offset {
+fn moved_in(cuts: [CutLine], depths: [F64], at: Int) -> MovedIn {
   (cut, shift) = (cuts[at], depths[at])
   plain = offset.offset(cut.points, shift) catch e { fail Problem.no_room_at(e.at) }
 
@@ -62,7 +65,7 @@ fn moved_in(cuts: [CutLine], depths: [F64], at: Int) -> Offset {
     (depths[after], depths[at]),
     -1.0,
   )
-  if first is none and last is none { return plain }
+  if first is none and last is none { return MovedIn { moved: plain } }
 
   var line = copy cut.points
   end = line.size - 1
@@ -70,5 +73,9 @@ fn moved_in(cuts: [CutLine], depths: [F64], at: Int) -> Offset {
   if last is some(lead) { line[end] = line[end] + cut.heading(end - 1).scale(lead) }
 
   // The step may be one side of a tab that's too narrow to sew round, which stays left out.
-  offset.offset(line, shift) catch offset.DoublesBack { .. } { plain }
+  moved = offset.offset(line, shift) catch offset.DoublesBack { .. } {
+    return MovedIn { moved: plain }
+  }
+
+  MovedIn { moved, has_first_step: first is not none, has_last_step: last is not none }
 }

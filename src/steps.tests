@@ -57,6 +57,24 @@ test "it adds the same whichever end is named, even if the outline turns there" 
   expect is_near(totals[0], totals[1], 0.1)
 }
 
+// With its inner end named, it's sewn 30 mm further on, where this hollow has dropped a little
+// more.
+test "it still counts in a curve, between two allowances" (jog: Jog, laying: Laying) {
+  totals = [true, false].map(is_inner_named => {
+    inner = List.filled_by(6, at => dot(F64(20 * at - 100), 0.0))
+    outer = List.filled_by(7, at => dot(F64(20 * at), -F64(30 + jog)))
+    var dots = (inner + outer).map(flat => flat.bent(-300.0))
+    for (at, corner) in [(0, "a"), (if is_inner_named { 5 } else { 6 }, "b"), (12, "c")] {
+      dots[at].label = corner
+    }
+
+    side = laying.side(dots, 10, 40)
+    side.first + side.second
+  })
+
+  expect 0.0 <= totals[0] - totals[1] <= 4.0
+}
+
 // Every allowance is 15 mm, and the sewing line is 600 mm without the step.
 fn added_by(between: [Dot], end_y: F64, laying: Laying) -> F64 {
   side = laying.side([dot(-300.0, 0.0, "a")][..] + between + [dot(300.0, end_y, "c")], 15, 15)
