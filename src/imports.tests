@@ -212,6 +212,13 @@ test "one that's repeated counts once" {
     == typed("a=0,0 notch=0,0 notch=50,0 notch=80,0 notch=80.201,0 b=200,0 c=200,100 d=0,100")
 }
 
+test "one by a step or on an outward V is straight in, as a typed one is" {
+  vertices = "0,0 100,0 100,-30 197,-30 200,-35 203,-30 300,-30 300,200 0,200"
+  pattern = pattern_with("a=0,0 b=100,0 c=300,-30 d=300,200") + "allowance 40 p:b-c"
+  garment = imported(pattern, piece_with(polygon(vertices) + points(4, "100,-20 115,-30 200,-36")))
+  expect garment.edges[2].by_size[0].notches == [0, 15, 100]
+}
+
 test "one that's over 5 mm from it is refused" {
   (place, problem) = each(
     ("50,5.001", "the notch at 50.00,5.00 is over 5 mm from its cut edge"),
