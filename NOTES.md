@@ -1,6 +1,10 @@
 # Notes
 
 ## Open questions
+- Is rule 15 meant to cover a *real* step between two different allowances? I took it not to. Such a step has the
+  allowance of the edge that it's drawn in, so naming its other end moves the sewing line. A notch on it, or within
+  the wider allowance past it, then moves by up to the difference. In a curve, rule 14 is a few millimetres out
+  for the same reason. One allowance for the step would mend both, but would change the lengths of deeper steps.
 - Should a line that continues `sizes` be refused too, if it starts with a statement's word? Today its words are
   sizes. That gets the file refused for want of their outlines, unless every piece is `ungraded`.
 
@@ -38,6 +42,8 @@
   full, in the edge that it's drawn in and with that edge's allowance. If the wider allowance is on its inner
   side, the difference is added to its depth. An outline that turns by 45 degrees or more in all has a corner
   there, and not a step.
+- Between equal allowances, a step of 2 mm or less is sewn round too, unless only its inner end is named and
+  it's no deeper than the allowance.
 - An edge with no allowance that slants in from a blunt corner, and levels off again no more than 2 mm
   past its neighbour's sewing line, is a step and not a point.
 - Points within 0.2 mm of each other are one point. Points within 2 mm of each other are thinned out
