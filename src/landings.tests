@@ -220,6 +220,13 @@ test "but a notch on a large point is at its corner in the sewing line" (laying:
   expect is_near(laying.side(dots, 10, 10).notches[0], 260.0, 0.05)
 }
 
+test "a V just past a step doesn't move the corner there" {
+  vent = Vent { narrow: 10, extra: 30, slant: 0, is_inner_named: each(false, true) }
+  dots = vent.dots([], [], [dot(7.0, -40.0), dot(10.0, -45.0, "notch"), dot(13.0, -40.0)])
+  side = Laying { degrees: 0, is_mirrored: each(false, true), ranks: [0; 5] }.side(dots, 10, 40)
+  expect side.first == 200.0 and side.notches == [210.0]
+}
+
 // How far a point is from the last, and from the x axis, in tenths of a millimetre. A few are far
 // enough out to make a nick or a V. Such round numbers give plenty of ties.
 data Stroke { gap: Gap, aside: Tenths, jump: Jump?, is_marked: Bool }

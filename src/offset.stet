@@ -140,9 +140,14 @@ fn Front.schedule(edit self, from: Int, now: F64) {
   to = start.next else return
   end = @joints[to]
   shrinkage = (start.velocity - end.velocity).dot(start.heading_out)
-  if shrinkage < 1e-9 { return }
+  length = (end.at(now) - start.at(now)).dot(start.heading_out)
 
-  time = now + (end.at(now) - start.at(now)).dot(start.heading_out) / shrinkage
+  // When a V's two walls run out together, the second stops shrinking with nothing left of it.
+  is_inner = start.previous is not none and end.next is not none
+  is_spent = is_inner and shrinkage.abs() < 1e-9 and length < 1e-6
+  if shrinkage < 1e-9 and not is_spent { return }
+
+  time = if is_spent { now } else { now + length / shrinkage }
   if time <= 1.0 { @collapses.push(Collapse { time, from, to }, is_sooner) }
 }
 

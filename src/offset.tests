@@ -36,6 +36,14 @@ test "a clipped or tightly rounded corner becomes a sharp one" {
 test "a small bump leaves no trace" {
   bump = line_of([(0.0, 0.0), (48.0, 0.0), (50.0, -4.0), (52.0, 0.0), (100.0, 0.0)])
   expect offset(bump, 10.0).track.length().to_fixed(2) == "100.00"
+
+  // Its two walls drop out together, and neither is left as a segment of no length.
+  expect offset(bump, 10.0).track.headings.all(heading => heading == vec2(1.0, 0.0))
+}
+
+test "a line keeps one segment, even if its last two run out together" {
+  corner = line_of([(300.0, -10.0), (300.0, -40.0), (330.0, -40.0)])
+  expect offset(corner, 40.0).track.headings.size == 1
 }
 
 test "a tab that's narrower than both allowances has no line" {
