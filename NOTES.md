@@ -91,7 +91,8 @@
 - A polyline that's marked as closed has to be the whole cut edge.
 - Vertices in a row that are within 0.2 mm of each other are one turn point, and notches that land within
   0.2 mm of each other are one notch. So are a nick and any that land within 0.2 mm of it.
-- A notch between two of an export's vertices adds no point to the outline, as one that's typed there does.
+- A notch between two of an export's vertices adds no point to the outline. Typing one there does add a
+  point, which can change how crowded points are thinned, so that isn't quite the same outline.
 - Several grain lines in a block are refused unless they're parallel, or the piece gives its own grain.
 - `--corners` refuses only what's wrong with a whole export. For a block whose cut edge can't be followed,
   it prints the reason as a comment in place of the turn points. It takes no other option.
