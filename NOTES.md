@@ -1,12 +1,6 @@
 # Notes
 
-## Open questions
-- Is rule 15 meant to cover a *real* step between two different allowances? I took it not to. Such a step has the
-  allowance of the edge that it's drawn in, so naming its other end moves the sewing line. A notch on it, or within
-  the wider allowance past it, then moves by up to the difference. In a curve, rule 14 is a few millimetres out
-  for the same reason. One allowance for the step would mend both, but would change the lengths of deeper steps.
-- Should a line that continues `sizes` be refused too, if it starts with a statement's word? Today its words are
-  sizes. That gets the file refused for want of their outlines, unless every piece is `ungraded`.
+README.md defines the words that are used here.
 
 ## Rules that must always hold
 1. Lengths are taken along the sewing line, never along the cut edge.
@@ -17,85 +11,88 @@
 4. An opening that won't stretch far enough is never passed.
 5. An edge that's shorter than in a smaller size is reported, unless I said that it may be.
 6. Every edge is joined or declared finished exactly once, or I'm told which isn't.
-7. Drawing an outline the other way round never changes the findings.
-8. Cutting a notch into an outline gives the same report as marking it with a point.
+7. An outline gives the same report whether it's typed or imported, whichever way round it's drawn, and from
+   wherever.
+8. Cutting a notch into an outline gives the same report as marking it with a point, and marking a point
+   never changes an edge's length.
 9. Every piece and size in an export is checked, skipped by name or reported.
-10. An imported outline gives the same report as the same outline typed.
-11. Which way an export draws an outline, and from where, never changes the findings.
-12. An ungraded piece is measured and faulted just as if its outline had been copied into every size.
-13. Marking a point as a notch never changes an edge's length.
-14. A real, square step adds the same to its side of a seam, whichever of its ends is named.
-15. Where a notch is along a seam doesn't depend on what the corners are called, or on which end of a square
-    step between two allowances is named.
+10. An ungraded piece is measured and faulted just as if its outline had been copied into every size.
+11. A real, square step adds the same to its side of a seam, whichever of its ends is named. The exception is
+    a real step between two different allowances, which keeps its own edge's allowance.
+12. Where a notch is along a seam doesn't depend on what the corners are called, or on which end of a square
+    step between two allowances is named. The exception is again a real step between two different allowances.
 
 ## Other rules
-- Lengths are rounded to 0.01 mm. A difference that equals the tolerance passes. Openings have none.
-- A notch's place is rounded from one end of its edge, so renaming the corners can move it by 0.01 mm.
+
+### Numbers and names
+- Lengths are rounded to 0.01 mm. A notch's place is rounded from one end of its edge, so renaming the corners
+  can move it by 0.01 mm.
+- A difference that equals the tolerance passes.
+- Coordinates are rounded to 0.001 mm before anything is compared, whether they're typed or imported.
 - Coordinates and lengths are within 100 m, and percentages are up to 10,000%.
 - A name can't contain `:`, `-`, `=` or a comma, apart from a size's. No corner is named `notch`.
-- Sewing lines meet in a sharp point at every corner, inside or outside. Where an outline turns by less
-  than 20 degrees at a named corner, both stop opposite it, and a step between two allowances isn't
-  counted in either edge. But an edge with an allowance and one with none meet in a point at an outside
-  corner of 5 degrees or more.
-- A step may be drawn, square or slanted, with a corner named on it or just beside it. If it's over
-  2 mm deeper than the difference between the allowances, it's a real step in the sewing line. That counts in
-  full, in the edge that it's drawn in and with that edge's allowance. If the wider allowance is on its inner
-  side, the difference is added to its depth. An outline that turns by 45 degrees or more in all has a corner
-  there, and not a step.
+
+### The sewing line
+- When an outline is measured, points that are less than 0.2 mm apart are one point. Points within 2 mm of each
+  other are thinned out where that moves the line by no more than 0.15 mm.
+- Sewing lines meet in a sharp point at every corner, inside or outside, apart from the blunt ones in README.md.
+  At those, both stop opposite the corner even if their allowances are equal.
+- A step may be square or slanted, with a corner named on it or just beside it. An outline that turns by
+  45 degrees or more in all has a corner there, and not a step.
+- A real step counts in full, in the edge that it's drawn in. If the wider allowance is on its inner side, the
+  difference is added to its depth.
 - Between equal allowances, a step of 2 mm or less is sewn round too, unless only its inner end is named and
   it's no deeper than the allowance.
 - An edge with no allowance that slants in from a blunt corner, and levels off again no more than 2 mm
   past its neighbour's sewing line, is a step and not a point.
-- Points within 0.2 mm of each other are one point. Points within 2 mm of each other are thinned out
-  where that moves the line by no more than 0.15 mm.
-- An outline that crosses itself, or has a waist too narrow for its allowances, stops the whole check.
-  So does a named edge that the allowances swallow. A tab that's too narrow either stops it or is left
-  out of the sewing line.
+- A waist that's too narrow for its allowances gets the file refused. So does a named edge that the allowances
+  swallow. A tab that's too narrow is either refused or left out of the sewing line.
+
+### Notches and joins
 - A nick's depth is square to its mouth, or to the outline if it's a slit. It may lean or widen inside,
   but a cut that reaches over 18 mm from either side of its mouth is no nick, nor is one whose walls cross.
 - Nicks that touch, as in a W, are a notch each. If a nick's lips are rounded off, its mouth is taken
   a little way down them, which can move its notch by a millimetre or two.
-- A notch on or beside a step between two allowances is straight in from where it's drawn.
 - An outward V has walls that slant by 20 degrees or more and no named corner at a lip, and is at most 10 mm
   taller than the allowance. A notch on any other bend is at that bend in the sewing line, or straight in from
   it if the allowance leaves no trace of it.
 - A notch that's on a named corner, or in the next edge's allowance, counts as being at its own edge's end.
 - Notches are compared from the seam's start, as the second side lies flat. The first side is scaled by
   the declared ease, and not by its actual length, so a wrong length doesn't move the notches before it.
-- Two notches that are each other's nearest mark, and miss, are one fault. One mark can serve several
+- Two notches that miss only share a fault if each is the other's nearest mark. One mark can serve several
   notches that are all within tolerance of it.
 - Whether a join is notched is judged after the ease too. A loose join that's near two others is in two
   faults.
-- A corner in the middle of one piece's run along a seam isn't a mark, since an operator can't see it.
-- A side that's to be stretched is also faulted if its fabric can't reach the other side's length.
+
+### Openings and stretch
 - At an angle to the grain, stretch is `along` times the cosine squared plus `across` times the sine
   squared. A woven piece that's cut on the bias for its stretch needs a `fabric` of its own.
 - An opening is cut into sections wherever an edge of either side ends or bends. Each section stretches
   as far as the tightest of its sides and its stitching. Bends within 5 mm may be taken together.
-- No part of an opening may be listed twice.
+- An opening has no tolerance, and none of its parts may be listed twice.
 - At a join, the two corners on its own side are sewn together. So are those of a join opposite, if the
   two line up within the notch tolerance in every size.
 - An opening whose parts aren't linked is refused at the line where its statement starts.
-- Notches on finished edges aren't compared with anything.
-- In half a garment, an edge that's sewn to its own mirror image is declared `finished`.
-- A size is compared with the largest of all the sizes below it. A piece's area is reported only if
-  none of its edges is in that size, and may fall by the shrink tolerance times half its perimeter.
+
+### The report
+- A size that shrinks is reported against the largest of all the sizes below it. A piece's area may fall by the
+  shrink tolerance times half its perimeter.
 - Faults are listed in this order: an export's pieces, sizes and single blocks that aren't checked, edges that
   are missed or repeated, seams, openings, and shrinking.
+- An ungraded piece's `outline` spells its size as `ungraded` does. Its `outline` or `corners` in any other size
+  is refused. A mistake in its outline is put down to that one size, and a missing outline to the `ungraded` line.
+
+### Exports
 - A malformed export, or a block without a name or a size, is refused whatever is skipped. A block with two
   different names or sizes is malformed, and so is an export with two kinds of units or a block after its end.
 - In an export's names, a tab is read as `_`, and any other control character is spelt like `%1b`.
 - `corners` and `skip` match names as an export's are matched. A block that matches two pieces or two sizes
   is refused. A name in `skip` needn't match anything.
-- An export's coordinates are rounded to 0.001 mm, as typed ones are, before anything is compared.
 - A polyline that's marked as closed has to be the whole cut edge.
-- Vertices in a row that are within 0.2 mm of each other are one turn point, and notches that land within
-  0.2 mm of each other are one notch. So are a nick and any that land within 0.2 mm of it.
+- Vertices in a row that are 0.2 mm apart or less are one turn point, and notches whose places on the cut edge
+  are that close are one notch. So are a nick and any notch that's that close to it.
 - A notch between two of an export's vertices adds no point to the outline. Typing one there does add a
   point, which can change how crowded points are thinned, so that isn't quite the same outline.
 - Several grain lines in a block are refused unless they're parallel, or the piece gives its own grain.
 - `--corners` refuses only what's wrong with a whole export. For a block whose cut edge can't be followed,
   it prints the reason as a comment in place of the turn points. It takes no other option.
-- A block that `ungraded` leaves with no use is a fault even if it's a copy of the one that's checked.
-- An ungraded piece's `outline` spells its size as `ungraded` does. Its `outline` or `corners` in any other size
-  is refused. A mistake in its outline is put down to that one size, and a missing outline to the `ungraded` line.
