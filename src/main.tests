@@ -868,3 +868,150 @@ test "two identical pieces with crowded points match, whatever their corners' na
     + "seam s p:b-c to q:e-d\nfold p:a-b q:a-e\nfinished p:c-d-e-a q:d-c-b-a"
   expect_report(input, 0, ["No faults in 1 seam and 1 size."])
 }
+
+test "a gathered side is faulted against the length that the gathering calls for" with scenarios {
+  input = """
+    sizes S M
+    fabric woven
+    piece skirt woven allowance 10
+    piece yoke woven allowance 10
+    outline skirt S a=0,0 notch=310,0 b=620,0 c=620,500 d=0,500
+    outline skirt M a=0,0 notch=325,0 b=660,0 c=660,500 d=0,500
+    outline yoke S a=0,0 notch=210,0 b=420,0 c=420,100 d=0,100
+    outline yoke M a=0,0 notch=220,0 b=440,0 c=440,100 d=0,100
+    seam waist skirt:a-b to yoke:a-b gather 50%
+    finished skirt:b-c-d-a yoke:b-c-d-a
+    """
+  expect_report(input, 1, [
+    "seam waist, size M: the first side (skirt) is 10.00 mm too long: it's 640.00 mm, and the second (yoke) is 420.00 mm, which calls for 630.00 mm",
+    "1 fault in 1 seam and 2 sizes.",
+  ])
+}
+
+test "a stretched cuff has to reach its sleeve, and its stitching holds back each opening"
+    with scenarios {
+  input = """
+    sizes M
+    fabric rib across 20%
+    fabric jersey across 50%
+    piece cuff rib allowance 10
+    piece sleeve jersey allowance 10
+    outline cuff M a=0,0 b=180,0 c=180,80 d=0,80
+    outline sleeve M a=0,0 b=220,0 c=220,500 d=0,500
+    seam wrist cuff:a-b to sleeve:a-b stretch 20%
+    finished cuff:b-c-d-a sleeve:b-c-d-a
+    opening hand needs 400 doubled stitching 10% around wrist
+    opening arm needs 450 doubled stitching 10% around sleeve:c-d
+    """
+  expect_report(input, 1, [
+    "seam wrist, size M: the first side (cuff) only stretches to 192.00 mm, and has to reach 200.00 mm",
+    "opening hand, size M: it's 16.00 mm too tight: it stretches to 384.00 mm, and needs 400.00 mm",
+    "opening arm, size M: it's 10.00 mm too tight: it stretches to 440.00 mm, and needs 450.00 mm",
+    "3 faults in 1 seam and 1 size.",
+  ])
+}
+
+test "an edge that's missed or listed twice is reported, whatever the statements' order"
+    with scenarios {
+  input = """
+    finished band:a-b-c  # b-c is in the seam too
+    seam back band:a-d to band:b-c
+    outline band M d=0,80 c=420,80
+      b=420,0 a=0,0
+    piece band rib allowance 10
+    fabric rib
+    sizes M
+    """
+  expect_report(input, 1, [
+    "edge band:b-c: it's listed 2 times: in seam back, as finished",
+    "edge band:c-d: it's neither joined nor finished",
+    "2 faults in 1 seam and 1 size.",
+  ])
+}
+
+test "a shrinking edge is reported against the largest size below it, and so is an area"
+    with scenarios {
+  input = """
+    sizes S M L
+    fabric woven
+    piece tab woven allowance 10
+    piece patch woven allowance 10
+    outline tab S a=0,0 b=220,0 c=220,120 d=0,120
+    outline tab M a=0,0 b=219.6,0 c=219.6,120 d=0,120
+    outline tab L a=0,0 b=219.2,0 c=219.2,120 d=0,120
+    outline patch S a=0,0 b=220,0 c=220,120 d=0,120
+    outline patch M a=0,0 b=230,0 c=230,120 d=0,120
+    outline patch L a=0,0 b=225,0 c=225,120 d=0,120
+    finished tab:a-b-c-d-a patch:a-b-c-d-a
+    may_shrink tab:c-d patch:a-b patch:c-d
+    """
+  expect_report(input, 1, [
+    "edge tab:a-b, size L: it's 0.80 mm shorter than in size S: 199.20 mm against 200.00 mm",
+    "piece patch, size L: its area is 500 square mm less than in size M",
+    "2 faults in 0 seams and 3 sizes.",
+  ])
+}
+
+test "a seam's own tolerance comes before the file's, in the report" with scenarios {
+  input = """
+    sizes M
+    tolerance length 5 notch 4
+    fabric woven
+    piece front woven allowance 10
+    piece back woven allowance 10
+    outline front M a=0,0 notch=110,0 b=425,0 c=425,225 d=0,225
+    outline back M a=0,0 notch=114,0 b=420,0 c=420,220 d=0,220
+    seam side front:a-b to back:a-b
+    seam shoulder front:b-c to back:b-c tolerance 4
+    finished front:c-d-a back:c-d-a
+    """
+  expect_report(input, 1, [
+    "seam shoulder, size M: the first side (front) is 5.00 mm too long: it's 205.00 mm, and the second (back) is 200.00 mm",
+    "1 fault in 2 seams and 1 size.",
+  ])
+}
+
+test "an opening that's cut at an angle to the grain gets some of each stretch" with scenarios {
+  input = """
+    sizes M
+    fabric rib along 20% across 60%
+    piece band rib allowance 10 grain 30
+    outline band M a=0,0 b=420,0 c=420,80 d=0,80
+    seam back band:a-d to band:b-c
+    finished band:a-b band:c-d
+    opening head needs 560 around band:a-b
+    """
+  expect_report(input, 1, [
+    "opening head, size M: it's 40.00 mm too tight: it stretches to 520.00 mm, and needs 560.00 mm",
+    "1 fault in 1 seam and 1 size.",
+  ])
+}
+
+test "an outline that crosses itself gets the file refused" with scenarios {
+  input = """
+    sizes M
+    fabric woven
+    piece bow woven allowance 10
+    outline bow M a=0,0 b=200,100 c=200,0 d=0,100
+    finished bow:a-b-c-d-a
+    """
+  expect_refusal(input, "line 4: bow in size M: it crosses or touches itself near 200,0")
+}
+
+test "an ungraded piece's block in another size is a fault, even if it's a copy" with scenarios {
+  pattern = """
+    sizes S M
+    fabric woven
+    piece label woven allowance 0
+    ungraded label S
+    corners LABEL S a=0,0 b=30,0 c=30,20 d=0,20
+    finished label:a-b-c-d-a
+    """
+  stdout = """
+    piece LABEL, size M: it's in an export, but isn't checked
+    1 fault in 0 seams and 2 sizes.
+
+    """
+  exported = export(rectangle("LABEL", "S", 30, 20) + rectangle("LABEL", "M", 30, 20))
+  expect_import(pattern, exported, CommandResult { exit_code: 1, stdout })
+}
