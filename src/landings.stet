@@ -71,6 +71,9 @@ fn OutwardV.landing(self, near: F64, moved: Offset) -> F64? {
   stops[hit.second] + hit.second_along
 }
 
+// How much taller than the allowance an outward V may be, in millimetres.
+const max_v_height = 10.0
+
 // The distance along the track for a notch on one of the cut line's points, between its corners.
 fn landing_at(at: Int, cut: CutLine, moved: Offset) -> F64 {
   (point, joint) = (cut.points[at], moved.landings[at])
@@ -78,7 +81,7 @@ fn landing_at(at: Int, cut: CutLine, moved: Offset) -> F64 {
   // What's left of a V in the sewing line can be well to one side of its tip. But a tall one is
   // sewn right round, and is a corner like any other.
   if cut.outward_v(at) is some(v)
-      and v.height <= F64(max_nick_depth) + moved.shift
+      and v.height <= max_v_height + moved.shift
       and v.landing(joint, moved) is some(hit) {
     return hit
   }

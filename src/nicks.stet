@@ -12,21 +12,6 @@ const nick_reach = F64(max_nick_depth + max_nick_width)
 // Its lips are the two sides of its mouth, as indexes into a line's points.
 data Nick { first_lip: Int, last_lip: Int }
 
-// The way that a line runs just before a point, if `step` is -1, or just after it, if it's 1.
-// Jitter turns a short segment a long way, so that's taken together with any others that are in
-// line.
-fn heading_beside(line: [Vector], at: Int, step: Int) -> Vector {
-  var far = at + step
-  while plane.distance(line[at], line[far]) < min_span and line.get(far + step) is some(further) {
-    chord = Segment { from: line[at], to: further }
-    between = line[min(at, far)..max(at, far) + 1]
-    if between.any(point => chord.distance_to(point) > jitter) { break }
-    far += step
-  }
-
-  (line[far] - line[at]).normalize_or_zero().scale(F64(step))
-}
-
 // How far each of a cut's inner points is inside both its lips.
 fn depths_in(cut: [Vector], heading: Vector) -> List<F64> {
   lips = (cut[0], cut[cut.size - 1])

@@ -1,5 +1,5 @@
 // Finds the sewing line inside a cut outline, and measures each of its edges.
-part landings, nicks, steps
+part cut_lines, headings, landings, nicks, steps
 
 import vectors { vec2 }
 import ./garment { Bend }
@@ -36,103 +36,6 @@ Problem is Shown {
 }
 
 fn place(at: Vector) -> Text { "{at.x.to_fixed(0)},{at.y.to_fixed(0)}" }
-
-// Points that are closer than this, in millimetres, are one point. CAD exports repeat points with
-// slightly different rounding, and the direction from one to the other means nothing.
-const point_size = 0.2
-
-fn place_of(drawn: Drawn) -> Vector { plane.vector_of(drawn.point) }
-
-// An edge's shape, without its repeated points. It knows nothing of notches, so they can't change a
-// length. `sources` has each point's index in the edge as it was drawn.
-data CutLine { points: List<Vector>, sources: List<Int> }
-
-fn cut_line(edge: CutEdge) -> CutLine {
-  (start, end) = (place_of(edge.points[0]), place_of(edge.points[edge.points.size - 1]))
-  var points: List<Vector> = [start], sources: List<Int> = [0]
-  for at in 1..edge.points.size - 1 {
-    point = place_of(edge.points[at])
-    is_new = [points[points.size - 1], end].all(other => plane.distance(point, other) >= point_size)
-    if is_new and edge.points[at].is_vertex {
-      points.push(point)
-      sources.push(at)
-    }
-  }
-
-  if plane.distance(points[points.size - 1], end) < point_size {
-    fail Problem.no_room_on(edge.from, edge.to)
-  }
-
-  points.push(end)
-  sources.push(edge.points.size - 1)
-  CutLine { points, sources }
-}
-
-// The direction from one of its points to the next.
-fn CutLine.heading(self, at: Int) -> Vector { (@points[at + 1] - @points[at]).normalize_or_zero() }
-
-// Rounding to a tenth of a millimetre moves a point off its line by less than `jitter`. Between
-// points that are closer than `min_span`, that's enough to turn a curve into a longer zigzag.
-const jitter = 0.15
-const min_span = 2.0
-
-// A point between a span's ends that has to be kept: a real bend, or else one that halves the span.
-fn point_to_keep(span: [Vector]) -> Int? {
-  chord = Segment { from: span[0], to: span[span.size - 1] }
-  between = span[1..span.size - 1]
-  farthest = try between.find_max_by(point => chord.distance_to(point))
-  if chord.distance_to(between[farthest]) > jitter { return farthest + 1 }
-
-  middle = try between.find_max_by(point => chord.distance_to_ends(point))
-  if chord.distance_to_ends(between[middle]) >= min_span { middle + 1 } else { none }
-}
-
-// Leaves out the crowded points that add nothing but jitter.
-fn CutLine.smoothed(self) -> CutLine {
-  end = @points.size - 1
-  var kept: List<Int> = [0, end], spans: List<(Int, Int)> = [(0, end)]
-  while spans.pop() is some((first, last)) {
-    index = first + (point_to_keep(@points[first..last + 1]) else continue)
-    kept.push(index)
-    spans.extend([(first, index), (index, last)])
-  }
-
-  kept.sort()
-  CutLine { points: kept.map(index => @points[index]), sources: kept.map(index => @sources[index]) }
-}
-
-// An outline's edges and their cut lines, going anticlockwise, so that the piece is on their left.
-// The corners' names decide which way the outline itself goes, and mustn't decide any ties.
-data CutOutline { edges: List<CutEdge>, cuts: List<CutLine>, is_reversed: Bool }
-
-fn ring_of(cuts: [CutLine]) -> List<Vector> { cuts.flat_map(cut => copy cut.points) }
-
-fn reversed(take edges: List<CutEdge>) -> List<CutEdge> {
-  edges.reverse()
-  for edit edge in edges {
-    swap(edit edge.from, edit edge.to)
-    edge.points.reverse()
-  }
-
-  edges
-}
-
-fn CutOutline.of(outline: Outline) -> CutOutline {
-  var edges = outline.edges(), cuts = edges.map(edge => cut_line(edge))
-  is_reversed = plane.signed_area(ring_of(cuts)) < 0.0
-  if is_reversed {
-    edges = reversed(edges)
-    cuts = edges.map(edge => cut_line(edge))
-  }
-
-  CutOutline { edges, cuts: cuts.map(cut => cut.smoothed()), is_reversed }
-}
-
-// How far a point is on the piece's side of the line that has this heading through `origin`.
-// `inward` is 1 if the piece is on the left, and -1 for a line that's followed backward.
-fn depth_of(point: Vector, origin: Vector, heading: Vector, inward: F64 = 1.0) -> F64 {
-  heading.cross(point - origin) * inward
-}
 
 // The same ring on whole thousandths and without repeated points, for an exact test of crossings.
 fn exact_ring(ring: [Vector]) -> List<Point> {
@@ -171,11 +74,6 @@ fn nearest_crossing(before: Track, after: Track, overrun: F64) -> Meeting? {
 
   try meetings.min_by(meeting => meeting.shift(before))
 }
-
-// Where the outline turns by less than 20 degrees, it counts as running straight on.
-const straight_on_cosine = 0.9397
-
-fn runs_on(heading: Vector, next: Vector) -> Bool { heading.dot(next) >= straight_on_cosine }
 
 // Two sewing lines that are this close, in millimetres, are meant to be in line.
 const in_line_gap = 2.0
@@ -218,14 +116,6 @@ fn drawn_step(before: Track, after: Track, corner: Vector, depth: F64) -> Meetin
     start: after.length() - backward.end,
     skipped_after: backward.skipped_before,
   }
-}
-
-// The sine of 5 degrees, less a hair for rounding.
-const slight_turn_sine = 0.0871
-
-// Whether a line turns toward the piece by 5 degrees or more, as at an outside corner.
-fn turns_in(heading: Vector, next: Vector, inward: F64 = 1.0) -> Bool {
-  heading.cross(next) * inward >= slight_turn_sine
 }
 
 // Whether an edge with no allowance turns in from one that's heading `onward`, to cut across its

@@ -1,0 +1,108 @@
+// Thins an outline's edges down to the points that give them their shape.
+part of sewing_line
+
+// Points that are closer than this, in millimetres, are one point. CAD exports repeat points with
+// slightly different rounding, and the direction from one to the other means nothing.
+const point_size = 0.2
+
+fn place_of(drawn: Drawn) -> Vector { plane.vector_of(drawn.point) }
+
+// An edge's shape, without its repeated points. It knows nothing of notches, so they can't change a
+// length. `sources` has each point's index in the edge as it was drawn.
+data CutLine { points: List<Vector>, sources: List<Int> }
+
+fn cut_line(edge: CutEdge) -> CutLine {
+  (start, end) = (place_of(edge.points[0]), place_of(edge.points[edge.points.size - 1]))
+  var points: List<Vector> = [start], sources: List<Int> = [0]
+  for at in 1..edge.points.size - 1 {
+    point = place_of(edge.points[at])
+    is_new = [points[points.size - 1], end].all(other => plane.distance(point, other) >= point_size)
+    if is_new and edge.points[at].is_vertex {
+      points.push(point)
+      sources.push(at)
+    }
+  }
+
+  if plane.distance(points[points.size - 1], end) < point_size {
+    fail Problem.no_room_on(edge.from, edge.to)
+  }
+
+  points.push(end)
+  sources.push(edge.points.size - 1)
+  CutLine { points, sources }
+}
+
+// The direction from one of its points to the next.
+fn CutLine.heading(self, at: Int) -> Vector { (@points[at + 1] - @points[at]).normalize_or_zero() }
+
+// Rounding to a tenth of a millimetre moves a point off its line by less than `jitter`. Between
+// points that are closer than `min_span`, that's enough to turn a curve into a longer zigzag.
+const jitter = 0.15
+const min_span = 2.0
+
+// A point between a span's ends that has to be kept: a real bend, or else one that halves the span.
+fn point_to_keep(span: [Vector]) -> Int? {
+  chord = Segment { from: span[0], to: span[span.size - 1] }
+  between = span[1..span.size - 1]
+  farthest = try between.find_max_by(point => chord.distance_to(point))
+  if chord.distance_to(between[farthest]) > jitter { return farthest + 1 }
+
+  middle = try between.find_max_by(point => chord.distance_to_ends(point))
+  if chord.distance_to_ends(between[middle]) >= min_span { middle + 1 } else { none }
+}
+
+// Leaves out the crowded points that add nothing but jitter.
+fn CutLine.smoothed(self) -> CutLine {
+  end = @points.size - 1
+  var kept: List<Int> = [0, end], spans: List<(Int, Int)> = [(0, end)]
+  while spans.pop() is some((first, last)) {
+    index = first + (point_to_keep(@points[first..last + 1]) else continue)
+    kept.push(index)
+    spans.extend([(first, index), (index, last)])
+  }
+
+  kept.sort()
+  CutLine { points: kept.map(index => @points[index]), sources: kept.map(index => @sources[index]) }
+}
+
+// The way that a line runs just before a point, if `step` is -1, or just after it, if it's 1.
+// Jitter turns a short segment a long way, so that's taken together with any others that are in
+// line.
+fn heading_beside(line: [Vector], at: Int, step: Int) -> Vector {
+  var far = at + step
+  while plane.distance(line[at], line[far]) < min_span and line.get(far + step) is some(further) {
+    chord = Segment { from: line[at], to: further }
+    between = line[min(at, far)..max(at, far) + 1]
+    if between.any(point => chord.distance_to(point) > jitter) { break }
+    far += step
+  }
+
+  (line[far] - line[at]).normalize_or_zero().scale(F64(step))
+}
+
+// An outline's edges and their cut lines, going anticlockwise, so that the piece is on their left.
+// The corners' names decide which way the outline itself goes, and mustn't decide any ties.
+data CutOutline { edges: List<CutEdge>, cuts: List<CutLine>, is_reversed: Bool }
+
+fn ring_of(cuts: [CutLine]) -> List<Vector> { cuts.flat_map(cut => copy cut.points) }
+
+fn reversed(take edges: List<CutEdge>) -> List<CutEdge> {
+  edges.reverse()
+  for edit edge in edges {
+    swap(edit edge.from, edit edge.to)
+    edge.points.reverse()
+  }
+
+  edges
+}
+
+fn CutOutline.of(outline: Outline) -> CutOutline {
+  var edges = outline.edges(), cuts = edges.map(edge => cut_line(edge))
+  is_reversed = plane.signed_area(ring_of(cuts)) < 0.0
+  if is_reversed {
+    edges = reversed(edges)
+    cuts = edges.map(edge => cut_line(edge))
+  }
+
+  CutOutline { edges, cuts: cuts.map(cut => cut.smoothed()), is_reversed }
+}
