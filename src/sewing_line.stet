@@ -1,5 +1,5 @@
 // Finds the sewing line inside a cut outline, and measures each of its edges.
-part cut_lines, headings, landings, nicks, steps
+part cut_lines, headings, insets, landings, meetings, nicks, steps
 
 import vectors { vec2 }
 import ./garment { Bend }
@@ -50,146 +50,6 @@ fn exact_ring(ring: [Vector]) -> List<Point> {
   }
 
   kept.map(point => plane.point_of(point) else fail Problem.no_room_at(point))
-}
-
-// Where one edge's sewing line ends and the next one's starts, as distances along their tracks.
-// The counts are of the segments next to the corner that only draw a step between two allowances.
-data Meeting { end: F64, start: F64, skipped_before: Int = 0, skipped_after: Int = 0 }
-
-// How far the meeting is from the ends of the two tracks, in all.
-fn Meeting.shift(self, before: Track) -> F64 { (before.length() - @end).abs() + @start.abs() }
-
-// The crossing of two tracks that's nearest to their corner, if each may run on by `overrun`. A
-// short edge can be sewn entirely beyond its cut ends, so each also runs at least that far back.
-fn nearest_crossing(before: Track, after: Track, overrun: F64) -> Meeting? {
-  before_stops = before.stops(min(0.0, before.length() - overrun), before.length() + overrun)
-  after_stops = after.stops(-overrun, max(after.length(), overrun))
-  meetings = plane.crossings(before.segments(before_stops), after.segments(after_stops))
-    .map(found => {
-      Meeting {
-        end: before_stops[found.first] + found.first_along,
-        start: after_stops[found.second] + found.second_along,
-      }
-    })
-
-  try meetings.min_by(meeting => meeting.shift(before))
-}
-
-// Two sewing lines that are this close, in millimetres, are meant to be in line.
-const in_line_gap = 2.0
-
-// Where the allowance changes along a line, the cut edge steps in or out. The step's own sewing
-// line isn't sewn, and only grazes the next edge's, so rounding would decide where the two cross.
-// This finds a step that's within `depth` of the end of `before`, and stops both lines opposite the
-// corner.
-fn step_before(before: Track, after: Track, corner: Vector, depth: F64) -> Meeting? {
-  onward = after.headings[0]
-  step = try before.headings.find_last_where(heading => not runs_on(heading, onward))
-  if before.length() - before.distances[step + 1] > depth { return none }
-
-  // The line has to turn aside for the step, and back again after it.
-  turn = if before.headings[step].cross(onward) > 0.0 { 1.0 } else { -1.0 }
-  last = try before.headings[..step].find_last_where(
-    heading => runs_on(heading, onward) or heading.cross(onward) * turn <= 0.0
-  )
-  heading = before.headings[last]
-  if not runs_on(heading, onward) or runs_on(heading, before.headings[step]) { return none }
-
-  // A step that's deeper than the allowances call for is a real one, with real corners.
-  start = (corner - after.points[0]).dot(onward)
-  gap = after.point_at(start) - before.points[last + 1]
-  if gap.cross(heading) * turn > in_line_gap { return none }
-
-  // Nor does the line run on if it has turned a real corner by the time that it's opposite this
-  // one.
-  end = before.distances[last + 1] + gap.dot(heading)
-  if end < before.distances[last] and not runs_on(before.heading_at(end), onward) { return none }
-  Meeting { end, start, skipped_before: before.headings.size - 1 - last }
-}
-
-// A step may be drawn on either side of the corner that's named for it.
-fn drawn_step(before: Track, after: Track, corner: Vector, depth: F64) -> Meeting? {
-  if step_before(before, after, corner, depth) is some(found) { return found }
-  backward = try step_before(after.reversed(), before.reversed(), corner, depth)
-  Meeting {
-    end: before.length() - backward.start,
-    start: after.length() - backward.end,
-    skipped_after: backward.skipped_before,
-  }
-}
-
-// Whether an edge with no allowance turns in from one that's heading `onward`, to cut across its
-// sewing line. If it levels off again by the time that it gets there, it's only a long slanted
-// step.
-fn cuts_across(bare: Track, onward: Vector, depth: F64, inward: F64) -> Bool {
-  slant = bare.headings[0]
-  if not turns_in(onward, slant, inward) { return false }
-  level = bare.headings.find_where(
-    heading => turns_in(heading, slant, inward) and not turns_in(onward, heading, inward)
-  ) else return true
-
-  not runs_on(onward, bare.headings[level])
-    or depth_of(bare.points[level], bare.points[0], onward, inward) > depth + in_line_gap
-}
-
-// Whether the outline itself has an outside corner between two edges. Their tracks can't tell,
-// since they may have lost their last segments.
-fn is_outside_corner(before: CutLine, after: CutLine) -> Bool {
-  corner = after.points[0]
-  heading_in = (corner - before.points[before.points.size - 2]).normalize_or_zero()
-  turns_in(heading_in, (after.points[1] - corner).normalize_or_zero())
-}
-
-// Whether an outside corner is a real one however blunt it is, like a V neck's point on a fold.
-fn comes_to_point(before: Track, after: Track, depths: (F64, F64)) -> Bool {
-  if depths.1 == 0.0 {
-    return cuts_across(after, before.heading_at(before.length()), depths.0, 1.0)
-  }
-
-  depths.0 == 0.0 and cuts_across(before.reversed(), after.headings[0].scale(-1.0), depths.1, -1.0)
-}
-
-// At a real corner, two sewing lines meet where they cross. Where the outline runs straight on,
-// they may cross far away or never, so each stops opposite the corner, with a step if the
-// allowances differ.
-fn meeting(
-  before: Track,
-  after: Track,
-  corner: Vector,
-  depths: (F64, F64),
-  is_point: Bool,
-  is_real_step: Bool,
-) -> Meeting {
-  depth = max(depths.0, depths.1)
-  if depth == 0.0 { return Meeting { end: before.length(), start: 0.0 } }
-  if depths.0 != depths.1
-      and not is_real_step
-      and drawn_step(before, after, corner, depth) is some(found) {
-    return found
-  }
-
-  (heading_in, heading_out) = (before.heading_at(before.length()), after.heading_at(0.0))
-  (cosine, sine) = (heading_in.dot(heading_out), heading_in.cross(heading_out).abs())
-  if runs_on(heading_in, heading_out) and not is_point {
-    // The real corner may be a bend just beside the named one.
-    if nearest_crossing(before, after, depth) is some(crossing)
-        and crossing.shift(before) <= depth
-        and not runs_on(before.heading_at(crossing.end), after.heading_at(crossing.start)) {
-      return crossing
-    }
-  } else if sine > 1e-6 {
-    // Straight lines cross within half of this. The rest is for curves.
-    overrun = 4.0 * depth / sine
-    if nearest_crossing(before, after, overrun) is some(crossing) { return crossing }
-  }
-
-  if cosine <= 0.0 { fail Problem.no_room_at(corner) }
-
-  // Both stop at the line that bisects the corner.
-  onward = heading_in + heading_out
-  gap_in = (corner - before.point_at(before.length())).dot(onward) / heading_in.dot(onward)
-  gap_out = (corner - after.point_at(0.0)).dot(onward) / heading_out.dot(onward)
-  Meeting { end: before.length() + gap_in, start: gap_out }
 }
 
 // An edge is sewn from `start` to `end` along its track. `notches` are distances along that too.
