@@ -35,6 +35,8 @@ fn cut_line(edge: CutEdge) -> CutLine {
 // The direction from one of its points to the next.
 fn CutLine.heading(self, at: Int) -> Vector { (@points[at + 1] - @points[at]).normalize_or_zero() }
 
+fn CutLine.last_heading(self) -> Vector { @heading(@points.size - 2) }
+
 // Rounding to a tenth of a millimetre moves a point off its line by less than `jitter`. Between
 // points that are closer than `min_span`, that's enough to turn a curve into a longer zigzag.
 const jitter = 0.15

@@ -24,62 +24,49 @@ fn nearest_crossing(before: Track, after: Track, overrun: F64) -> Meeting? {
   try meetings.min_by(meeting => meeting.shift(before))
 }
 
-// Whether the outline itself has an outside corner between two edges. Their tracks can't tell,
-// since they may have lost their last segments.
-fn is_outside_corner(before: CutLine, after: CutLine) -> Bool {
-  corner = after.points[0]
-  heading_in = (corner - before.points[before.points.size - 2]).normalize_or_zero()
-  turns_in(heading_in, (after.points[1] - corner).normalize_or_zero())
-}
+// Whether a corner is a real one however blunt it is, like a V neck's point on a fold.
+fn comes_to_point(before: Inset, after: Inset) -> Bool {
+  // It has to be an outside corner. The tracks can't tell, since they may have lost segments there.
+  if not turns_in(before.cut.last_heading(), after.cut.heading(0)) { return false }
 
-// Whether an outside corner is a real one however blunt it is, like a V neck's point on a fold.
-fn comes_to_point(before: Track, after: Track, depths: (F64, F64)) -> Bool {
-  if depths.1 == 0.0 {
-    return cuts_across(after, before.heading_at(before.length()), depths.0, 1.0)
+  (track_in, track_out) = (before.track(), after.track())
+  if after.depth() == 0.0 {
+    return cuts_across(track_out, track_in.heading_at(track_in.length()), before.depth(), 1.0)
   }
 
-  depths.0 == 0.0 and cuts_across(before.reversed(), after.headings[0].scale(-1.0), depths.1, -1.0)
+  before.depth() == 0.0
+    and cuts_across(track_in.reversed(), track_out.headings[0].scale(-1.0), after.depth(), -1.0)
 }
 
 // At a real corner, two sewing lines meet where they cross. Where the outline runs straight on,
 // they may cross far away or never, so each stops opposite the corner, with a step if the
 // allowances differ.
-fn meeting(
-  before: Track,
-  after: Track,
-  corner: Vector,
-  depths: (F64, F64),
-  is_point: Bool,
-  is_real_step: Bool,
-) -> Meeting {
-  depth = max(depths.0, depths.1)
-  if depth == 0.0 { return Meeting { end: before.length(), start: 0.0 } }
-  if depths.0 != depths.1
-      and not is_real_step
-      and drawn_step(before, after, corner, depth) is some(found) {
-    return found
-  }
+fn meeting(before: Inset, after: Inset) -> Meeting {
+  (track_in, track_out) = (before.track(), after.track())
+  (corner, depth) = (after.cut.points[0], max(before.depth(), after.depth()))
+  if depth == 0.0 { return Meeting { end: track_in.length(), start: 0.0 } }
+  if meeting_at_step(before, after) is some(found) { return found }
 
-  (heading_in, heading_out) = (before.heading_at(before.length()), after.heading_at(0.0))
+  (heading_in, heading_out) = (track_in.heading_at(track_in.length()), track_out.heading_at(0.0))
   (cosine, sine) = (heading_in.dot(heading_out), heading_in.cross(heading_out).abs())
-  if runs_on(heading_in, heading_out) and not is_point {
+  if runs_on(heading_in, heading_out) and not comes_to_point(before, after) {
     // The real corner may be a bend just beside the named one.
-    if nearest_crossing(before, after, depth) is some(crossing)
-        and crossing.shift(before) <= depth
-        and not runs_on(before.heading_at(crossing.end), after.heading_at(crossing.start)) {
+    if nearest_crossing(track_in, track_out, depth) is some(crossing)
+        and crossing.shift(track_in) <= depth
+        and not runs_on(track_in.heading_at(crossing.end), track_out.heading_at(crossing.start)) {
       return crossing
     }
   } else if sine > 1e-6 {
     // Straight lines cross within half of this. The rest is for curves.
     overrun = 4.0 * depth / sine
-    if nearest_crossing(before, after, overrun) is some(crossing) { return crossing }
+    if nearest_crossing(track_in, track_out, overrun) is some(crossing) { return crossing }
   }
 
   if cosine <= 0.0 { fail Problem.no_room_at(corner) }
 
   // Both stop at the line that bisects the corner.
   onward = heading_in + heading_out
-  gap_in = (corner - before.point_at(before.length())).dot(onward) / heading_in.dot(onward)
-  gap_out = (corner - after.point_at(0.0)).dot(onward) / heading_out.dot(onward)
-  Meeting { end: before.length() + gap_in, start: gap_out }
+  gap_in = (corner - track_in.point_at(track_in.length())).dot(onward) / heading_in.dot(onward)
+  gap_out = (corner - track_out.point_at(0.0)).dot(onward) / heading_out.dot(onward)
+  Meeting { end: track_in.length() + gap_in, start: gap_out }
 }

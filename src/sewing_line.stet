@@ -65,23 +65,16 @@ fn Course.reversed(self) -> Course {
 
 // Each edge's course, or none if the allowances swallow it.
 fn CutOutline.courses(self, depths: [F64]) -> List<Course?> {
-  var offsets = List.filled_by(@cuts.size, at => moved_in(@cuts, depths, at))
+  var insets = List.filled_by(@cuts.size, at => moved_in(@cuts, depths, at))
 
   // Each edge starts at the meeting that has its index.
-  meetings = List.filled_by(@cuts.size, at => {
-    before = (at - 1).floor_mod(@cuts.size)
-    (track_in, track_out) = (offsets[before].moved.track, offsets[at].moved.track)
-    both_depths = (depths[before], depths[at])
-    is_point = is_outside_corner(@cuts[before], @cuts[at])
-      and comes_to_point(track_in, track_out, both_depths)
-    is_real_step = offsets[before].has_last_step or offsets[at].has_first_step
-    meeting(track_in, track_out, @cuts[at].points[0], both_depths, is_point, is_real_step)
-  })
+  meetings =
+    List.filled_by(@cuts.size, at => meeting(insets[(at - 1).floor_mod(@cuts.size)], insets[at]))
 
   List<Course?>.filled_by(@cuts.size, at => {
     (first, last) = (meetings[at], meetings[(at + 1) % @cuts.size])
     if last.end - first.start < point_size { return none }
-    edit moved = offsets[at].moved
+    edit moved = insets[at].moved
     moved.track = try moved.track.without(first.skipped_after, last.skipped_before)
     notches = notches_on(@edges[at], @cuts[at], moved, first.start, last.end)
     Course { track: moved.track, start: first.start, end: last.end, notches }

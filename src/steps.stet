@@ -34,13 +34,18 @@ fn step_before(before: Track, after: Track, corner: Vector, depth: F64) -> Meeti
   Meeting { end, start, skipped_before: before.headings.size - 1 - last }
 }
 
-// A step may be drawn on either side of the corner that's named for it.
-fn drawn_step(before: Track, after: Track, corner: Vector, depth: F64) -> Meeting? {
-  if step_before(before, after, corner, depth) is some(found) { return found }
-  backward = try step_before(after.reversed(), before.reversed(), corner, depth)
+// Where two sewing lines stop, if the cut edge only steps from one's allowance to the other's. The
+// step may be drawn on either side of the corner that's named for it.
+fn meeting_at_step(before: Inset, after: Inset) -> Meeting? {
+  is_real_step = before.has_last_step or after.has_first_step
+  if before.depth() == after.depth() or is_real_step { return none }
+
+  (corner, depth) = (after.cut.points[0], max(before.depth(), after.depth()))
+  if step_before(before.track(), after.track(), corner, depth) is some(found) { return found }
+  backward = try step_before(after.track().reversed(), before.track().reversed(), corner, depth)
   Meeting {
-    end: before.length() - backward.start,
-    start: after.length() - backward.end,
+    end: before.track().length() - backward.start,
+    start: after.track().length() - backward.end,
     skipped_after: backward.skipped_before,
   }
 }
@@ -95,4 +100,29 @@ fn lead_in(onward: Vector, line: [Vector], lost: Int, depths: (F64, F64), inward
   // That takes the step's sewing line back to where it crosses the edge before's.
   lead = (depths.0 - depths.1 * onward.dot(across)) / onward.cross(across).abs()
   if lead > 0.0 { lead } else { none }
+}
+
+// How much to lengthen the start and the end of the edge that has this index, to keep the real
+// steps that it lost when it was `moved` in.
+fn leads_for_lost_steps(cuts: [CutLine], depths: [F64], at: Int, moved: Offset) -> (F64?, F64?) {
+  (before, after) = ((at - 1).floor_mod(cuts.size), (at + 1) % cuts.size)
+  points = cuts[at].points
+  inner = moved.landings[1..points.size - 1]
+  lost_first = inner.count(landing => landing == 0.0)
+  lost_last = inner.count(landing => landing == moved.track.length())
+  first = lead_in(
+    cuts[before].last_heading(),
+    points.first_items(lost_first + 3),
+    lost_first,
+    (depths[before], depths[at]),
+    1.0,
+  )
+  last = lead_in(
+    cuts[after].heading(0).scale(-1.0),
+    points.last_items(lost_last + 3).reversed(),
+    lost_last,
+    (depths[after], depths[at]),
+    -1.0,
+  )
+  (first, last)
 }
