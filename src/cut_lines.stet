@@ -84,6 +84,8 @@ fn heading_beside(line: [Vector], at: Int, step: Int) -> Vector {
 
 // An outline's edges and their cut lines, going anticlockwise, so that the piece is on their left.
 // The corners' names decide which way the outline itself goes, and mustn't decide any ties.
+// Problems are still reported, and edges rounded, in its own direction, which `ring` and `circuit`
+// go back to.
 data CutOutline { edges: List<CutEdge>, cuts: List<CutLine>, is_reversed: Bool }
 
 fn ring_of(cuts: [CutLine]) -> List<Vector> { cuts.flat_map(cut => copy cut.points) }
@@ -107,4 +109,29 @@ fn CutOutline.of(outline: Outline) -> CutOutline {
   }
 
   CutOutline { edges, cuts: cuts.map(cut => cut.smoothed()), is_reversed }
+}
+
+// The same ring on whole thousandths and without repeated points, for an exact test of crossings.
+fn exact_ring(ring: [Vector]) -> List<Point> {
+  var kept = List<Vector>()
+  for point in ring {
+    if kept.last() is some(last) and plane.distance(last, point) < point_size { continue }
+    kept.push(point)
+  }
+
+  while kept.size > 1 and plane.distance(kept[0], kept[kept.size - 1]) < point_size {
+    _ = kept.pop()
+  }
+
+  kept.map(point => plane.point_of(point) else fail Problem.no_room_at(point))
+}
+
+// Where a ring crosses or touches itself, if it does.
+fn self_contact(ring: [Vector]) -> Point? { plane.self_contact(exact_ring(ring)) }
+
+// All its points, in the outline's own direction.
+fn CutOutline.ring(self) -> List<Vector> {
+  var ring = ring_of(@cuts)
+  if @is_reversed { ring.reverse() }
+  ring
 }
