@@ -28,16 +28,28 @@ pub data Measured {
   bends: List<Bend> = [],
 }
 
+fn Measured.notches_backward(self) -> List<Length> {
+  @notches.reversed().map(notch => @length - notch)
+}
+
+fn Measured.bends_backward(self) -> List<Bend> {
+  @bends.reversed()
+    .map(bend => Bend { at: @length - bend.at, with_grain: @with_grain - bend.with_grain })
+}
+
+// The same edge, measured from its other end.
+pub fn Measured.reversed(self) -> Measured {
+  Measured { ..self, notches: @notches_backward(), bends: @bends_backward() }
+}
+
 // The notches in the order that they're met on the way between two corners.
 pub fn Measured.notches_toward(self, from: Str, to: Str) -> List<Length> {
-  if from < to { @notches } else { @notches.reversed().map(notch => @length - notch) }
+  if from < to { @notches } else { @notches_backward() }
 }
 
 // The same for the bends.
 pub fn Measured.bends_toward(self, from: Str, to: Str) -> List<Bend> {
-  if from < to { return @bends }
-  @bends.reversed()
-    .map(bend => Bend { at: @length - bend.at, with_grain: @with_grain - bend.with_grain })
+  if from < to { @bends } else { @bends_backward() }
 }
 
 pub data Edge { name: Text, piece: Int, by_size: List<Measured> = [], may_shrink: Bool = false }

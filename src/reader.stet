@@ -4,9 +4,7 @@ part imports
 import ./corners
 import ./dxf { Block }
 import ./ease { Difference, Ease }
-import ./garment {
-  Edge, Fabric, Garment, Measured, Opening, OpeningPart, Piece, Seam, Step, edge_name,
-}
+import ./garment { Edge, Fabric, Garment, Opening, OpeningPart, Piece, Seam, Step, edge_name }
 import ./imported { Imported }
 import ./links { Links }
 import ./names { Name }
@@ -327,21 +325,9 @@ fn Reader.measure(edit self, piece: Int, size: Int) {
   copies = if @plans[piece].is_ungraded() { @garment.sizes.size } else { 1 }
   @garment.pieces[piece].area_by_size.grow_by(copies, line.area)
   for edge in line.edges {
-    // Turning an edge round is the same from either end.
-    as_measured = Measured {
-      length: edge.length,
-      with_grain: edge.with_grain,
-      notches: edge.notches,
-      bends: edge.bends,
-    }
-
     index = @edge_indexes.get(edge_name(name, edge.from, edge.to))
       else panic("every size has the edges of the first")
-    @garment.edges[index].by_size.grow_by(copies, Measured {
-      ..as_measured,
-      notches: as_measured.notches_toward(edge.from, edge.to),
-      bends: as_measured.bends_toward(edge.from, edge.to),
-    })
+    @garment.edges[index].by_size.grow_by(copies, edge.measured)
   }
 }
 

@@ -1,5 +1,5 @@
 import vectors { vec2 }
-import ./garment { Tolerances }
+import ./garment { Measured, Tolerances }
 import ./plane { Vector }
 import ./samples { Quarter, heading, panel }
 import ./units { Length }

@@ -6,22 +6,14 @@
 part circuits, cut_lines, headings, insets, landings, meetings, nicks, steps
 
 import vectors { vec2 }
-import ./garment { Bend }
+import ./garment { Bend, Measured }
 import ./offset { Offset, Track }
 import ./outline { CutEdge, Drawn, Outline }
 import ./plane { Segment, Vector }
 import ./units { Length, Point }
 
-pub data SewnEdge {
-  from: Text,
-  to: Text,
-  length: Length,
-  // How much of the length counts as running with the grain. The rest counts as across it.
-  with_grain: Length,
-  // These are measured from the corner `from`.
-  notches: List<Length>,
-  bends: List<Bend>,
-}
+// `from` is the corner whose name sorts first, which is the one that it's measured from.
+pub data SewnEdge { from: Text, to: Text, measured: Measured }
 
 // The area is in square millimetres.
 pub data SewingLine { edges: List<SewnEdge>, area: Length }
@@ -79,13 +71,17 @@ fn sewn_edge(course: Course, grain: Vector) -> SewnEdge {
     }
   }
 
-  SewnEdge {
-    from: course.from,
-    to: course.to,
+  measured = Measured {
     length: rounded(end - start),
     with_grain: rounded(min(with_grain, end - start)),  // A sum of floats can come out a hair over.
     notches: course.notches.map(notch => rounded(notch - start)),
     bends,
+  }
+
+  if course.from < course.to {
+    SewnEdge { from: course.from, to: course.to, measured }
+  } else {
+    SewnEdge { from: course.to, to: course.from, measured: measured.reversed() }
   }
 }
 

@@ -15,8 +15,8 @@ fn sewn(drawing: [Drawn], first_allowance: Length = 10) -> SewingLine {
 // The edges' lengths, in the order of their corners' names: ab, ad, bc, cd.
 fn lengths(drawing: [Drawn], first_allowance: Length = 10) -> List<Length> {
   sewn(drawing, first_allowance).edges
-    .sorted_by(edge => (min(edge.from[0], edge.to[0]), max(edge.from[0], edge.to[0])))
-    .map(edge => edge.length)
+    .sorted_by(edge => (edge.from[0], edge.to[0]))
+    .map(edge => edge.measured.length)
 }
 
 fn box(width: F64, height: F64) -> List<Drawn> {
@@ -305,17 +305,12 @@ test "an armhole's sewing line is longer than its cut edge" {
   })
 
   line = sewn(arc + [at(0.0, 300.0), at(300.0, 300.0, "c"), at(300.0, 0.0)])
-  armhole = line.edges.first_where(edge => edge.notches.size == 1) else panic("it has a notch")
+  armhole = line.edges.first_where(edge => edge.measured.notches.size == 1)?.measured
+    else panic("it has a notch")
 
   trimmed = (10.0 / 110.0).asin()
   expect (armhole.length - rounded(110.0 * (pi / 2.0 - 2.0 * trimmed))).abs() <= 0.01
-  from_a = if armhole.from == "a" {
-    armhole.notches[0]
-  } else {
-    armhole.length - armhole.notches[0]
-  }
-
-  expect (from_a - rounded(110.0 * (pi / 6.0 - trimmed))).abs() <= 0.02
+  expect (armhole.notches[0] - rounded(110.0 * (pi / 6.0 - trimmed))).abs() <= 0.02
 }
 
 test "crowded points that were rounded don't lengthen a curve" {
@@ -348,17 +343,17 @@ test "a point is only left out if it's repeated, or crowded and nearly in line" 
 test "a notch in the next allowance marks the end" {
   notched = [at(0.0, 0.0, "notch"), at(4.0, 0.0, "notch"), at(50.0, 0.0, "notch")]
   drawing = box(200.0, 100.0)[..1] + notched + [at(200.0, 0.0, "notch")] + box(200.0, 100.0)[1..]
-  expect sewn(drawing).edges[0].notches == [0, 0, 40, 180]
+  expect sewn(drawing).edges[0].measured.notches == [0, 0, 40, 180]
 }
 
 test "a slanted edge is partly with the grain" {
   line = sewn([at(0.0, 0.0, "a"), at(400.0, 0.0, "b"), at(0.0, 300.0, "c")])
-  expect line.edges.map(edge => edge.with_grain) == [0, 162, 270]
+  expect line.edges.map(edge => edge.measured.with_grain) == [0, 162, 270]
 }
 
 test "each part of a bent edge has its own angle to the grain" {
   line = sewn([at(0.0, 0.0, "a"), at(200.0, 0.0), at(200.0, 100.0, "b"), at(0.0, 100.0, "c")])
-  edge = line.edges.max_by(edge => edge.length) else panic("it has edges")
+  edge = line.edges.max_by(edge => edge.measured.length)?.measured else panic("it has edges")
   expect (edge.length, edge.with_grain) == (260, 80)
 }
 
@@ -366,7 +361,7 @@ test "short segments are taken together, but never with a long one" {
   // The edge from a to b climbs three stairs of 3 mm, and goes on for 100 mm.
   stairs: List<Drawn> = [at(0.0, 3.0), at(3.0, 3.0), at(3.0, 6.0), at(6.0, 6.0), at(6.0, 9.0)]
   drawing = [at(0.0, 0.0, "a")] + stairs + [at(106.0, 9.0, "b"), at(106.0, -50.0, "c")]
-  edge = measure(Outline.of(drawing), (_, _) => 0, 90.0).edges[0]
+  edge = measure(Outline.of(drawing), (_, _) => 0, 90.0).edges[0].measured
   expect edge.bends.map(bend => (bend.at, bend.with_grain)) == [(6, 3), (12, 6), (15, 9)]
 }
 
@@ -460,7 +455,7 @@ fn expect_trimmed_perimeter(bends: [u8], height: u8, allowance: u8) {
   }
 
   line = measure(Outline.of(drawing), (_, _) => Length(depth), 0.0)
-  expect (line.edges.sum(edge => edge.length) - rounded(perimeter)).abs() <= 0.05
+  expect (line.edges.sum(edge => edge.measured.length) - rounded(perimeter)).abs() <= 0.05
 }
 
 test "a convex piece is sewn along what's left when each side is trimmed" (
@@ -490,7 +485,7 @@ test "no outline makes the measuring panic" (points: List<(u8, u8, Bool)>, allow
     return
   }
 
-  for edge in line.edges {
+  for edge in line.edges.map(named => named.measured) {
     expect edge.length > 0 and 0 <= edge.with_grain <= edge.length
     expect edge.notches.is_sorted() and edge.notches.all(notch => 0 <= notch <= edge.length)
   }
