@@ -28,18 +28,18 @@ fn Reader.import_block(edit self, block: Block) {
   doubt = ambiguity(block.piece, @roster.pieces) else ambiguity(block.size, @roster.sizes)
   if doubt is some(message) { fail Mistake { file: block.file, line: block.line, message } }
 
-  twice = "{@garment.pieces[piece].name} has two outlines in size {@plans[piece].sizes[size]}"
-  if @plans[piece].drawing_by_size[size] is some(typed) {
+  twice = "{@garment.pieces[piece].name} has two outlines in size {@plans[piece].slots[size].size}"
+  if @plans[piece].slots[size].drawing is some(typed) {
     message = "{twice}, and the other is at line {block.line} of {block.file}"
     fail Mistake { line: typed.line, message }
   }
 
-  if @plans[piece].imported_by_size[size] is some(earlier) {
+  if @plans[piece].slots[size].imported is some(earlier) {
     message = "{twice}, and the other is at {earlier.origin()}"
     fail Mistake { file: block.file, line: block.line, message }
   }
 
-  @plans[piece].imported_by_size[size] = Imported.of(block, @plans[piece].grain_angle) catch e {
+  @plans[piece].slots[size].imported = Imported.of(block, @plans[piece].grain_angle) catch e {
     fail Mistake { file: block.file, line: e.line, message: @about(piece, size, e.message) }
   }
 }
@@ -61,11 +61,11 @@ fn Reader.read_corners(edit self, edit words: Statement) {
   size_name = words.word("a size")
   size = names.find(Name.of(size_name), @roster.sizes_of(piece))
     else fail words.mistake(@wrong_size(piece, size_name))
-  if @plans[piece].naming_by_size[size] is not none {
+  if @plans[piece].slots[size].naming is not none {
     fail words.mistake(@about(piece, size, "its `corners` are given twice"))
   }
 
-  imported = @plans[piece].imported_by_size[size]
+  imported = @plans[piece].slots[size].imported
     else fail words.mistake(@about(piece, size, "it has `corners`, but isn't imported"))
   turn_points = imported.turn_points()
   var corner_names = List.filled(turn_points.size, Text())
@@ -76,7 +76,7 @@ fn Reader.read_corners(edit self, edit words: Statement) {
     }
   }
 
-  @plans[piece].naming_by_size[size] = Naming { names: corner_names, line: words.line() }
+  @plans[piece].slots[size].naming = Naming { names: corner_names, line: words.line() }
   _ = imported.outline(corner_names).edges() catch outline.Problem(problem) {
     fail Mistake { line: words.line(), message: @about(piece, size, "{problem}") }
   }
@@ -85,17 +85,17 @@ fn Reader.read_corners(edit self, edit words: Statement) {
 // A size's own names for its turn points, or else those of the nearest size that has some.
 fn Reader.naming(self, piece: Int, size: Int, imported: Imported) -> Naming {
   plan = @plans[piece]
-  leader = corners.leader(plan.naming_by_size.map(naming => naming is not none), size) else {
+  leader = corners.leader(plan.slots.map(slot => slot.naming is not none), size) else {
     problem = "it's imported from {imported.origin()}, but the piece has no `corners`"
     fail Mistake { line: plan.line, message: @about(piece, size, problem) }
   }
 
-  (some(naming), some(led_by)) = (plan.naming_by_size[leader], plan.imported_by_size[leader])
+  (some(naming), some(led_by)) = (plan.slots[leader].naming, plan.slots[leader].imported)
     else panic("a leader has `corners`, which only an imported size may have")
   if leader == size { return naming }
 
   shift = corners.pairing(led_by.turn_points(), imported.turn_points()) catch problem {
-    message = "it can't follow size {plan.sizes[leader]}, since {problem}, "
+    message = "it can't follow size {plan.slots[leader].size}, since {problem}, "
       + "so the block at {imported.origin()} needs `corners` of its own"
     fail Mistake { line: naming.line, message: @about(piece, size, message) }
   }
@@ -108,10 +108,10 @@ fn Reader.naming(self, piece: Int, size: Int, imported: Imported) -> Naming {
 // From here on, an imported outline is treated as a typed one is.
 fn Reader.draw_imports(edit self) {
   for piece in 0..@plans.size {
-    for size in 0..@plans[piece].sizes.size {
-      imported = @plans[piece].imported_by_size[size] else continue
+    for size in 0..@plans[piece].slots.size {
+      imported = @plans[piece].slots[size].imported else continue
       naming = @naming(piece, size, imported)
-      @plans[piece].drawing_by_size[size] = Drawing {
+      @plans[piece].slots[size].drawing = Drawing {
         outline: imported.outline(naming.names),
         grain_angle: imported.grain_angle,
         line: naming.line,

@@ -38,20 +38,19 @@ data Drawing { outline: Outline, grain_angle: F64, line: Int }
 // A name for each of an imported outline's turn points. It's empty if the point isn't a corner.
 data Naming { names: List<Text>, line: Int }
 
-// What's needed to measure a piece. It needs an outline in each of `sizes`, and its lists have an
-// item for each of those.
-data Plan {
+// The place for one of a piece's outlines. `line` is that of the statement that calls for it. A
+// typed outline has just a drawing. An imported one gets its drawing once its corners have been
+// named.
+data Slot {
+  size: Text,
   line: Int,
-  sizes: List<Text>,
-  ungraded_line: Int? = none,
-  allowance: Amount,
-  grain_angle: F64?,
-  imported_by_size: List<Imported?>,
-  naming_by_size: List<Naming?>,
-  drawing_by_size: List<Drawing?>,
+  imported: Imported? = none,
+  naming: Naming? = none,
+  drawing: Drawing? = none,
 }
 
-fn Plan.is_ungraded(self) -> Bool { @ungraded_line is not none }
+// What's needed to measure a piece. It has a slot for each of the sizes that the roster gives it.
+data Plan { line: Int, allowance: Amount, grain_angle: F64?, slots: List<Slot> = [] }
 
 // The grain of a typed outline whose piece doesn't give one.
 const default_grain_angle = 90.0
@@ -126,16 +125,7 @@ fn Reader.read_piece(edit self, edit words: Statement) {
 
   allowance = given_allowance else fail words.mistake("piece {name} needs an `allowance`")
   @piece_indexes[name] = @plans.size
-  @plans.push(Plan {
-    line: words.line(),
-    sizes: @garment.sizes,
-    allowance,
-    grain_angle,
-    imported_by_size: List<Imported?>.filled(@garment.sizes.size, none),
-    naming_by_size: List<Naming?>.filled(@garment.sizes.size, none),
-    drawing_by_size: List<Drawing?>.filled(@garment.sizes.size, none),
-  })
-
+  @plans.push(Plan { line: words.line(), allowance, grain_angle })
   @roster.pieces.push(Name.of(name))
   @garment.pieces.push(Piece { name, fabric })
 }
@@ -154,26 +144,30 @@ fn Reader.piece_named(self, name: Str, words: Statement) -> Int {
 fn Reader.read_ungraded(edit self, edit words: Statement) {
   name = words.word("a piece")
   piece = @piece_named(name, words)
-  edit plan = @plans[piece]
-  if plan.is_ungraded() { fail words.mistake("`ungraded` is given twice for {name}") }
+  if @roster.is_ungraded(piece) { fail words.mistake("`ungraded` is given twice for {name}") }
   size = words.word("a size")
   if words.has_more() {
     fail words.mistake("{name} is ungraded, so it takes just one size")
   }
 
   @roster.ungraded[piece] = Name.of(size)
-  plan.ungraded_line = words.line()
-  plan.sizes = [size]
-  plan.imported_by_size = [none]
-  plan.naming_by_size = [none]
-  plan.drawing_by_size = [none]
+  @plans[piece].slots.push(Slot { size, line: words.line() })
+}
+
+// Each piece that isn't ungraded needs an outline in every size.
+fn Reader.add_graded_slots(edit self) {
+  for piece in 0..@plans.size {
+    if @roster.is_ungraded(piece) { continue }
+    line = @plans[piece].line
+    @plans[piece].slots = @garment.sizes.map(size => Slot { size, line })
+  }
 }
 
 // Why a piece can't have an outline in a size.
 fn Reader.wrong_size(self, piece: Int, size_name: Str) -> Text {
-  plan = @plans[piece]
-  if not plan.is_ungraded() { return "there's no size {size_name}" }
-  "{@garment.pieces[piece].name} is ungraded, so its one outline is in size {plan.sizes[0]}, "
+  if not @roster.is_ungraded(piece) { return "there's no size {size_name}" }
+  own_size = @plans[piece].slots[0].size
+  "{@garment.pieces[piece].name} is ungraded, so its one outline is in size {own_size}, "
     + "and not in {size_name}"
 }
 
@@ -181,8 +175,9 @@ fn Reader.read_outline(edit self, edit words: Statement) {
   name = words.word("a piece")
   piece = @piece_named(name, words)
   size_name = words.word("a size")
-  size = @plans[piece].sizes.find(size_name) else fail words.mistake(@wrong_size(piece, size_name))
-  if @plans[piece].drawing_by_size[size] is not none {
+  size = @plans[piece].slots.find_where(slot => slot.size == size_name)
+    else fail words.mistake(@wrong_size(piece, size_name))
+  if @plans[piece].slots[size].drawing is not none {
     fail words.mistake("{name} has two outlines in size {size_name}")
   }
 
@@ -191,7 +186,7 @@ fn Reader.read_outline(edit self, edit words: Statement) {
     points.push(words.take_as("X,Y or CORNER=X,Y or notch=X,Y, within 100000 of 0", drawn_of))
   }
 
-  @plans[piece].drawing_by_size[size] = Drawing {
+  @plans[piece].slots[size].drawing = Drawing {
     outline: Outline.of(points),
     grain_angle: @plans[piece].grain_angle else default_grain_angle,
     line: words.line(),
@@ -199,13 +194,14 @@ fn Reader.read_outline(edit self, edit words: Statement) {
 }
 
 fn Reader.drawing(self, piece: Int, size: Int) -> read Drawing {
-  if @plans[piece].drawing_by_size[size] is some(drawing) { return drawing }
-  message = "{@garment.pieces[piece].name} has no outline in size {@plans[piece].sizes[size]}"
-  fail Mistake { line: @plans[piece].ungraded_line else @plans[piece].line, message }
+  slot = @plans[piece].slots[size]
+  if slot.drawing is some(drawing) { return drawing }
+  message = "{@garment.pieces[piece].name} has no outline in size {slot.size}"
+  fail Mistake { line: slot.line, message }
 }
 
 fn Reader.about(self, piece: Int, size: Int, problem: Str) -> Text {
-  "{@garment.pieces[piece].name} in size {@plans[piece].sizes[size]}: {problem}"
+  "{@garment.pieces[piece].name} in size {@plans[piece].slots[size].size}: {problem}"
 }
 
 fn Reader.outline_mistake(self, piece: Int, size: Int, problem: Str) -> Mistake {
@@ -214,7 +210,7 @@ fn Reader.outline_mistake(self, piece: Int, size: Int, problem: Str) -> Mistake 
 
 // An imported outline's shape is in its export, though its corners are named in the pattern file.
 fn Reader.shape_mistake(self, piece: Int, size: Int, problem: Str) -> Mistake {
-  imported = @plans[piece].imported_by_size[size] else return @outline_mistake(piece, size, problem)
+  imported = @plans[piece].slots[size].imported else return @outline_mistake(piece, size, problem)
   Mistake { file: imported.file, line: imported.line, message: @about(piece, size, problem) }
 }
 
@@ -231,9 +227,10 @@ fn Reader.find_edges(edit self) {
   if @plans.is_empty() { fail Mistake { line: none, message: "there are no pieces" } }
   for piece in 0..@plans.size {
     names = @edge_names(piece, 0)
-    for size in 1..@plans[piece].sizes.size {
+    for size in 1..@plans[piece].slots.size {
       if @edge_names(piece, size) != names {
-        problem = "it needs the same corners, in the same order, as size {@plans[piece].sizes[0]}"
+        problem =
+          "it needs the same corners, in the same order, as size {@plans[piece].slots[0].size}"
         fail @outline_mistake(piece, size, problem)
       }
     }
@@ -322,7 +319,7 @@ fn Reader.measure(edit self, piece: Int, size: Int) {
   }
 
   // An ungraded piece's one outline stands for every size.
-  copies = if @plans[piece].is_ungraded() { @garment.sizes.size } else { 1 }
+  copies = if @roster.is_ungraded(piece) { @garment.sizes.size } else { 1 }
   @garment.pieces[piece].area_by_size.grow_by(copies, line.area)
   for edge in line.edges {
     index = @edge_indexes.get(edge_name(name, edge.from, edge.to))
@@ -333,7 +330,7 @@ fn Reader.measure(edit self, piece: Int, size: Int) {
 
 fn Reader.measure_all(edit self) {
   for piece in 0..@plans.size {
-    for size in 0..@plans[piece].sizes.size { @measure(piece, size) }
+    for size in 0..@plans[piece].slots.size { @measure(piece, size) }
   }
 }
 
@@ -499,6 +496,7 @@ pub fn read_garment(source: Str, blocks: [Block] = []) -> Garment {
       fail Mistake { line: none, message: "there are no sizes" }
     }
 
+    if keyword is :ungraded { reader.add_graded_slots() }
     if keyword is :outline { reader.import_blocks(blocks) }
     if keyword is :corners {
       reader.draw_imports()

@@ -51,6 +51,8 @@ fn Roster.skips(self, block: Block) -> Bool {
   lists(@skipped, block.piece) or lists(@skipped, block.size)
 }
 
+pub fn Roster.is_ungraded(self, piece: Int) -> Bool { @ungraded.has(piece) }
+
 // The sizes that a piece has outlines in.
 pub fn Roster.sizes_of(self, piece: Int) -> List<Name> {
   if @ungraded.get(piece) is some(size) { [size] } else { @sizes }
