@@ -1,15 +1,6 @@
 // Puts the outlines from exports in their places among the pattern file's pieces and sizes.
 part of reader
 
-// Any word can be a name in `skip`, so nothing else would notice a statement that slipped under it.
-fn refuse_indented_statements(skip: Statement) {
-  for word in skip.continuations() {
-    if Keyword.from_name(word.text) is none { continue }
-    message = "it's indented under `skip`, but `{word.text}` starts a statement"
-    fail Mistake { line: word.line, message }
-  }
-}
-
 fn Reader.read_skip(edit self, edit words: Statement) {
   loop {
     @roster.skipped.push(Name.of(words.word("a piece or a size")))

@@ -14,8 +14,7 @@ import ./sewing_line
 import ./statement { Mistake, Statement }
 import ./units { Amount, Percent }
 
-// Statements are read in this order, whatever their order in the file, so each can refer to the
-// kinds before it.
+// The words that a statement can start with, in the order that they're read.
 type Keyword =
   | sizes
   | tolerance
@@ -31,6 +30,37 @@ type Keyword =
   | seam
   | opening
   | may_shrink
+
+// Refuses a statement that starts with any other word, or that has swallowed the one below it.
+fn keyword_of(words: Statement) -> Keyword {
+  keyword = Keyword.from_name(words.keyword()) else {
+    known = Keyword.all.map(other => other.name).join(", ")
+    fail words.mistake("expected one of {known}, but found `{words.keyword()}`")
+  }
+
+  // Any word can be a name in `skip`, so nothing else would notice a statement that slipped under
+  // it.
+  if keyword is :skip
+      and words.continuations().filter(word => Keyword.from_name(word.text) is not none).first()
+        is some(slipped) {
+    message = "it's indented under `skip`, but `{slipped.text}` starts a statement"
+    fail Mistake { line: slipped.line, message }
+  }
+
+  keyword
+}
+
+// A file's statements by their keywords. Those of one kind are in the file's order.
+type Statements = Map<Keyword, List<Statement>>
+
+fn statements_in(source: Str) -> Statements {
+  var statements = Statements()
+  for words in take statement.split(source) {
+    statements.get_or_insert(keyword_of(words), []).push(words)
+  }
+
+  statements
+}
 
 // The line is that of the statement that names its corners.
 data Drawing { outline: Outline, grain_angle: F64, line: Int }
@@ -459,53 +489,60 @@ fn Reader.read_may_shrink(edit self, edit words: Statement) {
   }
 }
 
-// `blocks` are those of all the exports, in order.
+fn Reader.read_statement(edit self, keyword: Keyword, edit words: Statement) {
+  match keyword {
+    :sizes => @read_sizes(edit words)
+    :tolerance => @read_tolerance(edit words)
+    :fabric => @read_fabric(edit words)
+    :piece => @read_piece(edit words)
+    :ungraded => @read_ungraded(edit words)
+    :skip => @read_skip(edit words)
+    :outline => @read_outline(edit words)
+    :corners => @read_corners(edit words)
+    :fold => @read_fold(edit words)
+    :allowance => @read_allowance(edit words)
+    :finished => @read_finished(edit words)
+    :seam => @read_seam(edit words)
+    :opening => @read_opening(edit words)
+    :may_shrink => @read_may_shrink(edit words)
+  }
+}
+
+// Reads all the statements of each kind in turn.
+fn Reader.read_all(edit self, keywords: [Keyword], edit statements: Statements) {
+  for keyword in keywords {
+    edit of_kind = statements.get(keyword) else continue
+    for edit words in of_kind { @read_statement(keyword, edit words) }
+  }
+}
+
+// Statements are read in this order, whatever their order in the file, so each can refer to the
+// kinds before it. `blocks` are those of all the exports, in order.
 pub fn read_garment(source: Str, blocks: [Block] = []) -> Garment {
-  var statements = statement.split(source), reader = Reader {}
-  for words in statements {
-    if Keyword.from_name(words.keyword()) is none {
-      known = Keyword.all.map(keyword => keyword.name).join(", ")
-      fail words.mistake("expected one of {known}, but found `{words.keyword()}`")
-    }
+  var statements = statements_in(source), reader = Reader {}
+  reader.read_all([:sizes], edit statements)
+  if reader.garment.sizes.is_empty() { fail Mistake { line: none, message: "there are no sizes" } }
 
-    if words.keyword() == Keyword.skip.name { refuse_indented_statements(words) }
-  }
+  // The pieces, and the sizes that each needs an outline in.
+  reader.read_all([:tolerance, :fabric, :piece, :ungraded], edit statements)
+  reader.add_graded_slots()
 
-  for keyword in Keyword.all {
-    for edit words in statements {
-      if words.keyword() != keyword.name { continue }
-      match keyword {
-        :sizes => reader.read_sizes(edit words)
-        :tolerance => reader.read_tolerance(edit words)
-        :fabric => reader.read_fabric(edit words)
-        :piece => reader.read_piece(edit words)
-        :ungraded => reader.read_ungraded(edit words)
-        :skip => reader.read_skip(edit words)
-        :outline => reader.read_outline(edit words)
-        :corners => reader.read_corners(edit words)
-        :fold => reader.read_fold(edit words)
-        :allowance => reader.read_allowance(edit words)
-        :finished => reader.read_finished(edit words)
-        :seam => reader.read_seam(edit words)
-        :opening => reader.read_opening(edit words)
-        :may_shrink => reader.read_may_shrink(edit words)
-      }
-    }
+  // Their outlines, typed or imported, and the edges between their corners.
+  reader.read_all([:skip, :outline], edit statements)
+  reader.import_blocks(blocks)
+  reader.read_all([:corners], edit statements)
+  reader.draw_imports()
+  reader.find_edges()
 
-    if reader.garment.sizes.is_empty() {
-      fail Mistake { line: none, message: "there are no sizes" }
-    }
+  // Their sewing lines.
+  reader.read_all([:fold, :allowance], edit statements)
+  reader.measure_all()
 
-    if keyword is :ungraded { reader.add_graded_slots() }
-    if keyword is :outline { reader.import_blocks(blocks) }
-    if keyword is :corners {
-      reader.draw_imports()
-      reader.find_edges()
-    }
+  // How they're sewn together.
+  reader.read_all([:finished, :seam], edit statements)
+  reader.links = Links.of(reader.garment)
 
-    if keyword is :allowance { reader.measure_all() }
-    if keyword is :seam { reader.links = Links.of(reader.garment) }
-  }
-
+  // What's asked of the finished garment.
+  reader.read_all([:opening, :may_shrink], edit statements)
   reader.garment
 }

@@ -291,6 +291,12 @@ test "a mistake in a statement is reported with its line" {
   expect mistake_in(one_panel() + "stitch").starts_with("line 5: expected one of sizes, ")
 }
 
+test "no kind of statement goes unread" {
+  keyword = each(Keyword.all)
+  unfinished = if keyword is :tolerance { "tolerance notch" } else { keyword.name }
+  expect mistake_in(one_panel() + unfinished).starts_with("line 5: ")
+}
+
 // One statement of each kind that a file of typed and graded outlines can have.
 fn every_statement() -> List<Text> {
   source = heading("M", ["a"]) + panel("a", "M", 200.0, 100.0)
