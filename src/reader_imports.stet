@@ -30,7 +30,7 @@ fn Reader.import_block(edit self, block: Block) {
     fail Mistake { file: block.file, line: block.line, message }
   }
 
-  @plans[piece].slots[size].imported = Imported.of(block, @plans[piece].grain_angle) catch e {
+  @plans[piece].slots[size].imported = BlockOutline.of(block, @plans[piece].grain_angle) catch e {
     fail Mistake { file: block.file, line: e.line, message: @about(piece, size, e.message) }
   }
 }
@@ -74,7 +74,7 @@ fn Reader.read_corners(edit self, edit words: Statement) {
 }
 
 // A size's own names for its turn points, or else those of the nearest size that has some.
-fn Reader.naming(self, piece: Int, size: Int, imported: Imported) -> Naming {
+fn Reader.naming(self, piece: Int, size: Int, imported: BlockOutline) -> Naming {
   plan = @plans[piece]
   leader = corners.leader(plan.slots.map(slot => slot.naming is not none), size) else {
     problem = "it's imported from {imported.origin()}, but the piece has no `corners`"

@@ -13,7 +13,7 @@ import ./units { Point }
 data Landing { index: Int, point: Point }
 
 // `turns` are indexes into the cut edge's points. The grain is in degrees from the x axis.
-pub type Imported {
+pub type BlockOutline {
   pub readonly file: Text,
   pub readonly line: Int,
   pub readonly grain_angle: F64,
@@ -95,7 +95,7 @@ fn notches_on(points: [Point], block: Block) -> List<Landing> {
 }
 
 // `given_grain` is the piece's own, from the pattern file.
-pub fn Imported.of(block: Block, given_grain: F64?) -> Imported {
+pub fn BlockOutline.of(block: Block, given_grain: F64?) -> BlockOutline {
   if block.figures.arc_line is some(line) {
     fail Mistake { line, message: "its cut edge has an arc (a bulge)" }
   }
@@ -104,14 +104,16 @@ pub fn Imported.of(block: Block, given_grain: F64?) -> Imported {
   turns = cut_edge.turn_points(block)
   notches = notches_on(cut_edge.points, block)
   grain_angle = given_grain else grain_angle_of(block)
-  Imported { file: block.file, line: block.line, grain_angle, cut_edge, turns, notches }
+  BlockOutline { file: block.file, line: block.line, grain_angle, cut_edge, turns, notches }
 }
 
 // Where it is, for a message about another file.
-pub fn Imported.origin(self) -> Text { "line {@line} of {@file}" }
+pub fn BlockOutline.origin(self) -> Text { "line {@line} of {@file}" }
 
 // They go anticlockwise.
-pub fn Imported.turn_points(self) -> List<Point> { @turns.map(index => @cut_edge.points[index]) }
+pub fn BlockOutline.turn_points(self) -> List<Point> {
+  @turns.map(index => @cut_edge.points[index])
+}
 
 fn is_on(wall: Segment, point: Point) -> Bool {
   nearest = plane.point_of(wall.nearest_to(plane.vector_of(point)))
@@ -120,7 +122,7 @@ fn is_on(wall: Segment, point: Point) -> Bool {
 }
 
 // The outline as it would be typed. There's a name for each turn point, which may be empty.
-pub fn Imported.outline(self, names: [Text]) -> Outline {
+pub fn BlockOutline.outline(self, names: [Text]) -> Outline {
   require names.size == @turns.size
 
   var drawing = @cut_edge.points.map(point => Drawn { point })
