@@ -3,7 +3,7 @@ part check_terms
 
 import ./coverage { Role }
 import ./ease
-import ./garment { Garment, Opening, Seam, Step }
+import ./garment { DirectedEdge, Garment, Opening, Seam }
 import ./grading { Shrinkage }
 import ./notches { Mark, Miss }
 import ./stretch
@@ -45,8 +45,8 @@ fn coverage_findings(garment: Garment) -> List<Finding> {
   })
 }
 
-fn piece_names(garment: Garment, steps: [Step]) -> Text {
-  var names = steps.map(step => garment.piece_of(step).name)
+fn piece_names(garment: Garment, path: [DirectedEdge]) -> Text {
+  var names = path.map(directed => garment.piece_of(directed).name)
   names.dedup()
   names.join(", ")
 }
@@ -68,21 +68,21 @@ fn stretch_fault(garment: Garment, seam: Seam, size: Int) -> Text? {
 }
 
 fn describe_mark(garment: Garment, mark: Mark) -> Text {
-  (piece, step) = (garment.piece_of(mark.step).name, mark.step)
+  (piece, directed) = (garment.piece_of(mark.directed).name, mark.directed)
   match mark.kind {
-    :notch => "the notch {mark.along} mm along {piece}:{step.from}-{step.to}"
-    :join => "the join at {piece}:{step.from}"
-    :start => "the start at {piece}:{step.from}"
-    :end => "the end at {piece}:{step.to}"
+    :notch => "the notch {mark.along} mm along {piece}:{directed.from}-{directed.to}"
+    :join => "the join at {piece}:{directed.from}"
+    :start => "the start at {piece}:{directed.from}"
+    :end => "the end at {piece}:{directed.to}"
   }
 }
 
 fn notch_fault(garment: Garment, miss: Miss) -> Text {
   gap = (miss.mark.at - miss.opposite.at).abs()
   if miss.mark.kind is :join {
-    step = miss.opposite.step
+    directed = miss.opposite.directed
     return "{describe_mark(garment, miss.mark)} is {gap} mm from the join opposite, "
-      + "at {garment.piece_of(step).name}:{step.from}"
+      + "at {garment.piece_of(directed).name}:{directed.from}"
   }
 
   "{describe_mark(garment, miss.mark)} is {gap} mm from the nearest mark opposite, "

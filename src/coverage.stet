@@ -1,7 +1,9 @@
 // Every edge has to be joined or declared finished exactly once.
-import ./garment { Garment, Seam, Step }
+import ./garment { DirectedEdge, Garment, Seam }
 
-spec fn times_in(steps: [Step], edge: Int) -> Int { steps.count(step => step.edge == edge) }
+spec fn times_in(path: [DirectedEdge], edge: Int) -> Int {
+  path.count(directed => directed.edge == edge)
+}
 
 spec fn times_joined(seams: [Seam], edge: Int) -> Int {
   seams.sum(seam => times_in(seam.first, edge) + times_in(seam.second, edge))
@@ -13,12 +15,12 @@ pub spec fn times_listed(garment: Garment, edge: Int) -> Int {
 
 pub type Role = seam(Text) | finished
 
-fn add_seam(edit roles: [List<Role>], name: Str, steps: [Step]) {
+fn add_seam(edit roles: [List<Role>], name: Str, path: [DirectedEdge]) {
   claim every edge in 0..roles.size {
-    roles[edge].size == (old roles)[edge].size + times_in(steps, edge)
+    roles[edge].size == (old roles)[edge].size + times_in(path, edge)
   }
 
-  for step in steps { roles[step.edge].push(:seam(name)) }
+  for directed in path { roles[directed.edge].push(:seam(name)) }
 }
 
 // What each edge is used for.
@@ -36,12 +38,12 @@ fn roles_by_edge(garment: Garment) -> List<List<Role>> {
     add_seam(edit roles, seam.name, seam.second)
   }
 
-  for at, step in garment.finished {
+  for at, directed in garment.finished {
     invariant every edge in 0..roles.size {
       roles[edge].size == times_joined(garment.seams, edge) + times_in(garment.finished[..at], edge)
     }
 
-    roles[step.edge].push(:finished)
+    roles[directed.edge].push(:finished)
   }
 
   roles

@@ -67,19 +67,19 @@ fn CutLine.smoothed(self) -> CutLine {
   CutLine { points: kept.map(index => @points[index]), sources: kept.map(index => @sources[index]) }
 }
 
-// The way that a line runs just before a point, if `step` is -1, or just after it, if it's 1.
+// The heading of a line just before a point, if `way` is -1, or just after it, if it's 1.
 // Jitter turns a short segment a long way, so that's taken together with any others that are in
 // line.
-fn heading_beside(line: [Vector], at: Int, step: Int) -> Vector {
-  var far = at + step
-  while plane.distance(line[at], line[far]) < min_span and line.get(far + step) is some(further) {
+fn heading_beside(line: [Vector], at: Int, way: Int) -> Vector {
+  var far = at + way
+  while plane.distance(line[at], line[far]) < min_span and line.get(far + way) is some(further) {
     chord = Segment { from: line[at], to: further }
     between = line[min(at, far)..max(at, far) + 1]
     if between.any(point => chord.distance_to(point) > jitter) { break }
-    far += step
+    far += way
   }
 
-  (line[far] - line[at]).normalize_or_zero().scale(F64(step))
+  (line[far] - line[at]).normalize_or_zero().scale(F64(way))
 }
 
 // An outline's edges and their cut lines, going anticlockwise, so that the piece is on their left.

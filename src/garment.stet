@@ -54,18 +54,27 @@ pub fn Measured.bends_toward(self, from: Str, to: Str) -> List<Bend> {
 
 pub data Edge { name: Text, piece: Int, by_size: List<Measured> = [], may_shrink: Bool = false }
 
-// An edge, followed from one named corner to the other.
-pub data Step { edge: Int, from: Text, to: Text }
+// An edge, followed from one named corner to the other. A list of them is a path.
+pub data DirectedEdge { edge: Int, from: Text, to: Text }
 
 // The two sides are sewn together from their first corners to their last.
-pub data Seam { name: Text, first: List<Step>, second: List<Step>, ease: Ease, tolerance: Amount }
+pub data Seam {
+  name: Text,
+  first: List<DirectedEdge>,
+  second: List<DirectedEdge>,
+  ease: Ease,
+  tolerance: Amount,
+}
 
 // An edge here is one that's in no seam.
-pub type OpeningPart = edge(Step) | seam(Int)
+pub type OpeningPart = edge(DirectedEdge) | seam(Int)
 
 // An edge is the same part from either end.
 pub fn OpeningPart.is_same(self, other: OpeningPart) -> Bool {
-  if self is :edge(step) and other is :edge(other_step) { return step.edge == other_step.edge }
+  if self is :edge(directed) and other is :edge(other_directed) {
+    return directed.edge == other_directed.edge
+  }
+
   self == other
 }
 
@@ -93,33 +102,35 @@ pub data Garment {
   pieces: List<Piece> = [],
   edges: List<Edge> = [],
   seams: List<Seam> = [],
-  finished: List<Step> = [],
+  finished: List<DirectedEdge> = [],
   openings: List<Opening> = [],
   unchecked: Unchecked = Unchecked {},
 }
 
-pub fn Garment.measured(self, step: Step, size: Int) -> read Measured {
-  @edges[step.edge].by_size[size]
+pub fn Garment.measured(self, directed: DirectedEdge, size: Int) -> read Measured {
+  @edges[directed.edge].by_size[size]
 }
 
-pub fn Garment.piece_of(self, step: Step) -> read Piece { @pieces[@edges[step.edge].piece] }
+pub fn Garment.piece_of(self, directed: DirectedEdge) -> read Piece {
+  @pieces[@edges[directed.edge].piece]
+}
 
-// What's known of a step in one size. Claims need an answer even for an index that's out of range.
-pub spec fn Garment.known(self, step: Step, size: Int) -> Measured {
+// What's known of an edge in one size. Claims need an answer even for an index that's out of range.
+pub spec fn Garment.known(self, directed: DirectedEdge, size: Int) -> Measured {
   nothing = Measured { length: 0, with_grain: 0, notches: [] }
-  edge = @edges.get(step.edge) else return nothing
+  edge = @edges.get(directed.edge) else return nothing
   edge.by_size.get(size) else nothing
 }
 
 // A side's length, in hundredths of a millimetre.
-pub spec fn Garment.hundredths(self, steps: [Step], size: Int) -> Int {
-  steps.sum(step => @known(step, size).length.units)
+pub spec fn Garment.hundredths(self, path: [DirectedEdge], size: Int) -> Int {
+  path.sum(directed => @known(directed, size).length.units)
 }
 
-pub fn Garment.length(self, steps: [Step], size: Int) -> Length {
-  claim result.units == @hundredths(steps, size)
+pub fn Garment.length(self, path: [DirectedEdge], size: Int) -> Length {
+  claim result.units == @hundredths(path, size)
 
-  steps.sum(step => @measured(step, size).length)
+  path.sum(directed => @measured(directed, size).length)
 }
 
 // An edge has the same name from either end.

@@ -3,7 +3,7 @@ import ./garment { Edge, Garment }
 import ./units { Length }
 
 // The largest of the sizes below this one, if this one falls short of it by more than the
-// tolerance. Looking at them all catches a run of small steps down.
+// tolerance. Looking at them all catches a run of small losses.
 pub fn larger_below(by_size: [Length], size: Int, tolerance: Length) -> Int? {
   require 0 <= size < by_size.size
   claim (result is none) == every below in 0..size { by_size[below] - by_size[size] <= tolerance }

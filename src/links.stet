@@ -1,16 +1,16 @@
 // Finds an opening that goes round one piece in two places, and so may count the way round twice.
 import graph { UnionFind }
-import ./garment { Garment, OpeningPart, Seam, Step }
+import ./garment { DirectedEdge, Garment, OpeningPart, Seam }
 import ./notches
 
 data Corner { piece: Int, name: Text }
 
-fn start_of(garment: Garment, step: Step) -> Corner {
-  Corner { piece: garment.edges[step.edge].piece, name: step.from }
+fn start_of(garment: Garment, directed: DirectedEdge) -> Corner {
+  Corner { piece: garment.edges[directed.edge].piece, name: directed.from }
 }
 
-fn end_of(garment: Garment, step: Step) -> Corner {
-  Corner { piece: garment.edges[step.edge].piece, name: step.to }
+fn end_of(garment: Garment, directed: DirectedEdge) -> Corner {
+  Corner { piece: garment.edges[directed.edge].piece, name: directed.to }
 }
 
 // Sets of corners that are linked to each other.
@@ -37,8 +37,8 @@ fn Links.sew(edit self, garment: Garment, seam: Seam) {
     }
   }
 
-  for (step, opposite) in notches.facing_joins(garment, seam) {
-    @link(start_of(garment, step), start_of(garment, opposite))
+  for (directed, opposite) in notches.facing_joins(garment, seam) {
+    @link(start_of(garment, directed), start_of(garment, opposite))
   }
 }
 
@@ -52,7 +52,7 @@ pub fn Links.of(garment: Garment) -> Links {
 // A seam's sides start together and end together, so either will do for its ends.
 fn ends_of(garment: Garment, part: OpeningPart) -> (Corner, Corner) {
   match part {
-    :edge(step) => (start_of(garment, step), end_of(garment, step))
+    :edge(directed) => (start_of(garment, directed), end_of(garment, directed))
     :seam(index) => {
       side = garment.seams[index].first
       (start_of(garment, side[0]), end_of(garment, side[side.size - 1]))
@@ -61,12 +61,12 @@ fn ends_of(garment: Garment, part: OpeningPart) -> (Corner, Corner) {
 }
 
 fn pieces_in(garment: Garment, part: OpeningPart) -> List<Int> {
-  steps: List<Step> = match part {
-    :edge(step) => [step]
+  path: List<DirectedEdge> = match part {
+    :edge(directed) => [directed]
     :seam(index) => garment.seams[index].first + garment.seams[index].second
   }
 
-  steps.map(step => garment.edges[step.edge].piece)
+  path.map(directed => garment.edges[directed.edge].piece)
 }
 
 // Two parts that use the same piece, and aren't linked end to end.

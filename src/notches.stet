@@ -1,14 +1,14 @@
 // Compares what an operator can see along the two sides of a seam.
-import ./garment { Garment, Measured, Seam, Step }
+import ./garment { DirectedEdge, Garment, Measured, Seam }
 import ./units { Amount, Length }
 
 // A join is where one piece, or one stretch of a piece's outline, gives way to the next.
 pub type Kind = notch | join | start | end
 
-// `at` is measured from the start of the sewn seam, and `along` from the start of the step.
-pub data Mark { kind: Kind, at: Length, step: Step, along: Length }
+// `at` is measured from the start of the sewn seam, and `along` from the start of its edge.
+pub data Mark { kind: Kind, at: Length, directed: DirectedEdge, along: Length }
 
-fn runs_on(garment: Garment, before: Step, after: Step) -> Bool {
+fn runs_on(garment: Garment, before: DirectedEdge, after: DirectedEdge) -> Bool {
   before.to == after.from and garment.edges[before.edge].piece == garment.edges[after.edge].piece
 }
 
@@ -19,13 +19,13 @@ spec fn places(marks: [Mark]) -> [Place] {
   marks.map(mark => Place { kind: mark.kind, at: mark.at.units })
 }
 
-spec fn is_join(garment: Garment, before: Step, after: Step) -> Bool {
+spec fn is_join(garment: Garment, before: DirectedEdge, after: DirectedEdge) -> Bool {
   before.to != after.from
     or garment.edges.get(before.edge)?.piece != garment.edges.get(after.edge)?.piece
 }
 
-spec fn notch_places(edge: Measured, step: Step, start: Int) -> [Place] {
-  if step.from < step.to {
+spec fn notch_places(edge: Measured, directed: DirectedEdge, start: Int) -> [Place] {
+  if directed.from < directed.to {
     edge.notches.map(notch => Place { kind: :notch, at: start + notch.units })
   } else {
     edge.notches.reversed()
@@ -34,9 +34,9 @@ spec fn notch_places(edge: Measured, step: Step, start: Int) -> [Place] {
 }
 
 // What an operator sees along a side, apart from its end.
-spec fn seen_along(garment: Garment, steps: [Step], size: Int) -> [Place] {
-  last = steps.last() else return []
-  before = steps[..steps.size - 1]
+spec fn seen_along(garment: Garment, path: [DirectedEdge], size: Int) -> [Place] {
+  last = path.last() else return []
+  before = path[..path.size - 1]
   start = garment.hundredths(before, size)
   notches = notch_places(garment.known(last, size), last, start)
   previous = before.last() else return [Place { kind: :start, at: 0 }] + notches
@@ -49,37 +49,47 @@ spec fn seen_along(garment: Garment, steps: [Step], size: Int) -> [Place] {
   seen_along(garment, before, size) + join + notches
 }
 
-fn notch_marks(edge: Measured, step: Step, start: Length) -> List<Mark> {
-  claim places(result) == notch_places(edge, step, start.units)
+fn notch_marks(edge: Measured, directed: DirectedEdge, start: Length) -> List<Mark> {
+  claim places(result) == notch_places(edge, directed, start.units)
 
-  edge.notches_toward(step.from, step.to)
-    .map(along => Mark { kind: :notch, at: start + along, step, along })
+  edge.notches_toward(directed.from, directed.to)
+    .map(along => Mark { kind: :notch, at: start + along, directed, along })
 }
 
 // One side's marks in order, as it lies flat.
-fn marks_on(garment: Garment, steps: [Step], size: Int) -> List<Mark> {
-  claim if steps.size > 0 {
+fn marks_on(garment: Garment, path: [DirectedEdge], size: Int) -> List<Mark> {
+  claim if path.size > 0 {
     places(result)
-      == seen_along(garment, steps, size)
-        + [Place { kind: :end, at: garment.hundredths(steps, size) }]
+      == seen_along(garment, path, size)
+        + [Place { kind: :end, at: garment.hundredths(path, size) }]
   }
 
   var marks = List<Mark>(), done: Length = 0
-  for index, step in steps {
-    invariant done.units == garment.hundredths(steps[..index], size)
-    invariant places(marks) == seen_along(garment, steps[..index], size)
+  for index, directed in path {
+    invariant done.units == garment.hundredths(path[..index], size)
+    invariant places(marks) == seen_along(garment, path[..index], size)
 
-    if index == 0 or not runs_on(garment, steps[index - 1], step) {
-      marks.push(Mark { kind: if index == 0 { :start } else { :join }, at: done, step, along: 0 })
+    if index == 0 or not runs_on(garment, path[index - 1], directed) {
+      marks.push(Mark {
+        kind: if index == 0 { :start } else { :join },
+        at: done,
+        directed,
+        along: 0,
+      })
     }
 
-    edge = garment.measured(step, size)
-    marks.append(notch_marks(edge, step, done))
+    edge = garment.measured(directed, size)
+    marks.append(notch_marks(edge, directed, done))
     done += edge.length
   }
 
-  if steps.last() is some(step) {
-    marks.push(Mark { kind: :end, at: done, step, along: garment.measured(step, size).length })
+  if path.last() is some(directed) {
+    marks.push(Mark {
+      kind: :end,
+      at: done,
+      directed,
+      along: garment.measured(directed, size).length,
+    })
   }
 
   marks
@@ -113,16 +123,16 @@ fn eased_marks(garment: Garment, seam: Seam, size: Int) -> List<Mark> {
     .map(mark => Mark { ..mark, at: scaled(mark.at, sewn, target) })
 }
 
-// The joins on opposite sides that line up in every size, as the steps that start at them.
-pub fn facing_joins(garment: Garment, seam: Seam) -> List<(Step, Step)> {
-  var pairs = List<(Step, Step)>()
+// The joins on opposite sides that line up in every size, as the edges that start at them.
+pub fn facing_joins(garment: Garment, seam: Seam) -> List<(DirectedEdge, DirectedEdge)> {
+  var pairs = List<(DirectedEdge, DirectedEdge)>()
   for size in 0..garment.sizes.size {
     opposite = marks_on(garment, seam.second, size).filter(mark => mark.kind is :join)
-    var facing = List<(Step, Step)>()
+    var facing = List<(DirectedEdge, DirectedEdge)>()
     for join in eased_marks(garment, seam, size).filter(mark => mark.kind is :join) {
       for other in opposite {
         if (other.at - join.at).abs() <= garment.tolerances.notch {
-          facing.push((join.step, other.step))
+          facing.push((join.directed, other.directed))
         }
       }
     }

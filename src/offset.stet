@@ -31,22 +31,22 @@ pub fn Track.point_at(self, distance: F64) -> Vector {
 // heading says nothing of which way the track goes.
 const min_segment = 0.2
 
-// How far it is from `from` to the first place that's opposite a point, going forward if `step` is
-// 1 and back if it's -1. It's zero if that way leads away from the point.
-fn Track.gap_to(self, point: Vector, from: F64, step: Int) -> F64 {
+// How far it is from `from` to the first place that's opposite a point, going forward if `way` is
+// 1 and back if it's -1. It's zero if that leads away from the point.
+fn Track.gap_to(self, point: Vector, from: F64, way: Int) -> F64 {
   var at = @segment_at(from), gap = 0.0
   loop {
-    (start, end) = ((@distances[at] - from) * F64(step), (@distances[at + 1] - from) * F64(step))
+    (start, end) = ((@distances[at] - from) * F64(way), (@distances[at + 1] - from) * F64(way))
     (near, far) = (max(min(start, end), 0.0), max(start, end))
-    foot = start + (point - @points[at]).dot(@headings[at]) * F64(step)
-    is_last = @headings.get(at + step) is none
+    foot = start + (point - @points[at]).dot(@headings[at]) * F64(way)
+    is_last = @headings.get(at + way) is none
     if is_last or far - near >= min_segment {
       if foot <= near { return gap }
       if is_last or foot <= far { return foot }
       gap = far
     }
 
-    at += step
+    at += way
   }
 }
 

@@ -4,7 +4,9 @@ part reader_imports, reader_pieces
 import ./corners
 import ./dxf { Block }
 import ./ease { Difference, Ease }
-import ./garment { Edge, Fabric, Garment, Opening, OpeningPart, Piece, Seam, Step, edge_name }
+import ./garment {
+  DirectedEdge, Edge, Fabric, Garment, Opening, OpeningPart, Piece, Seam, edge_name,
+}
 import ./block_outline { BlockOutline }
 import ./links { Links }
 import ./names { Name }
@@ -114,7 +116,7 @@ fn Reader.piece_named(self, name: Str, words: Statement) -> Int {
 }
 
 // The edges that a word such as `front:hem-armpit-shoulder` passes along.
-fn Reader.path(self, word: Str, words: Statement) -> List<Step> {
+fn Reader.path(self, word: Str, words: Statement) -> List<DirectedEdge> {
   (piece, after_piece) = word.cut(':')
   corners = (after_piece else "").split('-').list()
   if corners.size < 2 {
@@ -127,31 +129,31 @@ fn Reader.path(self, word: Str, words: Statement) -> List<Step> {
     (from, to) = (corners[at], corners[at + 1])
     edge = @edge_indexes.get(edge_name(piece, from, to))
       else fail words.mistake("{piece} has no edge from `{from}` to `{to}`")
-    Step { edge, from, to }
+    DirectedEdge { edge, from, to }
   })
 }
 
 // Reads one or more paths, up to a word that isn't one.
-fn Reader.read_paths(self, edit words: Statement) -> List<Step> {
-  var steps = List<Step>()
-  while steps.is_empty() or (words.peek() is some(next) and next.has(':')) {
+fn Reader.read_paths(self, edit words: Statement) -> List<DirectedEdge> {
+  var path = List<DirectedEdge>()
+  while path.is_empty() or (words.peek() is some(next) and next.has(':')) {
     word = words.word("an edge")
-    steps.append(@path(word, words))
+    path.append(@path(word, words))
   }
 
-  steps
+  path
 }
 
 // Reads one or more paths, to the end of the statement.
-fn Reader.read_edges(self, edit words: Statement) -> List<Step> {
-  var steps = @read_paths(edit words)
-  while words.has_more() { steps.append(@read_paths(edit words)) }
-  steps
+fn Reader.read_edges(self, edit words: Statement) -> List<DirectedEdge> {
+  var path = @read_paths(edit words)
+  while words.has_more() { path.append(@read_paths(edit words)) }
+  path
 }
 
-fn Reader.set_allowance(edit self, steps: [Step], allowance: Amount, words: Statement) {
-  for step in steps {
-    name = @garment.edges[step.edge].name
+fn Reader.set_allowance(edit self, path: [DirectedEdge], allowance: Amount, words: Statement) {
+  for directed in path {
+    name = @garment.edges[directed.edge].name
     if @allowances.get_or_insert(name, allowance) != allowance {
       fail words.mistake("{name} has two different allowances")
     }
@@ -160,15 +162,15 @@ fn Reader.set_allowance(edit self, steps: [Step], allowance: Amount, words: Stat
 
 fn Reader.read_allowance(edit self, edit words: Statement) {
   allowance = words.amount()
-  steps = @read_edges(edit words)
-  @set_allowance(steps, allowance, words)
+  path = @read_edges(edit words)
+  @set_allowance(path, allowance, words)
 }
 
 // A fold is a finished edge with no allowance.
 fn Reader.read_fold(edit self, edit words: Statement) {
-  steps = @read_edges(edit words)
-  @set_allowance(steps, 0, words)
-  @garment.finished.append(steps)
+  path = @read_edges(edit words)
+  @set_allowance(path, 0, words)
+  @garment.finished.append(path)
 }
 
 fn Reader.read_finished(edit self, edit words: Statement) {
@@ -229,21 +231,21 @@ fn Reader.opening_parts(self, word: Str, words: Statement) -> List<OpeningPart> 
     return [:seam(@seam_indexes.get(word) else fail words.mistake("there's no seam named {word}"))]
   }
 
-  @path(word, words).map(step => {
+  @path(word, words).map(directed => {
     for seam in @garment.seams {
-      if (seam.first + seam.second).any(joined => joined.edge == step.edge) {
-        name = @garment.edges[step.edge].name
+      if (seam.first + seam.second).any(joined => joined.edge == directed.edge) {
+        name = @garment.edges[directed.edge].name
         fail words.mistake("{name} is in seam {seam.name}, so list that seam instead")
       }
     }
 
-    OpeningPart.edge(step)
+    OpeningPart.edge(directed)
   })
 }
 
 fn Reader.part_name(self, part: OpeningPart) -> Text {
   match part {
-    :edge(step) => "{@garment.piece_of(step).name}:{step.from}-{step.to}"
+    :edge(directed) => "{@garment.piece_of(directed).name}:{directed.from}-{directed.to}"
     :seam(index) => @garment.seams[index].name
   }
 }
@@ -291,7 +293,7 @@ fn Reader.read_may_shrink(edit self, edit words: Statement) {
   loop {
     word = words.word("an edge or a piece")
     if word.has(':') {
-      for step in @path(word, words) { @garment.edges[step.edge].may_shrink = true }
+      for directed in @path(word, words) { @garment.edges[directed.edge].may_shrink = true }
     } else {
       @garment.pieces[@piece_named(word, words)].may_shrink = true
     }

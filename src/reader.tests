@@ -60,7 +60,7 @@ test "folds, finishes and leave to shrink add up, and cover whole paths" {
     one_panel()
       + "fold a:ne-nw\nfold a:se-sw\nfinished a:ne-se\nfinished a:sw-nw-ne\nmay_shrink a:ne-nw-sw"
   )
-  expect garment.finished.map(step => step.edge).sorted() == [0, 0, 1, 2, 3]
+  expect garment.finished.map(directed => directed.edge).sorted() == [0, 0, 1, 2, 3]
   expect garment.edges.map(edge => edge.may_shrink) == [true, false, true, false]
   expect not garment.pieces[0].may_shrink
 }

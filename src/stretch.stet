@@ -1,6 +1,6 @@
 // How far edges can be pulled, and whether that's far enough.
 import ./ease { share_of }
-import ./garment { Edge, Fabric, Garment, Opening, OpeningPart, Seam, Step }
+import ./garment { DirectedEdge, Edge, Fabric, Garment, Opening, OpeningPart, Seam }
 import ./layers { Strip }
 import ./units { Amount, Length, Percent }
 
@@ -26,17 +26,17 @@ spec fn keeps_to_own_fabric(garment: Garment, edge: Edge, size: Int, reach: Leng
 
 // An edge only stretches evenly from one bend to the next. The strips are differences of running
 // totals, so rounding loses nothing.
-fn edge_strips(garment: Garment, step: Step, size: Int) -> List<Strip> {
+fn edge_strips(garment: Garment, directed: DirectedEdge, size: Int) -> List<Strip> {
   claim keeps_to_own_fabric(
     garment,
-    garment.edges[step.edge],
+    garment.edges[directed.edge],
     size,
     result.sum(strip => strip.reach),
   )
 
-  (edge, fabric) = (garment.measured(step, size), garment.piece_of(step).fabric)
+  (edge, fabric) = (garment.measured(directed, size), garment.piece_of(directed).fabric)
   var found = List<Strip>(), done = Strip { length: 0, reach: 0 }
-  for bend in edge.bends_toward(step.from, step.to) {
+  for bend in edge.bends_toward(directed.from, directed.to) {
     invariant found.sum(strip => strip.reach) == done.reach
 
     so_far = Strip { length: bend.at, reach: stretched_line(bend.at, bend.with_grain, fabric) }
@@ -49,15 +49,15 @@ fn edge_strips(garment: Garment, step: Step, size: Int) -> List<Strip> {
   found
 }
 
-fn strips(garment: Garment, steps: [Step], size: Int) -> List<Strip> {
+fn strips(garment: Garment, path: [DirectedEdge], size: Int) -> List<Strip> {
   claim result.sum(strip => strip.reach)
-    == steps.sum(step => edge_strips(garment, step, size).sum(strip => strip.reach))
+    == path.sum(directed => edge_strips(garment, directed, size).sum(strip => strip.reach))
 
-  steps.flat_map(step => edge_strips(garment, step, size))
+  path.flat_map(directed => edge_strips(garment, directed, size))
 }
 
-pub fn stretched(garment: Garment, steps: [Step], size: Int) -> Length {
-  strips(garment, steps, size).sum(strip => strip.reach)
+pub fn stretched(garment: Garment, path: [DirectedEdge], size: Int) -> Length {
+  strips(garment, path, size).sum(strip => strip.reach)
 }
 
 // Whether a side that's to be stretched onto the other won't go that far.
@@ -77,8 +77,12 @@ fn stitched_reach(take fabric: List<List<Strip>>, sewn: Length, stitching: Perce
   layers.reach_together(fabric, sewn)
 }
 
-fn edge_reach(garment: Garment, step: Step, stitching: Percent?, size: Int) -> Length {
-  stitched_reach([edge_strips(garment, step, size)], garment.measured(step, size).length, stitching)
+fn edge_reach(garment: Garment, directed: DirectedEdge, stitching: Percent?, size: Int) -> Length {
+  stitched_reach(
+    [edge_strips(garment, directed, size)],
+    garment.measured(directed, size).length,
+    stitching,
+  )
 }
 
 fn seam_reach(garment: Garment, seam: Seam, stitching: Percent?, size: Int) -> Length {
@@ -87,8 +91,8 @@ fn seam_reach(garment: Garment, seam: Seam, stitching: Percent?, size: Int) -> L
 }
 
 fn part_reach(garment: Garment, part: OpeningPart, stitching: Percent?, size: Int) -> Length {
-  claim if part is :edge(step) {
-    keeps_to_own_fabric(garment, garment.edges[step.edge], size, result)
+  claim if part is :edge(directed) {
+    keeps_to_own_fabric(garment, garment.edges[directed.edge], size, result)
   }
 
   // A seam opens no further than either of its sides.
@@ -103,7 +107,7 @@ fn part_reach(garment: Garment, part: OpeningPart, stitching: Percent?, size: In
   }
 
   match part {
-    :edge(step) => edge_reach(garment, step, stitching, size)
+    :edge(directed) => edge_reach(garment, directed, stitching, size)
     :seam(index) => seam_reach(garment, garment.seams[index], stitching, size)
   }
 }
