@@ -10,7 +10,7 @@ import ./statement { Mistake }
 import ./units { Point }
 
 // A place on the cut edge, at the point that has this index or on the way to the next.
-data Landing { index: Int, point: Point }
+data Spot { index: Int, point: Point }
 
 // `turns` are indexes into the cut edge's points. The grain is in degrees from the x axis.
 pub type BlockOutline {
@@ -19,7 +19,7 @@ pub type BlockOutline {
   pub readonly grain_angle: F64,
   cut_edge: Ring,
   turns: List<Int>,
-  notches: List<Landing>,
+  notches: List<Spot>,
 }
 
 // A grain line means the same from either end, so this always points upward, or else to the right.
@@ -53,7 +53,7 @@ fn grain_angle_of(block: Block) -> F64 {
 const notch_reach = 5.0 + 1e-9
 
 // The nearest place on the cut edge, if that's in reach.
-fn landing_of(notch: Point, points: [Point], segments: [Segment]) -> Landing? {
+fn nearest_spot(notch: Point, points: [Point], segments: [Segment]) -> Spot? {
   place = plane.vector_of(notch)
   index = try segments.find_min_by(segment => (segment.nearest_to(place) - place).length_squared())
   nearest = segments[index].nearest_to(place)
@@ -61,11 +61,11 @@ fn landing_of(notch: Point, points: [Point], segments: [Segment]) -> Landing? {
 
   point = plane.point_of(nearest) else panic("it's between two drawn points")
   next = (index + 1) % points.size
-  Landing { index: if point == points[next] { next } else { index }, point }
+  Spot { index: if point == points[next] { next } else { index }, point }
 }
 
 // They're in order round the cut edge, without repeats.
-fn notches_on(points: [Point], block: Block) -> List<Landing> {
+fn notch_spots(points: [Point], block: Block) -> List<Spot> {
   segments = List.filled_by(points.size, at => {
     Segment {
       from: plane.vector_of(points[at]),
@@ -73,22 +73,20 @@ fn notches_on(points: [Point], block: Block) -> List<Landing> {
     }
   })
 
-  var landings = List<Landing>()
+  var spots = List<Spot>()
   for notch in block.figures.notches {
     point = ring.point_of(notch.at, block.units)
       else fail Mistake { line: notch.line, message: "a notch isn't within 100000 mm of 0" }
-    landings.push(landing_of(point, points, segments) else {
+    spots.push(nearest_spot(point, points, segments) else {
       message = "the notch at {plane.point_text(point)} is over 5 mm from its cut edge"
       fail Mistake { line: notch.line, message }
     })
   }
 
-  landings.sort_by(found => (found.index, plane.squared_gap(points[found.index], found.point)))
-  var distinct = List<Landing>()
-  for landing in landings {
-    if not distinct.any(other => nearby.coincide(other.point, landing.point)) {
-      distinct.push(landing)
-    }
+  spots.sort_by(found => (found.index, plane.squared_gap(points[found.index], found.point)))
+  var distinct = List<Spot>()
+  for spot in spots {
+    if not distinct.any(other => nearby.coincide(other.point, spot.point)) { distinct.push(spot) }
   }
 
   distinct
@@ -102,7 +100,7 @@ pub fn BlockOutline.of(block: Block, given_grain: F64?) -> BlockOutline {
 
   cut_edge = Ring.of(block)
   turns = cut_edge.turn_points(block)
-  notches = notches_on(cut_edge.points, block)
+  notches = notch_spots(cut_edge.points, block)
   grain_angle = given_grain else grain_angle_of(block)
   BlockOutline { file: block.file, line: block.line, grain_angle, cut_edge, turns, notches }
 }

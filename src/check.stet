@@ -18,8 +18,8 @@ fn unchecked_findings(garment: Garment) -> List<Finding> {
   fault = "it's in an export, but isn't checked"
   garment.unchecked.pieces.map(piece => Finding { subject: "piece {piece.spelling}", fault })
     + garment.unchecked.sizes.map(size => Finding { subject: "size {size.spelling}", fault })
-    + garment.unchecked.strays.map(stray => {
-      Finding { subject: "piece {stray.piece.spelling}, size {stray.size.spelling}", fault }
+    + garment.unchecked.leftovers.map(leftover => {
+      Finding { subject: "piece {leftover.piece.spelling}, size {leftover.size.spelling}", fault }
     })
 }
 

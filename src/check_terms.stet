@@ -9,15 +9,15 @@ spec fn mentions(found: [Finding], subject: [u8]) -> Bool {
 spec fn names_unchecked(found: [Finding], garment: Garment) -> Bool {
   (every piece in garment.unchecked.pieces { mentions(found, "piece {piece.spelling}".bytes) })
     and (every size in garment.unchecked.sizes { mentions(found, "size {size.spelling}".bytes) })
-    and every stray in garment.unchecked.strays {
-      mentions(found, "piece {stray.piece.spelling}, size {stray.size.spelling}".bytes)
+    and every leftover in garment.unchecked.leftovers {
+      mentions(found, "piece {leftover.piece.spelling}, size {leftover.size.spelling}".bytes)
     }
 }
 
 spec fn exports_are_sound(garment: Garment) -> Bool {
   garment.unchecked.pieces.is_empty()
     and garment.unchecked.sizes.is_empty()
-    and garment.unchecked.strays.is_empty()
+    and garment.unchecked.leftovers.is_empty()
 }
 
 spec fn names_misused_edges(found: [Finding], garment: Garment) -> Bool {

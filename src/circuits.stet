@@ -21,9 +21,9 @@ fn Course.reversed(self) -> Course {
 // An edge's course between the meetings at its two ends, or none if the allowances swallow it.
 fn course_of(edge: CutEdge, take inset: Inset, first: Meeting, last: Meeting) -> Course? {
   (start, end) = (first.start, last.end)
-  if end - start < point_size { return none }
+  if end - start < min_point_gap { return none }
   inset.moved.track = try inset.moved.track.without(first.skipped_after, last.skipped_before)
-  notches = notches_on(edge, inset.cut, inset.moved, start, end)
+  notches = notch_landings(edge, inset.cut, inset.moved, start, end)
   Course { from: edge.from, to: edge.to, track: inset.moved.track, start, end, notches }
 }
 
@@ -67,6 +67,6 @@ fn Circuit.area(self) -> F64 {
   if self_contact(ring) is some(point) { fail Problem.no_room_at(plane.vector_of(point)) }
 
   area = plane.signed_area(ring) * @inward
-  if area < point_size * point_size { fail Problem.no_room }
+  if area < min_point_gap * min_point_gap { fail Problem.no_room }
   area
 }

@@ -3,7 +3,11 @@ part of sewing_line
 
 // Points that are closer than this, in millimetres, are one point. CAD exports repeat points with
 // slightly different rounding, and the direction from one to the other means nothing.
-const point_size = 0.2
+//
+// This is compared in floats, so points that are exactly 0.2 mm apart may be two, by how they
+// round. An export's `nearby.coincide` is exact, and always takes them as one. Changing either to
+// match the other would change some answers.
+const min_point_gap = 0.2
 
 fn place_of(drawn: Drawn) -> Vector { plane.vector_of(drawn.point) }
 
@@ -16,14 +20,15 @@ fn cut_line(edge: CutEdge) -> CutLine {
   var points: List<Vector> = [start], sources: List<Int> = [0]
   for at in 1..edge.points.size - 1 {
     point = place_of(edge.points[at])
-    is_new = [points[points.size - 1], end].all(other => plane.distance(point, other) >= point_size)
+    is_new =
+      [points[points.size - 1], end].all(other => plane.distance(point, other) >= min_point_gap)
     if is_new and edge.points[at].is_vertex {
       points.push(point)
       sources.push(at)
     }
   }
 
-  if plane.distance(points[points.size - 1], end) < point_size {
+  if plane.distance(points[points.size - 1], end) < min_point_gap {
     fail Problem.no_room_on(edge.from, edge.to)
   }
 
@@ -115,11 +120,11 @@ fn CutOutline.of(outline: Outline) -> CutOutline {
 fn exact_ring(ring: [Vector]) -> List<Point> {
   var kept = List<Vector>()
   for point in ring {
-    if kept.last() is some(last) and plane.distance(last, point) < point_size { continue }
+    if kept.last() is some(last) and plane.distance(last, point) < min_point_gap { continue }
     kept.push(point)
   }
 
-  while kept.size > 1 and plane.distance(kept[0], kept[kept.size - 1]) < point_size {
+  while kept.size > 1 and plane.distance(kept[0], kept[kept.size - 1]) < min_point_gap {
     _ = kept.pop()
   }
 

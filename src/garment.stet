@@ -91,10 +91,14 @@ pub data Tolerances { length: Amount = 2, notch: Amount = 2, shrink: Amount = 0.
 
 // A block whose piece and size are both declared, but don't go together. Either the piece is
 // ungraded, or the size is only for pieces that are.
-pub data Stray { piece: Name, size: Name }
+pub data Leftover { piece: Name, size: Name }
 
 // What's in the exports, but is neither checked nor skipped.
-pub data Unchecked { pieces: List<Name> = [], sizes: List<Name> = [], strays: List<Stray> = [] }
+pub data Unchecked {
+  pieces: List<Name> = [],
+  sizes: List<Name> = [],
+  leftovers: List<Leftover> = [],
+}
 
 pub data Garment {
   sizes: List<Text> = [],

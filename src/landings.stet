@@ -1,4 +1,5 @@
-// Finds where the notches in a cut edge are along its sewing line, once that has been found.
+// Finds where the notches in a cut edge are along its sewing line, once that has been found. As
+// in offset.stet, a point's landing is the distance along the track where it ends up.
 part of sewing_line
 
 // The first and last points of the stretch that runs on from a segment, both ways.
@@ -87,7 +88,8 @@ fn landing_at(at: Int, cut: CutLine, moved: Offset) -> F64 {
   }
 
   // A joint slides along once it has lost a segment, and no longer stands for the point.
-  is_intact = moved.landings[at - 1] + point_size <= joint <= moved.landings[at + 1] - point_size
+  is_intact =
+    moved.landings[at - 1] + min_point_gap <= joint <= moved.landings[at + 1] - min_point_gap
   if is_intact and not is_off_end(moved.track, joint) {
     joint
   } else {
@@ -112,7 +114,7 @@ fn landing_beside(drawn: [Vector], index: Int, segment: Int, cut: CutLine, moved
 }
 
 // The distances of an edge's notches along its track, in order. It's sewn from `start` to `end`.
-fn notches_on(edge: CutEdge, cut: CutLine, moved: Offset, start: F64, end: F64) -> List<F64> {
+fn notch_landings(edge: CutEdge, cut: CutLine, moved: Offset, start: F64, end: F64) -> List<F64> {
   drawn = edge.points.map(point => place_of(point))
   var notches = List<F64>()
   for index, point in edge.points {
@@ -123,7 +125,7 @@ fn notches_on(edge: CutEdge, cut: CutLine, moved: Offset, start: F64, end: F64) 
 
     // A cut corner needn't be opposite the sewn one, but a notch on it marks this edge's end. So
     // does one in the next edge's allowance, which is past the last stitch.
-    landing = if min(gaps[0], gaps[1]) >= point_size {
+    landing = if min(gaps[0], gaps[1]) >= min_point_gap {
       landing_beside(drawn, index, segment, cut, moved)
     } else if nearer == 0 {
       start

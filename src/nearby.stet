@@ -2,10 +2,12 @@
 import ./plane
 import ./units { Coordinate, Point }
 
-// An export's points are at the same place if they're within this many millimetres.
-const reach: Coordinate = 0.2
+// An export's points are at the same place if they're this many millimetres apart or less. That
+// includes exactly 0.2 mm, unlike the sewing line's `min_point_gap`. So two polylines may join
+// across a gap that's then measured as a segment.
+const max_repeat_gap: Coordinate = 0.2
 
-pub fn coincide(a: Point, b: Point) -> Bool { plane.is_within(a, b, reach) }
+pub fn coincide(a: Point, b: Point) -> Bool { plane.is_within(a, b, max_repeat_gap) }
 
 // Five times the distance along a slanted axis. Outlines are full of level and upright lines, whose
 // points would all be at the same distance along x or y.
@@ -24,7 +26,8 @@ pub fn Nearby.of(points: [Point]) -> Nearby {
 
 // The points that coincide with a place, from the nearest.
 pub fn Nearby.at(self, place: Point) -> List<Entry> {
-  (low, high) = (position(place) - 5 * reach.units, position(place) + 5 * reach.units)
+  margin = 5 * max_repeat_gap.units
+  (low, high) = (position(place) - margin, position(place) + margin)
   start = @entries.partition_point(entry => position(entry.point) < low)
   end = @entries.partition_point(entry => position(entry.point) <= high)
   @entries[start..end]

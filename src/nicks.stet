@@ -34,7 +34,7 @@ fn is_nick(cut: [Vector], heading: Vector) -> Bool {
 
   // Depth is square to the mouth, unless that's closed or its lips are out of line.
   across = mouth.normalize_or_zero()
-  has_direction = mouth.length() >= point_size and runs_on(heading, across)
+  has_direction = mouth.length() >= min_point_gap and runs_on(heading, across)
   depths = depths_in(cut, if has_direction { across } else { heading })
   deepest = depths.max() else return false
 
@@ -115,7 +115,7 @@ fn landmarks(edge: CutEdge, points: [Vector], cut: CutLine) -> List<Int> {
 
   var apart: List<Int> = [0]
   for index in indexes.sorted() {
-    if plane.distance(points[apart[apart.size - 1]], points[index]) >= point_size {
+    if plane.distance(points[apart[apart.size - 1]], points[index]) >= min_point_gap {
       apart.push(index)
     }
   }
@@ -175,7 +175,7 @@ fn with_notches_for(nicks: [Nick], drawing: [Drawn]) -> List<Drawn> {
   for nick in nicks {
     (first, last) = (drawing[nick.first_lip], drawing[nick.last_lip])
     middle = place_of(first).mix(place_of(last), 0.5)
-    is_open = plane.distance(place_of(first), middle) >= point_size
+    is_open = plane.distance(place_of(first), middle) >= min_point_gap
 
     // In a row, the nick before this one has dealt with the lip that they share.
     if done <= nick.first_lip {
@@ -196,7 +196,7 @@ fn with_notches_for(nicks: [Nick], drawing: [Drawn]) -> List<Drawn> {
 
     // The last lip may have been drawn again, to mark it.
     done = nick.last_lip
-    while plane.distance(place_of(drawing[done]), place_of(last)) < point_size { done += 1 }
+    while plane.distance(place_of(drawing[done]), place_of(last)) < min_point_gap { done += 1 }
   }
 
   points.extend(drawing[done..])

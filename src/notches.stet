@@ -8,7 +8,8 @@ pub type Kind = notch | join | start | end
 // `at` is measured from the start of the sewn seam, and `along` from the start of its edge.
 pub data Mark { kind: Kind, at: Length, directed: DirectedEdge, along: Length }
 
-fn runs_on(garment: Garment, before: DirectedEdge, after: DirectedEdge) -> Bool {
+// Whether one edge follows on from another in the same outline, with no join between them.
+fn is_unbroken(garment: Garment, before: DirectedEdge, after: DirectedEdge) -> Bool {
   before.to == after.from and garment.edges[before.edge].piece == garment.edges[after.edge].piece
 }
 
@@ -69,7 +70,7 @@ fn marks_on(garment: Garment, path: [DirectedEdge], size: Int) -> List<Mark> {
     invariant done.units == garment.hundredths(path[..index], size)
     invariant places(marks) == seen_along(garment, path[..index], size)
 
-    if index == 0 or not runs_on(garment, path[index - 1], directed) {
+    if index == 0 or not is_unbroken(garment, path[index - 1], directed) {
       marks.push(Mark {
         kind: if index == 0 { :start } else { :join },
         at: done,

@@ -186,7 +186,7 @@ fn Reader.read_seam(edit self, edit words: Statement) {
   name = words.name("the seam's name")
   if @seam_indexes.has(name) { fail words.mistake("there are two seams named {name}") }
   first = @read_paths(edit words)
-  words.skip("to")
+  words.require_word("to")
   second = @read_paths(edit words)
 
   var ease = Ease.flat, tolerance = @garment.tolerances.length
@@ -256,7 +256,7 @@ fn Reader.read_opening(edit self, edit words: Statement) {
     fail words.mistake("there are two openings named {name}")
   }
 
-  words.skip("needs")
+  words.require_word("needs")
   needs_by_size = @read_by_size(edit words)
   var stitching: Percent? = none, is_doubled = false
   loop {

@@ -1,6 +1,6 @@
 // Every piece and size in an export has to be checked, skipped by name or reported.
 import ./dxf { Block }
-import ./garment { Stray, Unchecked }
+import ./garment { Leftover, Unchecked }
 import ./names { Name }
 
 // The pieces and sizes that the pattern file declares, in order, and the names that it skips.
@@ -34,15 +34,15 @@ spec fn Roster.is_needed(self, block: Block) -> Bool {
   }
 }
 
-spec fn Roster.is_stray(self, block: Block) -> Bool {
+spec fn Roster.is_left_over(self, block: Block) -> Bool {
   not @is_skipped(block)
     and is_among(block.piece, @pieces)
     and @is_declared_size(block.size)
     and not @is_needed(block)
 }
 
-spec fn is_named_by(block: Block, stray: Stray) -> Bool {
-  stray.piece.key == block.piece.key and stray.size.key == block.size.key
+spec fn is_named_by(block: Block, leftover: Leftover) -> Bool {
+  leftover.piece.key == block.piece.key and leftover.size.key == block.size.key
 }
 
 fn lists(listed: [Name], name: Name) -> Bool { names.find(name, listed) is not none }
@@ -77,27 +77,29 @@ pub fn Roster.place_of(self, block: Block) -> (Int, Int)? {
 }
 
 // Each is listed once, and spelt as its first block is.
-fn Roster.strays(self, blocks: [Block]) -> List<Stray> {
+fn Roster.leftovers(self, blocks: [Block]) -> List<Leftover> {
   claim every block in blocks {
-    if @is_stray(block) {
-      any stray in result { is_named_by(block, stray) }
+    if @is_left_over(block) {
+      any leftover in result { is_named_by(block, leftover) }
     }
   }
 
-  claim every stray in result {
-    any block in blocks { @is_stray(block) and is_named_by(block, stray) }
+  claim every leftover in result {
+    any block in blocks { @is_left_over(block) and is_named_by(block, leftover) }
   }
 
   sizes = @declared_sizes()
-  var found = List<Stray>()
+  var found = List<Leftover>()
   for block in blocks {
     if @skips(block) or @place_of(block) is not none { continue }
     if not lists(@pieces, block.piece) or not lists(sizes, block.size) { continue }
-    if found.any(stray => stray.piece.key == block.piece.key and stray.size.key == block.size.key) {
+    if found.any(
+      leftover => leftover.piece.key == block.piece.key and leftover.size.key == block.size.key
+    ) {
       continue
     }
 
-    found.push(Stray { piece: block.piece, size: block.size })
+    found.push(Leftover { piece: block.piece, size: block.size })
   }
 
   found
@@ -125,7 +127,7 @@ pub fn Roster.unchecked(self, blocks: [Block]) -> Unchecked {
       or @place_of(block) is not none
       or is_among(block.piece, result.pieces)
       or is_among(block.size, result.sizes)
-      or any stray in result.strays { is_named_by(block, stray) }
+      or any leftover in result.leftovers { is_named_by(block, leftover) }
   }
 
   // Each piece and size of a block that isn't skipped is either declared or reported.
@@ -145,8 +147,8 @@ pub fn Roster.unchecked(self, blocks: [Block]) -> Unchecked {
     any block in blocks { not @is_skipped(block) and block.size.key == size.key }
   }
 
-  claim every stray in result.strays {
-    any block in blocks { @is_stray(block) and is_named_by(block, stray) }
+  claim every leftover in result.leftovers {
+    any block in blocks { @is_left_over(block) and is_named_by(block, leftover) }
   }
 
   var pieces = List<Name>(), sizes = List<Name>()
@@ -163,6 +165,6 @@ pub fn Roster.unchecked(self, blocks: [Block]) -> Unchecked {
   Unchecked {
     pieces: undeclared(pieces, @pieces, blocks.map(block => block.piece)),
     sizes: undeclared(sizes, @declared_sizes(), blocks.map(block => block.size)),
-    strays: @strays(blocks),
+    leftovers: @leftovers(blocks),
   }
 }

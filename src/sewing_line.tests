@@ -1,4 +1,5 @@
 import math { pi }
+import ./nearby
 import ./outline { Drawn }
 
 fn at(x: F64, y: F64, name: Str = "") -> Drawn {
@@ -338,6 +339,11 @@ test "a point is only left out if it's repeated, or crowded and nearly in line" 
   expect points_left(each(1.99, 98.01), each(0.149, -0.149)) == 2
   expect points_left(each(1.99, 98.01), each(0.151, -0.151)) == 3
   expect points_left(each(2.01, 97.99), 0.0) == 3
+}
+
+test "a point that's exactly 0.2 mm from a corner is kept, though an export would join the two" {
+  expect points_left(0.0, 0.2) == 3
+  expect nearby.coincide(at(0.0, 0.0).point, at(0.0, 0.2).point)
 }
 
 test "a notch in the next allowance marks the end" {

@@ -65,7 +65,8 @@ pub fn Statement.take_as<T: Owned>(edit self, what: Str, convert: fn(Str) -> T?)
 
 pub fn Statement.word(edit self, what: Str) -> Text { @take_as(what, word => some(Text(word))) }
 
-pub fn Statement.skip(edit self, keyword: Str) {
+// Takes the next word, which has to be this one.
+pub fn Statement.require_word(edit self, keyword: Str) {
   _ = @take_as("`{keyword}`", word => if word == keyword { some(true) } else { none })
 }
 
