@@ -6,7 +6,7 @@ import ./garment { Garment, Measured }
 import ./plane { Vector }
 import ./reader
 import ./samples { heading }
-import ./sketches { Dot, Laying, dot, is_near }
+import ./sketches { Dot, Laying, direction, dot, dot_at, is_near, typed }
 
 // All that's measured apart from the notches, or none if the outline is too jagged to be sewn.
 fn without_notches(source: Str, blocks: Str = "") -> Garment? {
@@ -34,7 +34,7 @@ type Allowance = Int where 0 <= it <= 25
 data CrowdedEdge { wobbles: [Wobble; 8], turn: Turn, allowance_before: Allowance }
 
 fn CrowdedEdge.places(self) -> List<Vector> {
-  onward = vec2(F64(@turn).to_radians().cos(), F64(@turn).to_radians().sin())
+  onward = direction(F64(@turn))
   var places = List<Vector>(), along = 0.0
   for wobble in @wobbles {
     along += F64(wobble.gap) / 10.0
@@ -53,10 +53,11 @@ fn CrowdedEdge.c(self) -> Text { "300,{300.0 * F64(@turn).to_radians().tan()}" }
 test "marking any of an outline's points changes nothing but its notches" (edge: CrowdedEdge) {
   places = edge.places()
   drawn = List.filled_by(places.size, at => {
-    "{if edge.wobbles[at].is_marked { "notch=" } else { "" }}{places[at].x},{places[at].y}"
+    dot_at(places[at], if edge.wobbles[at].is_marked { "notch" } else { "" })
   })
 
-  source = "{edge.statements()}outline p M a=-300,0 b=0,0 {drawn.join(" ")} c={edge.c()} d=300,700 -300,700"
+  source =
+    "{edge.statements()}outline p M a=-300,0 b=0,0 {typed(drawn)} c={edge.c()} d=300,700 -300,700"
   expect without_notches(source) == without_notches(source.replace("notch=", ""))
 }
 

@@ -4,6 +4,7 @@ import ./garment { Garment, Measured }
 import ./plane { Vector }
 import ./reader
 import ./samples { heading }
+import ./sketches { Dot, direction, dot, dot_at, mirrored_if, typed }
 import ./statement { Mistake }
 
 fn piece(points: [Text], allowance: Int = 10) -> Garment {
@@ -41,14 +42,14 @@ fn Cut.points(self) -> List<Vector> {
 
 // Twenty directions round the circle, in which a file's thousandths lose nothing.
 fn exact_direction(index: Int) -> Vector {
-  var direction =
+  var way =
     [vec2(1.0, 0.0), vec2(0.96, 0.28), vec2(0.8, 0.6), vec2(0.6, 0.8), vec2(0.28, 0.96)][index % 5]
-  for _ in 0..index / 5 { direction = direction.perpendicular() }
-  direction
+  for _ in 0..index / 5 { way = way.perpendicular() }
+  way
 }
 
 // The edge from a to b has three runs of 100 mm, and may bend either way between them.
-data Layout {
+data BentEdge {
   direction: u8,
   bend: Turn,
   allowance: Allowance,
@@ -59,31 +60,27 @@ data Layout {
 type Turn = Int where -1 <= it <= 1
 type Allowance = Int where 0 <= it <= 25
 
-// Each run has its own points, which are placed as a cut's are.
-fn Layout.piece(self, points_by_run: [List<(Str, Vector)>]) -> Garment {
-  var drawing: List<(Text, Vector)> = [("a=", vec2(0.0, 0.0))], start = vec2(0.0, 0.0)
-  for run, points in points_by_run {
+// Each run has its own dots, which are placed as a cut's points are.
+fn BentEdge.piece(self, dots_by_run: [List<Dot>]) -> Garment {
+  var dots: List<Dot> = [dot(0.0, 0.0, "a")], start = vec2(0.0, 0.0)
+  for run, on_run in dots_by_run {
     along = exact_direction(@direction + 1 + @bend * (run - 1))
-    for (label, point) in points {
-      drawing.push((Text(label), start + vec2(50.0 + point.x, point.y).rotate(along)))
-    }
-
+    dots.append(on_run.map(flat => flat.laid(along, start + along.scale(50.0))))
     start = start + along.scale(100.0)
-    drawing.push((if run == 2 { "b=" } else { "" }, start))
+    dots.push(dot_at(start, if run == 2 { "b" } else { "" }))
   }
 
   back = exact_direction(@direction + 1).perpendicular().scale(200.0)
-  drawing.extend([("c=", start + back), ("", back)])
-  if @is_reversed { drawing.reverse() }
-  right = if @is_mirrored { -1.0 } else { 1.0 }
-  piece(drawing.map(((label, point)) => "{label}{right * point.x},{point.y}"), @allowance)
+  dots.extend([dot_at(start + back, "c"), dot_at(back)])
+  if @is_reversed { dots.reverse() }
+  piece([typed(mirrored_if(@is_mirrored, dots))], @allowance)
 }
 
 test "a nick of any shape and size is measured as a notch at the middle of its mouth" (
   cuts: [Cut?; 3],
-  layout: Layout,
+  edge: BentEdge,
 ) {
-  var cut_in = List<List<(Str, Vector)>>(), marked = List<List<(Str, Vector)>>()
+  var cut_in = List<List<Dot>>(), marked = List<List<Dot>>()
   for drawn in cuts {
     cut = drawn else {
       cut_in.push([])
@@ -93,13 +90,13 @@ test "a nick of any shape and size is measured as a notch at the middle of its m
 
     points = cut.points()
     cut_in.push(List.filled_by(points.size, at => {
-      (if ((cut.marked >> at) & 1) == 1 { "notch=" } else { "" }, points[at])
+      dot_at(points[at], if ((cut.marked >> at) & 1) == 1 { "notch" } else { "" })
     }))
 
-    marked.push([("notch=", vec2(0.0, 0.0))])
+    marked.push([dot(0.0, 0.0, "notch")])
   }
 
-  expect layout.piece(cut_in) == layout.piece(marked)
+  expect edge.piece(cut_in) == edge.piece(marked)
 }
 
 // A band of 400 by 60 mm, with these points along the way from a to b.
@@ -153,8 +150,7 @@ test "a cut with a named corner in it or at its mouth is no nick" {
 
 test "a cut is only a nick if the outline turns across it by less than 20 degrees" {
   degrees = each(19.9, -19.9, 20.1, -20.1)
-  onward = vec2(degrees.to_radians().cos(), degrees.to_radians().sin())
-  b = vec2(211.5, 0.0) + onward.scale(100.0)
+  b = vec2(211.5, 0.0) + direction(degrees).scale(100.0)
   points = ["a=0,0", "208.5,0", "210,5", "211.5,0", "b={b.x},{b.y}", "c=300,200", "d=0,200"]
   notches = piece(points, 0).edges[0].by_size[0].notches
   expect notches == if degrees.abs() < 20.0 { [210] } else { [] }

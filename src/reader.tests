@@ -2,7 +2,7 @@ import vectors { vec2 }
 import ./garment { Measured, Tolerances }
 import ./plane { Vector }
 import ./samples { Quarter, heading, panel }
-import ./units { Length }
+import ./sketches { Dot, direction, dot_at, is_near, mirrored_if, typed }
 
 fn one_panel() -> Text { heading("M", ["a"]) + panel("a", "M", 200.0, 100.0, [30.0]) }
 
@@ -85,10 +85,6 @@ data Spoke { radius: u8, allowance: Allowance, notch: Quarter?, marks_start: Boo
 type Allowance = Int where 0 <= it <= 25
 type Degrees = Int where -360 <= it <= 360
 
-fn direction(degrees: Int) -> Vector {
-  vec2(F64(degrees).to_radians().cos(), F64(degrees).to_radians().sin())
-}
-
 fn outward(heading: Vector) -> Vector { vec2(heading.y, -heading.x) }
 
 // The way from a sewn corner to the cut one, which is outside each edge by that edge's allowance.
@@ -98,10 +94,6 @@ fn mitre(before: Vector, before_depth: F64, after: Vector, after_depth: F64) -> 
   }
 
   (after.scale(before_depth) - before.scale(after_depth)).scale(-1.0 / before.cross(after))
-}
-
-fn is_near(found: Length, expected: F64, within_mm: F64) -> Bool {
-  (F64(found) - expected).abs() <= within_mm
 }
 
 // This works as a pattern maker does, from the sewing line outward, and so the other way to the
@@ -114,7 +106,7 @@ test "adding any allowances to a sewing line leaves its measurements as they wer
 ) {
   names = ["a", "e", "c", "d", "b", "f"]
   sewn = List.filled_by(6, at => {
-    direction(turn + 60 * at).scale(600.0 + 4.0 * F64(spokes[at].radius))
+    direction(F64(turn + 60 * at)).scale(600.0 + 4.0 * F64(spokes[at].radius))
   })
 
   sides = List.filled_by(6, at => sewn[(at + 1) % 6] - sewn[at])
@@ -124,21 +116,21 @@ test "adding any allowances to a sewing line leaves its measurements as they wer
   is_even = List.filled_by(6, at => headings[at].dot(headings[(at + 1) % 6])).any(cos => cos > 0.93)
   depths = List.filled_by(6, at => F64(spokes[if is_even { 0 } else { at }].allowance))
 
-  var source = heading("M", []) + "piece p knit allowance 99 grain {grain}\n", points = List<Text>()
+  var source = heading("M", []) + "piece p knit allowance 99 grain {grain}\n", points = List<Dot>()
   for at, spoke in spokes {
     source += "allowance {depths[at]} p:{names[at]}-{names[(at + 1) % 6]}\n"
     before = (at + 5) % 6
     cut = sewn[at] + mitre(headings[before], depths[before], headings[at], depths[at])
-    if spokes[before].marks_end { points.push("notch={cut.x},{cut.y}") }
-    points.push("{names[at]}={cut.x},{cut.y}")
-    if spoke.marks_start { points.push("notch={cut.x},{cut.y}") }
+    if spokes[before].marks_end { points.push(dot_at(cut, "notch")) }
+    points.push(dot_at(cut, names[at]))
+    if spoke.marks_start { points.push(dot_at(cut, "notch")) }
     quarter = spoke.notch else continue
     notch = sewn[at] + sides[at].scale(F64(quarter) / 4.0) + outward(headings[at]).scale(depths[at])
-    points.push("notch={notch.x},{notch.y}")
+    points.push(dot_at(notch, "notch"))
   }
 
   if is_reversed { points.reverse() }
-  garment = read_garment(source + "outline p M {points.join(" ")}")
+  garment = read_garment(source + "outline p M {typed(points)}")
 
   // The file's coordinates are rounded to 0.001 mm, and each measurement to 0.01 mm.
   var area = 0.0
@@ -147,8 +139,12 @@ test "adding any allowances to a sewing line leaves its measurements as they wer
     edge = garment.edges.first_where(edge => edge.name == edge_name("p", from, to))
       else panic("each edge is listed")
     measured = edge.by_size[0]
-    expect is_near(measured.length, length, 0.02)
-    expect is_near(measured.with_grain, length * headings[at].dot(direction(grain)).powi(2), 0.02)
+    expect is_near(F64(measured.length), length, 0.02)
+    expect is_near(
+      F64(measured.with_grain),
+      length * headings[at].dot(direction(F64(grain))).powi(2),
+      0.02,
+    )
 
     var quarters = List<Int>()
     if spoke.marks_start { quarters.push(0) }
@@ -157,13 +153,13 @@ test "adding any allowances to a sewing line leaves its measurements as they wer
     notches = measured.notches_toward(from, to)
     expect notches.size == quarters.size
     for index, quarter in quarters {
-      expect is_near(notches[index], length * F64(quarter) / 4.0, 0.02)
+      expect is_near(F64(notches[index]), length * F64(quarter) / 4.0, 0.02)
     }
 
     area += sewn[at].cross(sides[at]) / 2.0
   }
 
-  expect is_near(garment.pieces[0].area_by_size[0], area, 10.0)
+  expect is_near(F64(garment.pieces[0].area_by_size[0]), area, 10.0)
 }
 
 type Sharpness = Int where 25 <= it <= 90
@@ -177,8 +173,8 @@ test "an edge of any length between an inside and an outside corner is measured 
   is_inside_first: Bool,
 ) {
   // The sewing line jogs to one side from b to c, between two edges of 300 mm.
-  onward = direction(turn)
-  jog = direction(turn + if is_inside_first { -sharpness } else { sharpness })
+  onward = direction(F64(turn))
+  jog = direction(F64(turn + if is_inside_first { -sharpness } else { sharpness }))
   (first, middle, last) = (F64(allowances[0]), F64(allowances[1]), F64(allowances[2]))
   sewn_c = jog.scale(F64(length))
   a = onward.scale(-300.0) + outward(onward).scale(first)
@@ -190,18 +186,23 @@ test "an edge of any length between an inside and an outside corner is measured 
   if (c - b).dot(jog) < 1.0 { return }
 
   back = outward(onward).scale(-300.0)
-  points = [("a=", a), ("b=", b), ("c=", c), ("d=", d), ("", d + back), ("", a + back)].map(
-    ((label, point)) => "{label}{point.x},{point.y}"
-  )
+  points = [
+    dot_at(a, "a"),
+    dot_at(b, "b"),
+    dot_at(c, "c"),
+    dot_at(d, "d"),
+    dot_at(d + back),
+    dot_at(a + back),
+  ]
   garment = read_garment(
     heading("M", [])
-      + "piece p knit allowance 0\noutline p M {points.join(" ")}\n"
+      + "piece p knit allowance 0\noutline p M {typed(points)}\n"
       + "allowance {first} p:a-b\nallowance {middle} p:b-c\nallowance {last} p:c-d"
   )
 
   // The edges are a-b, a-d, b-c and c-d. Rounding a short edge's ends turns it a little.
   for (index, expected) in [(0, 300.0), (2, F64(length)), (3, 300.0)] {
-    expect is_near(garment.edges[index].by_size[0].length, expected, 0.3)
+    expect is_near(F64(garment.edges[index].by_size[0].length), expected, 0.3)
   }
 }
 
@@ -217,27 +218,22 @@ test "an edge with an allowance is measured up to where it's sewn into one with 
   is_mirrored: Bool,
 ) {
   // The sewing line runs 600 mm from a to v, and turns toward the piece for 600 mm more.
-  angle = (F64(tenths) / 10.0).to_radians()
-  (before, after) = (direction(turn), direction(turn).rotate(vec2(angle.cos(), angle.sin())))
+  (before, after) = (direction(F64(turn)), direction(F64(turn) + F64(tenths) / 10.0))
   (first, second) = if is_bare_first { (0.0, F64(allowance)) } else { (F64(allowance), 0.0) }
   a = before.scale(-600.0) + outward(before).scale(first)
   b = after.scale(600.0) + outward(after).scale(second)
   (c, d) = (b - outward(after).scale(200.0), a - outward(before).scale(200.0))
-  points = [
-    ("a=", a),
-    ("v=", mitre(before, first, after, second)),
-    ("b=", b),
-    ("", c),
-    ("", d),
-  ].map(((label, point)) => "{label}{if is_mirrored { -point.x } else { point.x }},{point.y}")
+  v = mitre(before, first, after, second)
+  points =
+    mirrored_if(is_mirrored, [dot_at(a, "a"), dot_at(v, "v"), dot_at(b, "b"), dot_at(c), dot_at(d)])
   garment = read_garment(
     heading("M", [])
-      + "piece p knit allowance 0\noutline p M {points.join(" ")}\n"
+      + "piece p knit allowance 0\noutline p M {typed(points)}\n"
       + "allowance {first} p:a-v\nallowance {second} p:v-b"
   )
 
   // The edges are a-b, a-v and b-v.
-  for edge in garment.edges[1..] { expect is_near(edge.by_size[0].length, 600.0, 0.02) }
+  for edge in garment.edges[1..] { expect is_near(F64(edge.by_size[0].length), 600.0, 0.02) }
 }
 
 test "a mistake in a statement is reported with its line" {

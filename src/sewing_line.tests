@@ -1,27 +1,22 @@
 import math { pi }
 import ./nearby
-import ./outline { Drawn }
-
-fn at(x: F64, y: F64, name: Str = "") -> Drawn {
-  point = plane.point_of(vec2(x, y)) else panic("the tests stay in range")
-  if name == "notch" { Drawn { point, is_notch: true } } else { Drawn { corner: name, point } }
-}
+import ./sketches { Dot, direction, dot, dot_at, mirrored_if, outline_of, turned }
 
 // Every allowance is 10 mm, apart from the one from a to b.
-fn sewn(drawing: [Drawn], first_allowance: Length = 10) -> SewingLine {
+fn sewn(drawing: [Dot], first_allowance: Length = 10) -> SewingLine {
   allowance_of = Map.of_pairs([("ab", first_allowance), ("ba", first_allowance)])
-  measure(Outline.of(drawing), (from, to) => allowance_of.get("{from}{to}") else 10, 90.0)
+  measure(outline_of(drawing), (from, to) => allowance_of.get("{from}{to}") else 10, 90.0)
 }
 
 // The edges' lengths, in the order of their corners' names: ab, ad, bc, cd.
-fn lengths(drawing: [Drawn], first_allowance: Length = 10) -> List<Length> {
+fn lengths(drawing: [Dot], first_allowance: Length = 10) -> List<Length> {
   sewn(drawing, first_allowance).edges
     .sorted_by(edge => (edge.from[0], edge.to[0]))
     .map(edge => edge.measured.length)
 }
 
-fn box(width: F64, height: F64) -> List<Drawn> {
-  [at(0.0, 0.0, "a"), at(width, 0.0, "b"), at(width, height, "c"), at(0.0, height, "d")]
+fn box(width: F64, height: F64) -> List<Dot> {
+  [dot(0.0, 0.0, "a"), dot(width, 0.0, "b"), dot(width, height, "c"), dot(0.0, height, "d")]
 }
 
 test "an edge loses its neighbours' allowances" {
@@ -35,17 +30,18 @@ test "an edge loses its neighbours' allowances" {
 
 test "a sharp corner loses more" {
   // The circle inside this triangle has a radius of 100, so the sewing line is 90% of its size.
-  expect lengths([at(0.0, 0.0, "a"), at(400.0, 0.0, "b"), at(0.0, 300.0, "c")]) == [360, 270, 450]
+  expect lengths([dot(0.0, 0.0, "a"), dot(400.0, 0.0, "b"), dot(0.0, 300.0, "c")])
+    == [360, 270, 450]
 }
 
 test "an inside corner gains, as at a V neck" {
   drawing = [
-    at(0.0, 100.0, "a"),
-    at(100.0, 100.0, "b"),
-    at(100.0, 0.0, "c"),
-    at(300.0, 0.0),
-    at(300.0, 300.0, "d"),
-    at(0.0, 300.0),
+    dot(0.0, 100.0, "a"),
+    dot(100.0, 100.0, "b"),
+    dot(100.0, 0.0, "c"),
+    dot(300.0, 0.0),
+    dot(300.0, 300.0, "d"),
+    dot(0.0, 300.0),
   ]
   expect lengths(drawing) == [100, 460, 100, 460]
 }
@@ -53,102 +49,93 @@ test "an inside corner gains, as at a V neck" {
 test "a deep V neck gains far more than its allowance" {
   // Each side is 130 mm, and gains 24 mm at the point. At the top it loses 10 mm times 2/3.
   drawing = [
-    at(0.0, 200.0),
-    at(100.0, 200.0, "a"),
-    at(150.0, 80.0, "b"),
-    at(200.0, 200.0, "c"),
-    at(300.0, 200.0),
-    at(300.0, 0.0),
-    at(0.0, 0.0),
+    dot(0.0, 200.0),
+    dot(100.0, 200.0, "a"),
+    dot(150.0, 80.0, "b"),
+    dot(200.0, 200.0, "c"),
+    dot(300.0, 200.0),
+    dot(300.0, 0.0),
+    dot(0.0, 0.0),
   ]
   found = lengths(drawing)
   expect (found[0], found[2]) == (147.33, 147.33)
 }
 
 test "where the outline runs straight on, a change of allowance is a step" {
-  drawing = [at(0.0, 0.0, "a"), at(80.0, 0.0, "b"), at(200.0, 0.0, "c"), at(200.0, 100.0, "d")]
-  expect lengths(drawing[..] + [at(0.0, 100.0)], 25) == [70, 245, 110, 80]
-  expect lengths(drawing[..] + [at(0.0, 100.0)], 10) == [70, 260, 110, 80]
-}
-
-// The same drawing, laid at another angle.
-fn turned(drawing: [Drawn], degrees: Int) -> List<Drawn> {
-  (cosine, sine) = (F64(degrees).to_radians().cos(), F64(degrees).to_radians().sin())
-  drawing.map(drawn => {
-    (x, y) = (F64(drawn.point.x), F64(drawn.point.y))
-    Drawn { ..drawn, point: at(x * cosine - y * sine, x * sine + y * cosine).point }
-  })
+  drawing = [dot(0.0, 0.0, "a"), dot(80.0, 0.0, "b"), dot(200.0, 0.0, "c"), dot(200.0, 100.0, "d")]
+  expect lengths(drawing[..] + [dot(0.0, 100.0)], 25) == [70, 245, 110, 80]
+  expect lengths(drawing[..] + [dot(0.0, 100.0)], 10) == [70, 260, 110, 80]
 }
 
 // The cut edge steps in from a to b, as at the top of a vent.
-fn stepped(step: [Drawn]) -> List<Drawn> {
-  var drawing: List<Drawn> = [at(0.0, -15.0, "a")]
-  drawing + step + [at(300.0, 0.0, "c"), at(300.0, 200.0, "d"), at(0.0, 200.0)]
+fn stepped(step: [Dot]) -> List<Dot> {
+  var drawing: List<Dot> = [dot(0.0, -15.0, "a")]
+  drawing + step + [dot(300.0, 0.0, "c"), dot(300.0, 200.0, "d"), dot(0.0, 200.0)]
 }
 
 test "a step that's drawn between two allowances isn't counted, at any angle" {
   (outer, inner) = each(
-    (at(100.0, -15.0), at(100.0, 0.0, "b")),
-    (at(100.0, -15.0, "b"), at(100.0, 0.0)),
-    (at(85.0, -15.0), at(100.0, 0.0, "b")),
-    (at(100.0, -15.0, "b"), at(115.0, 0.0)),
+    (dot(100.0, -15.0), dot(100.0, 0.0, "b")),
+    (dot(100.0, -15.0, "b"), dot(100.0, 0.0)),
+    (dot(85.0, -15.0), dot(100.0, 0.0, "b")),
+    (dot(100.0, -15.0, "b"), dot(115.0, 0.0)),
   )
   expect lengths(turned(stepped([outer, inner]), each(0, 1, 2, 7, 45)), 25) == [90, 460, 190, 180]
 }
 
 test "a step may be named part of the way across, or just beside it" {
   (step, to_b) = each(
-    ([at(100.0, -15.0), at(100.0, -7.0, "b"), at(100.0, 0.0)], 90),
-    ([at(90.0, -15.0, "b"), at(100.0, -15.0), at(100.0, 0.0)], 80),
-    ([at(88.0, -15.0, "b"), at(100.0, -15.0), at(100.0, 0.0)], 78),
+    ([dot(100.0, -15.0), dot(100.0, -7.0, "b"), dot(100.0, 0.0)], 90),
+    ([dot(90.0, -15.0, "b"), dot(100.0, -15.0), dot(100.0, 0.0)], 80),
+    ([dot(88.0, -15.0, "b"), dot(100.0, -15.0), dot(100.0, 0.0)], 78),
   )
   found = lengths(turned(stepped(step), each(0, 1, 2, 7, 45)), 25)
   expect (found[0], found[2]) == (Length(to_b), Length(280 - to_b))
 }
 
 test "a step that's over 2 mm deeper than the allowances call for is sewn" {
-  step = stepped([at(100.0, -15.0, "b"), at(100.0, 0.0)])
+  step = stepped([dot(100.0, -15.0, "b"), dot(100.0, 0.0)])
   expect lengths(step, each(23.1, 25, 40))[0] == 90
   expect lengths(step, 22.9)[0] == 80
   expect lengths(step, 22.9)[2] == 202.1
 }
 
 test "a step that's well inside an edge is sewn" {
-  found = lengths(stepped([at(60.0, -15.0, "b"), at(100.0, -15.0), at(100.0, 0.0)]), 25)
+  found = lengths(stepped([dot(60.0, -15.0, "b"), dot(100.0, -15.0), dot(100.0, 0.0)]), 25)
   expect (found[0], found[2]) == (50, 245)
 }
 
 test "a slight bend before a corner is no step" {
   // The edge from b loses 10 mm at c, and gains 10 mm / tan(25 degrees) where it meets the fold.
   var drawing = bent_at_b(25.0)
-  drawing[0] = at(0.0, -45.85, "a")
-  drawing.insert(1, at(260.0, 0.0))
+  drawing[0] = dot(0.0, -45.85, "a")
+  drawing.insert(1, dot(260.0, 0.0))
   expect lengths(drawing, 0)[2] == 311.44
 }
 
 test "sewing lines that cross twice meet at the crossing that's nearer their corner" {
   // The edge from b goes round a narrow bay, and comes back across the line from a.
   drawing = [
-    at(0.0, 0.0, "a"),
-    at(100.0, 0.0, "b"),
-    at(100.0, 30.0),
-    at(125.0, 30.0),
-    at(125.0, -50.0),
-    at(300.0, -50.0, "c"),
-    at(300.0, 200.0, "d"),
-    at(0.0, 200.0),
+    dot(0.0, 0.0, "a"),
+    dot(100.0, 0.0, "b"),
+    dot(100.0, 30.0),
+    dot(125.0, 30.0),
+    dot(125.0, -50.0),
+    dot(300.0, -50.0, "c"),
+    dot(300.0, 200.0, "d"),
+    dot(0.0, 200.0),
   ]
   expect lengths(drawing) == [80, 460, 310, 230]
 }
 
 test "a small step doesn't hide a real corner just after it" {
   drawing = [
-    at(0.0, 0.0, "a"),
-    at(100.0, 0.0, "b"),
-    at(100.0, 3.0),
-    at(107.0, 3.0),
-    at(107.0, 200.0, "c"),
-    at(0.0, 200.0, "d"),
+    dot(0.0, 0.0, "a"),
+    dot(100.0, 0.0, "b"),
+    dot(100.0, 3.0),
+    dot(107.0, 3.0),
+    dot(107.0, 200.0, "c"),
+    dot(0.0, 200.0, "d"),
   ]
   expect lengths(drawing, 25) == [87, 165, 165, 87]
 }
@@ -168,9 +155,9 @@ type SlightTurn = Int where -15 <= it <= 15
 type OtherAllowance = Int where 0 <= it <= 40 and it != 10
 type Slant = Int where 0 <= it <= 4
 
-fn DrawnStep.drawing(self) -> List<Drawn> {
-  (depth, angle) = (F64(@allowance), F64(@turn).to_radians())
-  (heading, outward) = (vec2(angle.cos(), angle.sin()), vec2(angle.sin(), -angle.cos()))
+fn DrawnStep.drawing(self) -> List<Dot> {
+  (depth, heading) = (F64(@allowance), direction(F64(@turn)))
+  outward = vec2(heading.y, -heading.x)
   (b, run) = (vec2(200.0, 0.0), F64(@slant) / 4.0)
   var first = vec2(200.0, -depth), second = b + outward.scale(10.0)
   if @is_named_first {
@@ -183,9 +170,7 @@ fn DrawnStep.drawing(self) -> List<Drawn> {
   c = b + heading.scale(210.0) + outward.scale(10.0)
   points = [vec2(-10.0, -depth), first, second, c, c - outward.scale(300.0), vec2(-10.0, 400.0)]
   names = if @is_named_first { ["a", "b", "", "c", "d", ""] } else { ["a", "", "b", "c", "d", ""] }
-  List.filled_by(6, index => {
-    at(if @is_mirrored { -points[index].x } else { points[index].x }, points[index].y, names[index])
-  })
+  mirrored_if(@is_mirrored, List.filled_by(6, index => dot_at(points[index], names[index])))
 }
 
 test "two sewing lines that run on are measured as they were, however their step is drawn" (
@@ -202,22 +187,22 @@ test "two sewing lines that run on are measured as they were, however their step
 test "a short edge is measured even if it's all sewn beyond its cut ends" {
   // The edge from b to c is cut from y = 0 to -8, and sewn from y = 10 to 2.
   drawing = [
-    at(0.0, 0.0, "a"),
-    at(100.0, 0.0, "b"),
-    at(100.0, -8.0, "c"),
-    at(300.0, -8.0, "d"),
-    at(300.0, 200.0),
-    at(0.0, 200.0),
+    dot(0.0, 0.0, "a"),
+    dot(100.0, 0.0, "b"),
+    dot(100.0, -8.0, "c"),
+    dot(300.0, -8.0, "d"),
+    dot(300.0, 200.0),
+    dot(0.0, 200.0),
   ]
   expect lengths(turned(drawing, each(0, 1, 2, 7, 45))) == [100, 648, 8, 180]
 }
 
 // The outline turns left by `degrees` at b, with 300 mm on each side, and is square at a and c.
-fn bent_at_b(degrees: F64) -> List<Drawn> {
-  heading = vec2(degrees.to_radians().cos(), degrees.to_radians().sin())
+fn bent_at_b(degrees: F64) -> List<Dot> {
+  heading = direction(degrees)
   c = vec2(300.0, 0.0) + heading.scale(300.0)
   d = c + vec2(-heading.y, heading.x).scale(300.0)
-  [at(0.0, 0.0, "a"), at(300.0, 0.0, "b"), at(c.x, c.y, "c"), at(d.x, d.y, "d"), at(0.0, 400.0)]
+  [dot(0.0, 0.0, "a"), dot(300.0, 0.0, "b"), dot_at(c, "c"), dot_at(d, "d"), dot(0.0, 400.0)]
 }
 
 test "a corner runs straight on below 20 degrees, and comes to a point above" {
@@ -249,20 +234,17 @@ test "an edge with no allowance comes to a point from 5 degrees, but only at an 
 
 test "a bend just beside a corner that runs straight on doesn't make it a point" {
   var drawing = bent_at_b(19.0)
-  drawing[1] = at(299.0, 0.0, "b")
-  drawing.insert(2, at(300.0, 0.0))
+  drawing[1] = dot(299.0, 0.0, "b")
+  drawing.insert(2, dot(300.0, 0.0))
   expect lengths(drawing, 0)[0] == 289
 }
 
 test "a long slanted step down to no allowance isn't a point, at any angle" {
   // It slants at 6 to 11 degrees, and b is at its outer end. Both lines stop opposite b.
   (depth, to_b, from_b) = each((10.0, 190.83, 89.17), (6.0, 190.3, 89.5), (11.9, 191.17, 89.02))
-  var drawing: List<Drawn> = [at(0.0, 0.0, "a"), at(140.0, 0.0), at(200.0, -depth, "b")]
-  drawing.extend([at(300.0, -depth, "c"), at(300.0, 200.0, "d"), at(0.0, 200.0)])
-  if each(false, true) {
-    drawing = drawing.map(drawn => at(-F64(drawn.point.x), F64(drawn.point.y), drawn.corner))
-  }
-
+  var drawing: List<Dot> = [dot(0.0, 0.0, "a"), dot(140.0, 0.0), dot(200.0, -depth, "b")]
+  drawing.extend([dot(300.0, -depth, "c"), dot(300.0, 200.0, "d"), dot(0.0, 200.0)])
+  drawing = mirrored_if(each(false, true), drawing)
   found = lengths(turned(drawing, each(0, 1, 2, 7, 45, 180)), 0)
   expect (F64(found[0]), F64(found[2])) == (to_b, from_b)
 }
@@ -272,19 +254,19 @@ test "a step is kept even where the two sewing lines would cross nearby" {
 
   // The next edge turns up 30 mm after b, and crosses the line of the deeper allowance.
   drawing = [
-    at(0.0, 0.0, "a"),
-    at(80.0, 0.0, "b"),
-    at(110.0, 0.0),
-    at(110.0, 100.0, "c"),
-    at(0.0, 100.0, "d"),
+    dot(0.0, 0.0, "a"),
+    dot(80.0, 0.0, "b"),
+    dot(110.0, 0.0),
+    dot(110.0, 100.0, "c"),
+    dot(0.0, 100.0, "d"),
   ]
   expect lengths(drawing, 25) == [70, 65, 100, 90]
 }
 
 test "a corner that's clipped or drawn twice is measured as a sharp one" {
-  expect lengths([at(0.0, 3.0), at(3.0, 0.0, "a")] + box(200.0, 100.0)[1..], 25)
+  expect lengths([dot(0.0, 3.0), dot(3.0, 0.0, "a")] + box(200.0, 100.0)[1..], 25)
     == [180, 65, 65, 180]
-  expect lengths(box(200.0, 100.0) + [at(0.01, -0.01)]) == [180, 80, 80, 180]
+  expect lengths(box(200.0, 100.0) + [dot(0.01, -0.01)]) == [180, 80, 80, 180]
 }
 
 test "an armhole's sewing line is longer than its cut edge" {
@@ -302,10 +284,10 @@ test "an armhole's sewing line is longer than its cut edge" {
       ""
     }
 
-    at(100.0 * angle.cos(), 100.0 * angle.sin(), name)
+    dot(100.0 * angle.cos(), 100.0 * angle.sin(), name)
   })
 
-  line = sewn(arc + [at(0.0, 300.0), at(300.0, 300.0, "c"), at(300.0, 0.0)])
+  line = sewn(arc + [dot(0.0, 300.0), dot(300.0, 300.0, "c"), dot(300.0, 0.0)])
   armhole = line.edges.first_where(edge => edge.measured.notches.size == 1)?.measured
     else panic("it has a notch")
 
@@ -320,16 +302,16 @@ test "crowded points that were rounded don't lengthen a curve" {
   arc = List.filled_by(steps + 1, step => {
     angle = pi * F64(step) / F64(steps)
     name = if step == 0 { "a" } else if step == steps { "b" } else { "" }
-    at((2000.0 * angle.cos()).round() / 10.0, (2000.0 * angle.sin()).round() / 10.0, name)
+    dot((2000.0 * angle.cos()).round() / 10.0, (2000.0 * angle.sin()).round() / 10.0, name)
   })
 
   expected = rounded(190.0 * (pi - 2.0 * (10.0 / 190.0).asin()))
-  expect (lengths(arc + [at(0.0, 0.0, "c")])[0] - expected).abs() <= 0.2
+  expect (lengths(arc + [dot(0.0, 0.0, "c")])[0] - expected).abs() <= 0.2
 }
 
 // How many points are left of an edge from 0,0 to 100,0 that has one more between those.
 fn points_left(x: F64, y: F64) -> Int {
-  points = [at(0.0, 0.0, "a"), at(x, y), at(100.0, 0.0, "b")]
+  points = [dot(0.0, 0.0, "a"), dot(x, y), dot(100.0, 0.0, "b")].map(given => given.drawn())
   cut_line(CutEdge { from: "a", to: "b", points }).smoothed().points.size
 }
 
@@ -343,39 +325,39 @@ test "a point is only left out if it's repeated, or crowded and nearly in line" 
 
 test "a point that's exactly 0.2 mm from a corner is kept, though an export would join the two" {
   expect points_left(0.0, 0.2) == 3
-  expect nearby.coincide(at(0.0, 0.0).point, at(0.0, 0.2).point)
+  expect nearby.coincide(dot(0.0, 0.0).drawn().point, dot(0.0, 0.2).drawn().point)
 }
 
 test "a notch in the next allowance marks the end" {
-  notched = [at(0.0, 0.0, "notch"), at(4.0, 0.0, "notch"), at(50.0, 0.0, "notch")]
-  drawing = box(200.0, 100.0)[..1] + notched + [at(200.0, 0.0, "notch")] + box(200.0, 100.0)[1..]
+  notched = [dot(0.0, 0.0, "notch"), dot(4.0, 0.0, "notch"), dot(50.0, 0.0, "notch")]
+  drawing = box(200.0, 100.0)[..1] + notched + [dot(200.0, 0.0, "notch")] + box(200.0, 100.0)[1..]
   expect sewn(drawing).edges[0].measured.notches == [0, 0, 40, 180]
 }
 
 test "a slanted edge is partly with the grain" {
-  line = sewn([at(0.0, 0.0, "a"), at(400.0, 0.0, "b"), at(0.0, 300.0, "c")])
+  line = sewn([dot(0.0, 0.0, "a"), dot(400.0, 0.0, "b"), dot(0.0, 300.0, "c")])
   expect line.edges.map(edge => edge.measured.with_grain) == [0, 162, 270]
 }
 
 test "each part of a bent edge has its own angle to the grain" {
-  line = sewn([at(0.0, 0.0, "a"), at(200.0, 0.0), at(200.0, 100.0, "b"), at(0.0, 100.0, "c")])
+  line = sewn([dot(0.0, 0.0, "a"), dot(200.0, 0.0), dot(200.0, 100.0, "b"), dot(0.0, 100.0, "c")])
   edge = line.edges.max_by(edge => edge.measured.length)?.measured else panic("it has edges")
   expect (edge.length, edge.with_grain) == (260, 80)
 }
 
 test "short segments are taken together, but never with a long one" {
   // The edge from a to b climbs three stairs of 3 mm, and goes on for 100 mm.
-  stairs: List<Drawn> = [at(0.0, 3.0), at(3.0, 3.0), at(3.0, 6.0), at(6.0, 6.0), at(6.0, 9.0)]
-  drawing = [at(0.0, 0.0, "a")] + stairs + [at(106.0, 9.0, "b"), at(106.0, -50.0, "c")]
-  edge = measure(Outline.of(drawing), (_, _) => 0, 90.0).edges[0].measured
+  stairs: List<Dot> = [dot(0.0, 3.0), dot(3.0, 3.0), dot(3.0, 6.0), dot(6.0, 6.0), dot(6.0, 9.0)]
+  drawing = [dot(0.0, 0.0, "a")] + stairs + [dot(106.0, 9.0, "b"), dot(106.0, -50.0, "c")]
+  edge = measure(outline_of(drawing), (_, _) => 0, 90.0).edges[0].measured
   expect edge.bends.map(bend => (bend.at, bend.with_grain)) == [(6, 3), (12, 6), (15, 9)]
 }
 
 test "a named edge that the allowances swallow is refused" {
   // Both ends of a slanted step are named, and its sewing line would run backward.
-  step = stepped([at(100.0, -15.0, "b"), at(115.0, 0.0, "e")])
+  step = stepped([dot(100.0, -15.0, "b"), dot(115.0, 0.0, "e")])
   allowance_of = Map.of_pairs([("ab", 25), ("ba", 25), ("be", 10), ("eb", 10)])
-  outline = Outline.of(turned(step, each(0, 1, 2, 7, 45)))
+  outline = outline_of(turned(step, each(0, 1, 2, 7, 45)))
   expect measure(
     outline,
     (from, to) => Length(allowance_of.get("{from}{to}") else 0),
@@ -387,12 +369,12 @@ test "an outline with no sewing line is refused" {
   expect sewn(box(200.0, each(20.0, 15.0, 1.0))) fails Problem
   expect sewn(box(15.0, 15.0)) fails Problem
   expect sewn(box(200.0, 0.0)) fails Problem
-  expect sewn([at(0.0, 0.0, "a"), at(100.0, 0.0, "b"), at(200.0, 0.0, "c")]) fails Problem
+  expect sewn([dot(0.0, 0.0, "a"), dot(100.0, 0.0, "b"), dot(200.0, 0.0, "c")]) fails Problem
 
-  bow = [at(0.0, 0.0, "a"), at(200.0, 100.0, "b"), at(200.0, 0.0, "c"), at(0.0, 100.0, "d")]
+  bow = [dot(0.0, 0.0, "a"), dot(200.0, 100.0, "b"), dot(200.0, 0.0, "c"), dot(0.0, 100.0, "d")]
   expect sewn(bow) fails Problem.crosses_itself(_)
 
-  waist = box(200.0, 100.0)[..1] + [at(100.0, 85.0)] + box(200.0, 100.0)[1..]
+  waist = box(200.0, 100.0)[..1] + [dot(100.0, 85.0)] + box(200.0, 100.0)[1..]
   expect sewn(waist) fails Problem.no_room_at(_)
 }
 
@@ -407,11 +389,11 @@ test "any triangle shrinks about its inner circle" (x: u8, y: u8, base: u8, step
   radius = 2.0 * plane.signed_area(corners) / sides.sum()
 
   // Extra points along the sides change nothing, even those that the corners swallow.
-  var drawing = List<Drawn>()
+  var drawing = List<Dot>()
   for side, name in ["a", "b", "c"] {
     for step in 0..=Int(steps % 64) {
       point = corners[side].mix(corners[(side + 1) % 3], F64(step) / F64(steps % 64 + 1))
-      drawing.push(at(point.x, point.y, if step == 0 { name } else { "" }))
+      drawing.push(dot_at(point, if step == 0 { name } else { "" }))
     }
   }
 
@@ -445,11 +427,11 @@ fn expect_trimmed_perimeter(bends: [u8], height: u8, allowance: u8) {
   steps.dedup()
   drawing = steps.map(step => {
     angle = pi * F64(step) / 128.0
-    at(400.0 * angle.cos(), (150.0 + F64(height)) * angle.sin(), names.get(step) else "")
+    dot(400.0 * angle.cos(), (150.0 + F64(height)) * angle.sin(), names.get(step) else "")
   })
 
   depth = allowance % 40
-  ring = drawing.map(drawn => plane.vector_of(drawn.point))
+  ring = drawing.map(given => plane.vector_of(given.drawn().point))
   var trimmed = ring
   for index, from in ring {
     trimmed = clipped(trimmed, from, ring[(index + 1) % ring.size], F64(depth))
@@ -460,7 +442,7 @@ fn expect_trimmed_perimeter(bends: [u8], height: u8, allowance: u8) {
     perimeter += plane.distance(from, trimmed[(index + 1) % trimmed.size])
   }
 
-  line = measure(Outline.of(drawing), (_, _) => Length(depth), 0.0)
+  line = measure(outline_of(drawing), (_, _) => Length(depth), 0.0)
   expect (line.edges.sum(edge => edge.measured.length) - rounded(perimeter)).abs() <= 0.05
 }
 
@@ -479,12 +461,12 @@ test "a named corner may be a slight bend just before a sharp one" {
 test "no outline makes the measuring panic" (points: List<(u8, u8, Bool)>, allowance: u8) {
   drawing = List.filled_by(points.size, index => {
     (x, y, is_corner) = points[index]
-    at(F64(x), F64(y), if is_corner or index < 3 { "corner{index}" } else { "notch" })
+    dot(F64(x), F64(y), if is_corner or index < 3 { "corner{index}" } else { "notch" })
   })
 
   // Each edge's allowance depends on the first digit in its name.
   line = measure(
-    Outline.of(drawing),
+    outline_of(drawing),
     (from, _) => Length(Int(allowance) * from[6] % 13),
     0.0,
   ) catch _ {
