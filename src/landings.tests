@@ -6,7 +6,7 @@ import ./garment { Garment, Measured }
 import ./plane { Vector }
 import ./reader
 import ./samples { heading }
-import ./sketches { Dot, Laying, direction, dot, dot_at, is_near, typed }
+import ./sketches { Allowance, Dot, Laying, direction, dot, dot_at, is_near, typed }
 
 // All that's measured apart from the notches, or none if the outline is too jagged to be sewn.
 fn without_notches(source: Str, blocks: Str = "") -> Garment? {
@@ -26,12 +26,11 @@ fn without_notches(source: Str, blocks: Str = "") -> Garment? {
 data Wobble { gap: Gap, aside: Aside, is_marked: Bool }
 type Gap = Int where 1 <= it <= 30
 type Aside = Int where -20 <= it <= 20
-type Turn = Int where 0 <= it <= 25
-type Allowance = Int where 0 <= it <= 25
+type BluntTurn = Int where 0 <= it <= 25
 
 // The edge from b to c starts with crowded points, at a blunt corner where the allowance may
 // change. A length there is at its most sensitive.
-data CrowdedEdge { wobbles: [Wobble; 8], turn: Turn, allowance_before: Allowance }
+data CrowdedEdge { wobbles: [Wobble; 8], turn: BluntTurn, allowance_before: Allowance }
 
 fn CrowdedEdge.places(self) -> List<Vector> {
   onward = direction(F64(@turn))
@@ -61,11 +60,11 @@ test "marking any of an outline's points changes nothing but its notches" (edge:
   expect without_notches(source) == without_notches(source.replace("notch=", ""))
 }
 
-type Quarters = Int where 0 <= it <= 3
+type PartWay = Int where 0 <= it <= 3
 
 test "nor does an export's notch, on a vertex or between two" (
   edge: CrowdedEdge,
-  quarters: Quarters,
+  quarters: PartWay,
 ) {
   places = edge.places()
   var marks = List<Text>()
@@ -84,9 +83,9 @@ test "nor does an export's notch, on a vertex or between two" (
 
 // A seam is sewn along y = 0, from x = -200 to 200. At x = 0 its allowance gets wider, by a step
 // that's square or leans forward by some quarters of its depth. b names one end of the step.
-data Vent { narrow: Allowance, extra: Extra, slant: Slant, is_inner_named: Bool }
+data Vent { narrow: Allowance, extra: Extra, slant: LongSlant, is_inner_named: Bool }
 type Extra = Int where 3 <= it <= 30
-type Slant = Int where 0 <= it <= 6
+type LongSlant = Int where 0 <= it <= 6
 
 fn Vent.wide(self) -> Int { @narrow + @extra }
 fn Vent.run(self) -> F64 { F64(@extra * @slant) / 4.0 }
@@ -128,13 +127,13 @@ test "a notch before, on or after a step is straight in from where it's drawn" (
   for at, x in xs { expect is_near(found[at], 200.0 + x, 0.05) }
 }
 
-type Radius = Int where 300 <= it <= 1000
+type WideRadius = Int where 300 <= it <= 1000
 
 // The sewing line is carried straight on under the step, which can move the corner there, and a
 // notch with it, by a millimetre or so.
 test "so is one by a square step in a curve" (
   vent: Vent,
-  radius: Radius,
+  radius: WideRadius,
   is_hollow: Bool,
   after: Reach,
   laying: Laying,
@@ -195,12 +194,12 @@ test "a notch on any outward V is straight in from its tip, and an unmarked V is
   }
 }
 
-type Wide = Int where 10 <= it <= 25
+type LargeAllowance = Int where 10 <= it <= 25
 
 test "so is one anywhere on a bump that leaves no trace in the sewing line" (
   top: Fourths,
   marked: Fourths,
-  allowance: Wide,
+  allowance: LargeAllowance,
   laying: Laying,
 ) {
   // The bump is a V, or has a flat top that's up to 2 mm wide.
@@ -230,13 +229,13 @@ test "a V just past a step doesn't move the corner there" {
 
 // How far a point is from the last, and from the x axis, in tenths of a millimetre. A few are far
 // enough out to make a nick or a V. Such round numbers give plenty of ties.
-data Stroke { gap: Gap, aside: Tenths, jump: Jump?, is_marked: Bool }
-type Tenths = Int where -1 <= it <= 1
+data Stroke { gap: Gap, aside: Jitter, jump: Jump?, is_marked: Bool }
+type Jitter = Int where -1 <= it <= 1
 type Jump = Int where -50 <= it <= 50
 
 test "no notch moves when the corners are renamed" (
   strokes: [Stroke; 10],
-  turn: Turn,
+  turn: BluntTurn,
   allowances: (Allowance, Allowance),
   laying: Laying,
   ranks: [u8; 5],

@@ -4,7 +4,9 @@ import ./garment { Garment, Measured }
 import ./plane { Vector }
 import ./reader
 import ./samples { heading }
-import ./sketches { Dot, direction, dot, dot_at, mirrored_if, typed }
+import ./sketches {
+  Allowance, Dot, NickDepth, NickHalfWidth, direction, dot, dot_at, mirrored_if, typed,
+}
 import ./statement { Mistake }
 
 fn piece(points: [Text], allowance: Int = 10) -> Garment {
@@ -31,9 +33,7 @@ fn Shape.inside(self, half: F64, depth: F64) -> List<Vector> {
 }
 
 // Sizes are in tenths of a millimetre. Each bit of `marked` puts `notch` on one of its points.
-data Cut { shape: Shape, half_width: HalfWidth, depth: Depth, marked: u8 }
-type HalfWidth = Int where 0 <= it <= 40
-type Depth = Int where 20 <= it <= 100
+data Cut { shape: Shape, half_width: NickHalfWidth, depth: NickDepth, marked: u8 }
 
 fn Cut.points(self) -> List<Vector> {
   half = F64(@half_width) / 10.0
@@ -51,14 +51,13 @@ fn exact_direction(index: Int) -> Vector {
 // The edge from a to b has three runs of 100 mm, and may bend either way between them.
 data BentEdge {
   direction: u8,
-  bend: Turn,
+  bend: BendSign,
   allowance: Allowance,
   is_mirrored: Bool,
   is_reversed: Bool,
 }
 
-type Turn = Int where -1 <= it <= 1
-type Allowance = Int where 0 <= it <= 25
+type BendSign = Int where -1 <= it <= 1
 
 // Each run has its own dots, which are placed as a cut's points are.
 fn BentEdge.piece(self, dots_by_run: [List<Dot>]) -> Garment {
@@ -211,7 +210,7 @@ test "a gentle wall ends at its lip, though the points beyond it are crowded" {
 }
 
 // A tighter curve could turn by 20 degrees across a nick.
-type Radius = Int where 60 <= it <= 300
+type TightRadius = Int where 60 <= it <= 300
 type Spacing = Int where 3 <= it <= 60
 
 // A slit's depth is square to the curve, whose direction rounding leaves in doubt by a few degrees.
@@ -221,7 +220,7 @@ type ClearCut = Cut where it.half_width > 1 or 23 <= it.depth <= 97
 // The points are this many tenths of a millimetre apart, and may be rounded to tenths as well.
 test "a nick in a curve is measured as if the curve ran straight across its mouth" (
   cut: ClearCut,
-  radius: Radius,
+  radius: TightRadius,
   spacing: Spacing,
   is_hollow: Bool,
   is_rounded: Bool,

@@ -2,7 +2,7 @@ import vectors { vec2 }
 import ./garment { Measured, Tolerances }
 import ./plane { Vector }
 import ./samples { Quarter, heading, panel }
-import ./sketches { Dot, direction, dot_at, is_near, mirrored_if, typed }
+import ./sketches { Allowance, Dot, direction, dot_at, is_near, mirrored_if, typed }
 
 fn one_panel() -> Text { heading("M", ["a"]) + panel("a", "M", 200.0, 100.0, [30.0]) }
 
@@ -82,7 +82,6 @@ test "the grain's angle turns from x toward y" {
 // One corner of a six-sided sewing line, and the edge that leaves it. Its notch is in quarters,
 // and it may have others on its two corners.
 data Spoke { radius: u8, allowance: Allowance, notch: Quarter?, marks_start: Bool, marks_end: Bool }
-type Allowance = Int where 0 <= it <= 25
 type Degrees = Int where -360 <= it <= 360
 
 fn outward(heading: Vector) -> Vector { vec2(heading.y, -heading.x) }
@@ -208,11 +207,11 @@ test "an edge of any length between an inside and an outside corner is measured 
 
 // In tenths of a degree.
 type OutsideTurn = Int where 50 <= it <= 450
-type Depth = Int where 1 <= it <= 25
+type NonzeroAllowance = Int where 1 <= it <= 25
 
 test "an edge with an allowance is measured up to where it's sewn into one with none" (
   tenths: OutsideTurn,
-  allowance: Depth,
+  allowance: NonzeroAllowance,
   turn: Degrees,
   is_bare_first: Bool,
   is_mirrored: Bool,

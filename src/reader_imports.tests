@@ -5,6 +5,7 @@ import ./exports { block, export, grain, light_polyline, points, polygon, polyli
 import ./garment { Garment }
 import ./reader
 import ./samples { heading }
+import ./sketches { NickDepth, NickHalfWidth }
 
 fn imported(pattern: Str, blocks: Str) -> Garment {
   reader.read_garment(pattern, dxf.read_blocks("x.dxf", export(blocks)))
@@ -234,15 +235,12 @@ test "a narrow nick is still found if it's marked at its mouth" {
     == typed("a=0,0 99.8,0 100,2 100.2,0 notch=101,0 b=200,0 c=200,100 d=0,100")
 }
 
-// Sizes are in tenths of a millimetre.
-type HalfWidth = Int where 0 <= it <= 40
-type Depth = Int where 20 <= it <= 100
 type Share = Int where -10 <= it <= 10
 
 // Each mark is somewhere across the mouth, and from 1 mm outside it to the nick's full depth.
 test "one that's also cut as a nick counts once" (
-  half_width: HalfWidth,
-  depth: Depth,
+  half_width: NickHalfWidth,
+  depth: NickDepth,
   is_slot: Bool,
   marks: [(Share, Share); 2],
 ) {

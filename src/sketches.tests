@@ -102,3 +102,10 @@ pub fn Laying.side(self, dots: [Dot], first_allowance: Int, second_allowance: In
 pub fn is_near(found: F64, expected: F64, within_mm: F64) -> Bool {
   (found - expected).abs() <= within_mm
 }
+
+// The usual range of allowances, in millimetres. A test that needs another gives it another name.
+pub type Allowance = Int where 0 <= it <= 25
+
+// The sizes of a nick, in tenths of a millimetre.
+pub type NickHalfWidth = Int where 0 <= it <= 40
+pub type NickDepth = Int where 20 <= it <= 100

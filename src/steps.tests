@@ -3,7 +3,7 @@ import ./reader
 import ./samples { heading }
 import ./sketches { Dot, Laying, dot, is_near }
 
-type Allowance = Int where 0 <= it <= 40
+type WideAllowance = Int where 0 <= it <= 40
 type Jog = Int where 3 <= it <= 30
 type Slant = Int where 0 <= it <= 4
 
@@ -19,8 +19,8 @@ fn stepped(foot: Dot, end_y: F64, is_inner_named: Bool) -> List<Dot> {
 
 // The sewing line jogs out by `jog`, and the step leans forward by some quarters of its depth.
 test "a real step counts in full, in the edge that it's drawn in" (
-  first: Allowance,
-  second: Allowance,
+  first: WideAllowance,
+  second: WideAllowance,
   jog: Jog,
   slant: Slant,
   is_inner_named: Bool,
@@ -40,12 +40,12 @@ test "a real step counts in full, in the edge that it's drawn in" (
   expect is_near(side.first, 300.0 + top + if is_inner_named { 0.0 } else { length }, 0.1)
 }
 
-type Turn = Int where -40 <= it <= 40
+type StepTurn = Int where -40 <= it <= 40
 
 test "it adds the same whichever end is named, even if the outline turns there" (
-  allowance: Allowance,
+  allowance: WideAllowance,
   depth: Jog,
-  turn: Turn,
+  turn: StepTurn,
   laying: Laying,
 ) {
   (foot, rise) = (dot(0.0, -F64(depth)), 300.0 * F64(turn).to_radians().tan())
