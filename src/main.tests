@@ -3,9 +3,7 @@ import server/scenarios { CommandResult, run_command, start_command }
 import ./exports {
   band, band_pattern, block, export, grain, light_polyline, padded, points, polygon, polyline,
 }
-import ./samples { heading, panel }
-
-const tee: [u8] = embed "../examples/tee.seams"
+import ./samples { TypedOutline, headband, headband_corners, heading, panel, tee, tee_in_parts }
 
 fn pocket() -> Text {
   heading("S M", ["a"])
@@ -16,7 +14,12 @@ fn pocket() -> Text {
 }
 
 fn with_tool(scene: fn()) {
-  scenarios.run(main, autostart: false, files: [("pocket", pocket().bytes), ("tee", tee)], scene)
+  scenarios.run(
+    main,
+    autostart: false,
+    files: [("pocket", pocket().bytes), ("tee", tee().bytes)],
+    scene,
+  )
 }
 
 test "every edge is measured in every size" with scenarios {
@@ -82,15 +85,9 @@ fn expect_report(input: Str, exit_code: u8, lines: [Str]) {
 }
 
 test "a notch that's cut into a band doesn't widen its opening" with scenarios {
-  input = """
-    sizes M
-    fabric rib across 20%
-    piece band rib allowance 10
-    outline band M a=0,0 208.5,0 210,5 211.5,0 b=420,0 c=420,80 d=0,80
-    seam back band:a-d to band:b-c
-    finished band:a-b band:c-d
-    opening head needs 520 around band:a-b
-    """
+  input = headband()
+    + "outline band M a=0,0 208.5,0 210,5 211.5,0 b=420,0 c=420,80 d=0,80\n"
+    + "opening head needs 520 around band:a-b"
   expect_report(input, 1, [
     "opening head, size M: it's 40.00 mm too tight: it stretches to 480.00 mm, and needs 520.00 mm",
     "1 fault in 1 seam and 1 size.",
@@ -123,15 +120,8 @@ fn expect_refusal(input: Str, message: Str) {
 }
 
 test "an opening can't go round both edges of a band" with scenarios {
-  input = """
-    sizes M
-    fabric rib across 20%
-    piece band rib allowance 10
-    outline band M a=0,0 b=420,0 c=420,80 d=0,80
-    seam back band:a-d to band:b-c
-    finished band:a-b band:c-d
-    opening head needs 560 around band:a-b band:c-d
-    """
+  input = headband()
+    + "outline band M {headband_corners}\nopening head needs 560 around band:a-b band:c-d"
   expect_refusal(
     input,
     "line 7: opening head uses piece band in band:a-b and in band:c-d, which aren't linked end to end",
@@ -139,9 +129,8 @@ test "an opening can't go round both edges of a band" with scenarios {
 }
 
 test "nor round a neck's seam and the free edge of its band" with scenarios {
-  source = tee.utf8() else panic("the example is text")
   expect_refusal(
-    source.replace("around neckline", "around neckline\n  band:front_top-back_top"),
+    tee().replace("around neckline", "around neckline\n  band:front_top-back_top"),
     "line 25: opening neck uses piece band in neckline and in band:front_top-back_top, which aren't linked end to end",
   )
 }
@@ -246,18 +235,17 @@ fn strict_output(source: Str) -> Text {
 test "redrawing outlines in either direction, from any point, changes nothing" (
   redrawings: [(Bool, u8); 12],
 ) {
-  source = tee.utf8() else panic("the example is text")
-  parts = source.split_text("\noutline ").list()
-  var redrawn = Text(parts[0])
-  for index, part in parts[1..] {
+  (statements, outlines) = tee_in_parts()
+  var redrawn = statements
+  for index, typed in outlines {
     (is_reversed, start) = redrawings[index]
-    var words = part.words().map(word => Text(word))
-    if is_reversed { words[2..].reverse() }
-    words[2..].rotate_left(Int(start) % (words.size - 2))
-    redrawn += "\noutline {words.join(" ")}"
+    var words = copy typed.points
+    if is_reversed { words.reverse() }
+    words.rotate_left(Int(start) % words.size)
+    redrawn += TypedOutline { ..typed, points: words }.statement()
   }
 
-  expect strict_output(redrawn) == strict_output(source)
+  expect strict_output(redrawn) == strict_output(tee())
 }
 
 test "a file that can't be checked ends with 2" with scenarios {
@@ -585,16 +573,9 @@ test "its seams are checked in each of the garment's sizes" with scenarios {
 }
 
 test "its own size gets no column, and no length in an opening" with scenarios {
-  input = """
-    sizes S M
-    fabric rib across 60%
-    piece band rib allowance 10
-    seam back band:a-d to band:b-c
-    finished band:a-b band:c-d
-    opening head needs 560 580 around band:a-b
-    ungraded band OS
-    outline band OS a=0,0 b=420,0 c=420,80 d=0,80
-    """
+  input = headband("S M", "across 60%")
+    + "opening head needs 560 580 around band:a-b\n"
+    + "ungraded band OS\noutline band OS {headband_corners}"
   stdout = """
     edge           S       M
     band:a-b  400.00  400.00
@@ -697,16 +678,9 @@ test "ungraded pieces may share a size that's only in the export" with scenarios
 }
 
 test "an ungraded piece has its block's grain in every size" with scenarios {
-  pattern = """
-    sizes S M L
-    fabric rib along 20% across 60%
-    piece band rib allowance 10
-    corners band M a=0,0 b=420,0 c=420,80 d=0,80
-    seam back band:a-d to band:b-c
-    finished band:a-b band:c-d
-    opening head needs 470 480 490 around band:a-b
-    ungraded band M
-    """
+  pattern = headband("S M L", "along 20% across 60%")
+    + "corners band M {headband_corners}\n"
+    + "opening head needs 470 480 490 around band:a-b\nungraded band M"
   stdout = """
     opening head, size L: it's 10.00 mm too tight: it stretches to 480.00 mm, and needs 490.00 mm
     1 fault in 1 seam and 3 sizes.
@@ -716,29 +690,19 @@ test "an ungraded piece has its block's grain in every size" with scenarios {
   expect_import(pattern, exported, CommandResult { exit_code: 1, stdout })
 }
 
-// Its corners are given by the statement `keyword`.
-fn headband(keyword: Str) -> Text {
-  """
-    sizes M
-    fabric rib along 20% across 20%
-    piece band rib allowance 10
-    {keyword} band M a=0,0 b=420,0 c=420,80 d=0,80
-    seam back band:a-d to band:b-c
-    finished band:a-b band:c-d
-
-    """
-}
-
 test "a statement that's indented under `skip` is refused" with scenarios {
   expect_refusal(
-    headband("outline") + "skip LABEL\n opening head needs 740 around band:a-b\n",
+    headband("M", "along 20% across 20%")
+      + "outline band M {headband_corners}\n"
+      + "skip LABEL\n opening head needs 740 around band:a-b\n",
     "line 8: it's indented under `skip`, but `opening` starts a statement",
   )
 }
 
 test "anywhere else in `skip`, a statement's word is a name" with scenarios {
-  pattern =
-    headband("corners") + "skip opening\n  LABEL fold\nopening head needs 740 around band:a-b\n"
+  pattern = headband("M", "along 20% across 20%")
+    + "corners band M {headband_corners}\n"
+    + "skip opening\n  LABEL fold\nopening head needs 740 around band:a-b\n"
   blocks = rectangle("BAND", "M", 420, 80)
     + ["OPENING", "LABEL", "FOLD"].map(piece => rectangle(piece, "M", 30, 20)).join("")
   stdout = """
@@ -972,15 +936,8 @@ test "a seam's own tolerance comes before the file's, in the report" with scenar
 }
 
 test "an opening that's cut at an angle to the grain gets some of each stretch" with scenarios {
-  input = """
-    sizes M
-    fabric rib along 20% across 60%
-    piece band rib allowance 10 grain 30
-    outline band M a=0,0 b=420,0 c=420,80 d=0,80
-    seam back band:a-d to band:b-c
-    finished band:a-b band:c-d
-    opening head needs 560 around band:a-b
-    """
+  input = headband("M", "along 20% across 60%").replace("allowance 10", "allowance 10 grain 30")
+    + "outline band M {headband_corners}\nopening head needs 560 around band:a-b"
   expect_report(input, 1, [
     "opening head, size M: it's 40.00 mm too tight: it stretches to 520.00 mm, and needs 560.00 mm",
     "1 fault in 1 seam and 1 size.",

@@ -4,7 +4,7 @@ import ./dxf
 import ./exports { block, export, grain, light_polyline, points, polygon, polyline }
 import ./garment { Garment }
 import ./reader
-import ./samples { heading }
+import ./samples { TypedOutline, heading, tee, tee_in_parts }
 import ./sketches { NickDepth, NickHalfWidth }
 
 fn imported(pattern: Str, blocks: Str) -> Garment {
@@ -306,8 +306,6 @@ test "every block is checked, skipped or reported" (
   }
 }
 
-const tee: [u8] = embed "../examples/tee.seams"
-
 // How one outline is exported. It's split into a polyline for each edge, or else drawn whole.
 data Redrawing { is_reversed: Bool, start: u8, is_split: Bool, is_light: Bool }
 
@@ -342,18 +340,18 @@ test "the tee is the same garment however it's exported, with its corners named 
   redrawings: [Redrawing; 12],
   named: SizeIndex,
 ) {
-  source = tee.utf8() else panic("the example is text")
-  parts = source.split_text("\noutline ").list()
-  var pattern = Text(parts[0]), blocks = ""
-  for index, part in parts[1..] {
-    words = part.words().map(word => Text(word))
-    blocks += block(words[0].upper_ascii(), words[1], redrawings[index].figures(copy words[2..]))
-    if index % 3 != named { continue }
-    corners = words[2..].filter(word => word.has('=') and not word.starts_with("notch="))
-    pattern += "\ncorners {words[0]} {words[1]} {corners.join(" ")}"
+  (statements, outlines) = tee_in_parts()
+  var pattern = statements, blocks = ""
+  for index, outline in outlines {
+    blocks += block(
+      outline.piece.upper_ascii(),
+      outline.size,
+      redrawings[index].figures(outline.points),
+    )
+    if index % 3 == named { pattern += outline.corners() }
   }
 
-  expect imported(pattern, blocks) == reader.read_garment(source)
+  expect imported(pattern, blocks) == reader.read_garment(tee())
 }
 
 type Cell = Int where 0 <= it <= 3
@@ -386,29 +384,29 @@ type SizeLabel = Int where 0 <= it <= 4
 test "an ungraded piece is the same as one whose outline is copied into every size" (
   ungradings: [Ungrading?; 4],
 ) {
-  source = tee.utf8() else panic("the example is text")
-  parts = source.split_text("\noutline ").list()
-  var pattern = Text(parts[0]), copied = Text(parts[0]), blocks = ""
-  for index, part in parts[1..] {
+  (statements, outlines) = tee_in_parts()
+  var pattern = copy statements, copied = statements, blocks = ""
+  for index, outline in outlines {
     ungrading = ungradings[index / 3] else {
-      pattern += "\noutline {part}"
-      copied += "\noutline {part}"
+      pattern += outline.statement()
+      copied += outline.statement()
       continue
     }
 
     if index % 3 != ungrading.source { continue }
-    words = part.words().map(word => Text(word))
-    (piece, drawn) = (words[0], words[2..])
-    for size in ["S", "M", "L"] { copied += "\noutline {piece} {size} {drawn.join(" ")}" }
+    for size in ["S", "M", "L"] { copied += TypedOutline { ..outline, size }.statement() }
 
     size = ["S", "L", "m", "OS", "one-size"][ungrading.label]
-    pattern += "\nungraded {piece} {size}"
+    pattern += "\nungraded {outline.piece} {size}"
     if ungrading.redrawing is some(redrawing) {
-      corners = drawn.filter(word => word.has('=') and not word.starts_with("notch="))
-      pattern += "\ncorners {piece} {size.lower_ascii()} {corners.join(" ")}"
-      blocks += block(piece, size.upper_ascii().replace("-", " "), redrawing.figures(copy drawn))
+      pattern += TypedOutline { ..outline, size: size.lower_ascii() }.corners()
+      blocks += block(
+        outline.piece,
+        size.upper_ascii().replace("-", " "),
+        redrawing.figures(outline.points),
+      )
     } else {
-      pattern += "\noutline {piece} {size} {drawn.join(" ")}"
+      pattern += TypedOutline { ..outline, size }.statement()
     }
   }
 

@@ -16,3 +16,44 @@ pub fn heading(sizes: Str, pieces: [Str]) -> Text {
 
 // A place for a generated notch, in quarters of its edge.
 pub type Quarter = Int where 1 <= it <= 3
+
+// A headband that's sewn into a loop, on five lines. Its outline and its opening are left to add.
+pub fn headband(sizes: Str = "M", stretch: Str = "across 20%") -> Text {
+  """
+    sizes {sizes}
+    fabric rib {stretch}
+    piece band rib allowance 10
+    seam back band:a-d to band:b-c
+    finished band:a-b band:c-d
+
+    """
+}
+
+// These make it 400 mm round and 60 mm high.
+pub const headband_corners = "a=0,0 b=420,0 c=420,80 d=0,80"
+
+const tee_file: [u8] = embed "../examples/tee.seams"
+
+pub fn tee() -> Text { tee_file.utf8() else panic("the example is text") }
+
+pub data TypedOutline { piece: Text, size: Text, points: List<Text> }
+
+pub fn TypedOutline.statement(self) -> Text { "\noutline {@piece} {@size} {@points.join(" ")}" }
+
+// The same outline's `corners` statement.
+pub fn TypedOutline.corners(self) -> Text {
+  named = @points.filter(word => word.has('=') and not word.starts_with("notch="))
+  "\ncorners {@piece} {@size} {named.join(" ")}"
+}
+
+// The tee's other statements, and then its outlines: four pieces, each in sizes S, M and L.
+pub fn tee_in_parts() -> (Text, List<TypedOutline>) {
+  source = tee()
+  parts = source.split_text("\noutline ").list()
+  outlines = parts[1..].map(part => {
+    words = part.words().map(word => Text(word))
+    TypedOutline { piece: words[0], size: words[1], points: copy words[2..] }
+  })
+
+  (Text(parts[0]), outlines)
+}
