@@ -1,5 +1,6 @@
 // These tests run the real main on a simulated machine.
-import server/scenarios { CommandResult, run_command, start_command }
+import server/scenarios { CommandResult, start_command }
+import ./commands { printed, refused, run, run_on, run_with_export }
 import ./exports {
   band, band_pattern, block, export, grain, light_polyline, padded, points, polygon, polyline,
 }
@@ -11,15 +12,6 @@ fn pocket() -> Text {
     + panel("a", "M", 210.5, 100.0)
     + "seam tube a:sw-nw to a:se-ne\nfinished a:sw-se a:nw-ne\n"
     + "opening top needs 300 around a:nw-ne\n"
-}
-
-fn with_tool(scene: fn()) {
-  scenarios.run(
-    main,
-    autostart: false,
-    files: [("pocket", pocket().bytes), ("tee", tee().bytes)],
-    scene,
-  )
 }
 
 test "every edge is measured in every size" with scenarios {
@@ -40,10 +32,8 @@ test "every edge is measured in every size" with scenarios {
     No faults in 1 seam and 2 sizes.
 
     """
-  with_tool(() => {
-    expect run_command("pocket --measurements") == CommandResult { stdout }
-    expect run_command("--measurements -", input: pocket()) == CommandResult { stdout }
-  })
+  expect run("pocket --measurements", [("pocket", pocket())]) == CommandResult { stdout }
+  expect run("--measurements -", input: pocket()) == CommandResult { stdout }
 }
 
 test "each side of a seam has its own row of measurements" {
@@ -58,10 +48,8 @@ test "a fault ends with 1" with scenarios {
     1 fault in 1 seam and 2 sizes.
 
     """
-  with_tool(() => {
-    input = pocket().replace("a:se-ne", "a:se-ne gather 5% tolerance 4.5")
-    expect run_command("-", input) == CommandResult { exit_code: 1, stdout }
-  })
+  input = pocket().replace("a:se-ne", "a:se-ne gather 5% tolerance 4.5")
+  expect run_on(input) == CommandResult { exit_code: 1, stdout }
 }
 
 test "the example has the three faults that were put in it" with scenarios {
@@ -72,23 +60,14 @@ test "the example has the three faults that were put in it" with scenarios {
     3 faults in 5 seams and 3 sizes.
 
     """
-  with_tool(() => {
-    expect run_command("tee") == CommandResult { exit_code: 1, stdout }
-  })
-}
-
-fn expect_report(input: Str, exit_code: u8, lines: [Str]) {
-  stdout = lines.map(line => "{line}\n").join("")
-  with_tool(() => {
-    expect run_command("-", input) == CommandResult { exit_code, stdout }
-  })
+  expect run("tee", [("tee", tee())]) == CommandResult { exit_code: 1, stdout }
 }
 
 test "a notch that's cut into a band doesn't widen its opening" with scenarios {
   input = headband()
     + "outline band M a=0,0 208.5,0 210,5 211.5,0 b=420,0 c=420,80 d=0,80\n"
     + "opening head needs 520 around band:a-b"
-  expect_report(input, 1, [
+  expect run_on(input) == printed(1, [
     "opening head, size M: it's 40.00 mm too tight: it stretches to 480.00 mm, and needs 520.00 mm",
     "1 fault in 1 seam and 1 size.",
   ])
@@ -106,33 +85,25 @@ test "a V, a slot and a slit are compared with the notches opposite" with scenar
     seam centre left:a-b to right:a-b
     finished left:b-c-d-a right:b-c-d-a
     """
-  expect_report(input, 1, [
+  expect run_on(input) == printed(1, [
     "seam centre, size M: the notch 200.00 mm along left:a-b is 6.00 mm from the nearest mark opposite, the notch 206.00 mm along right:a-b",
     "1 fault in 1 seam and 1 size.",
   ])
 }
 
-fn expect_refusal(input: Str, message: Str) {
-  with_tool(() => {
-    expect run_command("-", input)
-      == CommandResult { exit_code: 2, stderr: "seams: -: {message}\n" }
-  })
-}
-
 test "an opening can't go round both edges of a band" with scenarios {
   input = headband()
     + "outline band M {headband_corners}\nopening head needs 560 around band:a-b band:c-d"
-  expect_refusal(
-    input,
-    "line 7: opening head uses piece band in band:a-b and in band:c-d, which aren't linked end to end",
+  expect run_on(input) == refused(
+    "-: line 7: opening head uses piece band in band:a-b and in band:c-d, which aren't linked end to end"
   )
 }
 
 test "nor round a neck's seam and the free edge of its band" with scenarios {
-  expect_refusal(
-    tee().replace("around neckline", "around neckline\n  band:front_top-back_top"),
-    "line 25: opening neck uses piece band in neckline and in band:front_top-back_top, which aren't linked end to end",
-  )
+  expect run_on(tee().replace("around neckline", "around neckline\n  band:front_top-back_top"))
+    == refused(
+      "-: line 25: opening neck uses piece band in neckline and in band:front_top-back_top, which aren't linked end to end"
+    )
 }
 
 test "two edges of one piece may be linked through an inset that's listed after them"
@@ -150,7 +121,7 @@ test "two edges of one piece may be linked through an inset that's listed after 
     finished front:g-h-a-b-c-d inset:d-g back:a-b-c-h-a
     opening top needs 730 around front:g-h front:c-d back:c-h inset:d-g
     """
-  expect_report(input, 1, [
+  expect run_on(input) == printed(1, [
     "opening top, size M: it's 10.00 mm too tight: it stretches to 720.00 mm, and needs 730.00 mm",
     "1 fault in 1 seam and 1 size.",
   ])
@@ -168,7 +139,7 @@ test "a plunging V neck on a fold fits its tape" with scenarios {
     seam neckline tape:a-b to front:v-neck
     finished front:waist-hem-shoulder-neck tape:b-c-d-a
     """
-  expect_report(input, 0, ["No faults in 1 seam and 1 size."])
+  expect run_on(input) == printed(0, ["No faults in 1 seam and 1 size."])
 }
 
 test "notched yoke seams have to meet at the side seam" with scenarios {
@@ -188,7 +159,7 @@ test "notched yoke seams have to meet at the side seam" with scenarios {
     seam blade back:d-top to back_yoke:a-low
     finished front:d-a-hem back:d-a-hem front_yoke:pit-d-a back_yoke:pit-d-a
     """
-  expect_report(input, 1, [
+  expect run_on(input) == printed(1, [
     "seam side, size M: the join at front_yoke:low is 15.00 mm from the join opposite, at back_yoke:low",
     "1 fault in 3 seams and 1 size.",
   ])
@@ -220,7 +191,7 @@ test "they may be 2 mm apart, or staggered by over 25 mm" with scenarios {
     finished front:d-a-hem back:d-a-hem front_yoke:pit-d-a back_yoke:pit-d-a
     may_shrink back_yoke back_yoke:low-pit back_yoke:a-d
     """
-  expect_report(input, 1, [
+  expect run_on(input) == printed(1, [
     "seam side, size M: the join at front_yoke:low is 25.00 mm from the join opposite, at back_yoke:low",
     "1 fault in 3 seams and 3 sizes.",
   ])
@@ -249,29 +220,17 @@ test "redrawing outlines in either direction, from any point, changes nothing" (
 }
 
 test "a file that can't be checked ends with 2" with scenarios {
-  with_tool(() => {
-    expect run_command("x")
-      == CommandResult { exit_code: 2, stderr: "seams: \"x\": no such file or folder\n" }
-    expect run_command("-", input: [0xff])
-      == CommandResult { exit_code: 2, stderr: "seams: -: it isn't UTF-8 text\n" }
-    expect run_command("-", input: "sizes")
-      == CommandResult { exit_code: 2, stderr: "seams: -: line 1: expected a size after `sizes`\n" }
-    expect run_command("").exit_code == 2
-  })
+  expect run("x") == refused("\"x\": no such file or folder")
+  expect run("-", input: [0xff]) == refused("-: it isn't UTF-8 text")
+  expect run("-", input: "sizes") == refused("-: line 1: expected a size after `sizes`")
+  expect run("").exit_code == 2
 }
 
 test "a reader that goes away ends the tool with 141" with scenarios {
-  with_tool(() => {
+  scenarios.run(main, autostart: false, files: [("pocket", pocket().bytes)], () => {
     process = start_command("pocket")
     process.close_output()
     expect process.wait_for_exit(1m) == 141
-  })
-}
-
-fn expect_run(command: Str, files: [(Str, Text)], expected: CommandResult) {
-  scenarios.run(main, autostart: false, () => {
-    for (name, contents) in files { scenarios.write_file(name, contents) }
-    expect run_command(command) == expected
   })
 }
 
@@ -288,7 +247,7 @@ test "--corners prints a statement for each block, in the export's order" with s
     corners HEAD_BAND S p1=0.00,0.00 p2=420.00,0.00 p3=420.00,80.00 p4=0.00,80.00
 
     """
-  expect_run("pieces.dxf --corners", [("pieces.dxf", pieces)], CommandResult { stdout })
+  expect run("pieces.dxf --corners", [("pieces.dxf", pieces)]) == CommandResult { stdout }
 }
 
 test "it prints millimetres, and goes on past a block that's badly drawn" with scenarios {
@@ -299,17 +258,15 @@ test "it prints millimetres, and goes on past a block that's badly drawn" with s
     corners Tab x_l p1=0.00,0.00 p2=3.18,0.00 p3=0.00,25.40
 
     """
-  expect_run("pieces.dxf --corners", [("pieces.dxf", pieces)], CommandResult { stdout })
+  expect run("pieces.dxf --corners", [("pieces.dxf", pieces)]) == CommandResult { stdout }
 }
 
 test "it refuses what isn't an export, and any other option" with scenarios {
-  stderr = "seams: in: line 1: it's malformed: expected a DXF text file's group code\n"
-  expect_run("in --corners", [("in", pocket())], CommandResult { exit_code: 2, stderr })
-  with_tool(() => {
-    expect run_command("x --corners").exit_code == 2
-    expect run_command("- --corners", input: export("")) == CommandResult {}
-    expect run_command("- --corners --measurements", input: export("")).exit_code == 2
-  })
+  message = "in: line 1: it's malformed: expected a DXF text file's group code"
+  expect run("in --corners", [("in", pocket())]) == refused(message)
+  expect run("x --corners").exit_code == 2
+  expect run("- --corners", input: export("")) == CommandResult {}
+  expect run("- --corners --measurements", input: export("")).exit_code == 2
 }
 
 test "outlines come from every export that's given" with scenarios {
@@ -321,7 +278,7 @@ test "outlines come from every export that's given" with scenarios {
     2 faults in 1 seam and 2 sizes.
 
     """
-  expect_run("in --dxf s.dxf --dxf m.dxf", files, CommandResult { exit_code: 1, stdout })
+  expect run("in --dxf s.dxf --dxf m.dxf", files) == CommandResult { exit_code: 1, stdout }
 }
 
 test "an export that's missing or cut short is refused by its name" with scenarios {
@@ -332,12 +289,7 @@ test "an export that's missing or cut short is refused by its name" with scenari
     ("band.dxf", "band.dxf: line {cut_short.lines().size}: it's cut short, before its EOF"),
     ("x.dxf", "\"x.dxf\": no such file or folder"),
   )
-  expect_run("in --dxf {name}", files, CommandResult { exit_code: 2, stderr: "seams: {message}\n" })
-}
-
-fn expect_import(pattern: Str, exported: Str, expected: CommandResult, options: Str = "") {
-  files = [("pattern.seams", Text(pattern)), ("band.dxf", Text(exported))]
-  expect_run("pattern.seams --dxf band.dxf{options}", files, expected)
+  expect run("in --dxf {name}", files) == refused("{message}")
 }
 
 test "a size with no corners follows one that has them" with scenarios {
@@ -359,7 +311,7 @@ test "a size with no corners follows one that has them" with scenarios {
 
     """
   exported = export(band("S", 420) + band("M", 440, 1000, 500))
-  expect_import(band_pattern, exported, CommandResult { stdout }, " --measurements")
+  expect run_with_export(band_pattern, exported, "--measurements") == CommandResult { stdout }
 }
 
 test "an export in inches has a size that's cut across the grain" with scenarios {
@@ -394,12 +346,8 @@ test "an export in inches has a size that's cut across the grain" with scenarios
     1 fault in 1 seam and 2 sizes.
 
     """
-  expect_import(
-    pattern,
-    padded(exported),
-    CommandResult { exit_code: 1, stdout },
-    " --measurements",
-  )
+  expect run_with_export(pattern, padded(exported), "--measurements")
+    == CommandResult { exit_code: 1, stdout }
 }
 
 // It has a fifth turn point, in the middle of its lower edge.
@@ -414,11 +362,10 @@ fn split_band(size: Str, width: Int) -> Text {
 }
 
 test "a size with another turn point can't follow" with scenarios {
-  stderr =
-    "seams: pattern.seams: line 4: head_band in size M: it can't follow size S, since it has "
-      + "5 turn points against 4, so the block at line 232 of band.dxf needs `corners` of its own\n"
+  message = "pattern.seams: line 4: head_band in size M: it can't follow size S, since it has "
+    + "5 turn points against 4, so the block at line 232 of band.dxf needs `corners` of its own"
   exported = export(band("S", 420) + split_band("M", 440))
-  expect_import(band_pattern, exported, CommandResult { exit_code: 2, stderr })
+  expect run_with_export(band_pattern, exported) == refused(message)
 }
 
 test "but it can have corners of its own, for the next size to follow" with scenarios {
@@ -431,7 +378,7 @@ test "but it can have corners of its own, for the next size to follow" with scen
 
     """
   exported = export(band("S", 420) + split_band("M", 440) + split_band("L", 430))
-  expect_import(pattern, exported, CommandResult { exit_code: 1, stdout })
+  expect run_with_export(pattern, exported) == CommandResult { exit_code: 1, stdout }
 }
 
 // It has a nick that's marked too, and a notch that's on two layers and 1 mm inside the edge.
@@ -465,10 +412,8 @@ test "an imported piece's notches are compared with a typed one's" with scenario
     1 fault in 1 seam and 2 sizes.
 
     """
-  expect_run("pattern.seams --dxf small.dxf --dxf medium.dxf", files, CommandResult {
-    exit_code: 1,
-    stdout,
-  })
+  expect run("pattern.seams --dxf small.dxf --dxf medium.dxf", files)
+    == CommandResult { exit_code: 1, stdout }
 }
 
 test "a piece and a size that aren't checked are faults, unless they're skipped" with scenarios {
@@ -489,7 +434,7 @@ test "a piece and a size that aren't checked are faults, unless they're skipped"
 
     """
   pattern = band_pattern.replace("560 580", "560 680") + "skip label"
-  expect_import(pattern, exported, CommandResult { exit_code: 1, stdout })
+  expect run_with_export(pattern, exported) == CommandResult { exit_code: 1, stdout }
 }
 
 const band_example: [u8] = embed "../examples/band.seams"
@@ -508,27 +453,21 @@ test "the example of an export prints what README.md says" with scenarios {
     1 fault in 1 seam and 2 sizes.
 
     """
-  scenarios.run(
-    main,
-    autostart: false,
-    files: [("band.seams", band_example), ("band.dxf", band_export)],
-    () => {
-      expect run_command("band.dxf --corners") == CommandResult { stdout: listing }
-      expect run_command("band.seams --dxf band.dxf")
-        == CommandResult { exit_code: 1, stdout: report }
+  files = [
+    ("band.seams", Text(band_example.utf8_lossy())),
+    ("band.dxf", Text(band_export.utf8_lossy())),
+  ]
+  expect run("band.dxf --corners", files) == CommandResult { stdout: listing }
+  expect run("band.seams --dxf band.dxf", files) == CommandResult { exit_code: 1, stdout: report }
 
-      label = """
-        piece label rib allowance 0 grain 90
-        ungraded label OS
-        corners LABEL OS a=0.00,0.00 b=30.00,0.00 c=30.00,20.00 d=0.00,20.00
-        finished label:a-b-c-d-a
-        """
-      source = band_example.utf8() else panic("the example is text")
-      input = source.replace("skip LABEL", label)
-      expect run_command("- --dxf band.dxf", input)
-        == CommandResult { exit_code: 1, stdout: report }
-    },
-  )
+  label = """
+    piece label rib allowance 0 grain 90
+    ungraded label OS
+    corners LABEL OS a=0.00,0.00 b=30.00,0.00 c=30.00,20.00 d=0.00,20.00
+    finished label:a-b-c-d-a
+    """
+  input = band_example.utf8_lossy().replace("skip LABEL", label)
+  expect run("- --dxf band.dxf", files, input) == CommandResult { exit_code: 1, stdout: report }
 }
 
 // The flap is on line 4, and its `ungraded` on line 5.
@@ -548,7 +487,7 @@ const flapped_pocket = """
   """
 
 test "an ungraded piece needs just one outline" with scenarios {
-  expect_report(flapped_pocket, 0, ["No faults in 1 seam and 3 sizes."])
+  expect run_on(flapped_pocket) == printed(0, ["No faults in 1 seam and 3 sizes."])
 }
 
 test "its seams are checked in each of the garment's sizes" with scenarios {
@@ -565,7 +504,7 @@ test "its seams are checked in each of the garment's sizes" with scenarios {
     finished sleeve:b-c-d-a cuff:b-c-d-a
     ungraded cuff OS
     """
-  expect_report(input, 1, [
+  expect run_on(input) == printed(1, [
     "seam wrist, size S: the first side (sleeve) is 10.00 mm too short: it's 230.00 mm, and the second (cuff) is 240.00 mm",
     "seam wrist, size L: the notch 125.00 mm along sleeve:a-b is 5.00 mm from the nearest mark opposite, the notch 120.00 mm along cuff:a-b",
     "2 faults in 1 seam and 3 sizes.",
@@ -593,11 +532,9 @@ test "its own size gets no column, and no length in an opening" with scenarios {
     No faults in 1 seam and 2 sizes.
 
     """
-  expect_run("in --measurements", [("in", Text(input))], CommandResult { stdout })
-  expect_refusal(
-    input.replace("560 580", "560 580 600"),
-    "line 6: expected one length, or one for each size, but found 3",
-  )
+  expect run("in --measurements", [("in", Text(input))]) == CommandResult { stdout }
+  expect run_on(input.replace("560 580", "560 580 600"))
+    == refused("-: line 6: expected one length, or one for each size, but found 3")
 }
 
 test "a mistake about an ungraded piece names its line and the piece" with scenarios {
@@ -628,14 +565,12 @@ test "a mistake about an ungraded piece names its line and the piece" with scena
       "line 9: flap in size OS: it needs at least three named corners",
     ),
   )
-  expect_refusal(input, message)
+  expect run_on(input) == refused("-: {message}")
 }
 
 test "another piece can't have an outline in an ungraded piece's size" with scenarios {
-  expect_refusal(
-    flapped_pocket.replace("flap M", "flap OS").replace("pocket L", "pocket OS"),
-    "line 8: there's no size OS",
-  )
+  expect run_on(flapped_pocket.replace("flap M", "flap OS").replace("pocket L", "pocket OS"))
+    == refused("-: line 8: there's no size OS")
 }
 
 // The grain runs up it, unless the grain line is given another end.
@@ -663,9 +598,8 @@ test "ungraded pieces may share a size that's only in the export" with scenarios
     + rectangle("BAND", "M", 440, 80)
     + rectangle("LABEL", "One Size", 30, 20)
     + rectangle("LOOP", "One Size", 60, 20)
-  expect_import(pattern, export(blocks), CommandResult {
-    stdout: "No faults in 2 seams and 2 sizes.\n",
-  })
+  expect run_with_export(pattern, export(blocks))
+    == CommandResult { stdout: "No faults in 2 seams and 2 sizes.\n" }
 
   stdout = """
     piece BAND, size One_Size: it's in an export, but isn't checked
@@ -674,7 +608,8 @@ test "ungraded pieces may share a size that's only in the export" with scenarios
 
     """
   left_over = rectangle("BAND", "One Size", 300, 80) + rectangle("LOOP", "M", 60, 30)
-  expect_import(pattern, export(blocks + left_over), CommandResult { exit_code: 1, stdout })
+  expect run_with_export(pattern, export(blocks + left_over))
+    == CommandResult { exit_code: 1, stdout }
 }
 
 test "an ungraded piece has its block's grain in every size" with scenarios {
@@ -687,16 +622,15 @@ test "an ungraded piece has its block's grain in every size" with scenarios {
 
     """
   exported = export(rectangle("BAND", "M", 420, 80, grain_end: "50,0"))
-  expect_import(pattern, exported, CommandResult { exit_code: 1, stdout })
+  expect run_with_export(pattern, exported) == CommandResult { exit_code: 1, stdout }
 }
 
 test "a statement that's indented under `skip` is refused" with scenarios {
-  expect_refusal(
+  expect run_on(
     headband("M", "along 20% across 20%")
       + "outline band M {headband_corners}\n"
-      + "skip LABEL\n opening head needs 740 around band:a-b\n",
-    "line 8: it's indented under `skip`, but `opening` starts a statement",
-  )
+      + "skip LABEL\n opening head needs 740 around band:a-b\n"
+  ) == refused("-: line 8: it's indented under `skip`, but `opening` starts a statement")
 }
 
 test "anywhere else in `skip`, a statement's word is a name" with scenarios {
@@ -710,7 +644,7 @@ test "anywhere else in `skip`, a statement's word is a name" with scenarios {
     1 fault in 1 seam and 1 size.
 
     """
-  expect_import(pattern, export(blocks), CommandResult { exit_code: 1, stdout })
+  expect run_with_export(pattern, export(blocks)) == CommandResult { exit_code: 1, stdout }
 }
 
 // The edge from b to c leaves a fold at a blunt corner.
@@ -731,7 +665,7 @@ test "a notch next to a fold neither lengthens nor shortens its edge" with scena
     ("notch=1,0.1 c=299.6,15.7 d=299.6,700", "59.74", "290.26"),
     ("notch=0.25,0.02 c=295.4,52.1 d=295.4,700", "1.73", "348.27"),
   )
-  expect_report(neck_on_fold(points), 1, [
+  expect run_on(neck_on_fold(points)) == printed(1, [
     "opening o, size M: it's {short_by} mm too tight: it stretches to {length} mm, and needs 350.00 mm",
     "1 fault in 0 seams and 1 size.",
   ])
@@ -750,7 +684,7 @@ fn vent(sizes: [(Str, Str, Str)]) -> Text {
 }
 
 test "a notch just past a vent's step misses one that's further along" with scenarios {
-  expect_report(vent([("M", "300,-40 notch=315,-40", "notch=330,-10")]), 1, [
+  expect run_on(vent([("M", "300,-40 notch=315,-40", "notch=330,-10")])) == printed(1, [
     "seam s, size M: the notch 15.00 mm along p:top-c is 15.00 mm from the nearest mark opposite, the notch 330.00 mm along q:a-c",
     "1 fault in 1 seam and 1 size.",
   ])
@@ -762,7 +696,7 @@ test "it meets one that's opposite, as does a nick there or a notch on the step"
     ("M", "300,-40 313,-40 315,-35 317,-40", "notch=315,-10"),
     ("L", "notch=300,-40", "notch=300,-10"),
   ])
-  expect_report(input, 0, ["No faults in 1 seam and 3 sizes."])
+  expect run_on(input) == printed(0, ["No faults in 1 seam and 3 sizes."])
 }
 
 test "a notch on the tip of an outward V is in one place, whatever the corners' names"
@@ -779,7 +713,7 @@ test "a notch on the tip of an outward V is in one place, whatever the corners' 
     seam s p:a-b to q:b-a
     finished p:b-c-d-a q:a-d-c-b
     """
-  expect_report(input, 1, [
+  expect run_on(input) == printed(1, [
     "seam s, size L: the notch 90.00 mm along p:a-b is 4.00 mm from the nearest mark opposite, the notch 86.00 mm along q:b-a",
     "1 fault in 1 seam and 2 sizes.",
   ])
@@ -799,7 +733,7 @@ test "a real step counts, though its inner end is named and it's no deeper than 
     seam s p:a-b-c to q:a-c
     finished p:c-d-e-a q:c-d-e-a
     """
-  expect_report(input, 1, [
+  expect run_on(input) == printed(1, [
     "seam s, size M: the first side (p) is 15.00 mm too long: it's 415.00 mm, and the second (q) is 400.00 mm",
     "1 fault in 1 seam and 2 sizes.",
   ])
@@ -817,7 +751,7 @@ test "between two allowances, it counts for what they don't call for" with scena
     seam s p:a-b-c to q:a-c
     finished p:c-d-e-a q:c-d-e-a
     """
-  expect_report(input, 1, [
+  expect run_on(input) == printed(1, [
     "seam s, size M: the first side (p) is 9.00 mm too long: it's 409.00 mm, and the second (q) is 400.00 mm",
     "1 fault in 1 seam and 1 size.",
   ])
@@ -830,7 +764,7 @@ test "two identical pieces with crowded points match, whatever their corners' na
     + "outline p M a=-300,0 b=0,0 {crowded} c=299.6,15.7 d=299.6,700 e=-300,700\n"
     + "outline q M a=-300,0 e=0,0 {crowded} d=299.6,15.7 c=299.6,700 b=-300,700\n"
     + "seam s p:b-c to q:e-d\nfold p:a-b q:a-e\nfinished p:c-d-e-a q:d-c-b-a"
-  expect_report(input, 0, ["No faults in 1 seam and 1 size."])
+  expect run_on(input) == printed(0, ["No faults in 1 seam and 1 size."])
 }
 
 test "a gathered side is faulted against the length that the gathering calls for" with scenarios {
@@ -846,7 +780,7 @@ test "a gathered side is faulted against the length that the gathering calls for
     seam waist skirt:a-b to yoke:a-b gather 50%
     finished skirt:b-c-d-a yoke:b-c-d-a
     """
-  expect_report(input, 1, [
+  expect run_on(input) == printed(1, [
     "seam waist, size M: the first side (skirt) is 10.00 mm too long: it's 640.00 mm, and the second (yoke) is 420.00 mm, which calls for 630.00 mm",
     "1 fault in 1 seam and 2 sizes.",
   ])
@@ -867,7 +801,7 @@ test "a stretched cuff has to reach its sleeve, and its stitching holds back eac
     opening hand needs 400 doubled stitching 10% around wrist
     opening arm needs 450 doubled stitching 10% around sleeve:c-d
     """
-  expect_report(input, 1, [
+  expect run_on(input) == printed(1, [
     "seam wrist, size M: the first side (cuff) only stretches to 192.00 mm, and has to reach 200.00 mm",
     "opening hand, size M: it's 16.00 mm too tight: it stretches to 384.00 mm, and needs 400.00 mm",
     "opening arm, size M: it's 10.00 mm too tight: it stretches to 440.00 mm, and needs 450.00 mm",
@@ -886,7 +820,7 @@ test "an edge that's missed or listed twice is reported, whatever the statements
     fabric rib
     sizes M
     """
-  expect_report(input, 1, [
+  expect run_on(input) == printed(1, [
     "edge band:b-c: it's listed 2 times: in seam back, as finished",
     "edge band:c-d: it's neither joined nor finished",
     "2 faults in 1 seam and 1 size.",
@@ -909,7 +843,7 @@ test "a shrinking edge is reported against the largest size below it, and so is 
     finished tab:a-b-c-d-a patch:a-b-c-d-a
     may_shrink tab:c-d patch:a-b patch:c-d
     """
-  expect_report(input, 1, [
+  expect run_on(input) == printed(1, [
     "edge tab:a-b, size L: it's 0.80 mm shorter than in size S: 199.20 mm against 200.00 mm",
     "piece patch, size L: its area is 500 square mm less than in size M",
     "2 faults in 0 seams and 3 sizes.",
@@ -929,7 +863,7 @@ test "a seam's own tolerance comes before the file's, in the report" with scenar
     seam shoulder front:b-c to back:b-c tolerance 4
     finished front:c-d-a back:c-d-a
     """
-  expect_report(input, 1, [
+  expect run_on(input) == printed(1, [
     "seam shoulder, size M: the first side (front) is 5.00 mm too long: it's 205.00 mm, and the second (back) is 200.00 mm",
     "1 fault in 2 seams and 1 size.",
   ])
@@ -938,7 +872,7 @@ test "a seam's own tolerance comes before the file's, in the report" with scenar
 test "an opening that's cut at an angle to the grain gets some of each stretch" with scenarios {
   input = headband("M", "along 20% across 60%").replace("allowance 10", "allowance 10 grain 30")
     + "outline band M {headband_corners}\nopening head needs 560 around band:a-b"
-  expect_report(input, 1, [
+  expect run_on(input) == printed(1, [
     "opening head, size M: it's 40.00 mm too tight: it stretches to 520.00 mm, and needs 560.00 mm",
     "1 fault in 1 seam and 1 size.",
   ])
@@ -952,7 +886,8 @@ test "an outline that crosses itself gets the file refused" with scenarios {
     outline bow M a=0,0 b=200,100 c=200,0 d=0,100
     finished bow:a-b-c-d-a
     """
-  expect_refusal(input, "line 4: bow in size M: it crosses or touches itself near 200,0")
+  expect run_on(input)
+    == refused("-: line 4: bow in size M: it crosses or touches itself near 200,0")
 }
 
 test "an ungraded piece's block in another size is a fault, even if it's a copy" with scenarios {
@@ -970,5 +905,5 @@ test "an ungraded piece's block in another size is a fault, even if it's a copy"
 
     """
   exported = export(rectangle("LABEL", "S", 30, 20) + rectangle("LABEL", "M", 30, 20))
-  expect_import(pattern, exported, CommandResult { exit_code: 1, stdout })
+  expect run_with_export(pattern, exported) == CommandResult { exit_code: 1, stdout }
 }
