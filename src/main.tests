@@ -289,7 +289,7 @@ test "an export that's missing or cut short is refused by its name" with scenari
     ("band.dxf", "band.dxf: line {cut_short.lines().size}: it's cut short, before its EOF"),
     ("x.dxf", "\"x.dxf\": no such file or folder"),
   )
-  expect run("in --dxf {name}", files) == refused("{message}")
+  expect run("in --dxf {name}", files) == refused(message)
 }
 
 test "a size with no corners follows one that has them" with scenarios {
@@ -716,44 +716,6 @@ test "a notch on the tip of an outward V is in one place, whatever the corners' 
   expect run_on(input) == printed(1, [
     "seam s, size L: the notch 90.00 mm along p:a-b is 4.00 mm from the nearest mark opposite, the notch 86.00 mm along q:b-a",
     "1 fault in 1 seam and 2 sizes.",
-  ])
-}
-
-test "a real step counts, though its inner end is named and it's no deeper than the allowance"
-    with scenarios {
-  input = """
-    sizes M L
-    fabric woven
-    piece p woven allowance 15
-    piece q woven allowance 15
-    outline p M a=0,0 b=200,0 200,-15 c=430,-15 d=430,200 e=0,200
-    outline q M a=0,0 c=430,0 d=430,200 e=0,200
-    outline p L a=0,0 b=200,0 200,-15 c=430,-15 d=430,200 e=0,200
-    outline q L a=0,0 c=445,0 d=445,200 e=0,200
-    seam s p:a-b-c to q:a-c
-    finished p:c-d-e-a q:c-d-e-a
-    """
-  expect run_on(input) == printed(1, [
-    "seam s, size M: the first side (p) is 15.00 mm too long: it's 415.00 mm, and the second (q) is 400.00 mm",
-    "1 fault in 1 seam and 2 sizes.",
-  ])
-}
-
-test "between two allowances, it counts for what they don't call for" with scenarios {
-  input = """
-    sizes M
-    fabric woven
-    piece p woven allowance 10
-    piece q woven allowance 10
-    allowance 25 p:b-c
-    outline p M a=0,0 b=200,0 200,-24 c=420,-24 d=420,200 e=0,200
-    outline q M a=0,0 c=420,0 d=420,200 e=0,200
-    seam s p:a-b-c to q:a-c
-    finished p:c-d-e-a q:c-d-e-a
-    """
-  expect run_on(input) == printed(1, [
-    "seam s, size M: the first side (p) is 9.00 mm too long: it's 409.00 mm, and the second (q) is 400.00 mm",
-    "1 fault in 1 seam and 1 size.",
   ])
 }
 

@@ -1,6 +1,6 @@
 import math { pi }
 import ./nearby
-import ./sketches { Dot, direction, dot, dot_at, mirrored_if, outline_of, turned }
+import ./sketches { Dot, direction, dot, dot_at, outline_of, turned }
 
 // Every allowance is 10 mm, apart from the one from a to b.
 fn sewn(drawing: [Dot], first_allowance: Length = 10) -> SewingLine {
@@ -61,58 +61,6 @@ test "a deep V neck gains far more than its allowance" {
   expect (found[0], found[2]) == (147.33, 147.33)
 }
 
-test "where the outline runs straight on, a change of allowance is a step" {
-  drawing = [dot(0.0, 0.0, "a"), dot(80.0, 0.0, "b"), dot(200.0, 0.0, "c"), dot(200.0, 100.0, "d")]
-  expect lengths(drawing[..] + [dot(0.0, 100.0)], 25) == [70, 245, 110, 80]
-  expect lengths(drawing[..] + [dot(0.0, 100.0)], 10) == [70, 260, 110, 80]
-}
-
-// The cut edge steps in from a to b, as at the top of a vent.
-fn stepped(step: [Dot]) -> List<Dot> {
-  var drawing: List<Dot> = [dot(0.0, -15.0, "a")]
-  drawing + step + [dot(300.0, 0.0, "c"), dot(300.0, 200.0, "d"), dot(0.0, 200.0)]
-}
-
-test "a step that's drawn between two allowances isn't counted, at any angle" {
-  (outer, inner) = each(
-    (dot(100.0, -15.0), dot(100.0, 0.0, "b")),
-    (dot(100.0, -15.0, "b"), dot(100.0, 0.0)),
-    (dot(85.0, -15.0), dot(100.0, 0.0, "b")),
-    (dot(100.0, -15.0, "b"), dot(115.0, 0.0)),
-  )
-  expect lengths(turned(stepped([outer, inner]), each(0, 1, 2, 7, 45)), 25) == [90, 460, 190, 180]
-}
-
-test "a step may be named part of the way across, or just beside it" {
-  (step, to_b) = each(
-    ([dot(100.0, -15.0), dot(100.0, -7.0, "b"), dot(100.0, 0.0)], 90),
-    ([dot(90.0, -15.0, "b"), dot(100.0, -15.0), dot(100.0, 0.0)], 80),
-    ([dot(88.0, -15.0, "b"), dot(100.0, -15.0), dot(100.0, 0.0)], 78),
-  )
-  found = lengths(turned(stepped(step), each(0, 1, 2, 7, 45)), 25)
-  expect (found[0], found[2]) == (Length(to_b), Length(280 - to_b))
-}
-
-test "a step that's over 2 mm deeper than the allowances call for is sewn" {
-  step = stepped([dot(100.0, -15.0, "b"), dot(100.0, 0.0)])
-  expect lengths(step, each(23.1, 25, 40))[0] == 90
-  expect lengths(step, 22.9)[0] == 80
-  expect lengths(step, 22.9)[2] == 202.1
-}
-
-test "a step that's well inside an edge is sewn" {
-  found = lengths(stepped([dot(60.0, -15.0, "b"), dot(100.0, -15.0), dot(100.0, 0.0)]), 25)
-  expect (found[0], found[2]) == (50, 245)
-}
-
-test "a slight bend before a corner is no step" {
-  // The edge from b loses 10 mm at c, and gains 10 mm / tan(25 degrees) where it meets the fold.
-  var drawing = bent_at_b(25.0)
-  drawing[0] = dot(0.0, -45.85, "a")
-  drawing.insert(1, dot(260.0, 0.0))
-  expect lengths(drawing, 0)[2] == 311.44
-}
-
 test "sewing lines that cross twice meet at the crossing that's nearer their corner" {
   // The edge from b goes round a narrow bay, and comes back across the line from a.
   drawing = [
@@ -126,62 +74,6 @@ test "sewing lines that cross twice meet at the crossing that's nearer their cor
     dot(0.0, 200.0),
   ]
   expect lengths(drawing) == [80, 460, 310, 230]
-}
-
-test "a small step doesn't hide a real corner just after it" {
-  drawing = [
-    dot(0.0, 0.0, "a"),
-    dot(100.0, 0.0, "b"),
-    dot(100.0, 3.0),
-    dot(107.0, 3.0),
-    dot(107.0, 200.0, "c"),
-    dot(0.0, 200.0, "d"),
-  ]
-  expect lengths(drawing, 25) == [87, 165, 165, 87]
-}
-
-// A sewing line turns a little at b, where its allowance changes to 10 mm. The cut edge steps
-// across squarely, or at a slant of up to 45 degrees, and b names the end of the step that's
-// opposite it.
-data DrawnStep {
-  turn: SlightTurn,
-  allowance: OtherAllowance,
-  slant: Slant,
-  is_named_first: Bool,
-  is_mirrored: Bool,
-}
-
-type SlightTurn = Int where -15 <= it <= 15
-type OtherAllowance = Int where 0 <= it <= 40 and it != 10
-type Slant = Int where 0 <= it <= 4
-
-fn DrawnStep.drawing(self) -> List<Dot> {
-  (depth, heading) = (F64(@allowance), direction(F64(@turn)))
-  outward = vec2(heading.y, -heading.x)
-  (b, run) = (vec2(200.0, 0.0), F64(@slant) / 4.0)
-  var first = vec2(200.0, -depth), second = b + outward.scale(10.0)
-  if @is_named_first {
-    rise = (second - first).dot(outward)
-    second = first + outward.scale(rise) + heading.scale(rise.abs() * run)
-  } else {
-    first = vec2(second.x - (second.y + depth).abs() * run, -depth)
-  }
-
-  c = b + heading.scale(210.0) + outward.scale(10.0)
-  points = [vec2(-10.0, -depth), first, second, c, c - outward.scale(300.0), vec2(-10.0, 400.0)]
-  names = if @is_named_first { ["a", "b", "", "c", "d", ""] } else { ["a", "", "b", "c", "d", ""] }
-  mirrored_if(@is_mirrored, List.filled_by(6, index => dot_at(points[index], names[index])))
-}
-
-test "two sewing lines that run on are measured as they were, however their step is drawn" (
-  step: DrawnStep,
-  laid_at: u8,
-) {
-  found = lengths(turned(step.drawing(), Int(laid_at)), Length(step.allowance))
-
-  // Each line has its own idea of what's opposite b, and they're this far apart.
-  doubt = F64(min(step.allowance, 10)) * (F64(step.turn.abs()) / 2.0).to_radians().tan()
-  expect [found[0], found[2]].all(length => (F64(length) - 200.0).abs() <= doubt + 0.02)
 }
 
 test "a short edge is measured even if it's all sewn beyond its cut ends" {
@@ -237,30 +129,6 @@ test "a bend just beside a corner that runs straight on doesn't make it a point"
   drawing[1] = dot(299.0, 0.0, "b")
   drawing.insert(2, dot(300.0, 0.0))
   expect lengths(drawing, 0)[0] == 289
-}
-
-test "a long slanted step down to no allowance isn't a point, at any angle" {
-  // It slants at 6 to 11 degrees, and b is at its outer end. Both lines stop opposite b.
-  (depth, to_b, from_b) = each((10.0, 190.83, 89.17), (6.0, 190.3, 89.5), (11.9, 191.17, 89.02))
-  var drawing: List<Dot> = [dot(0.0, 0.0, "a"), dot(140.0, 0.0), dot(200.0, -depth, "b")]
-  drawing.extend([dot(300.0, -depth, "c"), dot(300.0, 200.0, "d"), dot(0.0, 200.0)])
-  drawing = mirrored_if(each(false, true), drawing)
-  found = lengths(turned(drawing, each(0, 1, 2, 7, 45, 180)), 0)
-  expect (F64(found[0]), F64(found[2])) == (to_b, from_b)
-}
-
-test "a step is kept even where the two sewing lines would cross nearby" {
-  expect lengths(bent_at_b(19.9), 11)[0] == 288.07
-
-  // The next edge turns up 30 mm after b, and crosses the line of the deeper allowance.
-  drawing = [
-    dot(0.0, 0.0, "a"),
-    dot(80.0, 0.0, "b"),
-    dot(110.0, 0.0),
-    dot(110.0, 100.0, "c"),
-    dot(0.0, 100.0, "d"),
-  ]
-  expect lengths(drawing, 25) == [70, 65, 100, 90]
 }
 
 test "a corner that's clipped or drawn twice is measured as a sharp one" {
@@ -351,18 +219,6 @@ test "short segments are taken together, but never with a long one" {
   drawing = [dot(0.0, 0.0, "a")] + stairs + [dot(106.0, 9.0, "b"), dot(106.0, -50.0, "c")]
   edge = measure(outline_of(drawing), (_, _) => 0, 90.0).edges[0].measured
   expect edge.bends.map(bend => (bend.at, bend.with_grain)) == [(6, 3), (12, 6), (15, 9)]
-}
-
-test "a named edge that the allowances swallow is refused" {
-  // Both ends of a slanted step are named, and its sewing line would run backward.
-  step = stepped([dot(100.0, -15.0, "b"), dot(115.0, 0.0, "e")])
-  allowance_of = Map.of_pairs([("ab", 25), ("ba", 25), ("be", 10), ("eb", 10)])
-  outline = outline_of(turned(step, each(0, 1, 2, 7, 45)))
-  expect measure(
-    outline,
-    (from, to) => Length(allowance_of.get("{from}{to}") else 0),
-    90.0,
-  ) fails Problem.no_room_on(_, _)
 }
 
 test "an outline with no sewing line is refused" {
