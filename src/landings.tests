@@ -5,7 +5,7 @@ import ./exports { block, export, points, polyline }
 import ./garment { Garment, Measured }
 import ./plane { Vector }
 import ./reader
-import ./samples { heading }
+import ./samples { heading, panel }
 import ./sketches { Allowance, Dot, Laying, direction, dot, dot_at, is_near, typed }
 
 // All that's measured apart from the notches, or none if the outline is too jagged to be sewn.
@@ -20,6 +20,23 @@ fn without_notches(source: Str, blocks: Str = "") -> Garment? {
   }
 
   garment
+}
+
+test "several notches are in order from either end of an edge" {
+  outline = panel("a", "M", 200.0, 100.0, [30.0, 70.0, 190.0])
+
+  // Renaming a corner changes the direction in which the outline is measured.
+  source = heading("M", ["a"]) + outline.replace("nw=", each("nw=", "x="))
+  edge = reader.read_garment(source).edges.first_where(edge => edge.name == "a:se-sw")
+    else panic("it's there")
+  expect edge.by_size[0].notches_toward("sw", "se") == [30, 70, 190]
+  expect edge.by_size[0].notches_toward("se", "sw") == [10, 130, 170]
+}
+
+test "a notch in the next allowance marks the end" {
+  notched = [dot(0.0, 0.0, "notch"), dot(4.0, 0.0, "notch"), dot(50.0, 0.0, "notch")]
+  drawing = box(200.0, 100.0)[..1] + notched + [dot(200.0, 0.0, "notch")] + box(200.0, 100.0)[1..]
+  expect sewn(drawing).edges[0].measured.notches == [0, 0, 40, 180]
 }
 
 // A point is this many tenths of a millimetre after the last, and this many hundredths out of line.

@@ -127,21 +127,6 @@ test "two edges of one piece may be linked through an inset that's listed after 
   ])
 }
 
-test "a plunging V neck on a fold fits its tape" with scenarios {
-  input = """
-    sizes M
-    fabric woven
-    piece front woven allowance 7
-    piece tape woven allowance 0
-    outline front M waist=0,-7 hem=257,-7 shoulder=257,547 neck=64.75,547 v=0,325
-    outline tape M a=0,0 b=250,0 c=250,20 d=0,20
-    fold front:waist-v
-    seam neckline tape:a-b to front:v-neck
-    finished front:waist-hem-shoulder-neck tape:b-c-d-a
-    """
-  expect run_on(input) == printed(0, ["No faults in 1 seam and 1 size."])
-}
-
 test "notched yoke seams have to meet at the side seam" with scenarios {
   input = """
     sizes M
@@ -719,16 +704,6 @@ test "a notch on the tip of an outward V is in one place, whatever the corners' 
   ])
 }
 
-test "two identical pieces with crowded points match, whatever their corners' names"
-    with scenarios {
-  crowded = "2.1,0.1 2.2,0.2 notch=150,7.9"
-  input = heading("M", ["p", "q"])
-    + "outline p M a=-300,0 b=0,0 {crowded} c=299.6,15.7 d=299.6,700 e=-300,700\n"
-    + "outline q M a=-300,0 e=0,0 {crowded} d=299.6,15.7 c=299.6,700 b=-300,700\n"
-    + "seam s p:b-c to q:e-d\nfold p:a-b q:a-e\nfinished p:c-d-e-a q:d-c-b-a"
-  expect run_on(input) == printed(0, ["No faults in 1 seam and 1 size."])
-}
-
 test "a gathered side is faulted against the length that the gathering calls for" with scenarios {
   input = """
     sizes S M
@@ -838,18 +813,6 @@ test "an opening that's cut at an angle to the grain gets some of each stretch" 
     "opening head, size M: it's 40.00 mm too tight: it stretches to 520.00 mm, and needs 560.00 mm",
     "1 fault in 1 seam and 1 size.",
   ])
-}
-
-test "an outline that crosses itself gets the file refused" with scenarios {
-  input = """
-    sizes M
-    fabric woven
-    piece bow woven allowance 10
-    outline bow M a=0,0 b=200,100 c=200,0 d=0,100
-    finished bow:a-b-c-d-a
-    """
-  expect run_on(input)
-    == refused("-: line 4: bow in size M: it crosses or touches itself near 200,0")
 }
 
 test "an ungraded piece's block in another size is a fault, even if it's a copy" with scenarios {

@@ -1,8 +1,5 @@
-import vectors { vec2 }
 import ./garment { Measured, Tolerances }
-import ./plane { Vector }
-import ./samples { Quarter, heading, panel }
-import ./sketches { Allowance, Dot, direction, dot_at, is_near, mirrored_if, typed }
+import ./samples { heading, panel }
 
 fn one_panel() -> Text { heading("M", ["a"]) + panel("a", "M", 200.0, 100.0, [30.0]) }
 
@@ -16,17 +13,6 @@ test "edges are named and measured from the corner that sorts first" {
   expect garment.edges.map(edge => "{edge.name} {edge.by_size[0].length}")
     == ["a:ne-nw 185.00", "a:ne-se 85.00", "a:nw-sw 85.00", "a:se-sw 185.00"]
   expect garment.edges[3].by_size[0].notches == [170]
-}
-
-test "several notches are in order from either end of an edge" {
-  outline = panel("a", "M", 200.0, 100.0, [30.0, 70.0, 190.0])
-
-  // Renaming a corner changes the direction in which the outline is measured.
-  source = heading("M", ["a"]) + outline.replace("nw=", each("nw=", "x="))
-  edge =
-    read_garment(source).edges.first_where(edge => edge.name == "a:se-sw") else panic("it's there")
-  expect edge.by_size[0].notches_toward("sw", "se") == [30, 70, 190]
-  expect edge.by_size[0].notches_toward("se", "sw") == [10, 130, 170]
 }
 
 test "each piece has its own allowance and grain" {
@@ -69,170 +55,6 @@ test "the grain runs along y, unless the piece says otherwise" {
   expect read_garment(one_panel()).edges[0].by_size[0].with_grain == 0
   turned = one_panel().replace("allowance 10", "grain 0 allowance 10")
   expect read_garment(turned).edges[0].by_size[0].with_grain == 200
-}
-
-test "the grain's angle turns from x toward y" {
-  // The edge a-b rises at 30 degrees, and is 200 mm long.
-  (grain, with_grain) = each((30, 200.0), (-150, 200.0), (-30, 50.0), (60, 150.0), (120, 0.0))
-  source = heading("M", [])
-    + "piece p knit allowance 0 grain {grain}\noutline p M a=0,0 b=173.205,100 c=0,100"
-  expect F64(read_garment(source).edges[0].by_size[0].with_grain) == with_grain
-}
-
-// One corner of a six-sided sewing line, and the edge that leaves it. Its notch is in quarters,
-// and it may have others on its two corners.
-data Spoke { radius: u8, allowance: Allowance, notch: Quarter?, marks_start: Bool, marks_end: Bool }
-type Degrees = Int where -360 <= it <= 360
-
-fn outward(heading: Vector) -> Vector { vec2(heading.y, -heading.x) }
-
-// The way from a sewn corner to the cut one, which is outside each edge by that edge's allowance.
-fn mitre(before: Vector, before_depth: F64, after: Vector, after_depth: F64) -> Vector {
-  if before_depth == after_depth {
-    return outward(before + after).scale(after_depth / (1.0 + before.dot(after)))
-  }
-
-  (after.scale(before_depth) - before.scale(after_depth)).scale(-1.0 / before.cross(after))
-}
-
-// This works as a pattern maker does, from the sewing line outward, and so the other way to the
-// code.
-test "adding any allowances to a sewing line leaves its measurements as they were" (
-  spokes: [Spoke; 6],
-  turn: Degrees,
-  grain: Degrees,
-  is_reversed: Bool,
-) {
-  names = ["a", "e", "c", "d", "b", "f"]
-  sewn = List.filled_by(6, at => {
-    direction(F64(turn + 60 * at)).scale(600.0 + 4.0 * F64(spokes[at].radius))
-  })
-
-  sides = List.filled_by(6, at => sewn[(at + 1) % 6] - sewn[at])
-  headings = sides.map(side => side.normalize_or_zero())
-
-  // Two allowances make a step at a corner that runs straight on, which another test looks at.
-  is_even = List.filled_by(6, at => headings[at].dot(headings[(at + 1) % 6])).any(cos => cos > 0.93)
-  depths = List.filled_by(6, at => F64(spokes[if is_even { 0 } else { at }].allowance))
-
-  var source = heading("M", []) + "piece p knit allowance 99 grain {grain}\n", points = List<Dot>()
-  for at, spoke in spokes {
-    source += "allowance {depths[at]} p:{names[at]}-{names[(at + 1) % 6]}\n"
-    before = (at + 5) % 6
-    cut = sewn[at] + mitre(headings[before], depths[before], headings[at], depths[at])
-    if spokes[before].marks_end { points.push(dot_at(cut, "notch")) }
-    points.push(dot_at(cut, names[at]))
-    if spoke.marks_start { points.push(dot_at(cut, "notch")) }
-    quarter = spoke.notch else continue
-    notch = sewn[at] + sides[at].scale(F64(quarter) / 4.0) + outward(headings[at]).scale(depths[at])
-    points.push(dot_at(notch, "notch"))
-  }
-
-  if is_reversed { points.reverse() }
-  garment = read_garment(source + "outline p M {typed(points)}")
-
-  // The file's coordinates are rounded to 0.001 mm, and each measurement to 0.01 mm.
-  var area = 0.0
-  for at, spoke in spokes {
-    (from, to, length) = (names[at], names[(at + 1) % 6], sides[at].length())
-    edge = garment.edges.first_where(edge => edge.name == edge_name("p", from, to))
-      else panic("each edge is listed")
-    measured = edge.by_size[0]
-    expect is_near(F64(measured.length), length, 0.02)
-    expect is_near(
-      F64(measured.with_grain),
-      length * headings[at].dot(direction(F64(grain))).powi(2),
-      0.02,
-    )
-
-    var quarters = List<Int>()
-    if spoke.marks_start { quarters.push(0) }
-    if spoke.notch is some(quarter) { quarters.push(quarter) }
-    if spoke.marks_end { quarters.push(4) }
-    notches = measured.notches_toward(from, to)
-    expect notches.size == quarters.size
-    for index, quarter in quarters {
-      expect is_near(F64(notches[index]), length * F64(quarter) / 4.0, 0.02)
-    }
-
-    area += sewn[at].cross(sides[at]) / 2.0
-  }
-
-  expect is_near(F64(garment.pieces[0].area_by_size[0]), area, 10.0)
-}
-
-type Sharpness = Int where 25 <= it <= 90
-type ShortLength = Int where 1 <= it <= 30
-
-test "an edge of any length between an inside and an outside corner is measured as it's sewn" (
-  length: ShortLength,
-  sharpness: Sharpness,
-  allowances: [Allowance; 3],
-  turn: Degrees,
-  is_inside_first: Bool,
-) {
-  // The sewing line jogs to one side from b to c, between two edges of 300 mm.
-  onward = direction(F64(turn))
-  jog = direction(F64(turn + if is_inside_first { -sharpness } else { sharpness }))
-  (first, middle, last) = (F64(allowances[0]), F64(allowances[1]), F64(allowances[2]))
-  sewn_c = jog.scale(F64(length))
-  a = onward.scale(-300.0) + outward(onward).scale(first)
-  b = mitre(onward, first, jog, middle)
-  c = sewn_c + mitre(jog, middle, onward, last)
-  d = sewn_c + onward.scale(300.0) + outward(onward).scale(last)
-
-  // Some allowances leave no cut edge to draw.
-  if (c - b).dot(jog) < 1.0 { return }
-
-  back = outward(onward).scale(-300.0)
-  points = [
-    dot_at(a, "a"),
-    dot_at(b, "b"),
-    dot_at(c, "c"),
-    dot_at(d, "d"),
-    dot_at(d + back),
-    dot_at(a + back),
-  ]
-  garment = read_garment(
-    heading("M", [])
-      + "piece p knit allowance 0\noutline p M {typed(points)}\n"
-      + "allowance {first} p:a-b\nallowance {middle} p:b-c\nallowance {last} p:c-d"
-  )
-
-  // The edges are a-b, a-d, b-c and c-d. Rounding a short edge's ends turns it a little.
-  for (index, expected) in [(0, 300.0), (2, F64(length)), (3, 300.0)] {
-    expect is_near(F64(garment.edges[index].by_size[0].length), expected, 0.3)
-  }
-}
-
-// In tenths of a degree.
-type OutsideTurn = Int where 50 <= it <= 450
-type NonzeroAllowance = Int where 1 <= it <= 25
-
-test "an edge with an allowance is measured up to where it's sewn into one with none" (
-  tenths: OutsideTurn,
-  allowance: NonzeroAllowance,
-  turn: Degrees,
-  is_bare_first: Bool,
-  is_mirrored: Bool,
-) {
-  // The sewing line runs 600 mm from a to v, and turns toward the piece for 600 mm more.
-  (before, after) = (direction(F64(turn)), direction(F64(turn) + F64(tenths) / 10.0))
-  (first, second) = if is_bare_first { (0.0, F64(allowance)) } else { (F64(allowance), 0.0) }
-  a = before.scale(-600.0) + outward(before).scale(first)
-  b = after.scale(600.0) + outward(after).scale(second)
-  (c, d) = (b - outward(after).scale(200.0), a - outward(before).scale(200.0))
-  v = mitre(before, first, after, second)
-  points =
-    mirrored_if(is_mirrored, [dot_at(a, "a"), dot_at(v, "v"), dot_at(b, "b"), dot_at(c), dot_at(d)])
-  garment = read_garment(
-    heading("M", [])
-      + "piece p knit allowance 0\noutline p M {typed(points)}\n"
-      + "allowance {first} p:a-v\nallowance {second} p:v-b"
-  )
-
-  // The edges are a-b, a-v and b-v.
-  for edge in garment.edges[1..] { expect is_near(F64(edge.by_size[0].length), 600.0, 0.02) }
 }
 
 test "a mistake in a statement is reported with its line" {

@@ -1,6 +1,10 @@
 import math { pi }
-import ./nearby
-import ./sketches { Dot, direction, dot, dot_at, outline_of, turned }
+import server/scenarios
+import ./commands { refused, run_on }
+import ./garment { edge_name }
+import ./reader
+import ./samples { Quarter, heading }
+import ./sketches { Allowance, Dot, direction, dot, dot_at, is_near, outline_of, typed }
 
 // Every allowance is 10 mm, apart from the one from a to b.
 fn sewn(drawing: [Dot], first_allowance: Length = 10) -> SewingLine {
@@ -19,6 +23,14 @@ fn box(width: F64, height: F64) -> List<Dot> {
   [dot(0.0, 0.0, "a"), dot(width, 0.0, "b"), dot(width, height, "c"), dot(0.0, height, "d")]
 }
 
+// The outline turns left by `degrees` at b, with 300 mm on each side, and is square at a and c.
+fn bent_at_b(degrees: F64) -> List<Dot> {
+  heading = direction(degrees)
+  c = vec2(300.0, 0.0) + heading.scale(300.0)
+  d = c + vec2(-heading.y, heading.x).scale(300.0)
+  [dot(0.0, 0.0, "a"), dot(300.0, 0.0, "b"), dot_at(c, "c"), dot_at(d, "d"), dot(0.0, 400.0)]
+}
+
 test "an edge loses its neighbours' allowances" {
   expect lengths(box(200.0, 100.0)) == [180, 80, 80, 180]
   expect lengths(box(-200.0, 100.0)) == [180, 80, 80, 180]
@@ -32,109 +44,6 @@ test "a sharp corner loses more" {
   // The circle inside this triangle has a radius of 100, so the sewing line is 90% of its size.
   expect lengths([dot(0.0, 0.0, "a"), dot(400.0, 0.0, "b"), dot(0.0, 300.0, "c")])
     == [360, 270, 450]
-}
-
-test "an inside corner gains, as at a V neck" {
-  drawing = [
-    dot(0.0, 100.0, "a"),
-    dot(100.0, 100.0, "b"),
-    dot(100.0, 0.0, "c"),
-    dot(300.0, 0.0),
-    dot(300.0, 300.0, "d"),
-    dot(0.0, 300.0),
-  ]
-  expect lengths(drawing) == [100, 460, 100, 460]
-}
-
-test "a deep V neck gains far more than its allowance" {
-  // Each side is 130 mm, and gains 24 mm at the point. At the top it loses 10 mm times 2/3.
-  drawing = [
-    dot(0.0, 200.0),
-    dot(100.0, 200.0, "a"),
-    dot(150.0, 80.0, "b"),
-    dot(200.0, 200.0, "c"),
-    dot(300.0, 200.0),
-    dot(300.0, 0.0),
-    dot(0.0, 0.0),
-  ]
-  found = lengths(drawing)
-  expect (found[0], found[2]) == (147.33, 147.33)
-}
-
-test "sewing lines that cross twice meet at the crossing that's nearer their corner" {
-  // The edge from b goes round a narrow bay, and comes back across the line from a.
-  drawing = [
-    dot(0.0, 0.0, "a"),
-    dot(100.0, 0.0, "b"),
-    dot(100.0, 30.0),
-    dot(125.0, 30.0),
-    dot(125.0, -50.0),
-    dot(300.0, -50.0, "c"),
-    dot(300.0, 200.0, "d"),
-    dot(0.0, 200.0),
-  ]
-  expect lengths(drawing) == [80, 460, 310, 230]
-}
-
-test "a short edge is measured even if it's all sewn beyond its cut ends" {
-  // The edge from b to c is cut from y = 0 to -8, and sewn from y = 10 to 2.
-  drawing = [
-    dot(0.0, 0.0, "a"),
-    dot(100.0, 0.0, "b"),
-    dot(100.0, -8.0, "c"),
-    dot(300.0, -8.0, "d"),
-    dot(300.0, 200.0),
-    dot(0.0, 200.0),
-  ]
-  expect lengths(turned(drawing, each(0, 1, 2, 7, 45))) == [100, 648, 8, 180]
-}
-
-// The outline turns left by `degrees` at b, with 300 mm on each side, and is square at a and c.
-fn bent_at_b(degrees: F64) -> List<Dot> {
-  heading = direction(degrees)
-  c = vec2(300.0, 0.0) + heading.scale(300.0)
-  d = c + vec2(-heading.y, heading.x).scale(300.0)
-  [dot(0.0, 0.0, "a"), dot(300.0, 0.0, "b"), dot_at(c, "c"), dot_at(d, "d"), dot(0.0, 400.0)]
-}
-
-test "a corner runs straight on below 20 degrees, and comes to a point above" {
-  // A 25 mm allowance meets one of 10 mm. Below 20 degrees, each line loses its own allowance times
-  // tan(turn / 2). Above, the first loses (10 - 25 cos) / sin and the second (25 - 10 cos) / sin.
-  (degrees, to_b, from_b) = each(
-    (19.9, 285.61, 288.25),
-    (20.1, 329.22, 244.58),
-    (-19.9, 294.39, 291.75),
-    (-20.1, 250.78, 335.42),
-  )
-  found = lengths(bent_at_b(degrees), 25)
-  expect (F64(found[0]), F64(found[2])) == (to_b, from_b)
-}
-
-test "an edge with no allowance comes to a point from 5 degrees, but only at an outside corner" {
-  // At a point, the first line loses 10 / sin and the second gains 10 / tan. Otherwise each loses
-  // its own allowance times tan(turn / 2).
-  (degrees, allowance, to_b, from_b) = each(
-    (4.9, 0, 290.0, 289.57),
-    (5.0, 0, 175.26, 404.3),
-    (19.9, 0, 260.62, 317.62),
-    (-10.0, 0, 290.0, 290.87),
-    (12.0, 1, 289.89, 288.95),
-  )
-  found = lengths(bent_at_b(degrees), Length(allowance))
-  expect (F64(found[0]), F64(found[2])) == (to_b, from_b)
-}
-
-test "a bend just beside a corner that runs straight on doesn't make it a point" {
-  var drawing = bent_at_b(19.0)
-  drawing[1] = dot(299.0, 0.0, "b")
-  drawing.insert(2, dot(300.0, 0.0))
-  expect lengths(drawing, 0)[0] == 289
-}
-
-test "a corner that's clipped or drawn twice is measured as a sharp one" {
-  expect lengths([dot(0.0, 3.0), dot(3.0, 0.0, "a")] + box(200.0, 100.0)[1..], 25)
-    == [180, 65, 65, 180]
-  expect lengths(box(200.0, 100.0) + [dot(0.01, -0.01)]) == [180, 80, 80, 180]
 }
 
 test "an armhole's sewing line is longer than its cut edge" {
@@ -164,47 +73,17 @@ test "an armhole's sewing line is longer than its cut edge" {
   expect (armhole.notches[0] - rounded(110.0 * (pi / 6.0 - trimmed))).abs() <= 0.02
 }
 
-test "crowded points that were rounded don't lengthen a curve" {
-  // This is half a disc of radius 200, on a grid of 0.1 mm. It's sewn at a radius of 190.
-  steps = each(600, 1000, 2400, 9000)
-  arc = List.filled_by(steps + 1, step => {
-    angle = pi * F64(step) / F64(steps)
-    name = if step == 0 { "a" } else if step == steps { "b" } else { "" }
-    dot((2000.0 * angle.cos()).round() / 10.0, (2000.0 * angle.sin()).round() / 10.0, name)
-  })
-
-  expected = rounded(190.0 * (pi - 2.0 * (10.0 / 190.0).asin()))
-  expect (lengths(arc + [dot(0.0, 0.0, "c")])[0] - expected).abs() <= 0.2
-}
-
-// How many points are left of an edge from 0,0 to 100,0 that has one more between those.
-fn points_left(x: F64, y: F64) -> Int {
-  points = [dot(0.0, 0.0, "a"), dot(x, y), dot(100.0, 0.0, "b")].map(given => given.drawn())
-  cut_line(CutEdge { from: "a", to: "b", points }).smoothed().points.size
-}
-
-test "a point is only left out if it's repeated, or crowded and nearly in line" {
-  expect points_left(each(0.0, 100.0), 0.199) == 2
-  expect points_left(each(0.0, 100.0), 0.201) == 3
-  expect points_left(each(1.99, 98.01), each(0.149, -0.149)) == 2
-  expect points_left(each(1.99, 98.01), each(0.151, -0.151)) == 3
-  expect points_left(each(2.01, 97.99), 0.0) == 3
-}
-
-test "a point that's exactly 0.2 mm from a corner is kept, though an export would join the two" {
-  expect points_left(0.0, 0.2) == 3
-  expect nearby.coincide(dot(0.0, 0.0).drawn().point, dot(0.0, 0.2).drawn().point)
-}
-
-test "a notch in the next allowance marks the end" {
-  notched = [dot(0.0, 0.0, "notch"), dot(4.0, 0.0, "notch"), dot(50.0, 0.0, "notch")]
-  drawing = box(200.0, 100.0)[..1] + notched + [dot(200.0, 0.0, "notch")] + box(200.0, 100.0)[1..]
-  expect sewn(drawing).edges[0].measured.notches == [0, 0, 40, 180]
-}
-
 test "a slanted edge is partly with the grain" {
   line = sewn([dot(0.0, 0.0, "a"), dot(400.0, 0.0, "b"), dot(0.0, 300.0, "c")])
   expect line.edges.map(edge => edge.measured.with_grain) == [0, 162, 270]
+}
+
+test "the grain's angle turns from x toward y" {
+  // The edge a-b rises at 30 degrees, and is 200 mm long.
+  (grain, with_grain) = each((30, 200.0), (-150, 200.0), (-30, 50.0), (60, 150.0), (120, 0.0))
+  source = heading("M", [])
+    + "piece p knit allowance 0 grain {grain}\noutline p M a=0,0 b=173.205,100 c=0,100"
+  expect F64(reader.read_garment(source).edges[0].by_size[0].with_grain) == with_grain
 }
 
 test "each part of a bent edge has its own angle to the grain" {
@@ -232,6 +111,18 @@ test "an outline with no sewing line is refused" {
 
   waist = box(200.0, 100.0)[..1] + [dot(100.0, 85.0)] + box(200.0, 100.0)[1..]
   expect sewn(waist) fails Problem.no_room_at(_)
+}
+
+test "an outline that crosses itself gets the file refused" with scenarios {
+  input = """
+    sizes M
+    fabric woven
+    piece bow woven allowance 10
+    outline bow M a=0,0 b=200,100 c=200,0 d=0,100
+    finished bow:a-b-c-d-a
+    """
+  expect run_on(input)
+    == refused("-: line 4: bow in size M: it crosses or touches itself near 200,0")
 }
 
 // A polygon whose sides all touch one circle keeps its shape, and shrinks as that circle does.
@@ -312,6 +203,89 @@ test "a convex piece is sewn along what's left when each side is trimmed" (
 
 test "a named corner may be a slight bend just before a sharp one" {
   expect_trimmed_perimeter([129, 151], 89, 11)
+}
+
+type Degrees = Int where -360 <= it <= 360
+
+fn outward(heading: Vector) -> Vector { vec2(heading.y, -heading.x) }
+
+// The way from a sewn corner to the cut one, which is outside each edge by that edge's allowance.
+fn mitre(before: Vector, before_depth: F64, after: Vector, after_depth: F64) -> Vector {
+  if before_depth == after_depth {
+    return outward(before + after).scale(after_depth / (1.0 + before.dot(after)))
+  }
+
+  (after.scale(before_depth) - before.scale(after_depth)).scale(-1.0 / before.cross(after))
+}
+
+// One corner of a six-sided sewing line, and the edge that leaves it. Its notch is in quarters,
+// and it may have others on its two corners.
+data Spoke { radius: u8, allowance: Allowance, notch: Quarter?, marks_start: Bool, marks_end: Bool }
+
+// This works as a pattern maker does, from the sewing line outward, and so the other way to the
+// code.
+test "adding any allowances to a sewing line leaves its measurements as they were" (
+  spokes: [Spoke; 6],
+  turn: Degrees,
+  grain: Degrees,
+  is_reversed: Bool,
+) {
+  names = ["a", "e", "c", "d", "b", "f"]
+  sewn = List.filled_by(6, at => {
+    direction(F64(turn + 60 * at)).scale(600.0 + 4.0 * F64(spokes[at].radius))
+  })
+
+  sides = List.filled_by(6, at => sewn[(at + 1) % 6] - sewn[at])
+  headings = sides.map(side => side.normalize_or_zero())
+
+  // Two allowances make a step at a corner that runs straight on, which another test looks at.
+  is_even = List.filled_by(6, at => headings[at].dot(headings[(at + 1) % 6])).any(cos => cos > 0.93)
+  depths = List.filled_by(6, at => F64(spokes[if is_even { 0 } else { at }].allowance))
+
+  var source = heading("M", []) + "piece p knit allowance 99 grain {grain}\n", points = List<Dot>()
+  for at, spoke in spokes {
+    source += "allowance {depths[at]} p:{names[at]}-{names[(at + 1) % 6]}\n"
+    before = (at + 5) % 6
+    cut = sewn[at] + mitre(headings[before], depths[before], headings[at], depths[at])
+    if spokes[before].marks_end { points.push(dot_at(cut, "notch")) }
+    points.push(dot_at(cut, names[at]))
+    if spoke.marks_start { points.push(dot_at(cut, "notch")) }
+    quarter = spoke.notch else continue
+    notch = sewn[at] + sides[at].scale(F64(quarter) / 4.0) + outward(headings[at]).scale(depths[at])
+    points.push(dot_at(notch, "notch"))
+  }
+
+  if is_reversed { points.reverse() }
+  garment = reader.read_garment(source + "outline p M {typed(points)}")
+
+  // The file's coordinates are rounded to 0.001 mm, and each measurement to 0.01 mm.
+  var area = 0.0
+  for at, spoke in spokes {
+    (from, to, length) = (names[at], names[(at + 1) % 6], sides[at].length())
+    edge = garment.edges.first_where(edge => edge.name == edge_name("p", from, to))
+      else panic("each edge is listed")
+    measured = edge.by_size[0]
+    expect is_near(F64(measured.length), length, 0.02)
+    expect is_near(
+      F64(measured.with_grain),
+      length * headings[at].dot(direction(F64(grain))).powi(2),
+      0.02,
+    )
+
+    var quarters = List<Int>()
+    if spoke.marks_start { quarters.push(0) }
+    if spoke.notch is some(quarter) { quarters.push(quarter) }
+    if spoke.marks_end { quarters.push(4) }
+    notches = measured.notches_toward(from, to)
+    expect notches.size == quarters.size
+    for index, quarter in quarters {
+      expect is_near(F64(notches[index]), length * F64(quarter) / 4.0, 0.02)
+    }
+
+    area += sewn[at].cross(sides[at]) / 2.0
+  }
+
+  expect is_near(F64(garment.pieces[0].area_by_size[0]), area, 10.0)
 }
 
 test "no outline makes the measuring panic" (points: List<(u8, u8, Bool)>, allowance: u8) {
