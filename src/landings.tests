@@ -1,5 +1,7 @@
 // A notch has a place along its edge, and changes nothing else.
 import vectors { vec2 }
+import server/scenarios
+import ./commands { printed, run, run_on }
 import ./dxf
 import ./exports { block, export, points, polyline }
 import ./garment { Garment, Measured }
@@ -75,6 +77,30 @@ test "marking any of an outline's points changes nothing but its notches" (edge:
   source =
     "{edge.statements()}outline p M a=-300,0 b=0,0 {typed(drawn)} c={edge.c()} d=300,700 -300,700"
   expect without_notches(source) == without_notches(source.replace("notch=", ""))
+}
+
+// The edge from b to c leaves a fold at a blunt corner.
+fn neck_on_fold(points: Str) -> Text {
+  """
+    sizes M
+    fabric woven
+    piece p woven allowance 10
+    outline p M a=-300,0 b=0,0 {points} e=-300,700
+    fold p:a-b
+    finished p:b-c-d-e-a
+    opening o needs 350 around p:b-c
+    """
+}
+
+test "a notch next to a fold neither lengthens nor shortens its edge" with scenarios {
+  (points, short_by, length) = each(
+    ("notch=1,0.1 c=299.6,15.7 d=299.6,700", "59.74", "290.26"),
+    ("notch=0.25,0.02 c=295.4,52.1 d=295.4,700", "1.73", "348.27"),
+  )
+  expect run_on(neck_on_fold(points)) == printed(1, [
+    "opening o, size M: it's {short_by} mm too tight: it stretches to {length} mm, and needs 350.00 mm",
+    "1 fault in 0 seams and 1 size.",
+  ])
 }
 
 type PartWay = Int where 0 <= it <= 3
@@ -174,6 +200,34 @@ test "so is one by a square step in a curve" (
   }
 }
 
+// The allowance steps from 10 to 40 mm at `top`. Each size has points for p and for q.
+fn vented_seam(sizes: [(Str, Str, Str)]) -> Text {
+  outlines = sizes.map(((size, stepped, plain)) => {
+    "outline p {size} a=-10,-10 top=300,-10 {stepped} c=610,-40 d=610,200 e=-10,200\n"
+      + "outline q {size} a=-10,-10 {plain} c=610,-10 d=610,200 e=-10,200\n"
+  })
+
+  heading(sizes.map(size => size.0).join(" "), ["p", "q"])
+    + "allowance 40 p:top-c\nseam s p:a-top-c to q:a-c\nfinished p:c-d-e-a q:c-d-e-a\n"
+    + outlines.join("")
+}
+
+test "a notch just past a vent's step misses one that's further along" with scenarios {
+  expect run_on(vented_seam([("M", "300,-40 notch=315,-40", "notch=330,-10")])) == printed(1, [
+    "seam s, size M: the notch 15.00 mm along p:top-c is 15.00 mm from the nearest mark opposite, the notch 330.00 mm along q:a-c",
+    "1 fault in 1 seam and 1 size.",
+  ])
+}
+
+test "it meets one that's opposite, as does a nick there or a notch on the step" with scenarios {
+  input = vented_seam([
+    ("S", "300,-40 notch=315,-40", "notch=315,-10"),
+    ("M", "300,-40 313,-40 315,-35 317,-40", "notch=315,-10"),
+    ("L", "notch=300,-40", "notch=300,-10"),
+  ])
+  expect run_on(input) == printed(0, ["No faults in 1 seam and 3 sizes."])
+}
+
 // An outward V whose tip is at x = 0. Its lips are `left` and `right` of that. Its walls are too
 // steep to count as running on.
 data Tip { left: Lip, right: Lip, height: Height }
@@ -209,6 +263,26 @@ test "a notch on any outward V is straight in from its tip, and an unmarked V is
     expect found.size == if label == "" { 0 } else { 1 }
     expect found.all(at => is_near(at, 200.0 + tip.detour(F64(allowance)), 0.05))
   }
+}
+
+test "a notch on the tip of an outward V is in one place, whatever the corners' names"
+    with scenarios {
+  input = """
+    sizes M L
+    fabric woven
+    piece p woven allowance 10
+    piece q woven allowance 10
+    outline p M a=0,0 97,0 notch=100,-5 103,0 b=420,0 c=420,280 d=0,280
+    outline q M b=0,0 97,0 notch=100,-5 103,0 a=420,0 d=420,280 c=0,280
+    outline p L a=0,0 97,0 notch=100,-5 103,0 b=420,0 c=420,280 d=0,280
+    outline q L b=0,0 notch=96,0 a=420,0 d=420,280 c=0,280
+    seam s p:a-b to q:b-a
+    finished p:b-c-d-a q:a-d-c-b
+    """
+  expect run_on(input) == printed(1, [
+    "seam s, size L: the notch 90.00 mm along p:a-b is 4.00 mm from the nearest mark opposite, the notch 86.00 mm along q:b-a",
+    "1 fault in 1 seam and 2 sizes.",
+  ])
 }
 
 type LargeAllowance = Int where 10 <= it <= 25

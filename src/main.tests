@@ -63,34 +63,6 @@ test "the example has the three faults that were put in it" with scenarios {
   expect run("tee", [("tee", tee())]) == CommandResult { exit_code: 1, stdout }
 }
 
-test "a notch that's cut into a band doesn't widen its opening" with scenarios {
-  input = headband()
-    + "outline band M a=0,0 208.5,0 210,5 211.5,0 b=420,0 c=420,80 d=0,80\n"
-    + "opening head needs 520 around band:a-b"
-  expect run_on(input) == printed(1, [
-    "opening head, size M: it's 40.00 mm too tight: it stretches to 480.00 mm, and needs 520.00 mm",
-    "1 fault in 1 seam and 1 size.",
-  ])
-}
-
-test "a V, a slot and a slit are compared with the notches opposite" with scenarios {
-  input = """
-    sizes M
-    fabric woven
-    piece left woven allowance 10
-    piece right woven allowance 10
-    outline left M a=0,0 108.5,0 notch=110,5 111.5,0 209,0 209,6 211,6 211,0 310,0 310,4 310,0
-      b=420,0 c=420,80 d=0,80
-    outline right M d=0,80 c=420,80 b=420,0 notch=310,0 notch=216,0 notch=110,0 a=0,0
-    seam centre left:a-b to right:a-b
-    finished left:b-c-d-a right:b-c-d-a
-    """
-  expect run_on(input) == printed(1, [
-    "seam centre, size M: the notch 200.00 mm along left:a-b is 6.00 mm from the nearest mark opposite, the notch 206.00 mm along right:a-b",
-    "1 fault in 1 seam and 1 size.",
-  ])
-}
-
 test "an opening can't go round both edges of a band" with scenarios {
   input = headband()
     + "outline band M {headband_corners}\nopening head needs 560 around band:a-b band:c-d"
@@ -124,61 +96,6 @@ test "two edges of one piece may be linked through an inset that's listed after 
   expect run_on(input) == printed(1, [
     "opening top, size M: it's 10.00 mm too tight: it stretches to 720.00 mm, and needs 730.00 mm",
     "1 fault in 1 seam and 1 size.",
-  ])
-}
-
-test "notched yoke seams have to meet at the side seam" with scenarios {
-  input = """
-    sizes M
-    fabric woven
-    piece front woven allowance 10
-    piece front_yoke woven allowance 10
-    piece back woven allowance 10
-    piece back_yoke woven allowance 10
-    outline front M a=0,0 hem=220,0 notch=220,310 top=220,320 d=0,320
-    outline front_yoke M a=0,0 low=220,0 notch=220,10 pit=220,120 d=0,120
-    outline back M a=0,0 hem=220,0 notch=220,325 top=220,335 d=0,335
-    outline back_yoke M a=0,0 low=220,0 notch=220,10 pit=220,105 d=0,105
-    seam side front:hem-top front_yoke:low-pit to back:hem-top back_yoke:low-pit
-    seam chest front:d-top to front_yoke:a-low
-    seam blade back:d-top to back_yoke:a-low
-    finished front:d-a-hem back:d-a-hem front_yoke:pit-d-a back_yoke:pit-d-a
-    """
-  expect run_on(input) == printed(1, [
-    "seam side, size M: the join at front_yoke:low is 15.00 mm from the join opposite, at back_yoke:low",
-    "1 fault in 3 seams and 1 size.",
-  ])
-}
-
-test "they may be 2 mm apart, or staggered by over 25 mm" with scenarios {
-  input = """
-    sizes S M L
-    fabric woven
-    piece front woven allowance 10
-    piece front_yoke woven allowance 10
-    piece back woven allowance 10
-    piece back_yoke woven allowance 10
-    outline front S a=0,0 hem=220,0 notch=220,310 top=220,320 d=0,320
-    outline front_yoke S a=0,0 low=220,0 notch=220,10 pit=220,120 d=0,120
-    outline back S a=0,0 hem=220,0 notch=220,312 top=220,322 d=0,322
-    outline back_yoke S a=0,0 low=220,0 notch=220,10 pit=220,118 d=0,118
-    outline front M a=0,0 hem=220,0 notch=220,310 top=220,320 d=0,320
-    outline front_yoke M a=0,0 low=220,0 notch=220,10 pit=220,120 d=0,120
-    outline back M a=0,0 hem=220,0 notch=220,335 top=220,345 d=0,345
-    outline back_yoke M a=0,0 low=220,0 notch=220,10 pit=220,95 d=0,95
-    outline front L a=0,0 hem=220,0 notch=220,310 top=220,320 d=0,320
-    outline front_yoke L a=0,0 low=220,0 notch=220,10 pit=220,120 d=0,120
-    outline back L a=0,0 hem=220,0 notch=220,336 top=220,346 d=0,346
-    outline back_yoke L a=0,0 low=220,0 notch=220,10 pit=220,94 d=0,94
-    seam side front:hem-top front_yoke:low-pit to back:hem-top back_yoke:low-pit
-    seam chest front:d-top to front_yoke:a-low
-    seam blade back:d-top to back_yoke:a-low
-    finished front:d-a-hem back:d-a-hem front_yoke:pit-d-a back_yoke:pit-d-a
-    may_shrink back_yoke back_yoke:low-pit back_yoke:a-d
-    """
-  expect run_on(input) == printed(1, [
-    "seam side, size M: the join at front_yoke:low is 25.00 mm from the join opposite, at back_yoke:low",
-    "1 fault in 3 seams and 3 sizes.",
   ])
 }
 
@@ -630,78 +547,6 @@ test "anywhere else in `skip`, a statement's word is a name" with scenarios {
 
     """
   expect run_with_export(pattern, export(blocks)) == CommandResult { exit_code: 1, stdout }
-}
-
-// The edge from b to c leaves a fold at a blunt corner.
-fn neck_on_fold(points: Str) -> Text {
-  """
-    sizes M
-    fabric woven
-    piece p woven allowance 10
-    outline p M a=-300,0 b=0,0 {points} e=-300,700
-    fold p:a-b
-    finished p:b-c-d-e-a
-    opening o needs 350 around p:b-c
-    """
-}
-
-test "a notch next to a fold neither lengthens nor shortens its edge" with scenarios {
-  (points, short_by, length) = each(
-    ("notch=1,0.1 c=299.6,15.7 d=299.6,700", "59.74", "290.26"),
-    ("notch=0.25,0.02 c=295.4,52.1 d=295.4,700", "1.73", "348.27"),
-  )
-  expect run_on(neck_on_fold(points)) == printed(1, [
-    "opening o, size M: it's {short_by} mm too tight: it stretches to {length} mm, and needs 350.00 mm",
-    "1 fault in 0 seams and 1 size.",
-  ])
-}
-
-// The allowance steps from 10 to 40 mm at `top`. Each size has points for p and for q.
-fn vent(sizes: [(Str, Str, Str)]) -> Text {
-  outlines = sizes.map(((size, stepped, plain)) => {
-    "outline p {size} a=-10,-10 top=300,-10 {stepped} c=610,-40 d=610,200 e=-10,200\n"
-      + "outline q {size} a=-10,-10 {plain} c=610,-10 d=610,200 e=-10,200\n"
-  })
-
-  heading(sizes.map(size => size.0).join(" "), ["p", "q"])
-    + "allowance 40 p:top-c\nseam s p:a-top-c to q:a-c\nfinished p:c-d-e-a q:c-d-e-a\n"
-    + outlines.join("")
-}
-
-test "a notch just past a vent's step misses one that's further along" with scenarios {
-  expect run_on(vent([("M", "300,-40 notch=315,-40", "notch=330,-10")])) == printed(1, [
-    "seam s, size M: the notch 15.00 mm along p:top-c is 15.00 mm from the nearest mark opposite, the notch 330.00 mm along q:a-c",
-    "1 fault in 1 seam and 1 size.",
-  ])
-}
-
-test "it meets one that's opposite, as does a nick there or a notch on the step" with scenarios {
-  input = vent([
-    ("S", "300,-40 notch=315,-40", "notch=315,-10"),
-    ("M", "300,-40 313,-40 315,-35 317,-40", "notch=315,-10"),
-    ("L", "notch=300,-40", "notch=300,-10"),
-  ])
-  expect run_on(input) == printed(0, ["No faults in 1 seam and 3 sizes."])
-}
-
-test "a notch on the tip of an outward V is in one place, whatever the corners' names"
-    with scenarios {
-  input = """
-    sizes M L
-    fabric woven
-    piece p woven allowance 10
-    piece q woven allowance 10
-    outline p M a=0,0 97,0 notch=100,-5 103,0 b=420,0 c=420,280 d=0,280
-    outline q M b=0,0 97,0 notch=100,-5 103,0 a=420,0 d=420,280 c=0,280
-    outline p L a=0,0 97,0 notch=100,-5 103,0 b=420,0 c=420,280 d=0,280
-    outline q L b=0,0 notch=96,0 a=420,0 d=420,280 c=0,280
-    seam s p:a-b to q:b-a
-    finished p:b-c-d-a q:a-d-c-b
-    """
-  expect run_on(input) == printed(1, [
-    "seam s, size L: the notch 90.00 mm along p:a-b is 4.00 mm from the nearest mark opposite, the notch 86.00 mm along q:b-a",
-    "1 fault in 1 seam and 2 sizes.",
-  ])
 }
 
 test "a gathered side is faulted against the length that the gathering calls for" with scenarios {

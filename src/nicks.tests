@@ -1,9 +1,11 @@
 // Cutting a notch into an outline has to give the same garment as marking it with a point.
 import vectors { vec2 }
+import server/scenarios
+import ./commands { printed, run_on }
 import ./garment { Garment, Measured }
 import ./plane { Vector }
 import ./reader
-import ./samples { heading }
+import ./samples { headband, heading }
 import ./sketches {
   Allowance, Dot, NickDepth, NickHalfWidth, direction, dot, dot_at, mirrored_if, typed,
 }
@@ -248,4 +250,32 @@ test "a nick in a curve is measured as if the curve ran straight across its mout
   expect found.notches.size == 1
   expect (found.length - expected.length).abs() <= 0.02
   expect (found.notches[0] - expected.notches[0]).abs() <= 0.02
+}
+
+test "a notch that's cut into a band doesn't widen its opening" with scenarios {
+  input = headband()
+    + "outline band M a=0,0 208.5,0 210,5 211.5,0 b=420,0 c=420,80 d=0,80\n"
+    + "opening head needs 520 around band:a-b"
+  expect run_on(input) == printed(1, [
+    "opening head, size M: it's 40.00 mm too tight: it stretches to 480.00 mm, and needs 520.00 mm",
+    "1 fault in 1 seam and 1 size.",
+  ])
+}
+
+test "a V, a slot and a slit are compared with the notches opposite" with scenarios {
+  input = """
+    sizes M
+    fabric woven
+    piece left woven allowance 10
+    piece right woven allowance 10
+    outline left M a=0,0 108.5,0 notch=110,5 111.5,0 209,0 209,6 211,6 211,0 310,0 310,4 310,0
+      b=420,0 c=420,80 d=0,80
+    outline right M d=0,80 c=420,80 b=420,0 notch=310,0 notch=216,0 notch=110,0 a=0,0
+    seam centre left:a-b to right:a-b
+    finished left:b-c-d-a right:b-c-d-a
+    """
+  expect run_on(input) == printed(1, [
+    "seam centre, size M: the notch 200.00 mm along left:a-b is 6.00 mm from the nearest mark opposite, the notch 206.00 mm along right:a-b",
+    "1 fault in 1 seam and 1 size.",
+  ])
 }

@@ -1,4 +1,6 @@
 // Small patterns for the tests to add statements to.
+import ./check
+import ./reader
 
 // An outline whose sewing line is `width` by `height`, inside a 10 mm allowance. Its corners are
 // sw, se, ne and nw. The notches are on the edge sw-se, measured from the sewing line's start.
@@ -56,4 +58,20 @@ pub fn tee_in_parts() -> (Text, List<TypedOutline>) {
   })
 
   (Text(parts[0]), outlines)
+}
+
+// The findings whose subjects start with `kind`.
+pub fn found(kind: Str, source: Str) -> List<Text> {
+  check.findings(reader.read_garment(source))
+    .filter(finding => finding.subject.starts_with(kind))
+    .map(finding => "{finding.subject}: {finding.fault}")
+}
+
+// Piece a is sewn to b and c, which are 120 mm and 80 mm long.
+pub fn yoke(length: F64, options: Str = "", notches: [F64] = [], b_notches: [F64] = []) -> Text {
+  heading("M", ["a", "b", "c"])
+    + panel("a", "M", length, 50.0, notches)
+    + panel("b", "M", 120.0, 50.0, b_notches)
+    + panel("c", "M", 80.0, 50.0)
+    + "seam yoke a:sw-se to b:sw-se c:se-sw {options}\n"
 }
