@@ -1,4 +1,8 @@
-// Writes DXF-AAMA exports for the tests. Points are given as in a pattern file, as `X,Y X,Y`.
+// Writes DXF-AAMA exports for the tests, and imports them. Points are given as in a pattern file,
+// as `X,Y X,Y`.
+import ./dxf
+import ./garment { Garment }
+import ./reader
 
 pub fn text(words: Str) -> Text { "0\nTEXT\n8\n1\n10\n0\n20\n0\n40\n1\n1\n{words}\n" }
 
@@ -77,4 +81,53 @@ pub fn padded(source: Str) -> Text {
   List
     .filled_by(lines.size, at => "{lines[at].pad_start(if at % 2 == 0 { 3 } else { 0 })}\r\n")
     .join("")
+}
+
+pub const box = "0,0 200,0 200,100 0,100"
+pub const box_corners = "a=0,0 b=200,0 c=200,100 d=0,100"
+
+pub fn upright() -> Text { grain("5,5", "5,9") }
+
+pub fn sized(size: Str, vertices: Str) -> Text { block("p", size, polygon(vertices) + upright()) }
+
+// The grain runs up it, unless the grain line is given another end.
+pub fn rectangle(piece: Str, size: Str, width: Int, height: Int, grain_end: Str = "0,50") -> Text {
+  block(piece, size, polygon("0,0 {width},0 {width},{height} 0,{height}") + grain("0,0", grain_end))
+}
+
+// How one outline is exported. It's split into a polyline for each edge, or else drawn whole.
+pub data Redrawing { is_reversed: Bool, start: u8, is_split: Bool, is_light: Bool }
+
+// `words` are an outline's points as they're typed.
+pub fn Redrawing.figures(self, take words: List<Text>) -> Text {
+  if @is_reversed { words.reverse() }
+  words.rotate_left(Int(@start) % words.size)
+  var strands = [List<Text>()].list(), marks = ""
+  for word in words + words[..1] {
+    (label, after) = word.cut('=')
+    place = after else label
+    strands[strands.size - 1].push(place)
+    if after is none { continue }
+    marks += points(if label == "notch" { 4 } else { 2 }, place)
+    if @is_split and label != "notch" { strands.push([place]) }
+  }
+
+  drawn = strands.sorted().map(strand => {
+    if @is_light {
+      light_polyline(strand.join(" "), false)
+    } else {
+      polyline(strand.join(" "), false)
+    }
+  })
+
+  marks + drawn.join("") + if @is_reversed { grain("0,9", "0,0") } else { grain("0,0", "0,9") }
+}
+
+pub fn imported(pattern: Str, blocks: Str) -> Garment {
+  reader.read_garment(pattern, dxf.read_blocks("x.dxf", export(blocks)))
+}
+
+pub fn import_mistake(pattern: Str, blocks: Str) -> Text {
+  _ = imported(pattern, blocks) catch e { return "{e.file else "pattern"}: {e}" }
+  "none"
 }

@@ -1,25 +1,12 @@
 // An imported outline has to give the same garment as a typed one, or else be refused.
-import ./check
-import ./dxf
-import ./exports { block, export, grain, light_polyline, points, polygon, polyline }
+import ./exports {
+  Redrawing, block, box, box_corners, grain, import_mistake, imported, points, polygon, polyline,
+  sized, upright,
+}
 import ./garment { Garment }
 import ./reader
-import ./samples { TypedOutline, heading, tee, tee_in_parts }
+import ./samples { OneOfThree, heading, subjects, tee, tee_in_parts }
 import ./sketches { NickDepth, NickHalfWidth }
-
-fn imported(pattern: Str, blocks: Str) -> Garment {
-  reader.read_garment(pattern, dxf.read_blocks("x.dxf", export(blocks)))
-}
-
-fn mistake_in(pattern: Str, blocks: Str) -> Text {
-  _ = imported(pattern, blocks) catch e { return "{e.file else "pattern"}: {e}" }
-  "none"
-}
-
-const box = "0,0 200,0 200,100 0,100"
-const box_corners = "a=0,0 b=200,0 c=200,100 d=0,100"
-
-fn upright() -> Text { grain("5,5", "5,9") }
 
 // The piece is on line 3, and its corners are on line 4.
 fn pattern_with(corners: Str = box_corners) -> Text {
@@ -49,8 +36,9 @@ test "names match in any case, and with any of the marks that can't be in one" {
 
 test "a name that matches two is refused" {
   drawn = piece_with(polygon(box))
-  expect mistake_in(heading("M", ["p", "P"]), drawn) == "x.dxf: line 6: p could be either p or P"
-  expect mistake_in(heading("m M", ["p"]), drawn) == "x.dxf: line 6: M could be either m or M"
+  expect import_mistake(heading("M", ["p", "P"]), drawn)
+    == "x.dxf: line 6: p could be either p or P"
+  expect import_mistake(heading("m M", ["p"]), drawn) == "x.dxf: line 6: M could be either m or M"
 }
 
 test "the grain line is the grain, from either end, unless the piece gives one" {
@@ -100,15 +88,15 @@ test "a block that's badly drawn is refused at its line of the export" {
       "it crosses or touches itself near 200,100",
     ),
   )
-  expect mistake_in(pattern_with(), block("P", "m", figures))
+  expect import_mistake(pattern_with(), block("P", "m", figures))
     == "x.dxf: line {line}: p in size M: {problem}"
 }
 
 test "two outlines for a piece and size are refused" {
   drawn = piece_with(polygon(box))
-  expect mistake_in(pattern_with(), drawn + drawn.replace("Size: M", "Size: m"))
+  expect import_mistake(pattern_with(), drawn + drawn.replace("Size: M", "Size: m"))
     == "x.dxf: line 142: p has two outlines in size M, and the other is at line 6 of x.dxf"
-  expect mistake_in(pattern_with() + "outline p M {box_corners}", drawn)
+  expect import_mistake(pattern_with() + "outline p M {box_corners}", drawn)
     == "pattern: line 5: p has two outlines in size M, and the other is at line 6 of x.dxf"
 }
 
@@ -120,7 +108,7 @@ test "a name needs one turn point of its own" {
     ("e=199,5", "two turn points are equally near e"),
     ("e=1,1", "a and e are on the same turn point"),
   )
-  expect mistake_in(pattern_with("{box_corners}\n  {added}"), drawn)
+  expect import_mistake(pattern_with("{box_corners}\n  {added}"), drawn)
     == "pattern: line 5: p in size M: {problem}, in the block at line 6 of x.dxf"
 }
 
@@ -148,10 +136,8 @@ test "other mistakes in `corners` are refused at their line of the pattern file"
     (pattern_with("a=0,0 b=200,0"), "line 4: p in size M: it needs at least three named corners"),
     (pattern_with("a=0,0 b=200,0 a=0,100"), "line 4: p in size M: it has two corners named a"),
   )
-  expect mistake_in(pattern, piece_with(polygon(box))) == "pattern: {mistake}"
+  expect import_mistake(pattern, piece_with(polygon(box))) == "pattern: {mistake}"
 }
-
-fn sized(size: Str, vertices: Str) -> Text { block("p", size, polygon(vertices) + upright()) }
 
 test "a size follows the nearest that has corners, and the smaller on a tie" {
   pattern = heading("1 2 3 4 5 6 7", ["p"])
@@ -180,20 +166,20 @@ test "a size that can't be paired is refused" {
     ("0,0 200,0 200,200", "it has 3 turn points against 4"),
     ("150,0 300,150 150,300 0,150", "two ways of pairing their turn points are equally good"),
   )
-  expect mistake_in(pattern, sized("M", vertices) + sized("S", "0,0 200,0 200,200 0,200"))
+  expect import_mistake(pattern, sized("M", vertices) + sized("S", "0,0 200,0 200,200 0,200"))
     == "pattern: line 4: p in size M: it can't follow size S, since {problem}, "
       + "so the block at line 6 of x.dxf needs `corners` of its own"
 }
 
 test "a mistake in the names is put down to the size that they're given for" {
-  expect mistake_in(heading("S M", ["p"]) + "corners p M", sized("S", box) + sized("M", box))
+  expect import_mistake(heading("S M", ["p"]) + "corners p M", sized("S", box) + sized("M", box))
     == "pattern: line 4: p in size M: it needs at least three named corners"
 }
 
 test "every size needs an outline, with the same corners" {
   pattern = heading("S M", ["p"]) + "corners p M {box_corners}\n"
-  expect mistake_in(pattern, sized("M", box)) == "pattern: line 3: p has no outline in size S"
-  expect mistake_in(pattern + "outline p S a=0,0 b=90,0 c=0,90", sized("M", box))
+  expect import_mistake(pattern, sized("M", box)) == "pattern: line 3: p has no outline in size S"
+  expect import_mistake(pattern + "outline p S a=0,0 b=90,0 c=0,90", sized("M", box))
     == "pattern: line 4: p in size M: it needs the same corners, in the same order, as size S"
 }
 
@@ -226,7 +212,7 @@ test "one that's over 5 mm from it is refused" {
     ("204,103.001", "the notch at 204.00,103.00 is over 5 mm from its cut edge"),
     ("1e9,0", "a notch isn't within 100000 mm of 0"),
   )
-  expect mistake_in(pattern_with(), piece_with(points(80, place) + polygon(box)))
+  expect import_mistake(pattern_with(), piece_with(points(80, place) + polygon(box)))
     == "x.dxf: line 54: p in size M: {problem}"
 }
 
@@ -255,8 +241,6 @@ test "one that's also cut as a nick counts once" (
     == typed("a=0,0 notch=100,0 b=200,0 c=200,100 d=0,100")
 }
 
-fn subjects(garment: Garment) -> List<Text> { check.findings(garment).map(found => found.subject) }
-
 test "what isn't declared is one fault, before the others, pieces first and as it's first spelt" {
   blocks = block("label", "x-l")
     + block("p", "XS")
@@ -274,18 +258,16 @@ test "a skipped block is left out however it's drawn, and an outline may be type
   pattern = heading("M", ["p"]) + "skip x-l unused\nskip {each("P", "m")}\n"
   blocks = block("p", "M", bad) + block("p", "M", bad) + block("q", "X L", bad)
   expect imported(pattern + "outline p M {box_corners}", blocks) == typed(box_corners)
-  expect mistake_in(pattern, blocks) == "pattern: line 3: p has no outline in size M"
-  expect mistake_in(pattern + "corners p M {box_corners}", blocks)
+  expect import_mistake(pattern, blocks) == "pattern: line 3: p has no outline in size M"
+  expect import_mistake(pattern + "corners p M {box_corners}", blocks)
     == "pattern: line 6: p in size M: it has `corners`, but isn't imported"
-  expect mistake_in(pattern + "skip", blocks)
+  expect import_mistake(pattern + "skip", blocks)
     == "pattern: line 6: expected a piece or a size after `skip`"
 }
 
 // The pattern file declares the first piece and the first size.
-type Label = Int where 0 <= it <= 2
-
 test "every block is checked, skipped or reported" (
-  others: List<(Label, Label)>,
+  others: List<(OneOfThree, OneOfThree)>,
   skipped: [Bool; 4],
 ) {
   (pieces, sizes) = (["p", "q", "r"], ["M", "L", "S"])
@@ -300,45 +282,15 @@ test "every block is checked, skipped or reported" (
 
   pattern = pattern_with() + "finished p:a-b-c-d-a\nskip {skips.join(" ")}"
   if others.has((0, 0)) {
-    expect mistake_in(pattern, blocks).contains("p has two outlines in size M")
+    expect import_mistake(pattern, blocks).contains("p has two outlines in size M")
   } else {
     expect subjects(imported(pattern, blocks)) == reported.0 + reported.1
   }
 }
 
-// How one outline is exported. It's split into a polyline for each edge, or else drawn whole.
-data Redrawing { is_reversed: Bool, start: u8, is_split: Bool, is_light: Bool }
-
-// `words` are an outline's points as they're typed.
-fn Redrawing.figures(self, take words: List<Text>) -> Text {
-  if @is_reversed { words.reverse() }
-  words.rotate_left(Int(@start) % words.size)
-  var strands = [List<Text>()].list(), marks = ""
-  for word in words + words[..1] {
-    (label, after) = word.cut('=')
-    place = after else label
-    strands[strands.size - 1].push(place)
-    if after is none { continue }
-    marks += points(if label == "notch" { 4 } else { 2 }, place)
-    if @is_split and label != "notch" { strands.push([place]) }
-  }
-
-  drawn = strands.sorted().map(strand => {
-    if @is_light {
-      light_polyline(strand.join(" "), false)
-    } else {
-      polyline(strand.join(" "), false)
-    }
-  })
-
-  marks + drawn.join("") + if @is_reversed { grain("0,9", "0,0") } else { grain("0,0", "0,9") }
-}
-
-type SizeIndex = Int where 0 <= it <= 2
-
 test "the tee is the same garment however it's exported, with its corners named in any one size" (
   redrawings: [Redrawing; 12],
-  named: SizeIndex,
+  named: OneOfThree,
 ) {
   (statements, outlines) = tee_in_parts()
   var pattern = statements, blocks = ""
@@ -370,117 +322,8 @@ test "any scribble gets the same answer from either direction and any start" (
   vertices.reverse()
   vertices.rotate_left(Int(start) % vertices.size)
   second = piece_with(marks + polygon(vertices.join(" ")))
-  expect mistake_in(pattern, first) == mistake_in(pattern, second)
-  if mistake_in(pattern, first) == "none" {
+  expect import_mistake(pattern, first) == import_mistake(pattern, second)
+  if import_mistake(pattern, first) == "none" {
     expect imported(pattern, first) == imported(pattern, second)
   }
-}
-
-// A piece's one outline is the tee's in the size `source`. It's given the size `label`, and it's
-// typed unless it's redrawn in an export.
-data Ungrading { source: SizeIndex, label: SizeLabel, redrawing: Redrawing? }
-type SizeLabel = Int where 0 <= it <= 4
-
-test "an ungraded piece is the same as one whose outline is copied into every size" (
-  ungradings: [Ungrading?; 4],
-) {
-  (statements, outlines) = tee_in_parts()
-  var pattern = copy statements, copied = statements, blocks = ""
-  for index, outline in outlines {
-    ungrading = ungradings[index / 3] else {
-      pattern += outline.statement()
-      copied += outline.statement()
-      continue
-    }
-
-    if index % 3 != ungrading.source { continue }
-    for size in ["S", "M", "L"] { copied += TypedOutline { ..outline, size }.statement() }
-
-    size = ["S", "L", "m", "OS", "one-size"][ungrading.label]
-    pattern += "\nungraded {outline.piece} {size}"
-    if ungrading.redrawing is some(redrawing) {
-      pattern += TypedOutline { ..outline, size: size.lower_ascii() }.corners()
-      blocks += block(
-        outline.piece,
-        size.upper_ascii().replace("-", " "),
-        redrawing.figures(outline.points),
-      )
-    } else {
-      pattern += TypedOutline { ..outline, size }.statement()
-    }
-  }
-
-  expect imported(pattern, blocks) == reader.read_garment(copied)
-}
-
-test "an ungraded piece needs one outline in its own size, with its corners there" {
-  (drawn, named) = (sized("OS", box), "corners p OS {box_corners}\n")
-  (added, blocks, mistake) = each(
-    (Text("skip {each("p", "os")}"), drawn, "pattern: line 4: p has no outline in size OS"),
-    (Text(), sized("S", box) + sized("M", box), "pattern: line 4: p has no outline in size OS"),
-    (
-      named + "skip OS",
-      drawn,
-      "pattern: line 5: p in size OS: it has `corners`, but isn't imported",
-    ),
-    (
-      Text(),
-      drawn,
-      "pattern: line 3: p in size OS: it's imported from line 6 of x.dxf, but the piece has no `corners`",
-    ),
-    (
-      Text("corners p M {box_corners}"),
-      drawn + sized("M", box),
-      "pattern: line 5: p is ungraded, so its one outline is in size OS, and not in M",
-    ),
-    (
-      named + "outline p M {box_corners}",
-      drawn,
-      "pattern: line 6: p is ungraded, so its one outline is in size OS, and not in M",
-    ),
-    (
-      named + "outline p OS {box_corners}",
-      drawn,
-      "pattern: line 6: p has two outlines in size OS, and the other is at line 6 of x.dxf",
-    ),
-    (
-      named,
-      drawn + drawn,
-      "x.dxf: line 142: p has two outlines in size OS, and the other is at line 6 of x.dxf",
-    ),
-    (
-      named + "piece P knit allowance 10",
-      sized("M", box),
-      "x.dxf: line 6: p could be either p or P",
-    ),
-  )
-  expect mistake_in(heading("S M", ["p"]) + "ungraded p OS\n" + added, blocks) == mistake
-}
-
-type SizeName = Int where 0 <= it <= 3
-
-// Every outline that's needed is typed, so a block that's picked shows itself by being refused.
-test "beside an ungraded piece, every block is still checked, skipped or reported" (
-  piece_index: Label,
-  size_index: SizeName,
-  own_index: SizeName,
-  skips_size: Bool,
-) {
-  sizes = ["S", "M", "OS", "XL"]
-  (piece, size, own) = (["p", "tab", "q"][piece_index], sizes[size_index], sizes[own_index])
-  pattern = heading("S M", ["p", "tab"])
-    + "ungraded tab {own}\nfinished p:a-b-c-d-a tab:a-b-c-d-a\n"
-    + ["p S", "p M", "tab {own}"].map(place => "outline {place} {box_corners}\n").join("")
-    + if skips_size { "skip {size}" } else { "" }
-  blocks = block(piece, size)
-  if not skips_size and ["p S", "p M", "tab {own}"].has("{piece} {size}") {
-    expect mistake_in(pattern, blocks).contains("{piece} has two outlines in size {size}")
-    return
-  }
-
-  var expected = List<Text>()
-  if piece == "q" { expected.push("piece q") }
-  if not ["S", "M", own].has(size) { expected.push("size {size}") }
-  if expected.is_empty() { expected.push("piece {piece}, size {size}") }
-  expect subjects(imported(pattern, blocks)) == if skips_size { [] } else { expected }
 }

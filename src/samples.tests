@@ -1,5 +1,6 @@
 // Small patterns for the tests to add statements to.
 import ./check
+import ./garment { Garment }
 import ./reader
 
 // An outline whose sewing line is `width` by `height`, inside a 10 mm allowance. Its corners are
@@ -75,3 +76,10 @@ pub fn yoke(length: F64, options: Str = "", notches: [F64] = [], b_notches: [F64
     + panel("c", "M", 80.0, 50.0)
     + "seam yoke a:sw-se to b:sw-se c:se-sw {options}\n"
 }
+
+pub fn subjects(garment: Garment) -> List<Text> {
+  check.findings(garment).map(found => found.subject)
+}
+
+// Picks one of three, such as the tee's sizes.
+pub type OneOfThree = Int where 0 <= it <= 2
