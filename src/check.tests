@@ -1,5 +1,7 @@
+import server/scenarios
+import ./commands { printed, run_on }
 import ./reader
-import ./samples { found, heading, panel, yoke }
+import ./samples { found, headband, headband_corners, heading, panel, yoke }
 
 test "a side that spans pieces is measured without the allowances between them" {
   expect found("seam", yoke(each(198.0, 200.0, 202.0))).is_empty()
@@ -16,9 +18,47 @@ test "gathering and stretching are allowed for, and have to be there" {
   expect found("seam", yoke(200.0, options)).size == 1
 }
 
+test "a gathered side is faulted against the length that the gathering calls for" with scenarios {
+  input = """
+    sizes S M
+    fabric woven
+    piece skirt woven allowance 10
+    piece yoke woven allowance 10
+    outline skirt S a=0,0 notch=310,0 b=620,0 c=620,500 d=0,500
+    outline skirt M a=0,0 notch=325,0 b=660,0 c=660,500 d=0,500
+    outline yoke S a=0,0 notch=210,0 b=420,0 c=420,100 d=0,100
+    outline yoke M a=0,0 notch=220,0 b=440,0 c=440,100 d=0,100
+    seam waist skirt:a-b to yoke:a-b gather 50%
+    finished skirt:b-c-d-a yoke:b-c-d-a
+    """
+  expect run_on(input) == printed(1, [
+    "seam waist, size M: the first side (skirt) is 10.00 mm too long: it's 640.00 mm, and the second (yoke) is 420.00 mm, which calls for 630.00 mm",
+    "1 fault in 1 seam and 2 sizes.",
+  ])
+}
+
 test "a seam's own tolerance comes before the file's" {
   expect found("seam", yoke(205.0) + "tolerance length 5").is_empty()
   expect found("seam", yoke(205.0, "tolerance 4") + "tolerance length 5").size == 1
+}
+
+test "a seam's own tolerance comes before the file's, in the report" with scenarios {
+  input = """
+    sizes M
+    tolerance length 5 notch 4
+    fabric woven
+    piece front woven allowance 10
+    piece back woven allowance 10
+    outline front M a=0,0 notch=110,0 b=425,0 c=425,225 d=0,225
+    outline back M a=0,0 notch=114,0 b=420,0 c=420,220 d=0,220
+    seam side front:a-b to back:a-b
+    seam shoulder front:b-c to back:b-c tolerance 4
+    finished front:c-d-a back:c-d-a
+    """
+  expect run_on(input) == printed(1, [
+    "seam shoulder, size M: the first side (front) is 5.00 mm too long: it's 205.00 mm, and the second (back) is 200.00 mm",
+    "1 fault in 2 seams and 1 size.",
+  ])
 }
 
 test "every edge is joined or finished exactly once" {
@@ -34,6 +74,24 @@ test "every edge is joined or finished exactly once" {
     == ["edge a:ne-se: it's listed 2 times: in seam tube, as finished"]
   expect found("", tube + "seam itself a:sw-se to a:se-sw")
     == ["edge a:se-sw: it's listed 2 times: in seam itself, in seam itself"]
+}
+
+test "an edge that's missed or listed twice is reported, whatever the statements' order"
+    with scenarios {
+  input = """
+    finished band:a-b-c  # b-c is in the seam too
+    seam back band:a-d to band:b-c
+    outline band M d=0,80 c=420,80
+      b=420,0 a=0,0
+    piece band rib allowance 10
+    fabric rib
+    sizes M
+    """
+  expect run_on(input) == printed(1, [
+    "edge band:b-c: it's listed 2 times: in seam back, as finished",
+    "edge band:c-d: it's neither joined nor finished",
+    "2 faults in 1 seam and 1 size.",
+  ])
 }
 
 test "a fold is finished, and has no allowance" {
@@ -56,6 +114,15 @@ test "an opening stretches as its fabric does in that direction" {
   expect found("opening", source + "opening neck needs {reach + 0.01} {parts}") == [
     "opening neck, size M: it's 0.01 mm too tight: it stretches to {reach}.00 mm, and needs {reach}.01 mm",
   ]
+}
+
+test "an opening that's cut at an angle to the grain gets some of each stretch" with scenarios {
+  input = headband("M", "along 20% across 60%").replace("allowance 10", "allowance 10 grain 30")
+    + "outline band M {headband_corners}\nopening head needs 560 around band:a-b"
+  expect run_on(input) == printed(1, [
+    "opening head, size M: it's 40.00 mm too tight: it stretches to 520.00 mm, and needs 560.00 mm",
+    "1 fault in 1 seam and 1 size.",
+  ])
 }
 
 test "each size has its own need" {
@@ -101,6 +168,29 @@ test "a side can't be stretched further than its fabric goes" {
   expect found("seam", yoke(130.0, "stretch 35%")) == [
     "seam yoke, size M: the first side (a) only stretches to 195.00 mm, and has to reach 200.00 mm",
   ]
+}
+
+test "a stretched cuff has to reach its sleeve, and its stitching holds back each opening"
+    with scenarios {
+  input = """
+    sizes M
+    fabric rib across 20%
+    fabric jersey across 50%
+    piece cuff rib allowance 10
+    piece sleeve jersey allowance 10
+    outline cuff M a=0,0 b=180,0 c=180,80 d=0,80
+    outline sleeve M a=0,0 b=220,0 c=220,500 d=0,500
+    seam wrist cuff:a-b to sleeve:a-b stretch 20%
+    finished cuff:b-c-d-a sleeve:b-c-d-a
+    opening hand needs 400 doubled stitching 10% around wrist
+    opening arm needs 450 doubled stitching 10% around sleeve:c-d
+    """
+  expect run_on(input) == printed(1, [
+    "seam wrist, size M: the first side (cuff) only stretches to 192.00 mm, and has to reach 200.00 mm",
+    "opening hand, size M: it's 16.00 mm too tight: it stretches to 384.00 mm, and needs 400.00 mm",
+    "opening arm, size M: it's 10.00 mm too tight: it stretches to 440.00 mm, and needs 450.00 mm",
+    "3 faults in 1 seam and 1 size.",
+  ])
 }
 
 // Cuts one of a pattern's pieces from a fabric that stretches as much in every direction.
@@ -185,6 +275,29 @@ test "shrinking that's expected is left out" {
   expect found("", source + "may_shrink a:nw-ne a:sw-se")
     == ["piece a, size L: its area is 500 square mm less than in size M"]
   expect found("", source + "may_shrink a:nw-ne a:sw-se a").is_empty()
+}
+
+test "a shrinking edge is reported against the largest size below it, and so is an area"
+    with scenarios {
+  input = """
+    sizes S M L
+    fabric woven
+    piece tab woven allowance 10
+    piece patch woven allowance 10
+    outline tab S a=0,0 b=220,0 c=220,120 d=0,120
+    outline tab M a=0,0 b=219.6,0 c=219.6,120 d=0,120
+    outline tab L a=0,0 b=219.2,0 c=219.2,120 d=0,120
+    outline patch S a=0,0 b=220,0 c=220,120 d=0,120
+    outline patch M a=0,0 b=230,0 c=230,120 d=0,120
+    outline patch L a=0,0 b=225,0 c=225,120 d=0,120
+    finished tab:a-b-c-d-a patch:a-b-c-d-a
+    may_shrink tab:c-d patch:a-b patch:c-d
+    """
+  expect run_on(input) == printed(1, [
+    "edge tab:a-b, size L: it's 0.80 mm shorter than in size S: 199.20 mm against 200.00 mm",
+    "piece patch, size L: its area is 500 square mm less than in size M",
+    "2 faults in 0 seams and 3 sizes.",
+  ])
 }
 
 test "a piece can shrink while no edge does" {

@@ -1,6 +1,8 @@
 // Compares which openings are accepted with a model that knows where each part lies on the body.
+import server/scenarios
+import ./commands { printed, refused, run_on }
 import ./reader
-import ./samples { Quarter, heading, panel }
+import ./samples { Quarter, headband, headband_corners, heading, panel, tee }
 import ./statement { Mistake }
 
 // A tube of two rows of panels, each 200 mm square, whose top and bottom edges have a corner half
@@ -147,4 +149,40 @@ test "joins on opposite sides are only sewn together if they line up, after ease
 test "a hem that's broken by vents is trusted, if each stretch of it is on its own piece" {
   source = heading("M", ["a", "b"]) + panel("a", "M", 200.0, 100.0) + panel("b", "M", 200.0, 100.0)
   expect reader.read_garment(source + "opening hem needs 1 around a:sw-se b:sw-se") succeeds
+}
+
+test "an opening can't go round both edges of a band" with scenarios {
+  input = headband()
+    + "outline band M {headband_corners}\nopening head needs 560 around band:a-b band:c-d"
+  expect run_on(input) == refused(
+    "-: line 7: opening head uses piece band in band:a-b and in band:c-d, which aren't linked end to end"
+  )
+}
+
+test "nor round a neck's seam and the free edge of its band" with scenarios {
+  expect run_on(tee().replace("around neckline", "around neckline\n  band:front_top-back_top"))
+    == refused(
+      "-: line 25: opening neck uses piece band in neckline and in band:front_top-back_top, which aren't linked end to end"
+    )
+}
+
+test "two edges of one piece may be linked through an inset that's listed after them"
+    with scenarios {
+  input = """
+    sizes M
+    fabric rib across 20%
+    piece front rib allowance 10
+    piece inset rib allowance 10
+    piece back rib allowance 10
+    outline front M a=0,0 b=320,0 c=320,200 d=200,200 e=200,100 f=120,100 g=120,200 h=0,200
+    outline inset M f=0,0 e=120,0 d=120,120 g=0,120
+    outline back M a=0,0 b=320,0 c=320,200 h=0,200
+    seam inset front:d-e-f-g to inset:d-e-f-g
+    finished front:g-h-a-b-c-d inset:d-g back:a-b-c-h-a
+    opening top needs 730 around front:g-h front:c-d back:c-h inset:d-g
+    """
+  expect run_on(input) == printed(1, [
+    "opening top, size M: it's 10.00 mm too tight: it stretches to 720.00 mm, and needs 730.00 mm",
+    "1 fault in 1 seam and 1 size.",
+  ])
 }

@@ -1,5 +1,8 @@
+import server/scenarios { CommandResult }
+import ./commands { refused, run_on, run_with_export }
+import ./exports { export, rectangle }
 import ./garment { Measured, Tolerances }
-import ./samples { heading, panel }
+import ./samples { headband, headband_corners, heading, panel }
 
 fn one_panel() -> Text { heading("M", ["a"]) + panel("a", "M", 200.0, 100.0, [30.0]) }
 
@@ -147,6 +150,28 @@ test "under `skip`, its line is named, even if the statement is needed before `s
   expect mistake_in("piece a knit allowance 5\nskip label\n{indent}{keyword} x")
     == "line {3 + indent.count("\n")}: it's indented under `skip`, but `{keyword}` starts a statement"
   expect mistake_in(one_panel() + "skip {keyword}\n {keyword.upper_ascii()} {keyword}") == "none"
+}
+
+test "a statement that's indented under `skip` is refused" with scenarios {
+  expect run_on(
+    headband("M", "along 20% across 20%")
+      + "outline band M {headband_corners}\n"
+      + "skip LABEL\n opening head needs 740 around band:a-b\n"
+  ) == refused("-: line 8: it's indented under `skip`, but `opening` starts a statement")
+}
+
+test "anywhere else in `skip`, a statement's word is a name" with scenarios {
+  pattern = headband("M", "along 20% across 20%")
+    + "corners band M {headband_corners}\n"
+    + "skip opening\n  LABEL fold\nopening head needs 740 around band:a-b\n"
+  blocks = rectangle("BAND", "M", 420, 80)
+    + ["OPENING", "LABEL", "FOLD"].map(piece => rectangle(piece, "M", 30, 20)).join("")
+  stdout = """
+    opening head, size M: it's 260.00 mm too tight: it stretches to 480.00 mm, and needs 740.00 mm
+    1 fault in 1 seam and 1 size.
+
+    """
+  expect run_with_export(pattern, export(blocks)) == CommandResult { exit_code: 1, stdout }
 }
 
 test "a file needs sizes and pieces, and one allowance for an edge" {

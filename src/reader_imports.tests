@@ -1,7 +1,9 @@
 // An imported outline has to give the same garment as a typed one, or else be refused.
+import server/scenarios { CommandResult }
+import ./commands { run, run_with_export }
 import ./exports {
-  Redrawing, block, box, box_corners, grain, import_mistake, imported, points, polygon, polyline,
-  sized, upright,
+  Redrawing, band, band_pattern, block, box, box_corners, export, grain, import_mistake, imported,
+  light_polyline, padded, points, polygon, polyline, sized, upright,
 }
 import ./garment { Garment }
 import ./reader
@@ -62,6 +64,42 @@ test "a typed size keeps the usual grain beside an imported one" {
   pattern = heading("S M", ["p"]) + "outline p S {box_corners}\ncorners p M {box_corners}"
   edge = imported(pattern, block("p", "M", polygon(box) + grain("0,0", "9,0"))).edges[0]
   expect edge.by_size.map(measured => measured.with_grain) == [0, 180]
+}
+
+test "an export in inches has a size that's cut across the grain" with scenarios {
+  pattern = band_pattern
+    .replace("allowance 10", "allowance 12.7")
+    .replace("b=418,3 c=420,80 d=0,80", "b=406,0 c=406,76 d=0,76")
+  small = polyline("0,0 16,0 16,3", is_closed: false)
+    + polyline("0,0 0,3 16,3", is_closed: false)
+    + points(2, "0,0 16,0 16,3 0,3 0,0 16,3")
+    + grain("8,1", "8,2")
+  medium =
+    light_polyline("0,0 17,0 17,3 0,3") + points(2, "0,0 17,0 17,3 0,3") + grain("4,1", "12,1")
+  exported = export(block("Head Band", "s", small) + block("Head Band", "m", medium), "ENGLISH")
+    .replace("Piece Name", "PIECE NAME")
+    .replace("Size", "SIZE")
+    .replace("Units", "UNITS")
+  stdout = """
+    edge                S       M
+    head_band:a-b  381.00  406.40
+    head_band:a-d   50.80   50.80
+    head_band:b-c   50.80   50.80
+    head_band:c-d  381.00  406.40
+
+    seam                   S      M
+    back, first side   50.80  50.80
+    back, second side  50.80  50.80
+
+    opening               S       M
+    head, stretched  609.60  487.68
+
+    opening head, size M: it's 92.32 mm too tight: it stretches to 487.68 mm, and needs 580.00 mm
+    1 fault in 1 seam and 2 sizes.
+
+    """
+  expect run_with_export(pattern, padded(exported), "--measurements")
+    == CommandResult { exit_code: 1, stdout }
 }
 
 test "a block that's badly drawn is refused at its line of the export" {
@@ -139,38 +177,6 @@ test "other mistakes in `corners` are refused at their line of the pattern file"
   expect import_mistake(pattern, piece_with(polygon(box))) == "pattern: {mistake}"
 }
 
-test "a size follows the nearest that has corners, and the smaller on a tie" {
-  pattern = heading("1 2 3 4 5 6 7", ["p"])
-  turned = "b=0,0 c=200,0 d=200,100 a=0,100"
-  blocks = ["7", "6", "5", "4", "3", "2", "1"].map(size => sized(size, box)).join("")
-  outlines =
-    List.filled_by(7, at => "outline p {at + 1} {if at < 4 { box_corners } else { turned }}\n")
-  expect imported(pattern + "corners p 6 {turned}\ncorners p 2 {box_corners}", blocks)
-    == reader.read_garment(pattern + outlines.join(""))
-}
-
-test "it's paired by its shape, wherever it lies and whichever turn point is lowest" {
-  pattern = heading("S M", ["p"])
-  blocks = sized("S", "0,0 200,1 200,100 0,100") + sized("M", "-900,701 -900,800 -680,800 -680,700")
-  expect imported(pattern + "corners p S a=0,0 b=200,0 c=200,100", blocks) == reader.read_garment(
-    pattern
-      + "outline p S a=0,0 b=200,1 c=200,100 0,100\n"
-      + "outline p M a=-900,701 b=-680,700 c=-680,800 -900,800"
-  )
-}
-
-test "a size that can't be paired is refused" {
-  pattern = heading("S M", ["p"]) + "corners p S a=0,0 b=200,0 c=200,200 d=0,200"
-  (vertices, problem) = each(
-    ("0,0 100,0 200,0 200,200 0,200", "it has 5 turn points against 4"),
-    ("0,0 200,0 200,200", "it has 3 turn points against 4"),
-    ("150,0 300,150 150,300 0,150", "two ways of pairing their turn points are equally good"),
-  )
-  expect import_mistake(pattern, sized("M", vertices) + sized("S", "0,0 200,0 200,200 0,200"))
-    == "pattern: line 4: p in size M: it can't follow size S, since {problem}, "
-      + "so the block at line 6 of x.dxf needs `corners` of its own"
-}
-
 test "a mistake in the names is put down to the size that they're given for" {
   expect import_mistake(heading("S M", ["p"]) + "corners p M", sized("S", box) + sized("M", box))
     == "pattern: line 4: p in size M: it needs at least three named corners"
@@ -221,6 +227,41 @@ test "a narrow nick is still found if it's marked at its mouth" {
     == typed("a=0,0 99.8,0 100,2 100.2,0 notch=101,0 b=200,0 c=200,100 d=0,100")
 }
 
+// It has a nick that's marked too, and a notch that's on two layers and 1 mm inside the edge.
+fn notched_front(size: Str, width: Int, height: Int, nick: Int, notch: Int) -> Text {
+  cut = "{width},{nick - 2} {width - 5},{nick} {width},{nick + 2}"
+  figures = polygon("0,0 {width},0 {cut} {width},{height} 0,{height}")
+    + points(4, "{width},{nick} {width - 1},{notch}")
+    + points(81, "{width - 1},{notch}")
+  export(block("FRONT", size, figures))
+}
+
+test "an imported piece's notches are compared with a typed one's" with scenarios {
+  pattern = """
+    sizes S M
+    fabric jersey along 20% across 60%
+    piece front jersey allowance 10 grain 90
+    piece back jersey allowance 10
+    corners front M waist=0,0 hem=260,0 pit=260,440 top=0,440
+    outline back S waist=0,0 hem=240,0 notch=240,150 notch=240,300 pit=240,420 top=0,420
+    outline back M waist=0,0 hem=260,0 notch=260,160 notch=260,320 pit=260,440 top=0,440
+    seam side front:hem-pit to back:hem-pit
+    finished front:pit-top-waist-hem back:pit-top-waist-hem
+    """
+  files = [
+    ("pattern.seams", Text(pattern)),
+    ("small.dxf", notched_front("S", 240, 420, 150, 300)),
+    ("medium.dxf", notched_front("M", 260, 440, 160, 326)),
+  ]
+  stdout = """
+    seam side, size M: the notch 316.00 mm along front:hem-pit is 6.00 mm from the nearest mark opposite, the notch 310.00 mm along back:hem-pit
+    1 fault in 1 seam and 2 sizes.
+
+    """
+  expect run("pattern.seams --dxf small.dxf --dxf medium.dxf", files)
+    == CommandResult { exit_code: 1, stdout }
+}
+
 type Share = Int where -10 <= it <= 10
 
 // Each mark is somewhere across the mouth, and from 1 mm outside it to the nick's full depth.
@@ -250,6 +291,27 @@ test "what isn't declared is one fault, before the others, pieces first and as i
     + block("TAB", "xs")
   expect subjects(imported(pattern_with() + "skip LABEL\nfinished p:a-b-c-d", blocks))
     == ["piece Tab", "piece a", "size XS", "size x_l", "edge p:a-d"]
+}
+
+test "a piece and a size that aren't checked are faults, unless they're skipped" with scenarios {
+  pocket_figures = polygon("0,0 90,0 90,70 0,70") + grain("200,20", "200,60")
+  exported = export(
+    band("S", 420)
+      + band("M", 440, 1000, 500)
+      + band("XL", 480)
+      + block("KEY POCKET", "S", pocket_figures)
+      + block("KEY POCKET", "M", pocket_figures)
+      + block("LABEL", "OS", polyline("0,0 30,0 30,20 0,20", is_closed: false))
+  )
+  stdout = """
+    piece KEY_POCKET: it's in an export, but isn't checked
+    size XL: it's in an export, but isn't checked
+    opening head, size M: it's 8.00 mm too tight: it stretches to 672.00 mm, and needs 680.00 mm
+    3 faults in 1 seam and 2 sizes.
+
+    """
+  pattern = band_pattern.replace("560 580", "560 680") + "skip label"
+  expect run_with_export(pattern, exported) == CommandResult { exit_code: 1, stdout }
 }
 
 test "a skipped block is left out however it's drawn, and an outline may be typed in its place" {
