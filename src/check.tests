@@ -42,7 +42,8 @@ test "a seam's own tolerance comes before the file's" {
   expect found("seam", yoke(205.0, "tolerance 4") + "tolerance length 5").size == 1
 }
 
-test "a seam's own tolerance comes before the file's, in the report" with scenarios {
+test "a report allows each seam its own tolerance, or else the file's, and the notch tolerance"
+    with scenarios {
   input = """
     sizes M
     tolerance length 5 notch 4
@@ -125,7 +126,7 @@ test "an opening that's cut at an angle to the grain gets some of each stretch" 
   ])
 }
 
-test "each size has its own need" {
+test "each size has its own need for an opening" {
   source = heading("S M", ["a"]) + panel("a", "S", 200.0, 90.0) + panel("a", "M", 210.0, 90.0)
   expect found("opening", source + "opening cuff needs 300 316 around a:sw-se") == [
     "opening cuff, size M: it's 1.00 mm too tight: it stretches to 315.00 mm, and needs 316.00 mm",

@@ -24,7 +24,7 @@ test "--corners prints a statement for each block, in the export's order" with s
   expect run("pieces.dxf --corners", [("pieces.dxf", pieces)]) == CommandResult { stdout }
 }
 
-test "it prints millimetres, and goes on past a block that's badly drawn" with scenarios {
+test "--corners prints millimetres, and goes on past a block that's badly drawn" with scenarios {
   label = block("Label", "os", polyline("0,0 1,0 1,1", is_closed: false))
   pieces = export(label + block("Tab", "x-l", polygon("-0.0001,0 0.125,0 0,1")), "ENGLISH")
   stdout = """
@@ -67,7 +67,7 @@ test "a size follows the nearest that has corners, and the smaller on a tie" {
     == reader.read_garment(pattern + outlines.join(""))
 }
 
-test "it's paired by its shape, wherever it lies and whichever turn point is lowest" {
+test "a size is paired by its shape, wherever it lies and whichever turn point is lowest" {
   pattern = heading("S M", ["p"])
   blocks = sized("S", "0,0 200,1 200,100 0,100") + sized("M", "-900,701 -900,800 -680,800 -680,700")
   expect imported(pattern + "corners p S a=0,0 b=200,0 c=200,100", blocks) == reader.read_garment(
@@ -100,14 +100,15 @@ fn split_band(size: Str, width: Int) -> Text {
   )
 }
 
-test "a size with another turn point can't follow" with scenarios {
+test "a size with an extra turn point can't follow another size's corners" with scenarios {
   message = "pattern.seams: line 4: head_band in size M: it can't follow size S, since it has "
     + "5 turn points against 4, so the block at line 232 of band.dxf needs `corners` of its own"
   exported = export(band("S", 420) + split_band("M", 440))
   expect run_with_export(band_pattern, exported) == refused(message)
 }
 
-test "but it can have corners of its own, for the next size to follow" with scenarios {
+test "a size with an extra turn point can have its own corners, for the next to follow"
+    with scenarios {
   pattern = band_pattern.replace("sizes S M", "sizes S M L").replace("560 580", "560 580 600")
     + "corners head_band M a=0,0 b=440,0 c=440,80 d=0,80"
   stdout = """

@@ -7,10 +7,10 @@ import ./sketches { dot }
 
 test "crowded points that were rounded don't lengthen a curve" {
   // This is half a disc of radius 200, on a grid of 0.1 mm. It's sewn at a radius of 190.
-  steps = each(600, 1000, 2400, 9000)
-  arc = List.filled_by(steps + 1, step => {
-    angle = pi * F64(step) / F64(steps)
-    name = if step == 0 { "a" } else if step == steps { "b" } else { "" }
+  parts = each(600, 1000, 2400, 9000)
+  arc = List.filled_by(parts + 1, index => {
+    angle = pi * F64(index) / F64(parts)
+    name = if index == 0 { "a" } else if index == parts { "b" } else { "" }
     dot((2000.0 * angle.cos()).round() / 10.0, (2000.0 * angle.sin()).round() / 10.0, name)
   })
 

@@ -39,7 +39,7 @@ test "a text that isn't UTF-8 is Latin-1" {
   expect names_in(source.bytes.replace("?", [0xdc])) == ["RÜCKEN M", "Ärmel M"]
 }
 
-test "the units are the file's" {
+test "a block's units are those of its export" {
   (given, units) = each(("METRIC", Units.metric), ("ENGLISH", :english), ("English", :english))
   expect read_blocks("x.dxf", export(block("a", "M"), given))[0].units == units
 }
@@ -53,7 +53,7 @@ test "an export that's cut short anywhere is refused" {
   expect mistake_in("0\nSECTION\n2\nBLOCKS\n") == "x.dxf: line 4: it's cut short, before its EOF"
 }
 
-test "so is one that's malformed" {
+test "an export that's malformed is refused at its line" {
   whole = export(block("a", "M"))
   (source, line, problem) = each(
     (Text("sizes S M\n"), 1, "expected a DXF text file's group code"),
@@ -125,7 +125,7 @@ test "each layer has its own meaning" {
   expect found.grain_lines.size == if layer == 7 { 1 } else { 0 }
 }
 
-test "what's on another layer isn't even read" {
+test "what's on a layer with no meaning isn't even read" {
   ignored = points(3, "x,y") + polyline("0,0 x,y", layer: 14).replace("0\nSEQEND\n", "")
   expect figures_in(ignored) == Figures {}
 }

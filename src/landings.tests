@@ -105,7 +105,7 @@ test "a notch next to a fold neither lengthens nor shortens its edge" with scena
 
 type PartWay = Int where 0 <= it <= 3
 
-test "nor does an export's notch, on a vertex or between two" (
+test "an export's notch changes no length, on a vertex or between two" (
   edge: CrowdedEdge,
   quarters: PartWay,
 ) {
@@ -174,7 +174,7 @@ type WideRadius = Int where 300 <= it <= 1000
 
 // The sewing line is carried straight on under the step, which can move the corner there, and a
 // notch with it, by a millimetre or so.
-test "so is one by a square step in a curve" (
+test "a notch by a square step in a curve is straight in from where it's drawn" (
   vent: Vent,
   radius: WideRadius,
   is_hollow: Bool,
@@ -219,7 +219,7 @@ test "a notch just past a vent's step misses one that's further along" with scen
   ])
 }
 
-test "it meets one that's opposite, as does a nick there or a notch on the step" with scenarios {
+test "a notch or a nick on or just past a vent's step meets one that's opposite" with scenarios {
   input = vented_seam([
     ("S", "300,-40 notch=315,-40", "notch=315,-10"),
     ("M", "300,-40 313,-40 315,-35 317,-40", "notch=315,-10"),
@@ -287,7 +287,7 @@ test "a notch on the tip of an outward V is in one place, whatever the corners' 
 
 type LargeAllowance = Int where 10 <= it <= 25
 
-test "so is one anywhere on a bump that leaves no trace in the sewing line" (
+test "a notch anywhere on a bump that leaves no trace is straight in from there" (
   top: Fourths,
   marked: Fourths,
   allowance: LargeAllowance,
@@ -304,7 +304,7 @@ test "so is one anywhere on a bump that leaves no trace in the sewing line" (
   expect is_near(laying.side(dots, allowance, allowance).notches[0], 200.0 + places[marked].0, 0.05)
 }
 
-test "but a notch on a large point is at its corner in the sewing line" (laying: Laying) {
+test "a notch on a large point is at its corner in the sewing line" (laying: Laying) {
   // The point's first side is square to the edge, and is sewn for 50 mm. The second is 3:4:5.
   point: List<Dot> = [dot(0.0, 0.0), dot(0.0, -60.0, "notch"), dot(80.0, 0.0)]
   dots = [dot(-200.0, 0.0, "a")][..] + point + [dot(200.0, 0.0, "b"), dot(400.0, 0.0, "c")]

@@ -159,7 +159,7 @@ test "an opening can't go round both edges of a band" with scenarios {
   )
 }
 
-test "nor round a neck's seam and the free edge of its band" with scenarios {
+test "an opening can't go round a neck's seam and the free edge of its band" with scenarios {
   expect run_on(tee().replace("around neckline", "around neckline\n  band:front_top-back_top"))
     == refused(
       "-: line 25: opening neck uses piece band in neckline and in band:front_top-back_top, which aren't linked end to end"

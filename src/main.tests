@@ -41,7 +41,7 @@ test "each side of a seam has its own row of measurements" {
     .contains("tube, first side    90.00  100.00\ntube, second side  200.00  210.50\n")
 }
 
-test "a fault ends with 1" with scenarios {
+test "a fault ends the command with exit code 1" with scenarios {
   stdout = """
     seam tube, size M: the first side (a) is 5.00 mm too short: it's 100.00 mm, and the second (a) is 100.00 mm, which calls for 105.00 mm
     1 fault in 1 seam and 2 sizes.
@@ -95,7 +95,7 @@ test "the example of an export prints what README.md says" with scenarios {
   expect run("- --dxf band.dxf", files, input) == CommandResult { exit_code: 1, stdout: report }
 }
 
-test "a file that can't be checked ends with 2" with scenarios {
+test "a file that can't be checked ends the command with exit code 2" with scenarios {
   expect run("x") == refused("\"x\": no such file or folder")
   expect run("-", input: [0xff]) == refused("-: it isn't UTF-8 text")
   expect run("-", input: "sizes") == refused("-: line 1: expected a size after `sizes`")
@@ -110,7 +110,7 @@ test "a reader that goes away ends the tool with 141" with scenarios {
   })
 }
 
-test "it refuses what isn't an export, and any other option" with scenarios {
+test "--corners refuses what isn't an export, and any other option" with scenarios {
   message = "in: line 1: it's malformed: expected a DXF text file's group code"
   expect run("in --corners", [("in", pocket())]) == refused(message)
   expect run("x --corners").exit_code == 2

@@ -4,7 +4,7 @@ import ./reader
 import ./samples { heading }
 import ./sketches { Allowance, direction, dot, dot_at, is_near, mirrored_if, turned, typed }
 
-test "an inside corner gains, as at a V neck" {
+test "an edge gains length at an inside corner, as at a V neck" {
   drawing = [
     dot(0.0, 100.0, "a"),
     dot(100.0, 100.0, "b"),

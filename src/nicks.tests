@@ -120,7 +120,7 @@ test "a nick may be as small or as large as the limits say" {
   expect band(cut) == band("notch=210,0")
 }
 
-test "any other cut is part of its edge, and isn't a notch" {
+test "a cut outside a nick's limits is part of its edge, and isn't a notch" {
   (cut, length) = each(
     ("209,0 209,1.99 211,1.99 211,0", 423.98),
     ("209,0 209,10.01 211,10.01 211,0", 440.02),

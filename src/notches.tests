@@ -192,7 +192,7 @@ test "notched yoke seams have to meet at the side seam" with scenarios {
   ])
 }
 
-test "they may be 2 mm apart, or staggered by over 25 mm" with scenarios {
+test "notched yoke seams may be 2 mm apart, or staggered by over 25 mm" with scenarios {
   input = """
     sizes S M L
     fabric woven

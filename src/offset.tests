@@ -5,9 +5,9 @@ fn line_of(pairs: [(F64, F64)]) -> List<Vector> { pairs.map(((x, y)) => vec2(x, 
 fn rounded(values: [F64]) -> List<Text> { values.map(value => value.to_fixed(2)) }
 
 // A quarter turn to the left about the origin, with a straight 100 mm before and after it.
-fn bend(radius: F64, steps: Int) -> List<Vector> {
-  arc = List.filled_by(steps + 1, step => {
-    angle = pi / 2.0 * F64(step) / F64(steps)
+fn bend(radius: F64, parts: Int) -> List<Vector> {
+  arc = List.filled_by(parts + 1, index => {
+    angle = pi / 2.0 * F64(index) / F64(parts)
     vec2(angle.cos(), angle.sin()).scale(radius)
   })
 

@@ -18,7 +18,7 @@ test "edges run from corner to corner, and through the end of the drawing" {
   expect edges[2].points == [at(9, 0, "tip"), at(5, 0), at(0, 0, "heel")]
 }
 
-test "neither the direction nor the starting point shows" {
+test "an outline is the same in either direction, and from any starting point" {
   var drawing = wedge()
   drawing.rotate_left(each(0..5))
   if each(false, true) { drawing.reverse() }

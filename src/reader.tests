@@ -144,7 +144,7 @@ test "a statement that's indented by mistake is refused, whichever it's under" {
   }
 }
 
-test "under `skip`, its line is named, even if the statement is needed before `skip` is read" {
+test "a statement under `skip` is refused at its line, even if it's needed before `skip`" {
   keyword = each(Keyword.all).name
   indent = each(" ", "\t", "  M\n\n# note\n  ")
   expect mistake_in("piece a knit allowance 5\nskip label\n{indent}{keyword} x")
@@ -160,7 +160,7 @@ test "a statement that's indented under `skip` is refused" with scenarios {
   ) == refused("-: line 8: it's indented under `skip`, but `opening` starts a statement")
 }
 
-test "anywhere else in `skip`, a statement's word is a name" with scenarios {
+test "a statement's word is a name in `skip`, unless it starts a line" with scenarios {
   pattern = headband("M", "along 20% across 20%")
     + "corners band M {headband_corners}\n"
     + "skip opening\n  LABEL fold\nopening head needs 740 around band:a-b\n"

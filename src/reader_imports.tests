@@ -36,7 +36,7 @@ test "names match in any case, and with any of the marks that can't be in one" {
   expect imported(pattern, drawn).edges[0].name == "Tee_front:a-b"
 }
 
-test "a name that matches two is refused" {
+test "a block that matches two pieces or two sizes is refused" {
   drawn = piece_with(polygon(box))
   expect import_mistake(heading("M", ["p", "P"]), drawn)
     == "x.dxf: line 6: p could be either p or P"
@@ -138,7 +138,7 @@ test "two outlines for a piece and size are refused" {
     == "pattern: line 5: p has two outlines in size M, and the other is at line 6 of x.dxf"
 }
 
-test "a name needs one turn point of its own" {
+test "a corner's name needs one turn point of its own" {
   drawn = piece_with(polyline("0,0 100,0 200,0 200,10 200,100 0,100") + points(2, "{box} 200,10"))
   (added, problem) = each(
     ("e=100,0", "there's no turn point within 10 mm of e"),
@@ -150,7 +150,7 @@ test "a name needs one turn point of its own" {
     == "pattern: line 5: p in size M: {problem}, in the block at line 6 of x.dxf"
 }
 
-test "other mistakes in `corners` are refused at their line of the pattern file" {
+test "`corners` that are missing, repeated or misspelt are refused in the pattern file" {
   (pattern, mistake) = each(
     (
       heading("M", ["p"]),
@@ -193,26 +193,26 @@ fn with_notches(vertices: Str, places: Str) -> Garment {
   imported(pattern_with(), piece_with(polygon(vertices) + points(4, places)))
 }
 
-test "a notch is at the nearest place on the cut edge" {
+test "an export's notch is at the nearest place on the cut edge" {
   expect with_notches("0,0 60,0 200,0 200,100 0,100", "150,-5 -1,30 60,2 90,5 204,103 -1,-1")
     == typed(
       "a=0,0 notch=0,0 notch=60,0 notch=90,0 notch=150,0 b=200,0 c=200,100 notch=200,100 d=0,100 notch=0,30"
     )
 }
 
-test "one that's repeated counts once" {
+test "an export's notch that's repeated counts once" {
   expect with_notches(box, "50,0 50,3 50.2,0 50,0 80,0 80.201,0 0,0.1 0,0")
     == typed("a=0,0 notch=0,0 notch=50,0 notch=80,0 notch=80.201,0 b=200,0 c=200,100 d=0,100")
 }
 
-test "one by a step or on an outward V is straight in, as a typed one is" {
+test "an export's notch by a step or on an outward V is straight in, as a typed one is" {
   vertices = "0,0 100,0 100,-30 197,-30 200,-35 203,-30 300,-30 300,200 0,200"
   pattern = pattern_with("a=0,0 b=100,0 c=300,-30 d=300,200") + "allowance 40 p:b-c"
   garment = imported(pattern, piece_with(polygon(vertices) + points(4, "100,-20 115,-30 200,-36")))
   expect garment.edges[2].by_size[0].notches == [0, 15, 100]
 }
 
-test "one that's over 5 mm from it is refused" {
+test "an export's notch that's over 5 mm from the cut edge is refused" {
   (place, problem) = each(
     ("50,5.001", "the notch at 50.00,5.00 is over 5 mm from its cut edge"),
     ("204,103.001", "the notch at 204.00,103.00 is over 5 mm from its cut edge"),
@@ -265,7 +265,7 @@ test "an imported piece's notches are compared with a typed one's" with scenario
 type Share = Int where -10 <= it <= 10
 
 // Each mark is somewhere across the mouth, and from 1 mm outside it to the nick's full depth.
-test "one that's also cut as a nick counts once" (
+test "an export's notch that's also cut as a nick counts once" (
   half_width: NickHalfWidth,
   depth: NickDepth,
   is_slot: Bool,

@@ -22,7 +22,7 @@ test "a cut edge goes anticlockwise from its lowest point, in millimetres" {
   expect ring_of(open("0,0 16,0 0,3 0,0"), "ENGLISH") == "0,0 406.4,0 0,76.2"
 }
 
-test "ends join if they're within 0.2 mm" {
+test "polylines' ends join if they're within 0.2 mm" {
   expect ring_of(open("0,0 9,0") + open("0,0 0,9 9.12,0.16")) == "0,0 9,0 9.12,0.16 0,9"
   expect ring_of(open("0,0 9,0") + open("0,0 0,9 9.12,0.161"))
     == "line 70: its cut edge doesn't close at 9.12,0.16"
@@ -53,7 +53,7 @@ test "a cut edge is one loop" {
 // Whether a polyline ends at a vertex, and if so how it's drawn and where it goes in the export.
 data Break { is_reversed: Bool, place: u8 }
 
-test "neither the direction, the start nor the breaks between polylines show" (
+test "a cut edge is the same in either direction, from any start and in any polylines" (
   breaks: [Break?; 12],
   start: u8,
   is_reversed: Bool,
@@ -87,7 +87,7 @@ test "a turn point is a vertex within 0.2 mm of a mark" {
   expect turns_of("0,0 9,0 9,9 0,9", "0,0 0,0 9.2,0 9,9.201 5,0 1e9,0") == "0,0 9,0"
 }
 
-test "they start from the lowest turn point, which needn't be the lowest vertex" {
+test "turn points are listed from the lowest, which needn't be the lowest vertex" {
   expect turns_of("0,5 3,-9 9,0 9,9 -1,0", "0,5 9,0 9,9 -1,0") == "-1,0 0,5 9,0 9,9"
 }
 

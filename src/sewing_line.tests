@@ -40,7 +40,7 @@ test "an edge loses its neighbours' allowances" {
   expect sewn(box(200.0, 100.0)).area == 14_400
 }
 
-test "a sharp corner loses more" {
+test "an edge loses more than an allowance at a sharp corner" {
   // The circle inside this triangle has a radius of 100, so the sewing line is 90% of its size.
   expect lengths([dot(0.0, 0.0, "a"), dot(400.0, 0.0, "b"), dot(0.0, 300.0, "c")])
     == [360, 270, 450]
@@ -48,14 +48,14 @@ test "a sharp corner loses more" {
 
 test "an armhole's sewing line is longer than its cut edge" {
   // A quarter circle of radius 100 is cut from a square's corner. It's sewn at a radius of 110.
-  steps = 300
-  arc = List.filled_by(steps + 1, step => {
-    angle = pi / 2.0 * F64(step) / F64(steps)
-    name = if step == 0 {
+  parts = 300
+  arc = List.filled_by(parts + 1, index => {
+    angle = pi / 2.0 * F64(index) / F64(parts)
+    name = if index == 0 {
       "a"
-    } else if step == steps {
+    } else if index == parts {
       "b"
-    } else if step == 100 {
+    } else if index == 100 {
       "notch"
     } else {
       ""
@@ -126,7 +126,7 @@ test "an outline that crosses itself gets the file refused" with scenarios {
 }
 
 // A polygon whose sides all touch one circle keeps its shape, and shrinks as that circle does.
-test "any triangle shrinks about its inner circle" (x: u8, y: u8, base: u8, steps: u8) {
+test "any triangle shrinks about its inner circle" (x: u8, y: u8, base: u8, parts: u8) {
   corners = [
     vec2(0.0, 0.0),
     vec2(200.0 + F64(base), 0.0),
@@ -138,9 +138,9 @@ test "any triangle shrinks about its inner circle" (x: u8, y: u8, base: u8, step
   // Extra points along the sides change nothing, even those that the corners swallow.
   var drawing = List<Dot>()
   for side, name in ["a", "b", "c"] {
-    for step in 0..=Int(steps % 64) {
-      point = corners[side].mix(corners[(side + 1) % 3], F64(step) / F64(steps % 64 + 1))
-      drawing.push(dot_at(point, if step == 0 { name } else { "" }))
+    for index in 0..=Int(parts % 64) {
+      point = corners[side].mix(corners[(side + 1) % 3], F64(index) / F64(parts % 64 + 1))
+      drawing.push(dot_at(point, if index == 0 { name } else { "" }))
     }
   }
 
@@ -169,12 +169,12 @@ fn clipped(ring: [Vector], a: Vector, b: Vector, depth: F64) -> List<Vector> {
 // Three named corners lie on an oval, with any number of bends between them.
 fn expect_trimmed_perimeter(bends: [u8], height: u8, allowance: u8) {
   names = Map.of_pairs([(0, "a"), (70, "b"), (150, "c")])
-  var steps = names.keys() + bends.map(bend => Int(bend))
-  steps.sort()
-  steps.dedup()
-  drawing = steps.map(step => {
-    angle = pi * F64(step) / 128.0
-    dot(400.0 * angle.cos(), (150.0 + F64(height)) * angle.sin(), names.get(step) else "")
+  var parts = names.keys() + bends.map(bend => Int(bend))
+  parts.sort()
+  parts.dedup()
+  drawing = parts.map(index => {
+    angle = pi * F64(index) / 128.0
+    dot(400.0 * angle.cos(), (150.0 + F64(height)) * angle.sin(), names.get(index) else "")
   })
 
   depth = allowance % 40
@@ -238,7 +238,7 @@ test "adding any allowances to a sewing line leaves its measurements as they wer
   sides = List.filled_by(6, at => sewn[(at + 1) % 6] - sewn[at])
   headings = sides.map(side => side.normalize_or_zero())
 
-  // Two allowances make a step at a corner that runs straight on, which another test looks at.
+  // Two allowances make a step at a corner that runs straight on, which steps.tests looks at.
   is_even = List.filled_by(6, at => headings[at].dot(headings[(at + 1) % 6])).any(cos => cos > 0.93)
   depths = List.filled_by(6, at => F64(spokes[if is_even { 0 } else { at }].allowance))
 

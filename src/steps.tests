@@ -188,7 +188,7 @@ test "a real step counts in full, in the edge that it's drawn in" (
 
 type StepTurn = Int where -40 <= it <= 40
 
-test "it adds the same whichever end is named, even if the outline turns there" (
+test "a real step adds the same whichever end is named, even if the outline turns there" (
   allowance: WideAllowance,
   depth: Jog,
   turn: StepTurn,
@@ -205,7 +205,7 @@ test "it adds the same whichever end is named, even if the outline turns there" 
 
 // With its inner end named, it's sewn 30 mm further on, where this hollow has dropped a little
 // more.
-test "it still counts in a curve, between two allowances" (jog: Jog, laying: Laying) {
+test "a real step between two allowances still counts in a curve" (jog: Jog, laying: Laying) {
   totals = [true, false].map(is_inner_named => {
     inner = List.filled_by(6, at => dot(F64(20 * at - 100), 0.0))
     outer = List.filled_by(7, at => dot(F64(20 * at), -F64(30 + jog)))
@@ -227,7 +227,9 @@ fn added_by(between: [Dot], end_y: F64, laying: Laying) -> F64 {
   side.first + side.second - 600.0
 }
 
-test "it may be marked, clipped or rounded, and only just over 2 mm deep" (laying: Laying) {
+test "a real step may be marked, clipped or rounded, and only just over 2 mm deep" (
+  laying: Laying,
+) {
   b = dot(0.0, 0.0, "b")
   for (between, end_y, added) in [
     ([b, dot(0.0, -5.0, "notch"), dot(0.0, -12.0)].list(), -12.0, 12.0),
@@ -249,7 +251,7 @@ fn tab(width: Int) -> F64 {
   F64(garment.edges[0].by_size[0].length)
 }
 
-test "an edge may have one at each end, unless they're too close to be sewn round" {
+test "an edge may have a real step at each end, unless they're too close to be sewn round" {
   expect tab(100) == 94.0
   expect tab(28) == 28.0
 }
@@ -274,7 +276,7 @@ test "a real step counts, though its inner end is named and it's no deeper than 
   ])
 }
 
-test "between two allowances, it counts for what they don't call for" with scenarios {
+test "a real step between two allowances counts for what they don't call for" with scenarios {
   input = """
     sizes M
     fabric woven

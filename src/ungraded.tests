@@ -29,7 +29,7 @@ test "an ungraded piece needs just one outline" with scenarios {
   expect run_on(flapped_pocket) == printed(0, ["No faults in 1 seam and 3 sizes."])
 }
 
-test "its seams are checked in each of the garment's sizes" with scenarios {
+test "an ungraded piece's seams are checked in each of the garment's sizes" with scenarios {
   input = """
     sizes S M L
     fabric woven
@@ -50,7 +50,7 @@ test "its seams are checked in each of the garment's sizes" with scenarios {
   ])
 }
 
-test "its own size gets no column, and no length in an opening" with scenarios {
+test "an ungraded piece's own size gets no column, and no length in an opening" with scenarios {
   input = headband("S M", "across 60%")
     + "opening head needs 560 580 around band:a-b\n"
     + "ungraded band OS\noutline band OS {headband_corners}"
