@@ -1,7 +1,7 @@
 // Tests the command itself: its options, its exit codes and README.md's examples. The tests of a
 // rule are beside its code, even if they run the whole command.
 import server/scenarios { CommandResult, start_command }
-import ./commands { refused, run, run_on }
+import ./commands { printed, refused, run, run_on }
 import ./exports { band, band_pattern, export }
 import ./samples { heading, panel, tee }
 
@@ -49,6 +49,18 @@ test "a fault ends the command with exit code 1" with scenarios {
     """
   input = pocket().replace("a:se-ne", "a:se-ne gather 5% tolerance 4.5")
   expect run_on(input) == CommandResult { exit_code: 1, stdout }
+}
+
+const headband_example: [u8] = embed "../examples/headband.seams"
+
+test "the headband prints what README.md says, before and after it's mended" with scenarios {
+  source = headband_example.utf8_lossy()
+  expect run_on(source) == printed(1, [
+    "seam back, size M: the notch 30.00 mm along band:a-d is 5.00 mm from the nearest mark opposite, the notch 35.00 mm along band:b-c",
+    "1 fault in 1 seam and 2 sizes.",
+  ])
+  expect run_on(source.replace("notch=440,45", "notch=440,40"))
+    == printed(0, ["No faults in 1 seam and 2 sizes."])
 }
 
 test "the example has the three faults that were put in it" with scenarios {
