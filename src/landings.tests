@@ -1,7 +1,7 @@
 // A notch has a place along its edge, and changes nothing else.
 import vectors { vec2 }
 import server/scenarios
-import ./commands { printed, run, run_on }
+import ./commands { printed, run_on }
 import ./dxf
 import ./exports { block, export, points, polyline }
 import ./garment { Garment, Measured }

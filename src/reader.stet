@@ -1,13 +1,13 @@
 // Reads a pattern file into a measured garment. README.md describes the format.
 part reader_imports, reader_pieces
 
+import ./block_outline { BlockOutline }
 import ./corners
 import ./dxf { Block }
 import ./ease { Difference, Ease }
 import ./garment {
   DirectedEdge, Edge, Fabric, Garment, Opening, OpeningPart, Piece, Seam, edge_name,
 }
-import ./block_outline { BlockOutline }
 import ./links { Links }
 import ./names { Name }
 import ./outline { Drawn, Outline }
@@ -33,22 +33,23 @@ type Keyword =
   | opening
   | may_shrink
 
-// Refuses a statement that starts with any other word, or that has swallowed the one below it.
+// Any word can be a name in `skip`, so nothing else would notice a statement that slipped under it.
+fn refuse_indented_statements(skip: Statement) {
+  for word in skip.continuations() {
+    if Keyword.from_name(word.text) is none { continue }
+    message = "it's indented under `skip`, but `{word.text}` starts a statement"
+    fail Mistake { line: word.line, message }
+  }
+}
+
+// What kind of statement it is. This fails if it's of no kind, or is really two statements.
 fn keyword_of(words: Statement) -> Keyword {
   keyword = Keyword.from_name(words.keyword()) else {
     known = Keyword.all.map(other => other.name).join(", ")
     fail words.mistake("expected one of {known}, but found `{words.keyword()}`")
   }
 
-  // Any word can be a name in `skip`, so nothing else would notice a statement that slipped under
-  // it.
-  if keyword is :skip
-      and words.continuations().filter(word => Keyword.from_name(word.text) is not none).first()
-        is some(slipped) {
-    message = "it's indented under `skip`, but `{slipped.text}` starts a statement"
-    fail Mistake { line: slipped.line, message }
-  }
-
+  if keyword is :skip { refuse_indented_statements(words) }
   keyword
 }
 

@@ -1,4 +1,4 @@
-// Small patterns for the tests to add statements to.
+// Small patterns for the tests to add statements to, and what's found in them.
 import ./check
 import ./garment { Garment }
 import ./reader

@@ -34,23 +34,17 @@ pub fn turned(dots: [Dot], degrees: Int) -> List<Dot> {
 }
 
 pub fn mirrored_if(is_mirrored: Bool, dots: [Dot]) -> List<Dot> {
-  dots.map(
-    given => dot(
-      if is_mirrored { -given.place.x } else { given.place.x },
-      given.place.y,
-      given.label,
-    )
-  )
+  right = if is_mirrored { -1.0 } else { 1.0 }
+  dots.map(given => dot(right * given.place.x, given.place.y, given.label))
+}
+
+fn Dot.word(self) -> Text {
+  point = "{@place.x},{@place.y}"
+  if @label.is_empty() { point } else { "{@label}={point}" }
 }
 
 // The points of an `outline` statement.
-pub fn typed(dots: [Dot]) -> Text {
-  dots
-    .map(
-      given => "{given.label}{if given.label.is_empty() { "" } else { "=" }}{given.place.x},{given.place.y}"
-    )
-    .join(" ")
-}
+pub fn typed(dots: [Dot]) -> Text { dots.map(given => given.word()).join(" ") }
 
 pub fn Dot.drawn(self) -> Drawn {
   point = plane.point_of(@place) else panic("the tests stay in range")
